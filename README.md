@@ -1,0 +1,3 @@
+# Themes from public comments
+
+A terminal program for sorting excerpts from a public consultation into themes.

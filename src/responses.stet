@@ -1,0 +1,72 @@
+// The comments that the ministry received, and who sent them. They never change once they're read.
+import csv
+import system
+import unicode
+
+// A respondent is known by the position of their first response.
+pub type Respondent = Size
+
+pub data Response { id: Text, name: Text, respondent: Respondent, text: Text }
+
+pub type Problem =
+  | missing_column(Text)
+  | missing_id(line: Size)
+  | repeated_id(id: Text, line: Size)
+  | no_responses
+
+pub Problem is Shown {
+  fn text(self) -> LogLine {
+    match self {
+      :missing_column(name) => "the first row has no column named {system.unquoted_line(name)}"
+      :missing_id(line) => "line {line} has no id"
+      :repeated_id(id, line) => "line {line} repeats the id {id}"
+      :no_responses => "it has no responses"
+    }
+  }
+}
+
+// Reads a CSV file that has the columns id, respondent and text. Other columns are ignored.
+pub fn from_csv(source: Str) -> List<Response> {
+  var reader = csv.named_reader(source, csv.guess_separator(source))
+  reader.rename_columns(name => name.trim().lower_ascii())
+  id_column = column(reader, "id")
+  name_column = column(reader, "respondent")
+  text_column = column(reader, "text")
+
+  var responses = List<Response>(), ids = Set<Text>(), known = Map<Text, Respondent>()
+  while reader.next() {
+    // A spreadsheet often ends with rows of empty cells.
+    if reader.row.all(cell => cell.is_blank()) { continue }
+
+    id = unicode.trim(reader.row[id_column])
+    if id.is_empty() { fail Problem.missing_id(reader.line) }
+    if not ids.add(id) { fail Problem.repeated_id(id, reader.line) }
+
+    name = unicode.words(reader.row[name_column]).join(" ")
+    respondent = if is_anonymous(name) {
+      responses.size
+    } else {
+      known.get_or_insert(unicode.name_key(name), responses.size)
+    }
+
+    responses.push(Response { id, name, respondent, text: reader.row[text_column] })
+  }
+
+  if responses.is_empty() { fail Problem.no_responses }
+  responses
+}
+
+fn column(reader: csv.Reader, name: Str) -> Size {
+  reader.names.find_where(heading => heading == name) else fail Problem.missing_column(name)
+}
+
+// Nothing says that two unsigned responses came from one person, so each is its own respondent.
+fn is_anonymous(name: Str) -> Bool { name.is_empty() or unicode.equals_no_case(name, "anonymous") }
+
+pub fn Response.sender(self) -> Str {
+  if @name.is_empty() { "Anonymous" } else { @name }
+}
+
+pub fn respondent_count(responses: [Response]) -> Size {
+  Set.of(responses.map(response => response.respondent)).size
+}

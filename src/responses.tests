@@ -1,0 +1,36 @@
+fn respondents(rows: Str) -> List<Respondent> {
+  from_csv("id,respondent,text\n{rows}").map(response => response.respondent)
+}
+
+test "columns are found by name, and the text is kept as it was written" {
+  source =
+    "\u{feff}Text,Date, ID ,Respondent\r\n\" Say \"\"no\"\",\r\nplease \",May,r1,Ann  Lee\r\n"
+  expect from_csv(source)
+    == [Response { id: "r1", name: "Ann Lee", respondent: 0, text: " Say \"no\",\r\nplease " }]
+}
+
+test "semicolons and tabs can separate the cells" {
+  separator = each(";", "\t")
+  source = "id,respondent,text\n1,Ann,Yes".replace(",", separator) + ", please"
+  expect from_csv(source)[0].text == "Yes, please"
+}
+
+test "a name is one respondent, whatever its case and spacing" {
+  expect respondents("1,Zoë Lee,a\n2,Bo,b\n3, ZOE\u{308}  lee ,c\n") == [0, 1, 0]
+}
+
+test "each unsigned response is a separate respondent" {
+  expect respondents("1,,a\n2, ,b\n3,Anonymous,c\n4,anonymous,d\n") == [0, 1, 2, 3]
+}
+
+test "a row of empty cells is skipped, but a blank comment is a response" {
+  expect respondents("1,Ann,\n,,\n2,Bo,b\n") == [0, 1]
+}
+
+test "a file that can't be trusted is refused" {
+  expect from_csv("id,name,text\n1,Ann,a\n") fails Problem.missing_column("respondent")
+  expect respondents("1,Ann,a\n,Bo,b\n") fails Problem.missing_id(3)
+  expect respondents("1,Ann,a\n1,Bo,b\n") fails Problem.repeated_id("1", 3)
+  expect respondents("") fails Problem.no_responses
+  expect respondents("1,Ann,yes, please\n") fails csv.ParseError { line: 2, .. }
+}
