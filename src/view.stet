@@ -1,20 +1,11 @@
-// What the screen shows, and what each key does.
+// What the screen shows, and the keys that work on every screen.
 import extra/term_ui as ui
 import ./app { App }
+import ./reader_view
 
 // This runs again after every key or timer, so change the state only inside a handler.
 pub fn show(edit app: App) {
-  responses = app.responses
-  ui.row(height: :fill, () => {
-    ui.panel("Responses", width: :fixed(30), () => {
-      app.reading = ui.list("responses", responses.value.size, app.reading, at => {
-        ui.label("{responses.value[at].id} {responses.value[at].sender()}")
-      })
-    })
-
-    ui.panel("Text", width: :fill, () => ui.text(responses.value[app.reading].text))
-  })
-
+  reader_view.show(edit app)
   if ui.is_pressed(:char('q'), help: "quit") { ui.quit() }
   ui.key_help()
 }

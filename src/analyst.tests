@@ -1,0 +1,39 @@
+// Helpers for tests that type at the interface, with no terminal.
+import extra/term_ui as ui
+import extra/tui { Frame }
+import ./app { App }
+import ./responses
+import ./view
+
+pub const up = "\x1b[A"
+pub const down = "\x1b[B"
+pub const right = "\x1b[C"
+pub const left = "\x1b[D"
+pub const escape = "\x1b"
+
+pub type Analyst { pub app: App, pub session: ui.Session, pub frame: Frame }
+
+pub fn Analyst.new(csv: Str) -> Analyst {
+  var analyst = Analyst {
+    app: App.new(responses.from_csv(csv)),
+    session: ui.Session.new((80, 24)),
+    frame: Frame.new((80, 24)),
+  }
+
+  analyst.press("")
+  analyst
+}
+
+pub fn Analyst.press(edit self, keys: Str) {
+  @session.send_keys(keys, uses_alt: false)
+  @frame = @session.render((edit provider) => with ui.View = edit provider { view.show(edit @app) })
+}
+
+// Runs of spaces on the screen count as one, so that a test can name a row of a table.
+pub fn Analyst.sees(self, text: Str) -> Bool {
+  @frame.text().words().list().join(" ").contains(text)
+}
+
+pub fn Analyst.selected_text(self) -> Text {
+  if @app.selection.span() is some(span) { span.text_in(@app.response().text) } else { "" }
+}
