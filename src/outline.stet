@@ -1,0 +1,137 @@
+// The analyst's themes, and the excerpts that she has filed under them.
+//
+// The themes are kept in reading order, each with its depth, and are known by their positions. A
+// *branch* is a theme and the deeper ones that follow it. So no theme can lie beneath itself, and
+// no excerpt can name a theme that's gone.
+import ./prose { Span }
+
+pub table Stance | label: Str {
+  support        | "supports"
+  oppose         | "opposes"
+  neutral        | "neutral"
+}
+
+// A place in the response at that position. It holds no text, so it can't differ from the original.
+pub data Passage { response: Size, span: Span }
+
+pub data Excerpt { passage: Passage, stance: Stance, is_quoted: Bool = false }
+
+pub data Theme { title: Text, depth: Size, excerpts: List<Excerpt> = [] }
+
+pub type Outline { pub readonly themes: List<Theme> = [] }
+  claim is_nested(@themes)
+
+// Every theme below the top level has a parent.
+spec fn is_nested(themes: [Theme]) -> Bool {
+  (themes.size == 0 or themes[0].depth == 0)
+    and every at in 1..themes.size { themes[at].depth <= themes[at - 1].depth + 1 }
+}
+
+spec fn times_filed(themes: [Theme], excerpt: Excerpt) -> Int {
+  themes.sum(theme => theme.excerpts.count_of(excerpt))
+}
+
+// No excerpt was lost, added or changed.
+spec fn has_same_excerpts(after: [Theme], before: [Theme]) -> Bool {
+  every excerpt: Excerpt { times_filed(after, excerpt) == times_filed(before, excerpt) }
+}
+
+pub table Refusal | message: Str {
+  inside_itself   | "A theme can't go inside itself."
+  not_empty       | "Only an empty theme can be deleted. Merge this one into another instead."
+}
+
+pub fn Outline.new() -> Outline { Outline {} }
+
+// Returns the position just past the branch that starts at `at`.
+fn branch_end(themes: [Theme], at: Size) -> Size {
+  require at < themes.size
+
+  claim at < result <= themes.size
+  claim every below in (at + 1)..result { themes[below].depth > themes[at].depth }
+  claim result == themes.size or themes[result].depth <= themes[at].depth
+
+  var end = at + 1
+  while end < themes.size and themes[end].depth > themes[at].depth { end += 1 }
+  end
+}
+
+// Returns the position and the depth for a last child of `parent`, or for a last top-level theme.
+fn last_place_under(themes: [Theme], parent: Size?) -> (Size, Size) {
+  at = parent else return (themes.size, 0)
+  (branch_end(themes, at), themes[at].depth + 1)
+}
+
+pub fn Outline.branch(self, at: Size) -> [Theme] { @themes[at..branch_end(@themes, at)] }
+
+pub fn Outline.parent(self, at: Size) -> Size? {
+  @themes[..at].find_last_where(theme => theme.depth < @themes[at].depth)
+}
+
+// Returns the new theme's position.
+pub fn Outline.add(edit self, title: Str, parent: Size?) -> Size {
+  claim has_same_excerpts(@themes, old @themes)
+
+  (at, depth) = last_place_under(@themes, parent)
+  @themes.insert(at, Theme { title, depth })
+  at
+}
+
+pub fn Outline.rename(edit self, at: Size, title: Str) {
+  claim has_same_excerpts(@themes, old @themes)
+
+  @themes[at].title = title
+}
+
+pub fn Outline.delete(edit self, at: Size) {
+  claim has_same_excerpts(@themes, old @themes)
+
+  if branch_end(@themes, at) > at + 1 or not @themes[at].excerpts.is_empty() {
+    fail Refusal.not_empty
+  }
+
+  _ = @themes.remove(at)
+}
+
+// Moves a branch under `parent`, or to the top level, and returns its new position.
+pub fn Outline.nest(edit self, at: Size, parent: Size?) -> Size {
+  claim has_same_excerpts(@themes, old @themes)
+
+  end = branch_end(@themes, at)
+  if parent is some(target) and at <= target < end { fail Refusal.inside_itself }
+
+  others = @themes[..at] + @themes[end..]
+  parent_among_others = parent.map(target => if target < at { target } else { target - (end - at) })
+  (place, depth) = last_place_under(others, parent_among_others)
+  @themes = others[..place] + at_depth(@themes[at..end], depth) + others[place..]
+  place
+}
+
+// Returns a branch with its first theme at that depth.
+fn at_depth(branch: [Theme], depth: Size) -> List<Theme> {
+  branch.map(theme => Theme { ..theme, depth: theme.depth - branch[0].depth + depth })
+}
+
+// Swaps a branch with the sibling after it, if there is one, and returns its new position.
+pub fn Outline.move_down(edit self, at: Size) -> Size {
+  claim has_same_excerpts(@themes, old @themes)
+
+  next = branch_end(@themes, at)
+  if next == @themes.size or @themes[next].depth != @themes[at].depth { return at }
+
+  end = branch_end(@themes, next)
+  @themes = @themes[..at] + @themes[next..end] + @themes[at..next] + @themes[end..]
+  at + end - next
+}
+
+// Swaps a branch with the sibling before it, if there is one, and returns its new position.
+pub fn Outline.move_up(edit self, at: Size) -> Size {
+  claim has_same_excerpts(@themes, old @themes)
+
+  depth = @themes[at].depth
+  previous = @themes[..at].find_last_where(theme => theme.depth <= depth) else return at
+  if @themes[previous].depth != depth { return at }
+
+  _ = @move_down(previous)
+  previous
+}
