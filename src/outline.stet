@@ -90,7 +90,7 @@ pub fn Outline.delete(edit self, at: Size) {
     fail Refusal.not_empty
   }
 
-  _ = @themes.remove(at)
+  @dissolve(at)
 }
 
 // Moves a branch under `parent`, or to the top level, and returns its new position.
@@ -134,4 +134,92 @@ pub fn Outline.move_up(edit self, at: Size) -> Size {
 
   _ = @move_down(previous)
   previous
+}
+
+// Moves a theme's excerpts and subthemes to `target`, and removes it. Returns the target's new
+// position.
+pub fn Outline.merge(edit self, at: Size, target: Size) -> Size {
+  claim has_same_excerpts(@themes, old @themes)
+  claim if succeeds { @themes.size == old @themes.size - 1 }
+
+  size = branch_end(@themes, at) - at
+  child = @nest(at, target)
+  parent = if target < at { target } else { target - size }
+  excerpts = replace(edit @themes[child].excerpts, [])
+  @themes[parent].excerpts += excerpts
+  @dissolve(child)
+  parent
+}
+
+// Removes a theme that has no excerpts, and moves its subthemes up a level.
+fn Outline.dissolve(edit self, at: Size) {
+  require at < @themes.size and @themes[at].excerpts.is_empty()
+
+  claim has_same_excerpts(@themes, old @themes)
+  claim @themes.size == old @themes.size - 1
+
+  end = branch_end(@themes, at)
+  subthemes = @themes[(at + 1)..end].map(theme => Theme { ..theme, depth: theme.depth - 1 })
+  @themes = @themes[..at] + subthemes + @themes[end..]
+}
+
+// Moves the excerpts at the `chosen` positions of a theme to a new theme beside it, and returns
+// that theme's position.
+pub fn Outline.split(edit self, at: Size, chosen: Set<Size>, title: Str) -> Size {
+  claim has_same_excerpts(@themes, old @themes)
+
+  sibling = branch_end(@themes, at)
+  @themes.insert(sibling, Theme { title, depth: @themes[at].depth })
+  @move_excerpts(at, chosen, sibling)
+  sibling
+}
+
+// Moves the excerpts at the `chosen` positions of a theme to `target`.
+pub fn Outline.move_excerpts(edit self, at: Size, chosen: Set<Size>, target: Size) {
+  claim has_same_excerpts(@themes, old @themes)
+
+  (staying, leaving) = divided(@themes[at].excerpts, chosen)
+  @themes[at].excerpts = staying
+  @themes[target].excerpts += leaving
+}
+
+// Returns the excerpts that weren't chosen, and those that were.
+fn divided(excerpts: [Excerpt], chosen: Set<Size>) -> (List<Excerpt>, List<Excerpt>) {
+  claim every excerpt: Excerpt {
+    result.0.count_of(excerpt) + result.1.count_of(excerpt) == excerpts.count_of(excerpt)
+  }
+
+  var staying = List<Excerpt>(), leaving = List<Excerpt>()
+  for index, excerpt in excerpts {
+    if chosen.has(index) { leaving.push(excerpt) } else { staying.push(excerpt) }
+  }
+
+  (staying, leaving)
+}
+
+// Filing a passage again under the same theme replaces its stance.
+pub fn Outline.file(edit self, at: Size, passage: Passage, stance: Stance) {
+  claim @themes[at].excerpts.any(excerpt => excerpt.passage == passage and excerpt.stance == stance)
+
+  match @themes[at].excerpts.find_where(excerpt => excerpt.passage == passage) {
+    some(index) => @themes[at].excerpts[index].stance = stance
+    none => @themes[at].excerpts.push(Excerpt { passage, stance })
+  }
+}
+
+pub fn Outline.unfile(edit self, at: Size, chosen: Set<Size>) {
+  @themes[at].excerpts = divided(@themes[at].excerpts, chosen).0
+}
+
+pub fn Outline.set_stance(edit self, at: Size, index: Size, stance: Stance) {
+  @themes[at].excerpts[index].stance = stance
+}
+
+pub fn Outline.set_quoted(edit self, at: Size, index: Size, is_quoted: Bool) {
+  @themes[at].excerpts[index].is_quoted = is_quoted
+}
+
+// Returns the excerpts of a theme and of all the themes beneath it.
+pub fn Outline.excerpts_beneath(self, at: Size) -> List<Excerpt> {
+  @branch(at).flat_map(theme => copy theme.excerpts)
 }
