@@ -51,3 +51,25 @@ fn without_line_wraps(text: Str) -> Text {
 
   flowed
 }
+
+// Returns the words in the form in which they're compared, so that case, spacing, punctuation and
+// the kind of apostrophe don't tell two letters apart.
+pub fn plain_words(text: Str) -> List<Text> {
+  breaks.words(text).map(word => {
+    if word.text.is_ascii() {
+      word.text.lower_ascii()
+    } else {
+      unicode.name_key(word.text).replace("’", "'")
+    }
+  })
+}
+
+pub const phrase_words = 4
+
+// Returns the phrase that starts at each word, for as long as there are enough words left.
+pub fn phrases(plain: [Text]) -> List<Text> {
+  List.filled_by(
+    max(plain.size - phrase_words + 1, 0),
+    at => plain[at..(at + phrase_words)].join(" "),
+  )
+}

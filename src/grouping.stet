@@ -1,0 +1,103 @@
+// Groups nearly identical letters by the phrases that they share.
+//
+// A few letters that are mostly the same settle a group's *wording*, and every letter that has most
+// of that wording then joins, however much its writer added. Letters are compared with the wording
+// and not with each other, so a chain of slightly different ones can't join two campaigns.
+import ./prose
+import ./responses { Response }
+
+// People write the same short answer, such as "I am against this proposal", without copying it.
+// This many phrases take 13 words.
+const min_wording_phrases = 10
+
+// One changed word spoils four phrases, so this allows about one word in ten to differ.
+fn is_most_of(part: Size, whole: Size) -> Bool { part * 100 >= whole * 60 }
+
+// A phrase is known by its position in `holders`.
+type Index {
+  // The different phrases of each response.
+  phrases: List<List<Size>> = [],
+  // The responses that have each phrase.
+  holders: List<List<Size>> = [],
+}
+
+fn Index.new(responses: [Response]) -> Index {
+  var index = Index {}, numbers = Map<Text, Size>()
+  for at, response in responses {
+    var own = List<Size>()
+    for phrase in prose.phrases(prose.plain_words(response.text)) {
+      number = numbers.get_or_insert(phrase, index.holders.size)
+      if number == index.holders.size { index.holders.push([]) }
+      if index.holders[number].last() != some(at) {
+        index.holders[number].push(at)
+        own.push(number)
+      }
+    }
+
+    index.phrases.push(own)
+  }
+
+  index
+}
+
+// Returns the responses that are still free and have most of these phrases, with how many each has.
+fn Index.holders_of_most(self, phrases: [Size], is_free: [Bool]) -> List<(Size, Size)> {
+  var shared = List.filled(@phrases.size, 0)
+  for phrase in phrases {
+    for holder in @holders[phrase] { shared[holder] += 1 }
+  }
+
+  var found = List<(Size, Size)>()
+  for at, count in shared {
+    if is_free[at] and is_most_of(count, phrases.size) { found.push((at, count)) }
+  }
+
+  found
+}
+
+// Returns the phrases that more than half of the letters that are nearly identical to `seed` have.
+fn Index.wording_around(self, seed: Size, is_free: [Bool]) -> List<Size> {
+  alike = @holders_of_most(@phrases[seed], is_free)
+    .filter(((at, shared)) => is_most_of(shared, @phrases[at].size))
+  if alike.size < 2 { return [] }
+
+  var counts = Map<Size, Int>()
+  for (at, _) in alike {
+    for phrase in @phrases[at] { counts.increment(phrase) }
+  }
+
+  counts.filter_map((phrase, count) => if count * 2 > alike.size { phrase } else { none })
+}
+
+// Returns the responses that could start a group. Those whose phrases are the most widely shared
+// come first, so that a whole letter is tried before a copy of a part of it.
+fn Index.seeds(self) -> List<Size> {
+  List
+    .filled_by(@phrases.size, at => Size(at))
+    .filter(at => {
+      shared = @phrases[at].count(phrase => @holders[phrase].size > 1)
+      shared >= min_wording_phrases and is_most_of(shared, @phrases[at].size)
+    })
+    .sorted_by(at => -@phrases[at].sum(phrase => @holders[phrase].size - 1))
+}
+
+// Returns the positions of each group's responses, in order, with the largest group first. No
+// response is in two groups, and each group has at least two respondents.
+pub fn groups(responses: [Response]) -> List<List<Size>> {
+  index = Index.new(responses)
+  var found = List<List<Size>>(), is_free = List.filled(responses.size, true)
+  for seed in index.seeds() {
+    if not is_free[seed] { continue }
+
+    wording = index.wording_around(seed, is_free)
+    if wording.size < min_wording_phrases { continue }
+
+    members = index.holders_of_most(wording, is_free).map(((at, _)) => at)
+    if Set.of(members.map(at => responses[at].respondent)).size < 2 { continue }
+
+    for at in members { is_free[at] = false }
+    found.push(members)
+  }
+
+  found.sorted_by(members => (-members.size, members[0]))
+}

@@ -1,0 +1,71 @@
+import ./letters { campaign, demand, objection, reason, remark, rival_campaign, sent }
+
+// Returns words that are found nowhere else.
+fn prose_of(topic: Str, from: Int, to: Int) -> Text {
+  List.filled_by(to - from, at => "{topic}{from + at}").join(" ")
+}
+
+test "each campaign is a group, and the largest comes first" {
+  texts = [rival_campaign, campaign, remark, campaign, rival_campaign, campaign]
+  expect groups(sent(texts)) == [[1, 3, 5], [0, 4]]
+}
+
+test "case, punctuation, wrapping and a changed word don't hide a copy" {
+  texts: List<Str> = [
+    campaign,
+    campaign.upper_ascii().replace(".", "!"),
+    campaign.replace(" the ", "\r\nthe  "),
+    campaign.replace("homework", "reading"),
+  ]
+  expect groups(sent(texts)) == [[0, 1, 2, 3]]
+}
+
+test "a copy is found however much its writer added" {
+  expect groups(sent(["{prose_of("a", 0, 300)}. {campaign}", campaign, campaign])) == [[0, 1, 2]]
+}
+
+test "a campaign is found when every writer added something" {
+  expect groups(sent(["{campaign} {prose_of("a", 0, 12)}", "{prose_of("b", 0, 12)} {campaign}"]))
+    == [[0, 1]]
+}
+
+test "letters that only share a quotation aren't grouped" {
+  quoted = "{objection} {reason}"
+  expect groups(sent(["{quoted} {prose_of("a", 0, 40)}", "{quoted} {prose_of("b", 0, 40)}"]))
+    .is_empty()
+  expect groups(sent([campaign, campaign, "{demand} {remark}"])) == [[0, 1]]
+}
+
+test "the same short answer isn't a form letter" {
+  expect groups(sent([prose_of("a", 0, 12), prose_of("a", 0, 12), "", ""])).is_empty()
+  expect groups(sent([prose_of("a", 0, 13), prose_of("a", 0, 13)])) == [[0, 1]]
+}
+
+test "one person who sends a letter twice isn't a campaign" {
+  expect groups(responses.from_csv("id,respondent,text\n1,Ann,{campaign}\n2,ann,{campaign}"))
+    .is_empty()
+}
+
+test "a chain of similar letters doesn't join its two ends" {
+  texts = List.filled_by(11, step => prose_of("a", step * 10, step * 10 + 100))
+  expect not groups(sent(texts.map(text => text[..])))
+    .any(members => members.has(0) and members.has(10))
+}
+
+data Letter { campaign: Campaign?, added_words: u8 }
+type Campaign = first | second | third
+
+test "the groups are the campaigns that were planted" (extra: List<Letter>) {
+  planted =
+    Campaign.all.flat_map(kind => List.filled(2, Letter { campaign: kind, added_words: 0 })) + extra
+  texts = List.filled_by(planted.size, at => {
+    form = if planted[at].campaign is some(kind) { prose_of(kind.name, 0, 30) } else { "" }
+    "{form} {prose_of("own{at}x", 0, planted[at].added_words / 4)}"
+  })
+
+  expected = Campaign.all.map(kind => {
+    List.filled_by(planted.size, at => Size(at)).filter(at => planted[at].campaign == some(kind))
+  })
+
+  expect groups(sent(texts.map(text => text[..]))).sorted_by(members => members[0]) == expected
+}

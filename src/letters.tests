@@ -1,0 +1,18 @@
+// Letters for the tests to send.
+import ./responses { Response }
+
+pub const objection = "I oppose the closure of our branch library on Mill Road."
+pub const reason = "Children do their homework there every single afternoon."
+pub const demand = "Please withdraw the proposal and consult the town again."
+pub const campaign = "{objection} {reason} {demand}"
+
+pub const rival_campaign = "As a taxpayer I welcome the plan to merge the branches. One modern building will cost far less to heat."
+
+pub const remark = "My late father learned to read in that very room."
+
+// Each text comes from a different respondent.
+pub fn sent(texts: [Str]) -> List<Response> {
+  List.filled_by(texts.size, at => {
+    Response { id: "r{at}", name: "Writer Number{at}", respondent: at, text: texts[at] }
+  })
+}
