@@ -1,4 +1,6 @@
 // Letters for the tests to send.
+import ./outline { Passage }
+import ./prose { Span }
 import ./responses { Response }
 
 pub const objection = "I oppose the closure of our branch library on Mill Road."
@@ -15,4 +17,10 @@ pub fn sent(texts: [Str]) -> List<Response> {
   List.filled_by(texts.size, at => {
     Response { id: "r{at}", name: "Writer Number{at}", respondent: at, text: texts[at] }
   })
+}
+
+// Returns the first place where a response has these words.
+pub fn passage_of(received: [Response], response: Size, words: Str) -> Passage {
+  start = received[response].text.find_bytes(words) else panic("it doesn't say {words}")
+  Passage { response, span: Span { start, end: start + words.size } }
 }

@@ -1,0 +1,176 @@
+// Labels the form letters, and tells their wording from what each writer added or changed.
+import ./grouping
+import ./outline { Passage }
+import ./prose { Span }
+import ./responses { Respondent, Response }
+
+// A shorter run of new words in a copied sentence is a rewording, and not a remark.
+const min_remark_words = 5
+
+pub data FormLetter {
+  label: Text,
+  // The positions of the responses that are copies of it, in order.
+  copies: List<Size>,
+  respondent_count: Size,
+}
+
+pub data Sentence {
+  span: Span,
+  // What's compared with other copies.
+  words: Text,
+  // A sentence is added unless more than half of the letter's senders have it word for word.
+  is_added: Bool,
+}
+
+pub data LetterCopy {
+  letter: Size,
+  sentences: List<Sentence>,
+  // The parts of the added sentences that the writer didn't get from the form or another sender.
+  own_words: List<Span>,
+}
+
+pub type FormLetters {
+  pub readonly letters: List<FormLetter> = [],
+  // This has an entry for each response that's a copy.
+  pub readonly copies: Map<Size, LetterCopy> = Map(),
+}
+
+pub fn FormLetters.find(responses: [Response]) -> FormLetters {
+  var found = FormLetters {}
+  for letter, copies in grouping.groups(responses) {
+    usage = Usage.new(responses, copies)
+    found.letters.push(FormLetter {
+      label: label(letter),
+      copies,
+      respondent_count: usage.senders.size,
+    })
+
+    for at in copies { found.copies[at] = usage.compare(responses[at], letter) }
+  }
+
+  found
+}
+
+// Counts as a spreadsheet's columns do: A to Z, and then AA.
+fn label(position: Size) -> Text {
+  last = Char(u8(Int('A') + position % 26))
+  if position < 26 { "{last}" } else { "{label(position / 26 - 1)}{last}" }
+}
+
+// Who used each sentence and each phrase, among the senders of one form letter.
+type Usage {
+  senders: Set<Respondent> = Set(),
+  sentences: Map<Text, Set<Respondent>> = Map(),
+  phrases: Map<Text, Set<Respondent>> = Map(),
+}
+
+fn Usage.new(responses: [Response], copies: [Size]) -> Usage {
+  var usage = Usage {}
+  for at in copies {
+    response = responses[at]
+    usage.senders.add(response.respondent)
+    for span in prose.sentences(response.text) {
+      sentence = span.text_in(response.text)
+      usage.sentences.get_or_insert(comparable(sentence, response.name), Set())
+        .add(response.respondent)
+      for phrase in prose.phrases(prose.plain_words(sentence)) {
+        usage.phrases.get_or_insert(phrase, Set()).add(response.respondent)
+      }
+    }
+  }
+
+  usage
+}
+
+// Leaves out the sender's full name, since signing a form letter doesn't add anything to it.
+fn comparable(sentence: Str, name: Str) -> Text {
+  words = prose.plain_words(sentence)
+  if words.is_empty() { return sentence }
+
+  name_words = prose.plain_words(name)
+  if name_words.size < 2 { return words.join(" ") }
+
+  " {words.join(" ")} ".replace(" {name_words.join(" ")} ", " ").trim()
+}
+
+fn Usage.is_majority(self, users: Set<Respondent>) -> Bool { users.size * 2 > @senders.size }
+
+fn Usage.compare(self, response: Response, letter: Size) -> LetterCopy {
+  var compared = LetterCopy { letter, sentences: [], own_words: [] }
+  for span in prose.sentences(response.text) {
+    words = comparable(span.text_in(response.text), response.name)
+    users = @sentences[words]
+    is_added = not words.is_empty() and not @is_majority(users)
+    if is_added and users.size == 1 { compared.own_words += @own_words(response.text, span) }
+    compared.sentences.push(Sentence { span, words, is_added })
+  }
+
+  compared
+}
+
+// Returns the whole sentence if it has none of the form's phrases, or else its long runs of words
+// that lie outside them.
+fn Usage.own_words(self, text: Str, sentence: Span) -> List<Span> {
+  words = prose.words(sentence.text_in(text))
+  var is_copied = List.filled(words.size, false)
+  for first, phrase in prose.phrases(prose.plain_words(sentence.text_in(text))) {
+    if not @is_majority(@phrases[phrase]) { continue }
+    for at in first..(first + prose.phrase_words) { is_copied[at] = true }
+  }
+
+  if not is_copied.has(true) { return [sentence] }
+
+  var runs = List<Span>(), first = 0
+  for run in is_copied.chunks_by(flag => flag) {
+    if not run[0] and run.size >= min_remark_words {
+      runs.push(Span {
+        start: sentence.start + words[first].start,
+        end: sentence.start + words[first + run.size - 1].end,
+      })
+    }
+
+    first += run.size
+  }
+
+  runs
+}
+
+// Returns the form letter that a passage was copied from, or none if its writer had a hand in it.
+pub fn FormLetters.source_of(self, passage: Passage) -> Size? {
+  sent = try @copies.get(passage.response)
+  if sent.own_words.any(span => span.overlaps(passage.span)) { none } else { sent.letter }
+}
+
+// Returns the responses that a passage counts for: its own, and each copy that has the same words.
+pub fn FormLetters.responses_with(self, passage: Passage) -> List<Size> {
+  letter = @source_of(passage) else return [passage.response]
+  @letters[letter].copies.filter(at => at == passage.response or @repeats(at, passage))
+}
+
+// Whole sentences are compared, so that a copy that says "I do not oppose this" isn't counted for
+// the excerpt "oppose this".
+fn FormLetters.repeats(self, response: Size, passage: Passage) -> Bool {
+  original = @copies.get(passage.response) else return false
+  other = @copies.get(response) else return false
+  other.letter == original.letter
+    and original.sentences.any(sentence => sentence.span.overlaps(passage.span))
+    and original.sentences.all(sentence => {
+      not sentence.span.overlaps(passage.span)
+        or other.sentences.any(twin => twin.words == sentence.words)
+    })
+}
+
+// Returns where a response has the passage, which is nowhere if the passage doesn't count for it.
+pub fn FormLetters.places_in(self, response: Size, passage: Passage) -> List<Span> {
+  if response == passage.response { return [passage.span] }
+  if @source_of(passage) is none or not @repeats(response, passage) { return [] }
+
+  filed = @copies[passage.response].sentences
+  @copies[response].sentences
+    .filter(
+      sentence => filed.any(
+        twin => twin.span.overlaps(passage.span) and twin.words == sentence.words
+      )
+    )
+    .map(sentence => sentence.span)
+}

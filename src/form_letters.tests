@@ -1,0 +1,68 @@
+import ./letters { campaign, demand, objection, passage_of, reason, remark, rival_campaign, sent }
+
+// Returns the added sentences and the own words of a text that's sent after three plain copies.
+fn additions(text: Str) -> (List<Text>, List<Text>) {
+  compared = FormLetters.find(sent([campaign, campaign, campaign, text])).copies[3]
+  added = compared.sentences.filter(sentence => sentence.is_added)
+  (
+    added.map(sentence => "{sentence.span.text_in(text)}"),
+    compared.own_words.map(span => "{span.text_in(text)}"),
+  )
+}
+
+test "form letters are labeled, and their senders are counted once each" {
+  var received = sent([rival_campaign, rival_campaign, campaign, campaign, campaign, remark])
+  received[4].respondent = 2
+  expect FormLetters.find(received).letters == [
+    FormLetter { label: "A", copies: [2, 3, 4], respondent_count: 2 },
+    FormLetter { label: "B", copies: [0, 1], respondent_count: 2 },
+  ]
+  expect [0, 25, 26, 701, 702].map(at => label(at)) == ["A", "Z", "AA", "ZZ", "AAA"]
+}
+
+test "an added remark is the writer's own, wherever it is and however short" {
+  added = each(remark, "I disagree.", "👎")
+  expect additions("{campaign} {added}") == ([added], [added])
+  expect additions("{objection}\n\n{added}\n\n{reason} {demand}") == ([added], [added])
+}
+
+test "a signature isn't a remark" { expect additions("{campaign}\nWriter Number3") == ([], []) }
+
+test "a reworded sentence is there to be filed, but isn't the writer's own" {
+  reworded = reason.replace("every single", "each")
+  expect additions("{objection} {reworded} {demand}") == ([reworded], [])
+}
+
+test "a remark that continues a copied sentence is the writer's own" {
+  longer = demand.replace(".", ", as you promised us last May.")
+  expect additions("{objection} {reason} {longer}") == ([longer], ["as you promised us last May"])
+}
+
+test "a remark that several senders share is a copy too" {
+  longer = "{campaign} {remark}"
+  received = sent([campaign, campaign, campaign, longer, longer])
+  forms = FormLetters.find(received)
+  passage = passage_of(received, 3, remark)
+  expect forms.source_of(passage) == 0 and forms.responses_with(passage) == [3, 4]
+}
+
+test "a passage counts only for the copies that have its sentences" {
+  turned = campaign.replace("I oppose", "I do not oppose")
+  received = sent([campaign, campaign.upper_ascii(), turned, "{remark} {campaign}", objection])
+  forms = FormLetters.find(received)
+  expect forms.responses_with(passage_of(received, 0, "oppose the closure")) == [0, 1, 3]
+  expect forms.responses_with(passage_of(received, 2, "oppose the closure")) == [2]
+  expect forms.responses_with(passage_of(received, 0, reason)) == [0, 1, 2, 3]
+  expect forms.responses_with(passage_of(received, 0, campaign)) == [0, 1, 3]
+  expect forms.responses_with(passage_of(received, 3, "{remark} {objection}")) == [3]
+  expect forms.responses_with(passage_of(received, 4, objection)) == [4]
+
+  expect forms.places_in(3, passage_of(received, 0, "homework"))
+    == [passage_of(received, 3, reason).span]
+  expect forms.places_in(2, passage_of(received, 0, objection)).is_empty()
+}
+
+test "any text can be added to a copy" (before: Text, after: Text) {
+  received = sent([campaign, campaign, "{before}\n\n{campaign}\n\n{after}"])
+  expect FormLetters.find(received).responses_with(passage_of(received, 0, reason)) == [0, 1, 2]
+}
