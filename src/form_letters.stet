@@ -135,6 +135,12 @@ fn Usage.own_words(self, text: Str, sentence: Span) -> List<Span> {
   runs
 }
 
+// Returns what a writer added to a form letter or changed in it. It's empty for other responses.
+pub fn FormLetters.added_sentences(self, response: Size) -> List<Span> {
+  sent = @copies.get(response) else return []
+  sent.sentences.filter_map(sentence => if sentence.is_added { sentence.span } else { none })
+}
+
 // Returns the form letter that a passage was copied from, or none if its writer had a hand in it.
 pub fn FormLetters.source_of(self, passage: Passage) -> Size? {
   sent = try @copies.get(passage.response)

@@ -218,8 +218,3 @@ pub fn Outline.set_stance(edit self, at: Size, index: Size, stance: Stance) {
 pub fn Outline.set_quoted(edit self, at: Size, index: Size, is_quoted: Bool) {
   @themes[at].excerpts[index].is_quoted = is_quoted
 }
-
-// Returns the excerpts of a theme and of all the themes beneath it.
-pub fn Outline.excerpts_beneath(self, at: Size) -> List<Excerpt> {
-  @branch(at).flat_map(theme => copy theme.excerpts)
-}

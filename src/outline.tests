@@ -184,7 +184,8 @@ test "the outline agrees with a model that stores parents" (steps: List<Step>) {
     for at, theme in outline.themes {
       expect outline.parent(at).map(parent => outline.themes[parent].title)
         == model.parents[theme.title]
-      expect outline.excerpts_beneath(at).map(excerpt => excerpt.passage.response).sorted()
+      beneath = outline.branch(at).flat_map(below => copy below.excerpts)
+      expect beneath.map(excerpt => excerpt.passage.response).sorted()
         == range_of(model.homes.size)
           .filter(filed => model.is_within(model.homes[filed], theme.title))
     }
