@@ -3,6 +3,7 @@ import extra/term_ui as ui
 import extra/tui { Frame }
 import ./app { App }
 import ./responses
+import ./study { Study }
 import ./view
 
 pub const up = "\x1b[A"
@@ -15,7 +16,7 @@ pub type Analyst { pub app: App, pub session: ui.Session, pub frame: Frame }
 
 pub fn Analyst.new(csv: Str) -> Analyst {
   var analyst = Analyst {
-    app: App.new(responses.from_csv(csv)),
+    app: App.new(Study.new(responses.from_csv(csv))),
     session: ui.Session.new((80, 24)),
     frame: Frame.new((80, 24)),
   }
@@ -36,4 +37,16 @@ pub fn Analyst.sees(self, text: Str) -> Bool {
 
 pub fn Analyst.selected_text(self) -> Text {
   if @app.selection.span() is some(span) { span.text_in(@app.response().text) } else { "" }
+}
+
+// Writes the outline as in "Cost: supports Close it. | -Heating:".
+pub fn Analyst.filed(self) -> Text {
+  @app.study.outline.themes
+    .map(theme => {
+      excerpts = theme.excerpts.map(
+        excerpt => " {excerpt.stance.label} {@app.study.quotation(excerpt.passage)}"
+      )
+      "{"-".repeat(theme.depth)}{theme.title}:{excerpts.join("")}"
+    })
+    .join(" | ")
 }

@@ -1,26 +1,111 @@
 // The state of the interface, and what the analyst can do to it. It uses no ports.
+import text_search
+import unicode
+import ./outline { Outline, Passage, Stance }
 import ./responses { Response }
 import ./selection { Selection }
+import ./study { Study }
 
-// The state is copied for every key, so whatever is large is Frozen.
+// Each step keeps a copy of the outline.
+const undo_steps = 200
+
+// Why the analyst is choosing a theme.
+pub type Purpose = file(Passage, Stance)
+
+pub type Dialog = choose_theme(Purpose)
+
+pub type Choice = theme(Size) | new_theme(Text)
+
 pub data App {
-  responses: Frozen<List<Response>>,
+  study: Study,
+  earlier: List<Study> = [],
   // The position of the response that's being read.
   reading: Size = 0,
   selection: Selection,
+  // The position of the selected theme, or 0 if there are no themes.
+  theme: Size = 0,
+  dialog: Dialog? = none,
+  // What's in the dialog's input, and the selected row of its list.
+  typed: Text = "",
+  chosen: Size = 0,
+  // This is shown until the next key.
+  notice: Text = "",
 }
 
-pub fn App.new(take responses: List<Response>) -> App {
-  require not responses.is_empty()
-
-  selection = Selection.new(responses[0].text)
-  App { responses: Frozen.of(responses), selection }
+pub fn App.new(take start: Study) -> App {
+  selection = Selection.new(start.response(0).text)
+  App { study: start, selection }
 }
 
-pub fn App.response(self) -> read Response { @responses.value[@reading] }
+pub fn App.response(self) -> read Response { @study.response(@reading) }
 
 // Shows a response, and selects its sentence at the byte `offset`.
 pub fn App.open(edit self, response: Size, offset: Size = 0) {
   @reading = response
   @selection = Selection.new(@response().text, :sentence, offset)
+}
+
+// Every change to the outline is made to a draft, and then committed.
+fn App.draft(self) -> Outline { @study.outline.value }
+
+fn App.commit(edit self, take draft: Outline) {
+  if draft == @study.outline.value { return }
+
+  if @earlier.size == undo_steps { _ = @earlier.remove(0) }
+  @earlier.push(@study)
+  @study = @study.with_outline(draft)
+}
+
+pub fn App.undo(edit self) {
+  @study = @earlier.pop() else return @notice.add("There's nothing to undo.")
+  if @theme >= @study.outline.themes.size { @theme = 0 }
+  @notice = "Undone."
+}
+
+pub fn App.start_filing(edit self, stance: Stance) {
+  span = @selection.span() else return @notice.add("There's nothing here to file.")
+  @open_dialog(:choose_theme(:file(Passage { response: @reading, span }, stance)))
+}
+
+fn App.open_dialog(edit self, dialog: Dialog) {
+  @dialog = dialog
+  @typed.clear()
+  @chosen = @theme
+}
+
+// Returns the themes that match what's typed, with an exact match first, or else an offer to make
+// that theme last.
+pub fn App.choices(self) -> List<Choice> {
+  title = unicode.trim(@typed)
+  var exact = List<Choice>(), partial = List<Choice>()
+  for at, theme in @study.outline.themes {
+    if unicode.name_key(theme.title) == unicode.name_key(title) {
+      exact.push(:theme(at))
+    } else if title.is_empty() or text_search.contains(@study.outline.value.path(at), title) {
+      partial.push(:theme(at))
+    }
+  }
+
+  if exact.is_empty() and not title.is_empty() { partial.push(:new_theme(title)) }
+  exact + partial
+}
+
+pub fn App.choose(edit self, purpose: Purpose, choice: Choice) {
+  @dialog = none
+  var draft = @draft()
+  target = match choice {
+    :theme(at) => at
+    :new_theme(title) => draft.add(title, none)
+  }
+
+  match purpose {
+    :file(passage, stance) => {
+      draft.file(target, passage, stance)
+      @theme = target
+      @selection.stop_extending()
+      @notice = "Filed under {draft.path(target)}, for {@study.speakers(passage)}."
+    }
+  }
+
+  @commit(draft)
 }

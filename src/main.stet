@@ -8,6 +8,7 @@ import terminal
 import extra/term_ui as ui
 import ./app { App }
 import ./responses
+import ./study { Study }
 import ./view
 
 // Sorts excerpts from the comments on a proposal into themes.
@@ -39,7 +40,7 @@ fn main() -> u8 {
     return io.report(1, "themes: can't read the comments: {e}")
   }
 
-  var app = App.new(received)
+  var app = App.new(Study.new(received))
   ending = run_on_screen(edit app) catch e {
     return io.report(1, "themes: can't use the terminal: {e}")
   }

@@ -68,6 +68,12 @@ pub fn Outline.parent(self, at: Size) -> Size? {
   @themes[..at].find_last_where(theme => theme.depth < @themes[at].depth)
 }
 
+// Returns a theme's title after those of the themes above it.
+pub fn Outline.path(self, at: Size) -> Text {
+  above = @parent(at) else return @themes[at].title
+  "{@path(above)} › {@themes[at].title}"
+}
+
 // Returns the new theme's position.
 pub fn Outline.add(edit self, title: Str, parent: Size?) -> Size {
   claim has_same_excerpts(@themes, old @themes)

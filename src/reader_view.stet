@@ -12,12 +12,15 @@ pub fn show(edit app: App) {
     })
   })
 
+  if ui.is_pressed(:char('s'), help: "supports") { app.start_filing(:support) }
+  if ui.is_pressed(:char('o'), help: "opposes") { app.start_filing(:oppose) }
+  if ui.is_pressed(:char('n'), help: "neutral") { app.start_filing(:neutral) }
   selection_keys(edit app)
 }
 
 fn response_list(edit app: App) {
-  chosen = ui.list("responses", app.responses.value.size, app.reading, at => {
-    response = app.responses.value[at]
+  chosen = ui.list("responses", app.study.responses.value.size, app.reading, at => {
+    response = app.study.response(at)
     ui.label("{response.id} {response.sender()}")
   })
 
@@ -39,7 +42,7 @@ fn selection_keys(edit app: App) {
     :char('w'),
     help: if app.selection.step is :word { "sentences" } else { "words" },
   ) {
-    app.selection.switch_step(app.responses.value[app.reading].text)
+    app.selection.switch_step(app.study.response(app.reading).text)
   }
 }
 

@@ -1,0 +1,42 @@
+// The boxes that open over a screen to ask for something.
+import extra/term_ui as ui
+import extra/tui { Style }
+import ./app { App, Purpose }
+
+pub fn show(edit app: App) {
+  dialog = app.dialog else return
+  match dialog {
+    :choose_theme(purpose) => choose_theme(edit app, purpose)
+  }
+}
+
+fn choose_theme(edit app: App, purpose: Purpose) {
+  title = match purpose {
+    :file(passage, stance) => "File for {app.study.speakers(passage)} ({stance.label})"
+  }
+
+  ui.dialog("choose", title, width: :percent(85), () => {
+    before = copy app.typed
+    is_entered = ui.text_input("filter", edit app.typed, placeholder: "Type a theme's name")
+    if app.typed != before { app.chosen = 0 }
+
+    choices = app.choices()
+    app.chosen = ui.list(
+      "choices",
+      choices.size,
+      app.chosen,
+      takes_focus: false,
+      height: :fixed(10),
+      at => {
+        match choices[at] {
+          :theme(theme) => ui.label(app.study.outline.value.path(theme))
+          :new_theme(name) => ui.label("New theme: {name}", style: Style { color: :green })
+        }
+      },
+    )
+
+    if is_entered and choices.get(app.chosen) is some(choice) { app.choose(purpose, choice) }
+    if ui.is_pressed(:escape) { app.dialog = none }
+    ui.label("↑↓ choose   Enter confirm   Esc cancel", style: ui.theme().muted)
+  })
+}

@@ -1,0 +1,45 @@
+// The responses, the analyst's work on them, and all that follows from those.
+import ./findings { Findings }
+import ./form_letters { FormLetters }
+import ./outline { Outline, Passage }
+import ./responses { Response }
+
+// A Study is copied for every key and every step of undo, so its parts are Frozen.
+pub type Study {
+  pub readonly responses: Frozen<List<Response>>,
+  pub readonly forms: Frozen<FormLetters>,
+  pub readonly outline: Frozen<Outline>,
+  pub readonly findings: Frozen<Findings>,
+}
+
+pub fn Study.new(take received: List<Response>) -> Study {
+  forms = FormLetters.find(received)
+  found = Findings.new(received, forms, Outline.new())
+  Study {
+    responses: Frozen.of(received),
+    forms: Frozen.of(forms),
+    outline: Frozen.of(Outline.new()),
+    findings: Frozen.of(found),
+  }
+}
+
+pub fn Study.with_outline(self, take themes: Outline) -> Study {
+  found = Findings.new(@responses.value, @forms.value, themes)
+  Study { ..self, outline: Frozen.of(themes), findings: Frozen.of(found) }
+}
+
+pub fn Study.response(self, at: Size) -> read Response { @responses.value[at] }
+
+pub fn Study.quotation(self, passage: Passage) -> Str {
+  claim result.bytes
+    == @responses.value[passage.response].text.bytes[passage.span.start..passage.span.end]
+
+  passage.span.text_in(@responses.value[passage.response].text)
+}
+
+// Says whom a passage counts for, as in "form letter A, 412 respondents" or "Ann Lee".
+pub fn Study.speakers(self, passage: Passage) -> Text {
+  letter = @forms.value.source_of(passage) else return @response(passage.response).sender()
+  senders = Set.of(@forms.value.responses_with(passage).map(at => @response(at).respondent))
+  "form letter {@forms.letters[letter].label}, {senders.size.with_noun("respondent", "respondents")}"
+}
