@@ -12,7 +12,7 @@ const undo_steps = 200
 // Why the analyst is choosing a theme.
 pub type Purpose = file(Passage, Stance)
 
-pub type Dialog = choose_theme(Purpose)
+pub type Dialog = choose_theme(Purpose) | search
 
 pub type Choice = theme(Size) | new_theme(Text)
 
@@ -28,6 +28,7 @@ pub data App {
   // What's in the dialog's input, and the selected row of its list.
   typed: Text = "",
   chosen: Size = 0,
+  last_search: Text = "",
   // This is shown until the next key.
   notice: Text = "",
 }
@@ -43,6 +44,40 @@ pub fn App.response(self) -> read Response { @study.response(@reading) }
 pub fn App.open(edit self, response: Size, offset: Size = 0) {
   @reading = response
   @selection = Selection.new(@response().text, :sentence, offset)
+}
+
+// Returns the next response that passes the test. It goes round, and ends with the current one.
+fn App.next_response(self, is_wanted: fn(Size) -> Bool) -> Size? {
+  count = @study.responses.value.size
+  for distance in 1..=count {
+    at = (@reading + distance) % count
+    if is_wanted(at) { return at }
+  }
+
+  none
+}
+
+pub fn App.open_next_waiting(edit self) {
+  at = @next_response(at => @study.findings.statuses[at] != :filed)
+    else return @notice.add("Every response has been filed.")
+
+  is_remark_next = @study.findings.statuses[at] is :remarks_unfiled
+  @open(at, if is_remark_next { @study.forms.value.added_sentences(at)[0].start } else { 0 })
+}
+
+// Opens the next response whose id, sender or text has what's typed, or else the last search.
+pub fn App.search(edit self) {
+  @dialog = none
+  if not @typed.is_blank() { @last_search = unicode.trim(@typed) }
+  if @last_search.is_empty() { return }
+
+  found = @next_response(at => {
+    response = @study.response(at)
+    text_search.contains("{response.id} {response.sender()} {response.text}", @last_search)
+  })
+
+  at = found else return @notice.add("No response has “{@last_search}”.")
+  @open(at, text_search.find_all(@study.response(at).text, @last_search).first()?.start else 0)
 }
 
 // Every change to the outline is made to a draft, and then committed.
@@ -67,7 +102,7 @@ pub fn App.start_filing(edit self, stance: Stance) {
   @open_dialog(:choose_theme(:file(Passage { response: @reading, span }, stance)))
 }
 
-fn App.open_dialog(edit self, dialog: Dialog) {
+pub fn App.open_dialog(edit self, dialog: Dialog) {
   @dialog = dialog
   @typed.clear()
   @chosen = @theme

@@ -7,6 +7,7 @@ pub fn show(edit app: App) {
   dialog = app.dialog else return
   match dialog {
     :choose_theme(purpose) => choose_theme(edit app, purpose)
+    :search => search(edit app)
   }
 }
 
@@ -38,5 +39,13 @@ fn choose_theme(edit app: App, purpose: Purpose) {
     if is_entered and choices.get(app.chosen) is some(choice) { app.choose(purpose, choice) }
     if ui.is_pressed(:escape) { app.dialog = none }
     ui.label("↑↓ choose   Enter confirm   Esc cancel", style: ui.theme().muted)
+  })
+}
+
+fn search(edit app: App) {
+  ui.dialog("search", "Find an id, a respondent or some words", () => {
+    if ui.text_input("query", edit app.typed, placeholder: app.last_search) { app.search() }
+    if ui.is_pressed(:escape) { app.dialog = none }
+    ui.label("Enter find the next   Esc cancel", style: ui.theme().muted)
   })
 }

@@ -1,30 +1,79 @@
 // The screen on which the analyst reads responses and selects excerpts.
 import extra/term_ui as ui
-import extra/tui { Frame, Run, Style, StyledRange }
+import extra/tui { Color, Frame, Run, Style, StyledRange }
 import ./app { App }
+import ./findings { Status }
+import ./prose { Span }
+import ./study { Filing }
+
+table status_mark(status: Status) -> (Str, Color) {
+  :unfiled         => ("·", :usual)
+  :remarks_unfiled => ("+", :yellow)
+  :filed           => ("✓", :green)
+}
 
 pub fn show(edit app: App) {
   ui.row(height: :fill, () => {
     ui.panel("Responses", width: :fixed(28), () => response_list(edit app))
-    response = app.response()
-    ui.panel("{response.id} · {response.sender()}", width: :fill, padding: (1, 0), () => {
-      ui.canvas((edit frame) => draw_text(edit frame, app))
-    })
+    reading_panel(app)
   })
 
   if ui.is_pressed(:char('s'), help: "supports") { app.start_filing(:support) }
   if ui.is_pressed(:char('o'), help: "opposes") { app.start_filing(:oppose) }
   if ui.is_pressed(:char('n'), help: "neutral") { app.start_filing(:neutral) }
+  if ui.is_pressed(:char(' '), help: "next unfiled") { app.open_next_waiting() }
+  if ui.is_pressed(:char('/')) { app.open_dialog(:search) }
   selection_keys(edit app)
 }
 
 fn response_list(edit app: App) {
-  chosen = ui.list("responses", app.study.responses.value.size, app.reading, at => {
-    response = app.study.response(at)
-    ui.label("{response.id} {response.sender()}")
-  })
-
+  chosen = ui.list(
+    "responses",
+    app.study.responses.value.size,
+    app.reading,
+    at => ui.row(gap: 1, () => {
+      (mark, color) = status_mark(app.study.findings.statuses[at])
+      response = app.study.response(at)
+      ui.label(mark, style: Style { color })
+      ui.label("{response.id} {response.sender()}", width: :fill)
+      if app.study.letter_of(at) is some(letter) {
+        ui.label(letter.label, style: Style { color: :magenta })
+      }
+    }),
+  )
   if chosen != app.reading { app.open(chosen) }
+}
+
+fn reading_panel(app: App) {
+  response = app.response()
+  filings = app.study.filings_in(app.reading)
+  ui.panel("{response.id} · {response.sender()}", width: :fill, padding: (1, 0), () => {
+    if app.study.letter_of(app.reading) is some(letter) {
+      has_added = not app.study.forms.value.added_sentences(app.reading).is_empty()
+      ending = if has_added { ", with additions" } else { "" }
+      ui.text("Form letter {letter.label}, {letter.copies.size} copies{ending}", style: Style {
+        color: :magenta,
+      })
+
+      ui.separator()
+    }
+
+    ui.canvas((edit frame) => draw_text(edit frame, app, filings))
+    selected_filings(app, filings)
+  })
+}
+
+fn selected_filings(app: App, filings: [Filing]) {
+  selected = app.selection.span() else return
+  var places = Set<Text>()
+  for filing in filings {
+    if not filing.span.overlaps(selected) { continue }
+    places.add("{app.study.outline.value.path(filing.theme)} ({filing.stance.label})")
+  }
+
+  if not places.is_empty() {
+    ui.text("In {places.keys().join(", ")}", style: Style { color: :green })
+  }
 }
 
 fn selection_keys(edit app: App) {
@@ -47,17 +96,30 @@ fn selection_keys(edit app: App) {
 }
 
 // A response that's too long for the frame is scrolled to keep the cursor near the middle.
-fn draw_text(edit frame: Frame, app: App) {
+fn draw_text(edit frame: Frame, app: App, filings: [Filing]) {
   selected =
     app.selection.span() else return frame.put(0, 0, "This response is blank.", Style { dim: true })
 
-  ranges = [
-    StyledRange { start: selected.start, end: selected.end, style: Style { reverse: true } },
-  ]
+  // Later styles win.
+  var ranges = List<StyledRange>()
+  for added in app.study.forms.value.added_sentences(app.reading) {
+    ranges.push(styled(added, Style { color: :yellow, bold: true }))
+  }
+
+  for filing in filings {
+    ranges.push(styled(filing.span, Style { color: :green, underline: true }))
+  }
+
+  ranges.push(styled(selected, Style { reverse: true }))
+
   rows = tui.wrap(tui.styled_runs(app.response().text, ranges), frame.columns)
   cursor_row = row_at(rows, app.selection.cursor_offset())
   top = max(min(cursor_row - frame.rows / 3, rows.size - frame.rows), 0)
   for row, runs in rows[top..].first_items(frame.rows) { frame.put_row(0, row, runs) }
+}
+
+fn styled(span: Span, style: Style) -> StyledRange {
+  StyledRange { start: span.start, end: span.end, style }
 }
 
 // Returns the row that holds the byte at `offset`.

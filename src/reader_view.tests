@@ -1,4 +1,5 @@
 import ./analyst { Analyst, down, escape, left, right }
+import ./letters { campaign, remark }
 
 const comments = """
   id,respondent,text
@@ -46,4 +47,32 @@ test "a long response scrolls with the selection" {
   expect not analyst.sees("end.")
   analyst.press(right.repeat(90))
   expect analyst.sees("end.")
+}
+
+const with_copies =
+  "id,respondent,text\n1,Ann,{campaign}\n2,Bo,{campaign}\n3,Cy,{campaign} {remark}\n4,Di,No."
+
+test "filing one copy files the others, and leaves a writer's remarks waiting" {
+  var analyst = Analyst.new(with_copies)
+  expect analyst.sees("· 2 Bo A") and analyst.sees("Form letter A, 3 copies")
+  analyst.press("oClosure\r{down}")
+  expect analyst.sees("✓ 2 Bo A") and analyst.sees("+ 3 Cy A") and analyst.sees("· 4 Di")
+  expect analyst.sees("In Closure (opposes)")
+
+  analyst.press(" ")
+  expect analyst.selected_text() == remark and analyst.sees("with additions")
+  analyst.press("o\r")
+  expect analyst.sees("Filed under Closure, for Cy.") and analyst.sees("✓ 3 Cy A")
+  analyst.press(" o\r ")
+  expect analyst.sees("Every response has been filed.")
+}
+
+test "/ finds the next response that has some words or a sender" {
+  var analyst = Analyst.new(with_copies)
+  analyst.press("/HOMEWORK\r")
+  expect analyst.app.reading == 1 and analyst.selected_text().starts_with("Children")
+  analyst.press("/\r/\r")
+  expect analyst.app.reading == 0
+  analyst.press("/4 di\r/zebra\r")
+  expect analyst.app.reading == 3 and analyst.sees("No response has “zebra”.")
 }

@@ -1,7 +1,8 @@
 // The responses, the analyst's work on them, and all that follows from those.
 import ./findings { Findings }
-import ./form_letters { FormLetters }
-import ./outline { Outline, Passage }
+import ./form_letters { FormLetter, FormLetters }
+import ./outline { Outline, Passage, Stance }
+import ./prose { Span }
 import ./responses { Response }
 
 // A Study is copied for every key and every step of undo, so its parts are Frozen.
@@ -42,4 +43,25 @@ pub fn Study.speakers(self, passage: Passage) -> Text {
   letter = @forms.value.source_of(passage) else return @response(passage.response).sender()
   senders = Set.of(@forms.value.responses_with(passage).map(at => @response(at).respondent))
   "form letter {@forms.letters[letter].label}, {senders.size.with_noun("respondent", "respondents")}"
+}
+
+// Returns the form letter that a response is a copy of.
+pub fn Study.letter_of(self, response: Size) -> read FormLetter? {
+  @forms.letters[(try @forms.copies.get(response)).letter]
+}
+
+pub data Filing { span: Span, theme: Size, stance: Stance }
+
+// Returns what's filed from a response, which includes what was filed from other copies of it.
+pub fn Study.filings_in(self, response: Size) -> List<Filing> {
+  var filings = List<Filing>()
+  for at, theme in @outline.themes {
+    for excerpt in theme.excerpts {
+      for span in @forms.value.places_in(response, excerpt.passage) {
+        filings.push(Filing { span, theme: at, stance: excerpt.stance })
+      }
+    }
+  }
+
+  filings
 }
