@@ -9,16 +9,29 @@ import ./study { Study }
 // Each step keeps a copy of the outline.
 const undo_steps = 200
 
+pub table Screen | title: Str  | key: Char {
+  responses      | "Responses" | '1'
+  themes         | "Themes"    | '2'
+}
+
 // Why the analyst is choosing a theme.
-pub type Purpose = file(Passage, Stance)
+pub type Purpose = file(Passage, Stance) | nest | merge
 
-pub type Dialog = choose_theme(Purpose) | search
+// Why the analyst is typing a title.
+pub table Naming | prompt: Str {
+  theme          | "New theme"
+  subtheme       | "New subtheme"
+  rename         | "Rename the theme"
+}
 
-pub type Choice = theme(Size) | new_theme(Text)
+pub type Dialog = choose_theme(Purpose) | name_theme(Naming) | search
+
+pub type Choice = theme(Size) | new_theme(Text) | top_level
 
 pub data App {
   study: Study,
   earlier: List<Study> = [],
+  screen: Screen = :responses,
   // The position of the response that's being read.
   reading: Size = 0,
   selection: Selection,
@@ -104,16 +117,18 @@ pub fn App.start_filing(edit self, stance: Stance) {
 
 pub fn App.open_dialog(edit self, dialog: Dialog) {
   @dialog = dialog
-  @typed.clear()
-  @chosen = @theme
+  @typed = if dialog is :name_theme(:rename) { @study.outline.themes[@theme].title } else { "" }
+  @chosen = if dialog is :choose_theme(:file(_, _)) { @theme } else { 0 }
 }
 
 // Returns the themes that match what's typed, with an exact match first, or else an offer to make
 // that theme last.
-pub fn App.choices(self) -> List<Choice> {
+pub fn App.choices(self, purpose: Purpose) -> List<Choice> {
   title = unicode.trim(@typed)
   var exact = List<Choice>(), partial = List<Choice>()
+  if purpose is :nest and title.is_empty() { partial.push(:top_level) }
   for at, theme in @study.outline.themes {
+    if not @can_choose(purpose, at) { continue }
     if unicode.name_key(theme.title) == unicode.name_key(title) {
       exact.push(:theme(at))
     } else if title.is_empty() or text_search.contains(@study.outline.value.path(at), title) {
@@ -125,22 +140,68 @@ pub fn App.choices(self) -> List<Choice> {
   exact + partial
 }
 
+fn App.can_choose(self, purpose: Purpose, at: Size) -> Bool {
+  match purpose {
+    :file(_, _) => true
+    :nest | :merge => not @theme <= at < @theme + @study.outline.value.branch(@theme).size
+  }
+}
+
+// Does what the dialog was opened for, with one of its `choices`.
 pub fn App.choose(edit self, purpose: Purpose, choice: Choice) {
   @dialog = none
   var draft = @draft()
-  target = match choice {
+  target: Size? = match choice {
     :theme(at) => at
     :new_theme(title) => draft.add(title, none)
+    :top_level => none
   }
 
-  match purpose {
-    :file(passage, stance) => {
-      draft.file(target, passage, stance)
-      @theme = target
+  match (purpose, target) {
+    (:file(passage, stance), some(at)) => {
+      draft.file(at, passage, stance)
+      @theme = at
       @selection.stop_extending()
-      @notice = "Filed under {draft.path(target)}, for {@study.speakers(passage)}."
+      @notice = "Filed under {draft.path(at)}, for {@study.speakers(passage)}."
     }
+    (:merge, some(at)) => {
+      @theme = draft.merge(@theme, at) catch refusal { return @notice.add(refusal.message) }
+      @notice = "Merged into {draft.path(@theme)}."
+    }
+    (:nest, _) => @theme = draft.nest(@theme, target) catch refusal {
+      return @notice.add(refusal.message)
+    }
+    (_, none) => panic("the top level is only offered for nesting")
   }
 
+  @commit(draft)
+}
+
+// Does what the dialog was opened for, unless the title that's typed is blank.
+pub fn App.name_theme(edit self, naming: Naming) {
+  title = unicode.trim(@typed)
+  if title.is_empty() { return }
+
+  @dialog = none
+  var draft = @draft()
+  match naming {
+    :theme => @theme = draft.add(title, none)
+    :subtheme => @theme = draft.add(title, @theme)
+    :rename => draft.rename(@theme, title)
+  }
+
+  @commit(draft)
+}
+
+pub fn App.reorder_theme(edit self, is_up: Bool) {
+  var draft = @draft()
+  @theme = if is_up { draft.move_up(@theme) } else { draft.move_down(@theme) }
+  @commit(draft)
+}
+
+pub fn App.delete_theme(edit self) {
+  var draft = @draft()
+  draft.delete(@theme) catch refusal { return @notice.add(refusal.message) }
+  @theme = max(@theme - 1, 0)
   @commit(draft)
 }

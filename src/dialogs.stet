@@ -1,12 +1,13 @@
 // The boxes that open over a screen to ask for something.
 import extra/term_ui as ui
 import extra/tui { Style }
-import ./app { App, Purpose }
+import ./app { App, Naming, Purpose }
 
 pub fn show(edit app: App) {
   dialog = app.dialog else return
   match dialog {
     :choose_theme(purpose) => choose_theme(edit app, purpose)
+    :name_theme(naming) => name_theme(edit app, naming)
     :search => search(edit app)
   }
 }
@@ -14,6 +15,8 @@ pub fn show(edit app: App) {
 fn choose_theme(edit app: App, purpose: Purpose) {
   title = match purpose {
     :file(passage, stance) => "File for {app.study.speakers(passage)} ({stance.label})"
+    :nest => "Nest “{app.study.outline.themes[app.theme].title}” under"
+    :merge => "Merge “{app.study.outline.themes[app.theme].title}” into"
   }
 
   ui.dialog("choose", title, width: :percent(85), () => {
@@ -21,7 +24,7 @@ fn choose_theme(edit app: App, purpose: Purpose) {
     is_entered = ui.text_input("filter", edit app.typed, placeholder: "Type a theme's name")
     if app.typed != before { app.chosen = 0 }
 
-    choices = app.choices()
+    choices = app.choices(purpose)
     app.chosen = ui.list(
       "choices",
       choices.size,
@@ -31,6 +34,7 @@ fn choose_theme(edit app: App, purpose: Purpose) {
       at => {
         match choices[at] {
           :theme(theme) => ui.label(app.study.outline.value.path(theme))
+          :top_level => ui.label("(the top level)")
           :new_theme(name) => ui.label("New theme: {name}", style: Style { color: :green })
         }
       },
@@ -39,6 +43,14 @@ fn choose_theme(edit app: App, purpose: Purpose) {
     if is_entered and choices.get(app.chosen) is some(choice) { app.choose(purpose, choice) }
     if ui.is_pressed(:escape) { app.dialog = none }
     ui.label("↑↓ choose   Enter confirm   Esc cancel", style: ui.theme().muted)
+  })
+}
+
+fn name_theme(edit app: App, naming: Naming) {
+  ui.dialog("name", naming.prompt, () => {
+    if ui.text_input("title", edit app.typed) { app.name_theme(naming) }
+    if ui.is_pressed(:escape) { app.dialog = none }
+    ui.label("Enter confirm   Esc cancel", style: ui.theme().muted)
   })
 }
 

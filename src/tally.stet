@@ -11,6 +11,24 @@ pub type Position = support | oppose | mixed | neutral
 
 pub data Tally { respondents: Size, support: Size, oppose: Size, mixed: Size, neutral: Size }
 
+pub table Column | title: Str {
+  respondents    | "All"
+  support        | "Support"
+  oppose         | "Oppose"
+  mixed          | "Mixed"
+  neutral        | "Neutral"
+}
+
+pub fn Tally.get(self, column: Column) -> Size {
+  match column {
+    :respondents => @respondents
+    :support => @support
+    :oppose => @oppose
+    :mixed => @mixed
+    :neutral => @neutral
+  }
+}
+
 spec fn has_said(votes: [Vote], respondent: Int, stance: Stance) -> Bool {
   any vote in votes { vote.respondent == respondent and vote.stance == stance }
 }

@@ -1,9 +1,10 @@
 // What the screen shows, and the keys that work on every screen.
 import extra/term_ui as ui
 import extra/tui { Style }
-import ./app { App }
+import ./app { App, Screen }
 import ./dialogs
 import ./reader_view
+import ./themes_view
 
 // This runs again after every key or timer, so change the state only inside a handler.
 pub fn show(edit app: App) {
@@ -12,7 +13,12 @@ pub fn show(edit app: App) {
     false
   })
 
-  reader_view.show(edit app)
+  header(edit app)
+  match app.screen {
+    :responses => reader_view.show(edit app)
+    :themes => themes_view.show(edit app)
+  }
+
   if ui.is_pressed(:char('u'), help: "undo") { app.undo() }
   if ui.is_pressed(:char('q'), help: "quit") { ui.quit() }
   if app.notice.is_empty() {
@@ -22,4 +28,23 @@ pub fn show(edit app: App) {
   }
 
   dialogs.show(edit app)
+}
+
+fn header(edit app: App) {
+  ui.row(() => {
+    for screen in Screen.all {
+      is_current = screen == app.screen
+      ui.label(" {screen.key} {screen.title} ", style: Style {
+        bold: is_current,
+        reverse: is_current,
+      })
+
+      if ui.is_pressed(:char(screen.key)) { app.screen = screen }
+    }
+
+    ui.spacer()
+    unfiled = app.study.findings.statuses.count(status => status is :unfiled)
+    remarks = app.study.findings.statuses.count(status => status is :remarks_unfiled)
+    ui.label("{unfiled} unfiled · {remarks} with remarks ")
+  })
 }

@@ -1,0 +1,63 @@
+import ./analyst { Analyst, down, right, up }
+import ./letters { campaign }
+
+// Files three themes, and leaves the last one selected.
+fn with_themes() -> Analyst {
+  copies = ["Bo", "Cy", "Di"].map(name => "{name},{name},{campaign}").join("\n")
+  var analyst = Analyst.new("id,respondent,text\n1,Ann,Yes. No.\n{copies}")
+  analyst.press("sCost\r{right}oAccess\r{down}oClosure\r2")
+  analyst
+}
+
+fn titles_after(keys: Str) -> Text {
+  var analyst = with_themes()
+  analyst.press(keys)
+  analyst.app.study.outline.themes.map(theme => "{"-".repeat(theme.depth)}{theme.title}").join(" ")
+}
+
+test "each theme shows its counts with and without the copies" {
+  analyst = with_themes()
+  expect analyst.sees("Cost 1/1 1/1 0/0 0/0 0/0") and analyst.sees("⚑ Closure 3/1 0/0 3/1 0/0 0/0")
+  expect analyst.sees("2 of these 3 respondents only sent a copy") and analyst.sees("0 unfiled")
+}
+
+test "a respondent in two subthemes counts once above them" {
+  var analyst = with_themes()
+  analyst.press("{up}nMoney\r{up}{up}{up}nMoney\r")
+  expect analyst.sees("Money 1/1 0/0 0/0 1/1 0/0")
+}
+
+test "themes are added, renamed, nested, reordered and deleted" {
+  expect titles_after("aStaff\rAPay\r") == "Cost Access Closure Staff -Pay"
+  expect titles_after("r date\r") == "Cost Access Closure date"
+  expect titles_after("ncost\r") == "Cost -Closure Access"
+  expect titles_after("ncost\rn\r") == "Cost Access Closure"
+  expect titles_after("KKKJ") == "Cost Closure Access"
+  expect titles_after("aStaff\rdd") == "Cost Access Closure"
+  expect titles_after("a \r") == "Cost Access Closure"
+}
+
+test "a merge keeps both themes' excerpts, and can be undone" {
+  var analyst = with_themes()
+  before = analyst.filed()
+  analyst.press("{up}m\r")
+  expect analyst.filed().starts_with("Cost: supports Yes. opposes No. | Closure:")
+  analyst.press("u")
+  expect analyst.filed() == before
+}
+
+test "a theme isn't offered as a place for itself" {
+  var analyst = with_themes()
+  analyst.press("ncost\r{up}m")
+  expect analyst.app.choices(:merge) == [:theme(2)]
+}
+
+test "the first theme can be added by hand, and deleted again" {
+  var analyst = Analyst.new("id,respondent,text\n1,Ann,Yes.")
+  analyst.press("2rnmdJK")
+  expect analyst.sees("There are no themes yet.")
+  analyst.press("aCost\r")
+  expect analyst.sees("Cost 0/0")
+  analyst.press("d")
+  expect analyst.sees("There are no themes yet.")
+}
