@@ -1,7 +1,7 @@
 // The state of the interface, and what the analyst can do to it. It uses no ports.
 import text_search
 import unicode
-import ./outline { Outline, Passage, Stance }
+import ./outline { Excerpt, Outline, Passage, Stance }
 import ./responses { Response }
 import ./selection { Selection }
 import ./study { Study }
@@ -15,13 +15,14 @@ pub table Screen | title: Str  | key: Char {
 }
 
 // Why the analyst is choosing a theme.
-pub type Purpose = file(Passage, Stance) | nest | merge
+pub type Purpose = file(Passage, Stance) | nest | merge | move_excerpts
 
 // Why the analyst is typing a title.
 pub table Naming | prompt: Str {
   theme          | "New theme"
   subtheme       | "New subtheme"
   rename         | "Rename the theme"
+  split          | "Split the marked excerpts off as"
 }
 
 pub type Dialog = choose_theme(Purpose) | name_theme(Naming) | search
@@ -37,6 +38,9 @@ pub data App {
   selection: Selection,
   // The position of the selected theme, or 0 if there are no themes.
   theme: Size = 0,
+  // The selected and the marked excerpts, by their positions in that theme.
+  excerpt: Size = 0,
+  marked: Set<Size> = Set(),
   dialog: Dialog? = none,
   // What's in the dialog's input, and the selected row of its list.
   typed: Text = "",
@@ -55,6 +59,7 @@ pub fn App.response(self) -> read Response { @study.response(@reading) }
 
 // Shows a response, and selects its sentence at the byte `offset`.
 pub fn App.open(edit self, response: Size, offset: Size = 0) {
+  @screen = :responses
   @reading = response
   @selection = Selection.new(@response().text, :sentence, offset)
 }
@@ -106,8 +111,15 @@ fn App.commit(edit self, take draft: Outline) {
 
 pub fn App.undo(edit self) {
   @study = @earlier.pop() else return @notice.add("There's nothing to undo.")
-  if @theme >= @study.outline.themes.size { @theme = 0 }
+  @select_theme(if @theme < @study.outline.themes.size { @theme } else { 0 })
   @notice = "Undone."
+}
+
+// Marks are positions in one theme, so they're dropped whenever those may mean something else.
+pub fn App.select_theme(edit self, at: Size) {
+  @theme = at
+  @excerpt = 0
+  @marked.clear()
 }
 
 pub fn App.start_filing(edit self, stance: Stance) {
@@ -143,6 +155,7 @@ pub fn App.choices(self, purpose: Purpose) -> List<Choice> {
 fn App.can_choose(self, purpose: Purpose, at: Size) -> Bool {
   match purpose {
     :file(_, _) => true
+    :move_excerpts => at != @theme
     :nest | :merge => not @theme <= at < @theme + @study.outline.value.branch(@theme).size
   }
 }
@@ -160,16 +173,22 @@ pub fn App.choose(edit self, purpose: Purpose, choice: Choice) {
   match (purpose, target) {
     (:file(passage, stance), some(at)) => {
       draft.file(at, passage, stance)
-      @theme = at
+      @select_theme(at)
       @selection.stop_extending()
       @notice = "Filed under {draft.path(at)}, for {@study.speakers(passage)}."
     }
     (:merge, some(at)) => {
-      @theme = draft.merge(@theme, at) catch refusal { return @notice.add(refusal.message) }
+      merged = draft.merge(@theme, at) catch refusal { return @notice.add(refusal.message) }
+      @select_theme(merged)
       @notice = "Merged into {draft.path(@theme)}."
     }
     (:nest, _) => @theme = draft.nest(@theme, target) catch refusal {
       return @notice.add(refusal.message)
+    }
+    (:move_excerpts, some(at)) => {
+      draft.move_excerpts(@theme, @chosen_excerpts(), at)
+      @marked.clear()
+      @notice = "Moved to {draft.path(at)}."
     }
     (_, none) => panic("the top level is only offered for nesting")
   }
@@ -185,9 +204,10 @@ pub fn App.name_theme(edit self, naming: Naming) {
   @dialog = none
   var draft = @draft()
   match naming {
-    :theme => @theme = draft.add(title, none)
-    :subtheme => @theme = draft.add(title, @theme)
+    :theme => @select_theme(draft.add(title, none))
+    :subtheme => @select_theme(draft.add(title, @theme))
     :rename => draft.rename(@theme, title)
+    :split => @select_theme(draft.split(@theme, @chosen_excerpts(), title))
   }
 
   @commit(draft)
@@ -202,6 +222,45 @@ pub fn App.reorder_theme(edit self, is_up: Bool) {
 pub fn App.delete_theme(edit self) {
   var draft = @draft()
   draft.delete(@theme) catch refusal { return @notice.add(refusal.message) }
-  @theme = max(@theme - 1, 0)
+  @select_theme(max(@theme - 1, 0))
   @commit(draft)
+}
+
+// Returns the excerpts that are filed directly under the selected theme.
+pub fn App.excerpts(self) -> [Excerpt] { @study.outline.themes[@theme].excerpts }
+
+// Returns the marked excerpts, or the selected one if none are marked.
+pub fn App.chosen_excerpts(self) -> Set<Size> {
+  if @marked.is_empty() { Set.of([@excerpt]) } else { @marked }
+}
+
+pub fn App.toggle_mark(edit self) {
+  if not @marked.swap_remove(@excerpt) { @marked.add(@excerpt) }
+  if @excerpt + 1 < @excerpts().size { @excerpt += 1 }
+}
+
+pub fn App.toggle_quotation(edit self) {
+  var draft = @draft()
+  draft.set_quoted(@theme, @excerpt, not @excerpts()[@excerpt].is_quoted)
+  @commit(draft)
+}
+
+pub fn App.set_stance(edit self, stance: Stance) {
+  var draft = @draft()
+  for index in @chosen_excerpts() { draft.set_stance(@theme, index, stance) }
+  @commit(draft)
+}
+
+pub fn App.unfile(edit self) {
+  var draft = @draft()
+  chosen = @chosen_excerpts()
+  draft.unfile(@theme, chosen)
+  @marked.clear()
+  @notice = "Unfiled {chosen.size.with_noun("excerpt", "excerpts")}. Press u to undo."
+  @commit(draft)
+}
+
+pub fn App.open_excerpt(edit self) {
+  passage = @excerpts()[@excerpt].passage
+  @open(passage.response, passage.span.start)
 }

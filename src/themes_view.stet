@@ -2,6 +2,7 @@
 import extra/term_ui as ui
 import extra/tui { Style }
 import ./app { App }
+import ./excerpts_view
 import ./study { Study }
 import ./tally { Column }
 
@@ -21,6 +22,8 @@ pub fn show(edit app: App) {
       theme_keys(edit app)
     },
   )
+
+  if not app.study.outline.themes.is_empty() { excerpts_view.show(edit app) }
 }
 
 fn theme_table(edit app: App) {
@@ -30,7 +33,7 @@ fn theme_table(edit app: App) {
     align: :right,
   })
 
-  app.theme = ui.table_list(
+  selected = ui.table_list(
     "themes",
     columns,
     app.study.outline.themes.size,
@@ -45,6 +48,7 @@ fn theme_table(edit app: App) {
       )
     },
   )
+  if selected != app.theme { app.select_theme(selected) }
 
   if app.study.findings.themes[app.theme].warning() is some(warning) {
     ui.text("⚑ {warning}", style: Style { color: :magenta })
