@@ -9,9 +9,10 @@ import ./study { Study }
 // Each step keeps a copy of the outline.
 const undo_steps = 200
 
-pub table Screen | title: Str  | key: Char {
-  responses      | "Responses" | '1'
-  themes         | "Themes"    | '2'
+pub table Screen | title: Str     | key: Char {
+  responses      | "Responses"    | '1'
+  themes         | "Themes"       | '2'
+  letters        | "Form letters" | '3'
 }
 
 // Why the analyst is choosing a theme.
@@ -41,6 +42,8 @@ pub data App {
   // The selected and the marked excerpts, by their positions in that theme.
   excerpt: Size = 0,
   marked: Set<Size> = Set(),
+  // The position of the selected form letter.
+  letter: Size = 0,
   dialog: Dialog? = none,
   // What's in the dialog's input, and the selected row of its list.
   typed: Text = "",

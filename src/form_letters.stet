@@ -141,6 +141,23 @@ pub fn FormLetters.added_sentences(self, response: Size) -> List<Span> {
   sent.sentences.filter_map(sentence => if sentence.is_added { sentence.span } else { none })
 }
 
+// Returns the copy that has the most of the form's sentences, and then the fewest added ones.
+pub fn FormLetters.typical_copy(self, letter: Size) -> Size {
+  typical = @letters[letter].copies.min_by(at => {
+    added = @added_sentences(at).size
+    (added - @copies[at].sentences.size, added)
+  })
+
+  typical else panic("a form letter has copies")
+}
+
+// Says how many sent a letter, as in "412 copies from 410 respondents, 37 with additions".
+pub fn FormLetters.summary(self, letter: Size) -> Text {
+  form = @letters[letter]
+  changed = form.copies.count(at => not @added_sentences(at).is_empty())
+  "{form.copies.size} copies from {form.respondent_count} respondents, {changed} with additions"
+}
+
 // Returns the form letter that a passage was copied from, or none if its writer had a hand in it.
 pub fn FormLetters.source_of(self, passage: Passage) -> Size? {
   sent = try @copies.get(passage.response)

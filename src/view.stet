@@ -3,6 +3,7 @@ import extra/term_ui as ui
 import extra/tui { Style }
 import ./app { App, Screen }
 import ./dialogs
+import ./letters_view
 import ./reader_view
 import ./themes_view
 
@@ -17,6 +18,7 @@ pub fn show(edit app: App) {
   match app.screen {
     :responses => reader_view.show(edit app)
     :themes => themes_view.show(edit app)
+    :letters => letters_view.show(edit app)
   }
 
   if ui.is_pressed(:char('u'), help: "undo") { app.undo() }
