@@ -105,11 +105,28 @@ pub fn App.search(edit self) {
 fn App.draft(self) -> Outline { @study.outline.value }
 
 fn App.commit(edit self, take draft: Outline) {
-  if draft == @study.outline.value { return }
+  if draft != @study.outline.value { @advance_to(@study.with_outline(draft)) }
+}
 
+fn App.advance_to(edit self, take next: Study) {
   if @earlier.size == undo_steps { _ = @earlier.remove(0) }
-  @earlier.push(@study)
-  @study = @study.with_outline(draft)
+  @earlier.push(replace(edit @study, next))
+}
+
+// Takes the response out of its form letter, as when its writer only quoted that to disagree with
+// it, or else lets it be grouped again.
+pub fn App.toggle_kept_apart(edit self) {
+  var kept_apart = copy @study.kept_apart
+  if kept_apart.swap_remove(@reading) {
+    @notice = "This response can be grouped with a form letter again."
+  } else if @study.letter_of(@reading) is not none {
+    kept_apart.add(@reading)
+    @notice = "This response no longer counts as a copy."
+  } else {
+    return @notice.add("This response isn't a copy of a form letter.")
+  }
+
+  @advance_to(Study.resume(@study.responses, @study.outline, kept_apart))
 }
 
 pub fn App.undo(edit self) {

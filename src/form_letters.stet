@@ -35,9 +35,9 @@ pub type FormLetters {
   pub readonly copies: Map<Size, LetterCopy> = Map(),
 }
 
-pub fn FormLetters.find(responses: [Response]) -> FormLetters {
+pub fn FormLetters.find(responses: [Response], kept_apart: Set<Size> = Set()) -> FormLetters {
   var found = FormLetters {}
-  for letter, copies in grouping.groups(responses) {
+  for letter, copies in grouping.groups(responses, kept_apart) {
     usage = Usage.new(responses, copies)
     found.letters.push(FormLetter {
       label: label(letter),

@@ -82,10 +82,11 @@ fn Index.seeds(self) -> List<Size> {
 }
 
 // Returns the positions of each group's responses, in order, with the largest group first. No
-// response is in two groups, and each group has at least two respondents.
-pub fn groups(responses: [Response]) -> List<List<Size>> {
+// response is in two groups, none is `kept_apart`, and each group has at least two respondents.
+pub fn groups(responses: [Response], kept_apart: Set<Size> = Set()) -> List<List<Size>> {
   index = Index.new(responses)
-  var found = List<List<Size>>(), is_free = List.filled(responses.size, true)
+  var found = List<List<Size>>()
+  var is_free = List.filled_by(responses.size, at => not kept_apart.has(at))
   for seed in index.seeds() {
     if not is_free[seed] { continue }
 

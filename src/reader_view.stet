@@ -22,6 +22,7 @@ pub fn show(edit app: App) {
   if ui.is_pressed(:char('o'), help: "opposes") { app.start_filing(:oppose) }
   if ui.is_pressed(:char('n'), help: "neutral") { app.start_filing(:neutral) }
   if ui.is_pressed(:char(' '), help: "next unfiled") { app.open_next_waiting() }
+  if ui.is_pressed(:char('i')) { app.toggle_kept_apart() }
   if ui.is_pressed(:char('/')) { app.open_dialog(:search) }
   selection_keys(edit app)
 }
@@ -55,6 +56,9 @@ fn reading_panel(app: App) {
         color: :magenta,
       })
 
+      ui.separator()
+    } else if app.study.kept_apart.has(app.reading) {
+      ui.text("Marked as independent of any form letter", style: Style { color: :magenta })
       ui.separator()
     }
 

@@ -76,3 +76,14 @@ test "/ finds the next response that has some words or a sender" {
   analyst.press("/4 di\r/zebra\r")
   expect analyst.app.reading == 3 and analyst.sees("No response has “zebra”.")
 }
+
+test "i takes a response out of its form letter, and puts it back" {
+  var analyst = Analyst.new(with_copies)
+  analyst.press("oClosure\r{down}{down}i")
+  expect analyst.sees("Marked as independent") and analyst.sees("· 3 Cy │")
+  expect analyst.app.study.findings.themes[0].with_copies.oppose == 2
+  analyst.press(each("i", "u"))
+  expect analyst.sees("+ 3 Cy A") and analyst.app.study.findings.themes[0].with_copies.oppose == 3
+  analyst.press("{down}i")
+  expect analyst.sees("This response isn't a copy")
+}

@@ -5,21 +5,32 @@ import ./outline { Outline, Passage, Stance }
 import ./prose { Span }
 import ./responses { Response }
 
-// A Study is copied for every key and every step of undo, so its parts are Frozen.
+// A Study is copied for every key and every step of undo, so its large parts are Frozen.
 pub type Study {
   pub readonly responses: Frozen<List<Response>>,
-  pub readonly forms: Frozen<FormLetters>,
   pub readonly outline: Frozen<Outline>,
+  // The responses that the analyst has said aren't copies, however much they look like one.
+  pub readonly kept_apart: Set<Size>,
+  pub readonly forms: Frozen<FormLetters>,
   pub readonly findings: Frozen<Findings>,
 }
 
 pub fn Study.new(take received: List<Response>) -> Study {
-  forms = FormLetters.find(received)
-  found = Findings.new(received, forms, Outline.new())
+  Study.resume(Frozen.of(received), Frozen.of(Outline.new()), Set())
+}
+
+pub fn Study.resume(
+  received: Frozen<List<Response>>,
+  themes: Frozen<Outline>,
+  kept_apart: Set<Size>,
+) -> Study {
+  forms = FormLetters.find(received.value, kept_apart)
+  found = Findings.new(received.value, forms, themes.value)
   Study {
-    responses: Frozen.of(received),
+    responses: received,
+    outline: themes,
+    kept_apart,
     forms: Frozen.of(forms),
-    outline: Frozen.of(Outline.new()),
     findings: Frozen.of(found),
   }
 }
