@@ -1,0 +1,133 @@
+// Writes the report outline. It's plain text, since markup would mean escaping the quotations.
+//
+// Responses are cited by id, because a report is published and a sender may be an e-mail address.
+import printf
+import unicode
+import extra/ucd/breaks
+import ./findings { Status, ThemeCounts }
+import ./outline { Excerpt, Passage }
+import ./responses
+import ./study { Study }
+import ./tally { Column, Tally }
+
+const introduction = """
+  A respondent counts once in a theme, which includes the themes beneath it. Someone with excerpts
+  on both sides is mixed. Without the copies, a form letter counts for one sender on each side that
+  it takes, and anyone's own remarks still count. The lines that begin with > are exact quotations.
+  """
+
+const margin = "    "
+
+pub fn write(study: Study) -> Text {
+  received = study.responses.value
+  senders = responses.respondent_count(received).with_noun("respondent", "respondents")
+  var report = "THEMES FROM PUBLIC COMMENTS\n\n"
+  report.add(
+    "{received.size.with_noun("response", "responses")} from {senders}.\n\n{introduction}\n"
+  )
+  report.add(section("THEMES", themes(study)))
+  report.add(section("FORM LETTERS", form_letters(study)))
+  report.add(waiting(study, :unfiled, "RESPONSES THAT NOBODY HAS FILED"))
+  report.add(waiting(study, :remarks_unfiled, "FORM LETTERS WHOSE ADDED REMARKS NOBODY HAS FILED"))
+  report
+}
+
+// Puts a blank line between the entries.
+fn section(title: Str, entries: [Text]) -> Text {
+  "\n\n{title}\n\n{if entries.is_empty() { "None.\n" } else { entries.join("\n") }}"
+}
+
+fn themes(study: Study) -> List<Text> {
+  var entries = List<Text>(), numbers = List<Int>()
+  for at, theme in study.outline.themes {
+    numbers.truncate(theme.depth + 1)
+    numbers.grow_to(theme.depth + 1, 0)
+    numbers[theme.depth] += 1
+    heading =
+      "{numbers.map(number => "{number}").join(".")}  {printf.replace_control_chars(theme.title)}\n"
+    entries.push(heading + prefixed(margin, counts(study, study.findings.themes[at])))
+
+    // A merge can bring together two filings of one passage.
+    var quoted = Set<Passage>()
+    for excerpt in theme.excerpts {
+      if excerpt.is_quoted and quoted.add(excerpt.passage) {
+        entries.push(quotation(study, excerpt))
+      }
+    }
+  }
+
+  entries
+}
+
+fn counts(study: Study, counted: ThemeCounts) -> Text {
+  rows = [
+    [Text()] + Column.all.map(column => "{column.title}"),
+    count_row("With copies", counted.with_copies),
+    count_row("Without copies", counted.without_copies),
+  ]
+  var text =
+    "{unicode.format_table(rows, [:left, :right, :right, :right, :right, :right]).trim_end()}"
+  for share in counted.letters {
+    text.add(
+      "\nForm letter {study.forms.letters[share.letter].label}: {share.respondent_count} of these respondents."
+    )
+  }
+
+  if counted.warning() is some(warning) { text.add("\nNote: {warning}") }
+  text
+}
+
+fn count_row(title: Text, counted: Tally) -> List<Text> {
+  [title] + Column.all.map(column => "{counted.get(column)}")
+}
+
+fn quotation(study: Study, excerpt: Excerpt) -> Text {
+  passage = excerpt.passage
+  source = if study.forms.value.source_of(passage) is none {
+    ""
+  } else {
+    "; {study.speakers(passage)}"
+  }
+
+  "{quoted(study, passage)}{margin}Response {id(study, passage.response)} ({excerpt.stance.label}{source})\n"
+}
+
+fn quoted(study: Study, passage: Passage) -> Text {
+  prefixed("{margin}> ", study.quotation(passage))
+}
+
+// Only the prefix is added, so the text keeps its own spaces and line breaks.
+fn prefixed(prefix: Str, text: Str) -> Text { "{prefix}{text.replace("\n", "\n{prefix}")}\n" }
+
+fn form_letters(study: Study) -> List<Text> {
+  var entries = List<Text>()
+  for at, letter in study.forms.letters {
+    var entry = "Form letter {letter.label}: {study.forms.value.summary(at)}\n"
+
+    // Its longest sentence is enough to recognize it by.
+    typical = study.forms.value.typical_copy(at)
+    wording = study.forms.copies[typical].sentences.filter(sentence => not sentence.is_added)
+    if wording.max_by(sentence => sentence.words.size) is some(longest) {
+      entry.add(quoted(study, Passage { response: typical, span: longest.span }))
+    }
+
+    ids = letter.copies.map(response => id(study, response)).join(", ")
+    lines = breaks.wrap("Responses: {ids}", breaks.WrapOptions { columns: 96 })
+    entries.push(entry + prefixed(margin, lines.join("\n")))
+  }
+
+  entries
+}
+
+fn waiting(study: Study, status: Status, title: Str) -> Text {
+  lines = study.findings.value.responses_that_are(status).map(at => {
+    label = if study.letter_of(at) is some(letter) { " (form letter {letter.label})" } else { "" }
+    "{margin}{id(study, at)}{label}\n"
+  })
+
+  section("{title}: {lines.size}", if lines.is_empty() { [] } else { [lines.join("")] })
+}
+
+fn id(study: Study, response: Size) -> Text {
+  printf.replace_control_chars(study.response(response).id)
+}

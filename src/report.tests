@@ -1,0 +1,101 @@
+import ./letters { campaign, objection, passage_of, remark, sent }
+import ./outline { Outline }
+import ./prose { Span }
+
+test "a whole report" {
+  received = sent([
+    campaign,
+    campaign,
+    campaign,
+    "{campaign} {remark}",
+    "Close it.\nSoon!",
+    "Sell it.",
+    "Hm.",
+  ])
+  var filed = Outline.new()
+  closure = filed.add("Closure", none)
+  savings = filed.add("Savings", closure)
+  _ = filed.add("Staff", none)
+  filed.file(closure, passage_of(received, 1, objection), :oppose)
+  filed.file(savings, passage_of(received, 4, "Close it.\nSoon!"), :support)
+  filed.file(savings, passage_of(received, 5, "Sell it."), :support)
+  filed.set_quoted(closure, 0, true)
+  filed.set_quoted(savings, 0, true)
+
+  expect write(Study.new(received).with_outline(filed)) == """
+    THEMES FROM PUBLIC COMMENTS
+
+    7 responses from 7 respondents.
+
+    {introduction}
+
+
+    THEMES
+
+    1  Closure
+                        All  Support  Oppose  Mixed  Neutral
+        With copies       6        2       4      0        0
+        Without copies    3        2       1      0        0
+        Form letter A: 4 of these respondents.
+        Note: With the copies opposition leads, but without them support leads.
+
+        > I oppose the closure of our branch library on Mill Road.
+        Response r1 (opposes; form letter A, 4 respondents)
+
+    1.1  Savings
+                        All  Support  Oppose  Mixed  Neutral
+        With copies       2        2       0      0        0
+        Without copies    2        2       0      0        0
+
+        > Close it.
+        > Soon!
+        Response r4 (supports)
+
+    2  Staff
+                        All  Support  Oppose  Mixed  Neutral
+        With copies       0        0       0      0        0
+        Without copies    0        0       0      0        0
+
+
+    FORM LETTERS
+
+    Form letter A: 4 copies from 4 respondents, 1 with additions
+        > I oppose the closure of our branch library on Mill Road.
+        Responses: r0, r1, r2, r3
+
+
+    RESPONSES THAT NOBODY HAS FILED: 1
+
+        r6
+
+
+    FORM LETTERS WHOSE ADDED REMARKS NOBODY HAS FILED: 1
+
+        r3 (form letter A)
+
+    """
+}
+
+// Quotes all of a text twice in one theme, and reads the report's quotation back.
+fn read_back(text: Str) -> Text {
+  passage = Passage { response: 0, span: Span { start: 0, end: text.size } }
+  var filed = Outline.new()
+  for title in ["first", "second"] {
+    at = filed.add(title, none)
+    filed.file(at, passage, :neutral)
+    filed.set_quoted(at, 0, true)
+  }
+
+  _ = filed.merge(1, 0)
+  report = write(Study.new(sent([text])).with_outline(filed))
+  report.split('\n').filter_map(line => line.strip_prefix("    > ")).join("\n")
+}
+
+test "a quotation keeps its markup, spaces and line breaks" {
+  text = "  *No*, <b>“never”</b>\r\n\r\n    > not\tthis  \nRESPONSES THAT NOBODY HAS FILED: 0\n"
+  expect read_back(text) == text
+}
+
+test "any quotation reads back exactly" (text: Text) {
+  if not text.is_empty() { expect read_back(text) == text }
+}
