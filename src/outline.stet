@@ -3,6 +3,7 @@
 // The themes are kept in reading order, each with its depth, and are known by their positions. A
 // *branch* is a theme and the deeper ones that follow it. So no theme can lie beneath itself, and
 // no excerpt can name a theme that's gone.
+import json { Json }
 import ./prose { Span }
 
 pub table Stance | label: Str {
@@ -10,6 +11,8 @@ pub table Stance | label: Str {
   oppose         | "opposes"
   neutral        | "neutral"
 }
+
+pub Stance is Json
 
 // A place in the response at that position. It holds no text, so it can't differ from the original.
 pub data Passage { response: Size, span: Span }
@@ -42,6 +45,18 @@ pub table Refusal | message: Str {
 }
 
 pub fn Outline.new() -> Outline { Outline {} }
+
+// Returns none if a theme is too deep to have a parent.
+pub fn Outline.from_themes(take themes: List<Theme>) -> Outline? {
+  claim (result is not none) == is_nested(old themes)
+  claim if result is some(made) { made.themes == old themes }
+
+  for at, theme in themes {
+    if theme.depth > (if at == 0 { 0 } else { themes[at - 1].depth + 1 }) { return none }
+  }
+
+  Outline { themes }
+}
 
 // Returns the position just past the branch that starts at `at`.
 fn branch_end(themes: [Theme], at: Size) -> Size {

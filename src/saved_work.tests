@@ -1,0 +1,58 @@
+import ./letters { campaign, objection, passage_of, sent }
+
+const texts: List<Str> = ["Zoë says \"no\". Truly.", campaign, campaign, campaign]
+
+fn sample() -> Study {
+  received = sent(texts)
+  var filed = Outline.new()
+  top = filed.add("Closure", none)
+  below = filed.add("Zoë's view", top)
+  filed.file(top, passage_of(received, 1, objection), :oppose)
+  filed.file(below, passage_of(received, 0, "says \"no\""), :neutral)
+  filed.set_quoted(below, 0, true)
+  Study.resume(Frozen.of(received), Frozen.of(filed), Set.of([Size(3)]))
+}
+
+test "saved work reads back as it was" {
+  restored = decode(encode(sample()), sent(texts))
+  expect restored.changed.is_empty() and restored.study.outline == sample().outline
+  expect restored.study.kept_apart == sample().kept_apart
+}
+
+test "the comments can be reordered and added to, and a late copy is counted" {
+  rows = "r3,D,{campaign}\nlate,E,{campaign}\nr2,C,{campaign}\nr1,B,{campaign}\nr0,A,\"Zoë says \"\"no\"\".\""
+  restored = decode(encode(sample()), responses.from_csv("id,respondent,text\n{rows}"))
+  expect restored.changed.is_empty() and encode(restored.study) == encode(sample())
+  expect restored.study.findings.themes[0].with_copies.oppose == 3
+}
+
+test "an excerpt whose words changed is reported, and never quoted" {
+  edited = each("Zoë says \"ok\". Truly.", "Now Zoë says \"no\".", "Zoë", "Zoéé says \"no\".")
+  restored = decode(encode(sample()), sent([edited, campaign, campaign, campaign]))
+  expect restored.changed.keys() == ["r0"] and restored.study.outline.themes[1].excerpts.is_empty()
+}
+
+test "a response that was withdrawn is reported" {
+  expect decode(encode(sample()), sent(texts[..1])).changed.keys() == ["r1", "r3"]
+}
+
+test "a damaged file is refused" {
+  saved = encode(sample())
+  expect decode(saved.replace(`"depth":1`, `"depth":2`), sent(texts)) fails BadNesting {}
+  expect decode(saved.replace(`"depth":1`, `"depth":1,"more":1`), sent(texts)) fails json.Error {
+    ..,
+  }
+
+  expect decode(saved[..20], sent(texts)) fails json.Error { .. }
+}
+
+test "whatever is restored says what was saved" (start: Size, text: Text, words: Text) {
+  excerpt = SavedExcerpt { response: "r0", start, text: words, stance: :support, is_quoted: true }
+  work = SavedWork {
+    themes: [SavedTheme { title: "a", depth: 0, excerpts: [excerpt] }],
+    independent: [],
+  }
+
+  restored = decode(json.encode(work), sent([text]))
+  expect not restored.changed.is_empty() or encode(restored.study) == json.encode(work)
+}
