@@ -33,6 +33,9 @@ pub type Choice = theme(Size) | new_theme(Text) | top_level
 pub data App {
   study: Study,
   earlier: List<Study> = [],
+  has_unsaved_work: Bool = false,
+  // This is shown until a save works.
+  save_problem: Text? = none,
   screen: Screen = :responses,
   // The position of the response that's being read.
   reading: Size = 0,
@@ -111,6 +114,7 @@ fn App.commit(edit self, take draft: Outline) {
 fn App.advance_to(edit self, take next: Study) {
   if @earlier.size == undo_steps { _ = @earlier.remove(0) }
   @earlier.push(replace(edit @study, next))
+  @has_unsaved_work = true
 }
 
 // Takes the response out of its form letter, as when its writer only quoted that to disagree with
@@ -132,6 +136,7 @@ pub fn App.toggle_kept_apart(edit self) {
 pub fn App.undo(edit self) {
   @study = @earlier.pop() else return @notice.add("There's nothing to undo.")
   @select_theme(if @theme < @study.outline.themes.size { @theme } else { 0 })
+  @has_unsaved_work = true
   @notice = "Undone."
 }
 

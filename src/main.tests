@@ -1,6 +1,9 @@
 // These tests run the real main on a simulated machine.
 import extra/tui
-import server/scenarios { CommandResult, HostProcess, becomes_true, run_command, start_command }
+import server/scenarios {
+  CommandResult, HostProcess, becomes_true, read_file, run_command, set_disk_fault, start_command,
+  write_file,
+}
 
 const comments = "id,respondent,text\n1,Ann,Keep the library. It is warm.\n2,Bo,Close it.\n"
 
@@ -25,30 +28,122 @@ fn press(program: HostProcess, keys: Str, expected: Str) {
   expect becomes_true(5s, () => screen(program).contains(expected))
 }
 
-fn start() -> HostProcess {
-  program = start_command("comments.csv", has_terminal: true)
-  expect becomes_true(5s, () => screen(program).contains("Keep the library."))
+fn start(flags: Str = "") -> HostProcess {
+  program = start_command("comments.csv work {flags}", has_terminal: true)
+  expect becomes_true(5s, () => screen(program).contains("Responses"))
   program
 }
 
-test "q quits, and Ctrl-C isn't a success" with scenarios {
-  (key, code) = each(("q", 0), ("\x03", 130))
+fn saved() -> Text { read_file("work/analysis.json") else "" }
+
+// Files Ann's first sentence, and quits.
+fn file_one() {
+  program = start()
+  program.type_text("oAccess\rq")
+  expect program.wait_for_exit(5s) == 0
+}
+
+test "the work carries on in the next session, and p saves the report" with scenarios {
+  with_comments(() => {
+    file_one()
+    program = start()
+    press(program, "2\tcp", "Saved the report as work/report.txt")
+    written = read_file("work/report.txt") else ""
+    expect written.contains("1  Access") and written.contains("> Keep the library.\n")
+    expect written.contains("NOBODY HAS FILED: 1\n\n    2\n")
+  })
+}
+
+test "the last change is saved however the program is stopped" with scenarios {
+  is_signal = each(true, false)
   with_comments(() => {
     program = start()
-    press(program, "\x1b[B", "Close it.")
-    program.type_text(key)
-    expect program.wait_for_exit(5s) == code
+    press(program, "oAccess\r", "Filed under")
+    if is_signal { program.signal(:term) } else { program.type_text("\x03") }
+    expect program.wait_for_exit(5s) == if is_signal { 143 } else { 130 }
+    expect saved().contains("Keep the library.")
+  })
+}
+
+test "a change, or its undo, survives a power cut a second later" with scenarios {
+  is_undone = each(true, false)
+  with_comments(() => {
+    program = start()
+    press(program, "oAccess\r", "Filed under")
+    scenarios.wait(1s)
+    if is_undone { press(program, "u", "Undone") }
+    scenarios.wait(1s)
+    scenarios.power_loss()
+    expect saved().contains("themes") and saved().contains("Access") != is_undone
+  })
+}
+
+test "a full disk is shown, and the work is saved once there's room" with scenarios {
+  with_comments(() => {
+    program = start()
+    set_disk_fault(:full)
+    press(program, "oAccess\r", "Your work isn't saved")
+    press(program, "p", "The report wasn't saved")
+    set_disk_fault(:ok)
+    expect becomes_true(5s, () => not screen(program).contains("isn't saved"))
+    expect saved().contains("Access")
+  })
+}
+
+test "work that can't be saved is printed at the end" with scenarios {
+  with_comments(() => {
+    program = start()
+    set_disk_fault(:full)
+    program.type_text("oAccess\rq")
+    expect program.wait_for_exit(5s) == 1
+    expect program.terminal_output().contains(`"title":"Access"`)
+    set_disk_fault(:ok)
+  })
+}
+
+test "a second program can't open the same folder" with scenarios {
+  with_comments(() => {
+    first = start()
+    expect run_command("comments.csv work").stderr.contains("already open")
+    press(first, "oAccess\r", "Filed under")
+  })
+}
+
+test "changed comments are refused, until their excerpts are dropped on purpose" with scenarios {
+  with_comments(() => {
+    file_one()
+    before = saved()
+    write_file("comments.csv", comments.replace("Keep", "Sell"))
+    refused = run_command("comments.csv work")
+    expect refused.exit_code == 1 and refused.stderr.contains("since they were filed: 1.")
+    expect saved() == before
+
+    _ = start("--drop-changed")
+    expect saved().contains("Access") and not saved().contains("Keep")
+    expect read_file("work/analysis-before-drop.json") == before
+  })
+}
+
+test "damaged work is left alone" with scenarios {
+  with_comments(() => {
+    file_one()
+    write_file("work/analysis.json", "shopping list")
+    expect run_command("comments.csv work --drop-changed").stderr.contains("is damaged")
+    expect saved() == "shopping list"
   })
 }
 
 test "it says why it can't start" with scenarios {
   with_comments(() => {
-    expect run_command("bad.csv") == CommandResult {
+    expect run_command("bad.csv work") == CommandResult {
       exit_code: 1,
       stderr: "themes: can't read the comments: the first row has no column named id\n",
     }
 
-    expect run_command("missing.csv").stderr.contains("no such file")
-    expect run_command("comments.csv").stderr.contains("can't use the terminal")
+    expect run_command("missing.csv work").stderr.contains("no such file")
+    expect run_command("comments.csv work").stderr.contains("can't use the terminal")
+    expect run_command("comments.csv bad.csv").stderr.contains("can't use the folder")
+    write_file("work/report.txt", comments)
+    expect run_command("work/report.txt work").stderr.contains("would be overwritten")
   })
 }

@@ -23,6 +23,7 @@ pub fn show(edit app: App) {
 
   if ui.is_pressed(:char('u'), help: "undo") { app.undo() }
   if ui.is_pressed(:char('q'), help: "quit") { ui.quit() }
+  if app.save_problem is some(problem) { ui.text(problem, style: ui.theme().error) }
   if app.notice.is_empty() {
     ui.key_help()
   } else {

@@ -1,0 +1,74 @@
+// The folder that holds the analyst's work and her report.
+import io
+import ./report
+import ./responses { Response }
+import ./saved_work
+import ./study { Study }
+
+pub data Failure { message: LogLine }
+
+fn work_path(folder: Path) -> Path { "{folder}/analysis.json" }
+fn backup_path(folder: Path) -> Path { "{folder}/analysis-before-drop.json" }
+fn report_path(folder: Path) -> Path { "{folder}/report.txt" }
+
+// Makes the folder if it's new. Two programs would overwrite each other's work, so keep the lock
+// for as long as this one runs.
+pub fn reserve(folder: Path, comments: Path) -> io.Lock {
+  {
+    io.make_folders(folder)
+    for output in [work_path(folder), backup_path(folder), report_path(folder)] {
+      if io.is_same_file(output, comments) {
+        fail Failure {
+          message: "the comments would be overwritten, so give that file another name",
+        }
+      }
+    }
+
+    io.lock("{folder}/", 0s)
+  } catch io.Error(e) {
+    if e.reason is :busy {
+      fail Failure { message: "that folder is already open in another window" }
+    }
+
+    fail Failure { message: "can't use the folder: {e}" }
+  }
+}
+
+// Refuses work that no longer matches the comments, unless `drops_changed` is set.
+pub fn load(folder: Path, take received: List<Response>, drops_changed: Bool) -> Study {
+  source = io.read(work_path(folder)) catch e {
+    if e.reason is :missing { return Study.new(received) }
+    fail Failure { message: "can't read the saved work: {e}" }
+  }
+
+  restored = saved_work.decode(source, received) catch e {
+    fail Failure { message: "analysis.json is damaged: {e}" }
+  }
+
+  if restored.changed.is_empty() { return restored.study }
+  if not drops_changed {
+    ids = restored.changed.keys().join(", ")
+    fail Failure {
+      message: "these responses are gone or have changed since they were filed: {ids}. Restore them, or use --drop-changed",
+    }
+  }
+
+  {
+    io.save(backup_path(folder), source)
+    save_work(folder, restored.study)
+  } catch e {
+    fail Failure { message: "can't save the work: {e}" }
+  }
+
+  restored.study
+}
+
+pub fn save_work(folder: Path, study: Study) {
+  io.save(work_path(folder), saved_work.encode(study))
+}
+
+// Returns the name of the file.
+pub fn save_report(folder: Path, study: Study) -> Text {
+  io.save(report_path(folder), report.write(study))
+  "{report_path(folder).display()}"
+}
