@@ -26,7 +26,7 @@ pub table Naming | prompt: Str {
   split          | "Split the marked excerpts off as"
 }
 
-pub type Dialog = choose_theme(Purpose) | name_theme(Naming) | search
+pub type Dialog = choose_theme(Purpose) | name_theme(Naming) | search | help
 
 pub type Choice = theme(Size) | new_theme(Text) | top_level
 

@@ -9,6 +9,7 @@ pub fn show(edit app: App) {
     :choose_theme(purpose) => choose_theme(edit app, purpose)
     :name_theme(naming) => name_theme(edit app, naming)
     :search => search(edit app)
+    :help => help(edit app)
   }
 }
 
@@ -60,5 +61,35 @@ fn search(edit app: App) {
     if ui.text_input("query", edit app.typed, placeholder: app.last_search) { app.search() }
     if ui.is_pressed(:escape) { app.dialog = none }
     ui.label("Enter find the next   Esc cancel", style: ui.theme().muted)
+  })
+}
+
+const keys = """
+  Anywhere    1 2 3  switch screens   p  save the report   u  undo   q  quit
+
+  Responses   ↑ ↓    choose a response      Space  next one that's waiting
+              ← →    move the selection     /      search
+              v      extend it              w      by words or sentences
+              s o n  file it as supporting, opposing or neutral
+              i      this isn't a copy of a form letter, or is after all
+              ·  unfiled    +  has added remarks to file    ✓  filed
+              Yellow text was added to a form letter. Green text is filed.
+
+  Themes      a A    add a theme, or a subtheme    r    rename    d  delete
+              n m    nest or merge it elsewhere    K J  move up or down
+              Tab    go to its excerpts, and back
+
+  Excerpts    Space  mark several           c      quote it in the report
+              x      split off a new theme  m      move to another theme
+              s o n  change the stance      d      unfile
+              Enter  show it in its response
+  """
+
+fn help(edit app: App) {
+  ui.dialog("help", "Keys (Esc to close)", width: :fixed(80), () => {
+    for line in keys.lines() { ui.label(line) }
+    if ui.is_pressed(:escape) or ui.is_pressed(:char('?')) or ui.is_pressed(:char('q')) {
+      app.dialog = none
+    }
   })
 }

@@ -40,7 +40,7 @@ fn handle_saving(folder: Path, edit app: App) {
     save_changes(folder, edit app) catch e { app.save_problem = "Your work isn't saved: {e}" }
   }
 
-  if ui.is_pressed(:char('p')) {
+  if ui.is_pressed(:char('p'), help: "save report") {
     app.notice = "Saved the report as {workspace.save_report(folder, app.study)}" catch e {
       "The report wasn't saved: {e}"
     }

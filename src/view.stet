@@ -14,6 +14,7 @@ pub fn show(edit app: App) {
     false
   })
 
+  if ui.is_pressed(:char('?'), help: "keys") { app.open_dialog(:help) }
   header(edit app)
   match app.screen {
     :responses => reader_view.show(edit app)
@@ -24,11 +25,15 @@ pub fn show(edit app: App) {
   if ui.is_pressed(:char('u'), help: "undo") { app.undo() }
   if ui.is_pressed(:char('q'), help: "quit") { ui.quit() }
   if app.save_problem is some(problem) { ui.text(problem, style: ui.theme().error) }
-  if app.notice.is_empty() {
-    ui.key_help()
-  } else {
-    ui.text(app.notice, style: Style { bold: true })
-  }
+
+  // The height is fixed, so that the text doesn't jump when a notice comes or goes.
+  ui.column(height: :fixed(2), () => {
+    if app.notice.is_empty() {
+      ui.key_help()
+    } else {
+      ui.text(app.notice, style: Style { bold: true })
+    }
+  })
 
   dialogs.show(edit app)
 }
