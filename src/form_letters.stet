@@ -69,17 +69,29 @@ fn Usage.new(responses: [Response], copies: [Size]) -> Usage {
   for at in copies {
     response = responses[at]
     usage.senders.add(response.respondent)
-    for span in prose.sentences(response.text) {
-      sentence = span.text_in(response.text)
-      usage.sentences.get_or_insert(comparable(sentence, response.name), Set())
-        .add(response.respondent)
-      for phrase in prose.phrases(prose.plain_words(sentence)) {
+    for (span, words) in comparable_sentences(response) {
+      usage.sentences.get_or_insert(words, Set()).add(response.respondent)
+      for phrase in prose.phrases(prose.plain_words(span.text_in(response.text))) {
         usage.phrases.get_or_insert(phrase, Set()).add(response.respondent)
       }
     }
   }
 
   usage
+}
+
+// Filled-in questionnaires are nearly identical too, and there "Yes." means nothing by itself. So a
+// sentence that follows a question is compared together with it.
+fn comparable_sentences(response: Response) -> List<(Span, Text)> {
+  var sentences = List<(Span, Text)>(), question = ""
+  for span in prose.sentences(response.text) {
+    sentence = span.text_in(response.text)
+    words = comparable(sentence, response.name)
+    sentences.push((span, if words.is_empty() { words } else { question + words }))
+    question = if sentence.ends_with("?") { "{words}? " } else { "" }
+  }
+
+  sentences
 }
 
 // Leaves out the sender's full name, since signing a form letter doesn't add anything to it.
@@ -97,8 +109,7 @@ fn Usage.is_majority(self, users: Set<Respondent>) -> Bool { users.size * 2 > @s
 
 fn Usage.compare(self, response: Response, letter: Size) -> LetterCopy {
   var compared = LetterCopy { letter, sentences: [], own_words: [] }
-  for span in prose.sentences(response.text) {
-    words = comparable(span.text_in(response.text), response.name)
+  for (span, words) in comparable_sentences(response) {
     users = @sentences[words]
     is_added = not words.is_empty() and not @is_majority(users)
     if is_added and users.size == 1 { compared.own_words += @own_words(response.text, span) }
@@ -166,6 +177,17 @@ pub fn FormLetters.source_of(self, passage: Passage) -> Size? {
 
 // Returns the responses that a passage counts for: its own, and each copy that has the same words.
 pub fn FormLetters.responses_with(self, passage: Passage) -> List<Size> {
+  // Nobody else is counted, unless they sent every sentence that the passage touches.
+  claim every at in result {
+    at == passage.response
+      or (@copies.get(passage.response) is some(original)
+        and @copies.get(at) is some(other)
+        and every sentence in original.sentences {
+          not sentence.span.overlaps(passage.span)
+            or any twin in other.sentences { twin.words == sentence.words }
+        })
+  }
+
   letter = @source_of(passage) else return [passage.response]
   @letters[letter].copies.filter(at => at == passage.response or @repeats(at, passage))
 }
