@@ -61,7 +61,7 @@ pub fn ThemeCounts.warning(self) -> Text? {
   copies = @with_copies.respondents - @without_copies.respondents
   if copies * 2 <= @with_copies.respondents { return none }
 
-  "{copies} of these {@with_copies.respondents} respondents only sent a copy of a form letter."
+  "{copies} of these {@with_copies.respondents} respondents are here only through copies of a form letter."
 }
 
 fn lead(counted: Tally) -> Str {

@@ -43,7 +43,7 @@ test "a theme is pointed out when more than half of it is copies" {
     is none
   expect findings_after(sent([campaign, campaign, campaign]), [(0, reason, :oppose)]).themes[0]
       .warning()
-    == "2 of these 3 respondents only sent a copy of a form letter."
+    == "2 of these 3 respondents are here only through copies of a form letter."
 }
 
 test "a copy's remarks wait until one of them is filed" {

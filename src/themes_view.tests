@@ -18,7 +18,8 @@ fn titles_after(keys: Str) -> Text {
 test "each theme shows its counts with and without the copies" {
   analyst = with_themes()
   expect analyst.sees("Cost 1/1 1/1 0/0 0/0 0/0") and analyst.sees("⚑ Closure 3/1 0/0 3/1 0/0 0/0")
-  expect analyst.sees("2 of these 3 respondents only sent a copy") and analyst.sees("0 unfiled")
+  expect analyst.sees("2 of these 3 respondents are here only through copies")
+    and analyst.sees("0 unfiled")
 }
 
 test "a respondent in two subthemes counts once above them" {
