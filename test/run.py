@@ -1,0 +1,98 @@
+#!/usr/bin/env python3
+"""Types into the built program, $PROGRAM, on a thousand comments, and checks the report it saves.
+
+An argument multiplies the number of comments, for timing a larger consultation.
+"""
+import csv
+import fcntl
+import itertools
+import os
+import pty
+import random
+import select
+import struct
+import subprocess
+import sys
+import termios
+import time
+
+scale = int(sys.argv[1]) if len(sys.argv) > 1 else 1
+rng = random.Random(1)
+vocabulary = [f"word{rank}" for rank in range(5000)]
+weights = list(itertools.accumulate(1 / rank for rank in range(1, 5001)))
+
+
+def sentences(count):
+    return [
+        " ".join(rng.choices(vocabulary, cum_weights=weights, k=rng.randint(8, 25))).capitalize() + "."
+        for _ in range(count)
+    ]
+
+
+against, in_favor = sentences(20), sentences(12)
+texts = (
+    [against] * (450 * scale)
+    + [against + sentences(rng.randint(1, 30)) for _ in range(100 * scale)]
+    + [in_favor] * (50 * scale)
+    + [sentences(rng.randint(1, 60)) for _ in range(400 * scale)]
+)
+with open("comments.csv", "w", newline="") as file:
+    rows = [(f"R{at}", f"Writer {at}", " ".join(text)) for at, text in enumerate(texts)]
+    csv.writer(file).writerows([("id", "respondent", "text")] + rows)
+
+keyboard, terminal = pty.openpty()
+fcntl.ioctl(terminal, termios.TIOCSWINSZ, struct.pack("4H", 24, 80, 0, 0))
+command = [os.environ["PROGRAM"], "comments.csv", "work"]
+program = subprocess.Popen(command, stdin=terminal, stdout=terminal)
+os.close(terminal)
+
+
+def press(what, keys, expected):
+    """Types the keys while it reads the screen, until that shows the expected text."""
+    began, unsent, screen = time.monotonic(), keys.encode(), b""
+    while expected.encode() not in screen:
+        readable, writable, _ = select.select([keyboard], [keyboard] if unsent else [], [], 60)
+        assert readable or writable, f"it didn't show {expected}, but {screen[-2000:]}"
+        if readable:
+            screen += os.read(keyboard, 65536)
+        elif writable:
+            unsent = unsent[os.write(keyboard, unsent[:64]):]
+    print(f"{what}: {time.monotonic() - began:.2f} s")
+
+
+try:
+    os.set_blocking(keyboard, False)
+    press("start", "", "Responses")
+    press("file the form letter", "oClosure\r", f"{550 * scale:,} respondents.")
+
+    # Space goes on to the 100 remarks, and then to the other campaign and the independent letters.
+    # The last ten of those are left unfiled.
+    keys = " oClosure\r" * (100 * scale) + " sSavings\r" + " s\r" * (400 * scale - 10)
+    press("file the rest", keys + "2nClosure\r\tcp", "work/report.txt")
+    os.set_blocking(keyboard, True)
+    os.write(keyboard, b"q")
+    try:
+        while os.read(keyboard, 65536):
+            pass
+    except OSError:
+        pass  # On Linux, this is how a read says that the program has closed the terminal.
+    assert program.wait(60) == 0
+finally:
+    program.kill()
+
+with open("work/report.txt") as file:
+    report = file.read()
+lines = [" ".join(line.split()) for line in report.splitlines()]
+independent = 400 * scale - 10
+for line in [
+    f"With copies {1000 * scale - 10} {50 * scale + independent} {550 * scale} 0 0",
+    f"Without copies {100 * scale + independent + 2} {independent + 1} {100 * scale + 1} 0 0",
+    "Note: With the copies opposition leads, but without them support leads.",
+    "1.1 Savings",
+    f"> {in_favor[0]}",
+    f"Form letter A: {550 * scale} copies from {550 * scale} respondents, {100 * scale} with additions",
+    f"Form letter B: {50 * scale} copies from {50 * scale} respondents, 0 with additions",
+    "RESPONSES THAT NOBODY HAS FILED: 10",
+    f"R{1000 * scale - 1}",
+]:
+    assert line in lines, f"{line} isn't in {report[:3000]}"
