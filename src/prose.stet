@@ -1,6 +1,5 @@
 // Finds the sentences and words of a text, as positions in it, so that nothing is ever retyped.
 import unicode
-import extra/ucd/breaks
 
 // The bytes of a text from `start` up to, but not including, `end`.
 pub data Span { start: Size, end: Size } where start < end
@@ -18,49 +17,104 @@ pub fn Span.text_in(self, text: Str) -> Str {
   text.slice(@start, @end) else panic("a span is only used with the text that it was found in")
 }
 
-// Every character but whitespace is in exactly one sentence.
+const abbreviations: List<Str> = ["mr", "mrs", "ms", "dr", "prof", "st", "e.g", "i.e", "cf", "vs"]
+
+// Every character but whitespace is in exactly one sentence. E-mail is often wrapped in the middle
+// of a sentence, so a line break only ends one if a blank line follows.
 pub fn sentences(text: Str) -> List<Span> {
-  var spans = List<Span>(), offset = 0
-  flowed = without_line_wraps(text)
-  for sentence in breaks.sentences(flowed) {
-    (indent, rest) = unicode.split_prefix_where(sentence, char => char.is_space())
-    start = offset + indent.size
-    end = start + unicode.trim(rest).size
-    if start < end { spans.push(Span { start, end }) }
-    offset += sentence.size
+  var spans = List<Span>(), is_open = false
+  for token in tokens(text) {
+    if is_open
+        and edit spans.last() is some(sentence)
+        and text[sentence.end..token.start].count("\n") < 2 {
+      sentence = sentence.joined(token)
+    } else {
+      spans.push(token)
+    }
+
+    is_open = not ends_sentence(token.text_in(text))
   }
 
   spans
 }
 
-pub fn words(text: Str) -> List<Span> {
-  breaks.words(text).map(word => Span { start: word.offset, end: word.offset + word.text.size })
-}
-
-// E-mail is often wrapped in the middle of a sentence, so only a blank line should end one. This
-// turns the other line breaks into spaces, which leaves every position as it was.
-fn without_line_wraps(text: Str) -> Text {
-  var flowed = ""
-  for index, line in text.split('\n') {
-    if index > 0 {
-      flowed.push(if line.is_blank() { '\n' } else { ' ' })
+// Splits a text at whitespace, and after the full stops that are written with no space.
+fn tokens(text: Str) -> List<Span> {
+  var spans = List<Span>(), start = 0
+  for (at, char) in unicode.char_indices(text) {
+    next = at + char.utf8_size()
+    if char.is_space() {
+      if start < at { spans.push(Span { start, end: at }) }
+      start = next
+    } else if is_wide_stop(char) {
+      spans.push(Span { start, end: next })
+      start = next
     }
-
-    flowed.add(line.replace("\r", " "))
   }
 
-  flowed
+  if start < text.size { spans.push(Span { start, end: text.size }) }
+  spans
 }
+
+fn is_wide_stop(char: Char) -> Bool { char is '。' | '！' | '？' }
+
+// This ignores case, so that a copy in capitals or in lower case is divided in the same places.
+fn ends_sentence(token: Str) -> Bool {
+  bare = unicode.trim_where(
+    token,
+    char => char is '"' | '\'' | '“' | '”' | '‘' | '’' | '«' | '»' | '(' | ')',
+  )
+  if bare.strip_suffix(".") is some(word) {
+    is_initial = word.size == 1 and word[0].is_letter()
+    return not is_initial and not abbreviations.any(short => word.equals_no_case_ascii(short))
+  }
+
+  (_, stops) = unicode.split_suffix_where(
+    bare,
+    char => char is '!' | '?' | '…' | '؟' | '।' or is_wide_stop(char),
+  )
+  not stops.is_empty()
+}
+
+// A word is a run of letters and digits, which may have apostrophes inside it. Chinese and Japanese
+// have no spaces, so there each character stands for a word.
+pub fn words(text: Str) -> List<Span> {
+  var spans = List<Span>(), can_continue = false
+  for (at, char) in unicode.char_indices(text) {
+    if not is_word_char(char) { continue }
+
+    span = Span { start: at, end: at + char.utf8_size() }
+    stands_alone = Int(char) > 127 and unicode.script(char) is :han | :hiragana
+    if can_continue
+        and not stands_alone
+        and edit spans.last() is some(word)
+        and is_joiner(text[word.end..at]) {
+      word = word.joined(span)
+    } else {
+      spans.push(span)
+    }
+
+    can_continue = not stands_alone
+  }
+
+  spans
+}
+
+fn is_word_char(char: Char) -> Bool {
+  if Int(char) < 128 { return char is 'a'..='z' | 'A'..='Z' | '0'..='9' }
+
+  unicode.is_letter(char)
+    or unicode.category(char) is :decimal_number | :nonspacing_mark | :spacing_mark
+}
+
+fn is_joiner(gap: Str) -> Bool { gap.is_empty() or gap == "'" or gap == "’" }
 
 // Returns the words in the form in which they're compared, so that case, spacing, punctuation and
 // the kind of apostrophe don't tell two letters apart.
 pub fn plain_words(text: Str) -> List<Text> {
-  breaks.words(text).map(word => {
-    if word.text.is_ascii() {
-      word.text.lower_ascii()
-    } else {
-      unicode.name_key(word.text).replace("’", "'")
-    }
+  words(text).map(span => {
+    word = span.text_in(text)
+    if word.is_ascii() { word.lower_ascii() } else { unicode.name_key(word).replace("’", "'") }
   })
 }
 

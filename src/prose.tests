@@ -11,6 +11,19 @@ test "a wrapped line doesn't end a sentence" {
     == ["Keep the\r\nLibrary open.", "Thanks."]
 }
 
+test "a title or an initial doesn't end a sentence, and a closing quotation mark stays with one" {
+  expect sentence_texts("Dr. A. Lee said “no.” so did i.") == ["Dr. A. Lee said “no.”", "so did i."]
+}
+
+test "a text with no spaces is divided too" {
+  expect sentence_texts("我反对。为什么？") == ["我反对。", "为什么？"]
+  expect plain_words("我反对OK") == ["我", "反", "对", "ok"]
+}
+
+test "words are compared without their case or their kind of apostrophe" {
+  expect plain_words("DON’T, Zoe\u{308}!") == ["don't", "zoë"]
+}
+
 test "words leave out the punctuation around them" {
   text = "“Don’t,” said Zoë."
   expect words(text).map(span => "{span.text_in(text)}") == ["Don’t", "said", "Zoë"]

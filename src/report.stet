@@ -3,7 +3,7 @@
 // Responses are cited by id, because a report is published and a sender may be an e-mail address.
 import printf
 import unicode
-import extra/ucd/breaks
+import unicode/wrapping
 import ./findings { Status, ThemeCounts }
 import ./outline { Excerpt, Passage }
 import ./responses
@@ -112,7 +112,7 @@ fn form_letters(study: Study) -> List<Text> {
     }
 
     ids = letter.copies.map(response => id(study, response)).join(", ")
-    lines = breaks.wrap("Responses: {ids}", breaks.WrapOptions { columns: 96 })
+    lines = wrapping.at_spaces("Responses: {ids}", 96.0, word => F64(unicode.display_width(word)))
     entries.push(entry + prefixed(margin, lines.join("\n")))
   }
 
