@@ -17,3 +17,32 @@
 5. Nesting, merging and splitting themes never loses or changes an excerpt.
 6. Every response that nobody has filed is listed in the report.
 7. The analyst's saved work is never lost or silently changed.
+
+## Other rules
+- A response whose `respondent` is blank or "Anonymous" is a separate respondent.
+- Ids have to be present and different. Other columns, and rows of empty cells, are ignored.
+- A respondent with excerpts on both sides of a theme is mixed. Neutral excerpts don't change a side.
+- A form letter needs two respondents and about 13 words. It's found when two letters each share
+  60% of their four-word phrases with the other, and any letter with 60% of that wording is a copy.
+  So a campaign is missed if nearly every writer adds more than two thirds of its length.
+- Form letters are labeled A, B and so on, largest first, so labels can change when the comments do,
+  or when a response is marked as not a copy.
+- An excerpt from a form letter counts for every copy that has the same whole sentences, apart from
+  case, spacing, punctuation and the sender's own full name. A sentence that follows a question has
+  to follow the same question.
+- A sentence is an addition unless more than half of the letter's senders have it. An addition is
+  still a copy if another sender has it too, or if it rewords the form with fewer than five new words
+  in a row. An excerpt that touches a writer's own words counts for that writer alone.
+- Without the copies, a form letter counts once for each stance that it's filed with in a theme, for
+  the sender who comes first in the file.
+- A theme is flagged when more than half of its respondents go with the copies, or when leaving them
+  out changes which side leads.
+- A response is filed once any excerpt counts for it. A copy's remarks wait until one of them is
+  filed from that copy, or all of them from others. A blank response can't be filed, and stays listed.
+- Filing a passage again under one theme changes its stance. It can be under several themes.
+- A merge gives the target the other theme's excerpts and subthemes. A split makes a sibling. Only a
+  theme with no excerpts and no subthemes can be deleted.
+- Undo goes back 200 changes, within one session.
+- The report cites responses by id and not by name. It's rewritten only when `p` is pressed.
+- Work is saved within about a quarter of a second of a change, and at exit. If that last save fails,
+  the work is printed instead. Only one program can have a folder open.
