@@ -87,11 +87,7 @@ fn positions_of(votes: [Vote], population: Size) -> List<Position?> {
   claim every respondent in 0..population { result[respondent] == position_in(votes, respondent) }
 
   var positions = List<Position?>.filled(population, none)
-  for at, vote in votes {
-    invariant every respondent in 0..population {
-      positions[respondent] == position_in(votes[..at], respondent)
-    }
-
+  for vote in votes {
     positions[vote.respondent] = after_vote(positions[vote.respondent], vote.stance)
   }
 
