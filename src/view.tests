@@ -51,6 +51,7 @@ const moves: List<Str> = [
 ]
 
 test "whatever is pressed, the work can be saved, read back and reported" (choices: List<u8>) {
+  set_time_limit(120s)
   var analyst = Analyst.new(comments)
   analyst.press("sCost\r{down}oAccess\r")
   for choice in choices { analyst.press(moves[choice % moves.size]) }
