@@ -3,12 +3,14 @@
 
 An argument multiplies the number of comments, for timing a larger consultation.
 """
+import codecs
 import csv
 import fcntl
 import itertools
 import os
 import pty
 import random
+import re
 import select
 import struct
 import subprocess
@@ -47,14 +49,44 @@ program = subprocess.Popen(command, stdin=terminal, stdout=terminal)
 os.close(terminal)
 
 
+class Screen:
+    """What the terminal shows. The program sends only the cells that change, so a message that's
+    drawn over another may never appear whole in its output."""
+
+    piece = re.compile(r"\x1b\[([0-?]*)[ -/]*([@-~])|([^\x1b]+)")
+
+    def __init__(self):
+        self.rows, self.row, self.column = [""] * 24, 0, 0
+        self.decoder, self.unread = codecs.getincrementaldecoder("utf-8")(), ""
+
+    def feed(self, output):
+        text, at = self.unread + self.decoder.decode(output), 0
+        while match := self.piece.match(text, at):
+            (arguments, action, cells), at = match.groups(), match.end()
+            if cells:
+                line, end = self.rows[self.row].ljust(80), self.column + len(cells)
+                self.rows[self.row], self.column = line[: self.column] + cells + line[end:], end
+            elif action == "H":
+                self.row, self.column = (int(number) - 1 for number in (arguments or "1;1").split(";"))
+            elif action == "K":
+                self.rows[self.row] = "" if arguments == "2" else self.rows[self.row][: self.column]
+        self.unread = text[at:]
+
+    def __str__(self):
+        return "\n".join(self.rows)
+
+
+screen = Screen()
+
+
 def press(what, keys, expected):
     """Types the keys while it reads the screen, until that shows the expected text."""
-    began, unsent, screen = time.monotonic(), keys.encode(), b""
-    while expected.encode() not in screen:
+    began, unsent = time.monotonic(), keys.encode()
+    while expected not in str(screen):
         readable, writable, _ = select.select([keyboard], [keyboard] if unsent else [], [], 60)
-        assert readable or writable, f"it didn't show {expected}, but {screen[-2000:]}"
+        assert readable or writable, f"it didn't show {expected}, but:\n{screen}"
         if readable:
-            screen += os.read(keyboard, 65536)
+            screen.feed(os.read(keyboard, 65536))
         elif writable:
             unsent = unsent[os.write(keyboard, unsent[:64]):]
     print(f"{what}: {time.monotonic() - began:.2f} s")
