@@ -75,10 +75,18 @@ pub fn decode(source: [u8], take received: List<Response>) -> Restored {
 
 // Returns none unless the text still has the excerpt's words, in the same place.
 fn locate(saved: SavedExcerpt, text: Str) -> Span? {
-  claim if result is some(span) { text.bytes[span.start..span.end] == saved.text.bytes }
+  claim if result is some(span) {
+    span.start == saved.start and text.bytes[span.start..span.end] == saved.text.bytes
+  }
+
+  // Whatever can be quoted is found again.
+  claim if not saved.text.is_empty()
+      and text.slice(saved.start, saved.start + saved.text.size) == some(saved.text) {
+    result is not none
+  }
 
   end = saved.start + saved.text.size
-  if saved.text.is_blank() or (try text.slice(saved.start, end)) != saved.text { return none }
+  if saved.text.is_empty() or (try text.slice(saved.start, end)) != saved.text { return none }
 
   Span { start: saved.start, end }
 }

@@ -67,3 +67,12 @@ test "any size of terminal can be drawn" (columns: u8, rows: u8) {
   for keys in ["s", "Cost\r", "2", "3", "?"] { analyst.press(keys) }
   expect analyst.filed() == "Cost: supports Yes."
 }
+
+test "an invisible sentence can be filed, and the work still loads" {
+  var analyst = Analyst.new("id,respondent,text\n1,Ann,Yes. \u{200b}")
+  analyst.press("{right}sCost\r")
+  expect analyst.filed() == "Cost: supports \u{200b}"
+
+  study = analyst.app.study
+  expect saved_work.decode(saved_work.encode(study), study.responses.value).changed.is_empty()
+}
