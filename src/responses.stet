@@ -61,10 +61,10 @@ fn column(reader: csv.Reader, name: Str) -> Size {
 }
 
 // Nothing says that two unsigned responses came from one person, so each is its own respondent.
-fn is_anonymous(name: Str) -> Bool { name.is_empty() or unicode.equals_no_case(name, "anonymous") }
+fn is_anonymous(name: Str) -> Bool { name.is_blank() or unicode.equals_no_case(name, "anonymous") }
 
 pub fn Response.sender(self) -> Str {
-  if @name.is_empty() { "Anonymous" } else { @name }
+  if @name.is_blank() { "Anonymous" } else { @name }
 }
 
 pub fn respondent_count(responses: [Response]) -> Size {

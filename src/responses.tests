@@ -21,6 +21,7 @@ test "a name is one respondent, whatever its case and spacing" {
 
 test "each unsigned response is a separate respondent" {
   expect respondents("1,,a\n2, ,b\n3,Anonymous,c\n4,anonymous,d\n") == [0, 1, 2, 3]
+  expect respondents("1,\u{200b},a\n2,\u{200b},b\n") == [0, 1]
 }
 
 test "a row of empty cells is skipped, but a blank comment is a response" {
