@@ -88,7 +88,7 @@ fn comparable_sentences(response: Response) -> List<(Span, Text)> {
     sentence = span.text_in(response.text)
     words = comparable(sentence, response.name)
     sentences.push((span, if words.is_empty() { words } else { question + words }))
-    question = if sentence.ends_with("?") { "{words}? " } else { "" }
+    question = if prose.is_question(sentence) { "{words}? " } else { "" }
   }
 
   sentences

@@ -63,13 +63,14 @@ test "a passage counts only for the copies that have its sentences" {
 }
 
 test "an answer counts only for those who gave it to the same question" {
-  first = "Do you agree that the branch on Mill Road should close at the end of the year?"
-  second = "Do you agree that the central library should stay open later on weekdays?"
+  mark = each("?", "？", "؟", "?”", "?)", "?!")
+  first = "Do you agree that the branch on Mill Road should close at the end of the year{mark}"
+  second = "Do you agree that the central library should stay open later on weekdays{mark}"
   usual = "{first} Yes. {second} No."
   received = sent([usual, usual, "{first} No. {second} Yes."])
   forms = FormLetters.find(received)
   expect forms.letters[0].copies == [0, 1, 2]
-  expect forms.responses_with(passage_of(received, 0, each("Yes.", "year? Yes."))) == [0, 1]
+  expect forms.responses_with(passage_of(received, 0, each("Yes.", "year{mark} Yes."))) == [0, 1]
 }
 
 test "any text can be added to a copy" (before: Text, after: Text) {

@@ -60,20 +60,26 @@ fn is_wide_stop(char: Char) -> Bool { char is '。' | '！' | '？' }
 
 // This ignores case, so that a copy in capitals or in lower case is divided in the same places.
 fn ends_sentence(token: Str) -> Bool {
-  bare = unicode.trim_where(
-    token,
-    char => char is '"' | '\'' | '“' | '”' | '‘' | '’' | '«' | '»' | '(' | ')',
-  )
+  bare = unicode.trim_where(token, is_enclosing)
   if bare.strip_suffix(".") is some(word) {
     is_initial = word.size == 1 and word[0].is_letter()
     return not is_initial and not abbreviations.any(short => word.equals_no_case_ascii(short))
   }
 
-  (_, stops) = unicode.split_suffix_where(
-    bare,
-    char => char is '!' | '?' | '…' | '؟' | '।' or is_wide_stop(char),
-  )
+  (_, stops) = unicode.split_suffix_where(bare, is_stop)
   not stops.is_empty()
+}
+
+fn is_enclosing(char: Char) -> Bool {
+  char is '"' | '\'' | '“' | '”' | '‘' | '’' | '«' | '»' | '(' | ')'
+}
+
+// These always end a sentence, which a period doesn't.
+fn is_stop(char: Char) -> Bool { char is '!' | '?' | '…' | '؟' | '।' or is_wide_stop(char) }
+
+pub fn is_question(sentence: Str) -> Bool {
+  (_, ending) = unicode.split_suffix_where(sentence, char => is_stop(char) or is_enclosing(char))
+  ending.char_list().any(char => char is '?' | '？' | '؟')
 }
 
 // A word is a run of letters and digits, which may have apostrophes inside it. Chinese and Japanese
