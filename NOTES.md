@@ -28,8 +28,8 @@
 - Form letters are labeled A, B and so on, largest first, so labels can change when the comments do,
   or when a response is marked as not a copy.
 - An excerpt from a form letter counts for every copy that has the same whole sentences, apart from
-  case, spacing, punctuation and the sender's own full name. A sentence that follows a question has
-  to follow the same question.
+  case, spacing, punctuation and the sender's own full name. A symbol, such as a ticked box or an
+  emoji, has to match. A sentence that follows a question has to follow the same question.
 - A sentence is an addition unless more than half of the letter's senders have it. An addition is
   still a copy if another sender has it too, or if it rewords the form with fewer than five new words
   in a row. An excerpt that touches a writer's own words counts for that writer alone.

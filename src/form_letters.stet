@@ -94,12 +94,13 @@ fn comparable_sentences(response: Response) -> List<(Span, Text)> {
   sentences
 }
 
-// Leaves out the sender's full name, since signing a form letter doesn't add anything to it.
+// Leaves out the sender's full name, since signing a form letter doesn't add anything to it. It
+// keeps symbols, since a ticked box or an emoji may be all that tells two answers apart.
 fn comparable(sentence: Str, name: Str) -> Text {
-  words = prose.plain_words(sentence)
+  words = prose.plain_words(sentence, with_symbols: true)
   if words.is_empty() { return sentence }
 
-  name_words = prose.plain_words(name)
+  name_words = prose.plain_words(name, with_symbols: true)
   if name_words.size < 2 { return words.join(" ") }
 
   " {words.join(" ")} ".replace(" {name_words.join(" ")} ", " ").trim()

@@ -73,6 +73,22 @@ test "an answer counts only for those who gave it to the same question" {
   expect forms.responses_with(passage_of(received, 0, each("Yes.", "year{mark} Yes."))) == [0, 1]
 }
 
+test "an answer that differs only in a symbol is another answer" {
+  (usual, other) = each(
+    ("☑ Keep it ☐ Close it", "☐ Keep it ☑ Close it"),
+    ("Closure 👎", "Closure 👍"),
+    ("Change it by -5%.", "Change it by +5%."),
+  )
+  received = sent(["{campaign} {usual}", "{campaign} {usual}", "{campaign} {other}"])
+  forms = FormLetters.find(received)
+  expect forms.responses_with(passage_of(received, 0, usual)) == [0, 1]
+  expect forms.added_sentences(2) == [passage_of(received, 2, other).span]
+}
+
+test "the marks of a forwarded e-mail don't change a copy" {
+  expect additions("> {campaign.replace(" the ", "\n> the ")}") == ([], [])
+}
+
 test "any text can be added to a copy" (before: Text, after: Text) {
   received = sent([campaign, campaign, "{before}\n\n{campaign}\n\n{after}"])
   expect FormLetters.find(received).responses_with(passage_of(received, 0, reason)) == [0, 1, 2]

@@ -83,14 +83,15 @@ pub fn is_question(sentence: Str) -> Bool {
 }
 
 // A word is a run of letters and digits, which may have apostrophes inside it. Chinese and Japanese
-// have no spaces, so there each character stands for a word.
-pub fn words(text: Str) -> List<Span> {
+// have no spaces, so there each character stands for a word. So does each symbol, `with_symbols`.
+pub fn words(text: Str, with_symbols: Bool = false) -> List<Span> {
   var spans = List<Span>(), can_continue = false
   for (at, char) in unicode.char_indices(text) {
-    if not is_word_char(char) { continue }
+    is_sign = with_symbols and is_symbol(char)
+    if not is_sign and not is_word_char(char) { continue }
 
     span = Span { start: at, end: at + char.utf8_size() }
-    stands_alone = Int(char) > 127 and unicode.script(char) is :han | :hiragana
+    stands_alone = is_sign or (Int(char) > 127 and unicode.script(char) is :han | :hiragana)
     if can_continue
         and not stands_alone
         and edit spans.last() is some(word)
@@ -113,12 +114,19 @@ fn is_word_char(char: Char) -> Bool {
     or unicode.category(char) is :decimal_number | :nonspacing_mark | :spacing_mark
 }
 
+// This leaves out > and |, which e-mail puts before quoted lines.
+fn is_symbol(char: Char) -> Bool {
+  if Int(char) < 128 { return char is '$' | '+' | '<' | '=' }
+
+  unicode.category(char) is :other_symbol | :currency_symbol | :math_symbol
+}
+
 fn is_joiner(gap: Str) -> Bool { gap.is_empty() or gap == "'" or gap == "’" }
 
 // Returns the words in the form in which they're compared, so that case, spacing, punctuation and
 // the kind of apostrophe don't tell two letters apart.
-pub fn plain_words(text: Str) -> List<Text> {
-  words(text).map(span => {
+pub fn plain_words(text: Str, with_symbols: Bool = false) -> List<Text> {
+  words(text, with_symbols).map(span => {
     word = span.text_in(text)
     if word.is_ascii() { word.lower_ascii() } else { unicode.name_key(word).replace("’", "'") }
   })
