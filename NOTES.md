@@ -32,7 +32,9 @@
   emoji, has to match. A sentence that follows a question has to follow the same question.
 - A sentence is an addition unless more than half of the letter's senders have it. An addition is
   still a copy if another sender has it too, or if it rewords the form with fewer than five new words
-  in a row. An excerpt that touches a writer's own words counts for that writer alone.
+  in a row. A rewording has four of the form's words in a row, or takes most of its words from a
+  sentence that the writer left out. An excerpt that touches a writer's own words counts for that
+  writer alone.
 - Without the copies, a form letter counts once for each stance that it's filed with in a theme, for
   the sender who comes first in the file.
 - A theme is flagged when more than half of its respondents go with the copies, or when leaving them

@@ -62,18 +62,22 @@ type Usage {
   senders: Set<Respondent> = Set(),
   sentences: Map<Text, Set<Respondent>> = Map(),
   phrases: Map<Text, Set<Respondent>> = Map(),
+  // The plain words of each sentence that more than half of them have.
+  form: Map<Text, List<Text>> = Map(),
 }
 
 fn Usage.new(responses: [Response], copies: [Size]) -> Usage {
-  var usage = Usage {}
+  var usage = Usage { senders: Set.of(copies.map(at => responses[at].respondent)) }
   for at in copies {
     response = responses[at]
-    usage.senders.add(response.respondent)
     for (span, words) in comparable_sentences(response) {
       usage.sentences.get_or_insert(words, Set()).add(response.respondent)
-      for phrase in prose.phrases(prose.plain_words(span.text_in(response.text))) {
+      plain = prose.plain_words(span.text_in(response.text))
+      for phrase in prose.phrases(plain) {
         usage.phrases.get_or_insert(phrase, Set()).add(response.respondent)
       }
+
+      if usage.is_majority(usage.sentences[words]) { usage.form[words] = plain }
     }
   }
 
@@ -110,27 +114,40 @@ fn Usage.is_majority(self, users: Set<Respondent>) -> Bool { users.size * 2 > @s
 
 fn Usage.compare(self, response: Response, letter: Size) -> LetterCopy {
   var compared = LetterCopy { letter, sentences: [], own_words: [] }
-  for (span, words) in comparable_sentences(response) {
+  sentences = comparable_sentences(response)
+  sent = Set.of(sentences.map(((_, words)) => words))
+  left_out = @form.filter_map((words, plain) => if sent.has(words) { none } else { plain[..] })
+
+  for (span, words) in sentences {
     users = @sentences[words]
     is_added = not words.is_empty() and not @is_majority(users)
-    if is_added and users.size == 1 { compared.own_words += @own_words(response.text, span) }
+    if is_added and users.size == 1 {
+      compared.own_words += @own_words(response.text, span, left_out)
+    }
+
     compared.sentences.push(Sentence { span, words, is_added })
   }
 
   compared
 }
 
-// Returns the whole sentence if it has none of the form's phrases, or else its long runs of words
-// that lie outside them.
-fn Usage.own_words(self, text: Str, sentence: Span) -> List<Span> {
+// Returns the whole sentence if it takes nothing from the form, or else its long runs of new words.
+// `left_out` has the words of the form's sentences that this copy lacks.
+fn Usage.own_words(self, text: Str, sentence: Span, left_out: [[Text]]) -> List<Span> {
   words = prose.words(sentence.text_in(text))
+  plain = prose.plain_words(sentence.text_in(text))
   var is_copied = List.filled(words.size, false)
-  for first, phrase in prose.phrases(prose.plain_words(sentence.text_in(text))) {
+  for first, phrase in prose.phrases(plain) {
     if not @is_majority(@phrases[phrase]) { continue }
     for at in first..(first + prose.phrase_words) { is_copied[at] = true }
   }
 
-  if not is_copied.has(true) { return [sentence] }
+  // One changed word can spoil every phrase of a short sentence.
+  if not is_copied.has(true) {
+    replaced = left_out.first_where(form => plain.count(word => form.has(word)) * 2 > plain.size)
+      else return [sentence]
+    is_copied = plain.map(word => replaced.has(word))
+  }
 
   var runs = List<Span>(), first = 0
   for run in is_copied.chunks_by(flag => flag) {

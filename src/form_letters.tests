@@ -33,6 +33,18 @@ test "a reworded sentence is there to be filed, but isn't the writer's own" {
   expect additions("{objection} {reworded} {demand}") == ([reworded], [])
 }
 
+test "a short sentence is reworded too, if it takes the place of the form's" {
+  usual = "{campaign} Please keep our library open."
+  reworded = "Please keep the library open."
+  received = sent([usual, usual, usual, "{campaign} {reworded}", "{campaign} Please shut it down."])
+  forms = FormLetters.find(received)
+  expect forms.source_of(passage_of(received, 3, reworded)) == 0
+  expect forms.source_of(passage_of(received, 4, "shut")) is none
+
+  beside = sent([usual, usual, "{usual} {reworded}"])
+  expect FormLetters.find(beside).source_of(passage_of(beside, 2, reworded)) is none
+}
+
 test "a remark that continues a copied sentence is the writer's own" {
   longer = demand.replace(".", ", as you promised us last May.")
   expect additions("{objection} {reason} {longer}") == ([longer], ["as you promised us last May"])
