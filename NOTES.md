@@ -41,7 +41,8 @@
   out changes which side leads.
 - A response is filed once any excerpt counts for it. A copy's remarks wait until one of them is
   filed from that copy, or all of them from others. A blank response can't be filed, and stays listed.
-- Filing a passage again under one theme changes its stance. It can be under several themes.
+- Filing a passage again under one theme changes its stance, each time that it's there. It can be
+  under several themes.
 - A merge gives the target the other theme's excerpts and subthemes. A split makes a sibling. Only a
   theme with no excerpts and no subthemes can be deleted.
 - Undo goes back 200 changes, within one session.

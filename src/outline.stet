@@ -204,8 +204,13 @@ pub fn Outline.move_excerpts(edit self, at: Size, chosen: Set<Size>, target: Siz
   @themes[target].excerpts += leaving
 }
 
+spec fn unchosen(excerpts: [Excerpt], chosen: Set<Size>) -> [Excerpt] {
+  range_list(0, excerpts.size).filter(index => not chosen.has(index)).map(index => excerpts[index])
+}
+
 // Returns the excerpts that weren't chosen, and those that were.
 fn divided(excerpts: [Excerpt], chosen: Set<Size>) -> (List<Excerpt>, List<Excerpt>) {
+  claim result.0 == unchosen(excerpts, chosen)
   claim every excerpt: Excerpt {
     result.0.count_of(excerpt) + result.1.count_of(excerpt) == excerpts.count_of(excerpt)
   }
@@ -218,24 +223,65 @@ fn divided(excerpts: [Excerpt], chosen: Set<Size>) -> (List<Excerpt>, List<Excer
   (staying, leaving)
 }
 
-// Filing a passage again under the same theme replaces its stance.
-pub fn Outline.file(edit self, at: Size, passage: Passage, stance: Stance) {
-  claim @themes[at].excerpts.any(excerpt => excerpt.passage == passage and excerpt.stance == stance)
-
-  match @themes[at].excerpts.find_where(excerpt => excerpt.passage == passage) {
-    some(index) => @themes[at].excerpts[index].stance = stance
-    none => @themes[at].excerpts.push(Excerpt { passage, stance })
+// Only the theme at `at` has changed, and only in its excerpts.
+spec fn differs_only_in_excerpts(after: [Theme], before: [Theme], at: Int) -> Bool {
+  after.size == before.size and every index, theme in before {
+    after[index].title == theme.title
+      and after[index].depth == theme.depth
+      and (index == at or after[index].excerpts == theme.excerpts)
   }
 }
 
+// Filing a passage again under the same theme replaces its stance. A merge or a move may have left
+// it there several times.
+pub fn Outline.file(edit self, at: Size, passage: Passage, stance: Stance) {
+  spec earlier = (old @themes)[at].excerpts
+  claim differs_only_in_excerpts(@themes, old @themes, at)
+  claim if earlier.any(excerpt => excerpt.passage == passage) {
+    @themes[at].excerpts.size == earlier.size and every index, excerpt in earlier {
+      @themes[at].excerpts[index]
+        == if excerpt.passage == passage { Excerpt { ..excerpt, stance } } else { excerpt }
+    }
+  } else {
+    @themes[at].excerpts == earlier + [Excerpt { passage, stance, is_quoted: false }]
+  }
+
+  // The passage is there, and its writer isn't left on both sides.
+  claim @themes[at].excerpts.any(excerpt => excerpt.passage == passage and excerpt.stance == stance)
+  claim every excerpt in @themes[at].excerpts {
+    excerpt.passage != passage or excerpt.stance == stance
+  }
+
+  edit excerpts = @themes[at].excerpts
+  if not excerpts.any(excerpt => excerpt.passage == passage) {
+    return excerpts.push(Excerpt { passage, stance })
+  }
+
+  excerpts = excerpts.map(excerpt => {
+    if excerpt.passage == passage { Excerpt { ..excerpt, stance } } else { excerpt }
+  })
+}
+
+// Removes the excerpts at the `chosen` positions of a theme.
 pub fn Outline.unfile(edit self, at: Size, chosen: Set<Size>) {
+  claim differs_only_in_excerpts(@themes, old @themes, at)
+  claim @themes[at].excerpts == unchosen((old @themes)[at].excerpts, chosen)
+
   @themes[at].excerpts = divided(@themes[at].excerpts, chosen).0
 }
 
 pub fn Outline.set_stance(edit self, at: Size, index: Size, stance: Stance) {
+  spec earlier = (old @themes)[at].excerpts
+  claim differs_only_in_excerpts(@themes, old @themes, at)
+  claim @themes[at].excerpts == earlier.with_item_at(index, Excerpt { ..earlier[index], stance })
+
   @themes[at].excerpts[index].stance = stance
 }
 
 pub fn Outline.set_quoted(edit self, at: Size, index: Size, is_quoted: Bool) {
+  spec earlier = (old @themes)[at].excerpts
+  claim differs_only_in_excerpts(@themes, old @themes, at)
+  claim @themes[at].excerpts == earlier.with_item_at(index, Excerpt { ..earlier[index], is_quoted })
+
   @themes[at].excerpts[index].is_quoted = is_quoted
 }

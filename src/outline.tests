@@ -109,6 +109,14 @@ test "filing a passage again changes its stance, and it's still quoted" {
     == [Excerpt { passage: passage_in(1), stance: :oppose, is_quoted: true }]
 }
 
+test "filing a passage again changes both of the filings that a merge brought together" {
+  var outline = filed_sample()
+  outline.file(3, passage_in(6), :support)
+  target = outline.merge(3, 4)
+  outline.file(target, passage_in(6), :oppose)
+  expect outline.themes[target].excerpts.map(excerpt => excerpt.stance) == [:oppose, :oppose]
+}
+
 // The model names each theme by its title, and stores its parent and its excerpts' responses.
 type Model { parents: Map<Text, Text?> = Map(), homes: List<Text> = [] }
 
