@@ -42,6 +42,9 @@ fn Index.new(responses: [Response]) -> Index {
 
 // Returns the responses that are still free and have most of these phrases, with how many each has.
 fn Index.holders_of_most(self, phrases: [Size], is_free: [Bool]) -> List<(Size, Size)> {
+  claim every (at, _) in result { at < is_free.size and is_free[at] }
+  claim result.strictly_sorted((first, second) => first.0 < second.0)
+
   var shared = List.filled(@phrases.size, 0)
   for phrase in phrases {
     for holder in @holders[phrase] { shared[holder] += 1 }
@@ -81,13 +84,41 @@ fn Index.seeds(self) -> List<Size> {
     .sorted_by(at => -@phrases[at].sum(phrase => @holders[phrase].size - 1))
 }
 
-// Returns the positions of each group's responses, in order, with the largest group first. No
-// response is in two groups, none is `kept_apart`, and each group has at least two respondents.
+// The group lists different responses in order, from at least two respondents, and none is
+// `kept_apart`.
+pub spec fn is_group(members: [Size], responses: [Response], kept_apart: Set<Size>) -> Bool {
+  (every at in members { at < responses.size and not kept_apart.has(at) })
+    and members.strictly_sorted((first, second) => first < second)
+    and any at in members { responses[at].respondent != responses[members[0]].respondent }
+}
+
+// No response is in two groups.
+pub spec fn are_disjoint(found: [List<Size>]) -> Bool {
+  every first in 0..found.size {
+    every second in 0..found.size {
+      first == second or every at in found[first] { not found[second].has(at) }
+    }
+  }
+}
+
+// Returns the positions of each group's responses, with the largest group first.
 pub fn groups(responses: [Response], kept_apart: Set<Size> = Set()) -> List<List<Size>> {
+  claim every members in result { is_group(members, responses, kept_apart) }
+  claim are_disjoint(result)
+
   index = Index.new(responses)
   var found = List<List<Size>>()
   var is_free = List.filled_by(responses.size, at => not kept_apart.has(at))
   for seed in index.seeds() {
+    invariant is_free.size == responses.size
+    invariant every at in 0..is_free.size { not is_free[at] or not kept_apart.has(at) }
+    invariant every members in found { is_group(members, responses, kept_apart) }
+    invariant every members in found {
+      every at in members { not is_free[at] }
+    }
+
+    invariant are_disjoint(found)
+
     if not is_free[seed] { continue }
 
     wording = index.wording_around(seed, is_free)
