@@ -24,7 +24,8 @@
 - A respondent with excerpts on both sides of a theme is mixed. Neutral excerpts don't change a side.
 - A form letter needs two respondents and about 13 words. It's found when two letters each share
   60% of their four-word phrases with the other, and any letter with 60% of that wording is a copy.
-  So a campaign is missed if nearly every writer adds more than two thirds of its length.
+  A letter of 13 different words or more that two respondents sent word for word is always found.
+  But a campaign is missed if nearly every writer adds more than two thirds of its length.
 - Form letters are labeled A, B and so on, largest first, so labels can change when the comments do,
   or when a response is marked as not a copy.
 - An excerpt from a form letter counts for every copy that has the same whole sentences, apart from

@@ -59,6 +59,7 @@ fn Index.holders_of_most(self, phrases: [Size], is_free: [Bool]) -> List<(Size, 
 }
 
 // Returns the phrases that more than half of the letters that are nearly identical to `seed` have.
+// If they vary so much that those are too few, or would leave the seed out, it returns the seed's.
 fn Index.wording_around(self, seed: Size, is_free: [Bool]) -> List<Size> {
   alike = @holders_of_most(@phrases[seed], is_free)
     .filter(((at, shared)) => is_most_of(shared, @phrases[at].size))
@@ -69,7 +70,11 @@ fn Index.wording_around(self, seed: Size, is_free: [Bool]) -> List<Size> {
     for phrase in @phrases[at] { counts.increment(phrase) }
   }
 
-  counts.filter_map((phrase, count) => if count * 2 > alike.size { phrase } else { none })
+  common = counts.filter_map((phrase, count) => if count * 2 > alike.size { phrase } else { none })
+  in_seed = Set.of(@phrases[seed]).intersection(Set.of(common)).size
+  if common.size >= min_wording_phrases and is_most_of(in_seed, common.size) { return common }
+
+  @phrases[seed]
 }
 
 // Returns the responses that could start a group. Those whose phrases are the most widely shared

@@ -41,6 +41,11 @@ test "the same short answer isn't a form letter" {
   expect groups(sent([prose_of("a", 0, 13), prose_of("a", 0, 13)])) == [[0, 1]]
 }
 
+test "a short letter is found when it comes in two versions" {
+  (first, second) = (prose_of("a", 0, 13), prose_of("a", 1, 14))
+  expect groups(sent([first, second, second, first])) == [[0, 1, 2, 3]]
+}
+
 test "one person who sends a letter twice isn't a campaign" {
   expect groups(responses.from_csv("id,respondent,text\n1,Ann,{campaign}\n2,ann,{campaign}"))
     .is_empty()
@@ -68,4 +73,26 @@ test "the groups are the campaigns that were planted" (extra: List<Letter>) {
   })
 
   expect groups(sent(texts.map(text => text[..]))).sorted_by(members => members[0]) == expected
+}
+
+// A stretch of one long text, so that letters overlap by any amount.
+data Stretch { start: u8, length: u8 }
+type Stretches = List<Stretch> where it.size <= 12
+
+test "a letter that two people sent word for word is grouped, whatever else was sent" (
+  twice: Stretch,
+  others: Stretches,
+) {
+  texts = ([twice] + others + [twice]).map(stretch => {
+    start = Int(stretch.start % 40)
+    prose_of("a", start, start + 13 + stretch.length % 40)
+  })
+
+  expect groups(sent(texts.map(text => text[..])))
+    .any(members => members.has(0) and members.has(texts.size - 1))
+}
+
+test "a response that's kept apart neither joins a group nor makes one" {
+  expect groups(sent([campaign, campaign, campaign]), Set.of([Size(0)])) == [[1, 2]]
+  expect groups(sent([campaign, campaign]), Set.of([Size(1)])).is_empty()
 }
