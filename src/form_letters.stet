@@ -34,21 +34,50 @@ pub type FormLetters {
   // This has an entry for each response that's a copy.
   pub readonly copies: Map<Size, LetterCopy> = Map(),
 }
-
-pub fn FormLetters.find(responses: [Response], kept_apart: Set<Size> = Set()) -> FormLetters {
-  var found = FormLetters {}
-  for letter, copies in grouping.groups(responses, kept_apart) {
-    usage = Usage.new(responses, copies)
-    found.letters.push(FormLetter {
-      label: label(letter),
-      copies,
-      respondent_count: usage.senders.size,
-    })
-
-    for at in copies { found.copies[at] = usage.compare(responses[at], letter) }
+  // A letter lists exactly the responses that are labeled with it, so none is a copy of two.
+  claim every at, sent in @copies {
+    sent.letter < @letters.size and @letters[sent.letter].copies.has(at)
   }
 
-  found
+  claim every letter, form in @letters {
+    every at in form.copies { @copies.get(at) is some(sent) and sent.letter == letter }
+  }
+
+pub fn FormLetters.find(responses: [Response], kept_apart: Set<Size> = Set()) -> FormLetters {
+  claim result.letters.map(form => form.copies) == grouping.groups(responses, kept_apart)
+  claim every form in result.letters {
+    grouping.is_group(form.copies, responses, kept_apart)
+      and form.respondent_count == Set.of(form.copies.map(at => responses[at].respondent)).size
+  }
+
+  var letters = List<FormLetter>(), labeled = Map<Size, LetterCopy>()
+  groups = grouping.groups(responses, kept_apart)
+  for letter, copies in groups {
+    invariant letters.size == letter
+    invariant every done, form in letters { form.copies == groups[done] }
+    invariant every at, sent in labeled { sent.letter < letter and groups[sent.letter].has(at) }
+    invariant every done in 0..letter {
+      every at in groups[done] { labeled.has(at) }
+    }
+
+    usage = Usage.new(responses, copies)
+    letters.push(FormLetter { label: label(letter), copies, respondent_count: usage.senders.size })
+    for index, at in copies {
+      invariant every other, sent in labeled {
+        sent.letter <= letter and groups[sent.letter].has(other)
+      }
+
+      invariant every done in 0..letter {
+        every other in groups[done] { labeled.has(other) }
+      }
+
+      invariant every other in copies[..index] { labeled.has(other) }
+
+      labeled[at] = usage.compare(responses[at], letter)
+    }
+  }
+
+  FormLetters { letters, copies: labeled }
 }
 
 // Counts as a spreadsheet's columns do: A to Z, and then AA.
@@ -67,6 +96,8 @@ type Usage {
 }
 
 fn Usage.new(responses: [Response], copies: [Size]) -> Usage {
+  claim identical(result.senders, Set.of(copies.map(at => responses[at].respondent)))
+
   var usage = Usage { senders: Set.of(copies.map(at => responses[at].respondent)) }
   for at in copies {
     response = responses[at]
@@ -113,6 +144,8 @@ fn comparable(sentence: Str, name: Str) -> Text {
 fn Usage.is_majority(self, users: Set<Respondent>) -> Bool { users.size * 2 > @senders.size }
 
 fn Usage.compare(self, response: Response, letter: Size) -> LetterCopy {
+  claim result.letter == letter
+
   var compared = LetterCopy { letter, sentences: [], own_words: [] }
   sentences = comparable_sentences(response)
   sent = Set.of(sentences.map(((_, words)) => words))
