@@ -197,8 +197,56 @@ fn Usage.own_words(self, text: Str, sentence: Span, left_out: [[Text]]) -> List<
   runs
 }
 
+// The two spans have a byte in common.
+pub spec fn touches(first: Span, second: Span) -> Bool {
+  max(first.start, second.start) < min(first.end, second.end)
+}
+
+// The response is a copy, and that's a sentence which its writer added or changed.
+pub spec fn FormLetters.is_addition(self, response: Size, span: Span) -> Bool {
+  @copies.get(response) is some(sent)
+    and any sentence in sent.sentences { sentence.is_added and sentence.span == span }
+}
+
+// The passage is in a copy of a form letter, and has none of its writer's own words.
+pub spec fn FormLetters.is_copied(self, passage: Passage) -> Bool {
+  @copies.get(passage.response) is some(sent)
+    and every span in sent.own_words { not touches(span, passage.span) }
+}
+
+// A passage counts for its own response. If it was copied, it also counts for each copy of that
+// letter which has every sentence that it touches.
+pub spec fn FormLetters.counts_for(self, passage: Passage, response: Size) -> Bool {
+  response == passage.response
+    or (@is_copied(passage)
+      and @copies.get(passage.response) is some(original)
+      and @copies.get(response) is some(other)
+      and other.letter == original.letter
+      and (any sentence in original.sentences { touches(sentence.span, passage.span) })
+      and every sentence in original.sentences {
+        not touches(sentence.span, passage.span)
+          or any twin in other.sentences { twin.words == sentence.words }
+      })
+}
+
+// In another copy, a passage stands for the whole sentences that match those that it touches.
+pub spec fn FormLetters.is_place_of(self, passage: Passage, response: Size, span: Span) -> Bool {
+  if response == passage.response { return span == passage.span }
+
+  @counts_for(passage, response)
+    and @copies.get(passage.response) is some(original)
+    and @copies.get(response) is some(other)
+    and any twin in other.sentences {
+      twin.span == span and any sentence in original.sentences {
+        touches(sentence.span, passage.span) and sentence.words == twin.words
+      }
+    }
+}
+
 // Returns what a writer added to a form letter or changed in it. It's empty for other responses.
 pub fn FormLetters.added_sentences(self, response: Size) -> List<Span> {
+  claim every span: Span { result.has(span) == @is_addition(response, span) }
+
   sent = @copies.get(response) else return []
   sent.sentences.filter_map(sentence => if sentence.is_added { sentence.span } else { none })
 }
@@ -222,12 +270,19 @@ pub fn FormLetters.summary(self, letter: Size) -> Text {
 
 // Returns the form letter that a passage was copied from, or none if its writer had a hand in it.
 pub fn FormLetters.source_of(self, passage: Passage) -> Size? {
+  claim result == if @is_copied(passage) { @copies.get(passage.response)?.letter } else { none }
+
   sent = try @copies.get(passage.response)
   if sent.own_words.any(span => span.overlaps(passage.span)) { none } else { sent.letter }
 }
 
 // Returns the responses that a passage counts for: its own, and each copy that has the same words.
 pub fn FormLetters.responses_with(self, passage: Passage) -> List<Size> {
+  claim every at: Size { result.has(at) == @counts_for(passage, at) }
+
+  // Its writer is never dropped.
+  claim result.has(passage.response)
+
   // Nobody else is counted, unless they sent every sentence that the passage touches.
   claim every at in result {
     at == passage.response
@@ -258,6 +313,9 @@ fn FormLetters.repeats(self, response: Size, passage: Passage) -> Bool {
 
 // Returns where a response has the passage, which is nowhere if the passage doesn't count for it.
 pub fn FormLetters.places_in(self, response: Size, passage: Passage) -> List<Span> {
+  claim every span: Span { result.has(span) == @is_place_of(passage, response, span) }
+  claim result.is_empty() == not @counts_for(passage, response)
+
   if response == passage.response { return [passage.span] }
   if @source_of(passage) is none or not @repeats(response, passage) { return [] }
 
