@@ -1,6 +1,6 @@
 // What the filing shows so far: each theme's counts, and the responses that are still waiting.
 import ./form_letters { FormLetters }
-import ./outline { Excerpt, Outline }
+import ./outline { Excerpt, Outline, Passage }
 import ./prose { Span }
 import ./responses { Respondent, Response }
 import ./tally { Tally, Vote }
@@ -19,6 +19,18 @@ pub type Status =
 pub data Findings { themes: List<ThemeCounts>, statuses: List<Status> }
 
 pub fn Findings.new(responses: [Response], forms: FormLetters, outline: Outline) -> Findings {
+  claim result.statuses.size == responses.size
+  claim every at, status in result.statuses {
+    status == status_of(at, outline.themes.flat_map(theme => theme.excerpts), forms)
+  }
+
+  // A response is unfiled exactly when nothing in any theme counts for it.
+  claim every at, status in result.statuses {
+    (status is :unfiled) == every theme in outline.themes {
+      every excerpt in theme.excerpts { not forms.counts_for(excerpt.passage, at) }
+    }
+  }
+
   votes = outline.themes.map(theme => votes_for(theme.excerpts, responses, forms))
   themes = List.filled_by(votes.size, at => {
     beneath = votes[at..(at + outline.branch(at).size)].flat_map(own => copy own)
@@ -72,32 +84,107 @@ fn lead(counted: Tally) -> Str {
   }
 }
 
+spec fn is_filed(response: Size, excerpts: [Excerpt], forms: FormLetters) -> Bool {
+  any excerpt in excerpts { forms.counts_for(excerpt.passage, response) }
+}
+
+// One of the writer's remarks was filed from this very copy.
+spec fn is_reviewed(response: Size, excerpts: [Excerpt], forms: FormLetters) -> Bool {
+  any excerpt in excerpts {
+    excerpt.passage.response == response and forms.is_remark(excerpt.passage)
+  }
+}
+
+// A remark was filed, from any copy, that stands for this part of the response.
+spec fn is_settled(response: Size, span: Span, excerpts: [Excerpt], forms: FormLetters) -> Bool {
+  any excerpt in excerpts {
+    forms.is_remark(excerpt.passage) and forms.is_place_of(excerpt.passage, response, span)
+  }
+}
+
+spec fn status_of(response: Size, excerpts: [Excerpt], forms: FormLetters) -> Status {
+  if not is_filed(response, excerpts, forms) { return :unfiled }
+  if is_reviewed(response, excerpts, forms) { return :filed }
+
+  is_waiting = any span: Span {
+    forms.is_addition(response, span) and not is_settled(response, span, excerpts, forms)
+  }
+
+  if is_waiting { :remarks_unfiled } else { :filed }
+}
+
 fn statuses(excerpts: [Excerpt], response_count: Size, forms: FormLetters) -> List<Status> {
-  var found = List<Status>.filled(response_count, :unfiled)
+  claim result.size == response_count
+  claim every at, status in result { status == status_of(at, excerpts, forms) }
+
+  filed = filed_responses(excerpts, response_count, forms)
 
   // Once the analyst files one of a writer's remarks, she has read the rest, as with any response.
   // But one that was filed from someone else's copy only settles itself.
+  (reviewed, settled) = filed_remarks(excerpts, forms)
+  List.filled_by(response_count, at => {
+    if not filed[at] { return :unfiled }
+    if reviewed.has(at) { return :filed }
+
+    is_waiting = forms.added_sentences(at).any(span => not settled.has((at, span)))
+    if is_waiting { :remarks_unfiled } else { :filed }
+  })
+}
+
+fn filed_responses(excerpts: [Excerpt], response_count: Size, forms: FormLetters) -> List<Bool> {
+  claim result.size == response_count
+  claim every at, filed in result { filed == is_filed(at, excerpts, forms) }
+
+  var filed = List.filled(response_count, false)
+  for done, excerpt in excerpts {
+    invariant every at, is_set in filed { is_set == is_filed(at, excerpts[..done], forms) }
+
+    counted = forms.responses_with(excerpt.passage)
+    for index, at in counted {
+      invariant every other, is_set in filed {
+        is_set == (is_filed(other, excerpts[..done], forms) or counted[..index].has(other))
+      }
+
+      filed[at] = true
+    }
+  }
+
+  filed
+}
+
+// Returns the copies that a remark was filed from, and every place that those remarks stand for.
+fn filed_remarks(excerpts: [Excerpt], forms: FormLetters) -> (Set<Size>, Set<(Size, Span)>) {
+  claim every at: Size { result.0.has(at) == is_reviewed(at, excerpts, forms) }
+  claim every at: Size, span: Span {
+    result.1.has((at, span)) == is_settled(at, span, excerpts, forms)
+  }
+
   var reviewed = Set<Size>(), settled = Set<(Size, Span)>()
-  for excerpt in excerpts {
+  for done, excerpt in excerpts {
+    invariant every at: Size { reviewed.has(at) == is_reviewed(at, excerpts[..done], forms) }
+    invariant every at: Size, span: Span {
+      settled.has((at, span)) == is_settled(at, span, excerpts[..done], forms)
+    }
+
     passage = excerpt.passage
     is_remark = forms.added_sentences(passage.response).any(span => span.overlaps(passage.span))
-    if is_remark { reviewed.add(passage.response) }
-    for at in forms.responses_with(passage) {
-      found[at] = :filed
-      if is_remark {
-        settled.extend(forms.places_in(at, passage).map(span => (at, span)))
-      }
-    }
+    prove is_remark == forms.is_remark(passage)
+    if not is_remark { continue }
+
+    reviewed.add(passage.response)
+    settled.extend(places_of(passage, forms))
   }
 
-  for at in 0..response_count {
-    if found[at] is :unfiled or reviewed.has(at) { continue }
-    if forms.added_sentences(at).any(span => not settled.has((at, span))) {
-      found[at] = :remarks_unfiled
-    }
+  (reviewed, settled)
+}
+
+// Returns each place that a passage stands for, with its response.
+fn places_of(passage: Passage, forms: FormLetters) -> List<(Size, Span)> {
+  claim every at: Size, span: Span {
+    result.has((at, span)) == forms.is_place_of(passage, at, span)
   }
 
-  found
+  forms.responses_with(passage).flat_map(at => forms.places_in(at, passage).map(span => (at, span)))
 }
 
 pub fn Findings.responses_that_are(self, status: Status) -> List<Size> {

@@ -208,6 +208,13 @@ pub spec fn FormLetters.is_addition(self, response: Size, span: Span) -> Bool {
     and any sentence in sent.sentences { sentence.is_added and sentence.span == span }
 }
 
+// The passage touches a sentence that its writer added or changed.
+pub spec fn FormLetters.is_remark(self, passage: Passage) -> Bool {
+  any span: Span {
+    @is_addition(passage.response, span) and touches(span, passage.span)
+  }
+}
+
 // The passage is in a copy of a form letter, and has none of its writer's own words.
 pub spec fn FormLetters.is_copied(self, passage: Passage) -> Bool {
   @copies.get(passage.response) is some(sent)
