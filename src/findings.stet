@@ -1,6 +1,6 @@
 // What the filing shows so far: each theme's counts, and the responses that are still waiting.
 import ./form_letters { FormLetters }
-import ./outline { Excerpt, Outline, Passage }
+import ./outline { Excerpt, Outline, Passage, Stance, Theme, is_within }
 import ./prose { Span }
 import ./responses { Respondent, Response }
 import ./tally { Tally, Vote }
@@ -18,7 +18,80 @@ pub type Status =
 
 pub data Findings { themes: List<ThemeCounts>, statuses: List<Status> }
 
+// The excerpt counts for one of that respondent's responses, with that stance and that source.
+spec fn casts(excerpt: Excerpt, vote: Vote, responses: [Response], forms: FormLetters) -> Bool {
+  passage = excerpt.passage
+  vote.stance == excerpt.stance
+    and vote.letter
+      == (if forms.is_copied(passage) { forms.copies.get(passage.response)?.letter } else { none })
+    and any at, response in responses {
+      response.respondent == vote.respondent and forms.counts_for(passage, at)
+    }
+}
+
+// Some excerpt casts the vote, in the theme at `top` or in any theme beneath it.
+spec fn is_cast_within(
+  vote: Vote,
+  top: Int,
+  themes: [Theme],
+  responses: [Response],
+  forms: FormLetters,
+) -> Bool {
+  any at, theme in themes {
+    is_within(themes, at, top)
+      and any excerpt in theme.excerpts { casts(excerpt, vote, responses, forms) }
+  }
+}
+
+spec fn says(who: Int, stance: Stance, is_cast: fn(Vote) -> Bool) -> Bool {
+  any vote: Vote {
+    vote.respondent == who and vote.stance == stance and is_cast(vote)
+  }
+}
+
+spec fn says_first(who: Int, stance: Stance, is_cast: fn(Vote) -> Bool) -> Bool {
+  says(who, stance, vote => is_cast(vote) and vote.is_original(is_cast))
+}
+
+// Each respondent counts once, and without the copies only for their original votes.
+spec fn ThemeCounts.is_count_of(self, population: Int, is_cast: fn(Vote) -> Bool) -> Bool {
+  @with_copies.is_count_of(population, (who, stance) => says(who, stance, is_cast))
+    and @without_copies.is_count_of(population, (who, stance) => says_first(who, stance, is_cast))
+}
+
+proof fn same_counts(
+  counts: ThemeCounts,
+  population: Int,
+  first: fn(Vote) -> Bool,
+  second: fn(Vote) -> Bool,
+) {
+  require counts.is_count_of(population, first), every vote: Vote { first(vote) == second(vote) }
+
+  claim counts.is_count_of(population, second)
+
+  tally.same_count(
+    counts.with_copies,
+    population,
+    (who, stance) => says(who, stance, first),
+    (who, stance) => says(who, stance, second),
+  )
+  tally.same_count(
+    counts.without_copies,
+    population,
+    (who, stance) => says_first(who, stance, first),
+    (who, stance) => says_first(who, stance, second),
+  )
+}
+
 pub fn Findings.new(responses: [Response], forms: FormLetters, outline: Outline) -> Findings {
+  claim result.themes.size == outline.themes.size
+  claim every top, counts in result.themes {
+    counts.is_count_of(
+      responses.size,
+      vote => is_cast_within(vote, top, outline.themes, responses, forms),
+    )
+  }
+
   claim result.statuses.size == responses.size
   claim every at, status in result.statuses {
     status == status_of(at, outline.themes.flat_map(theme => theme.excerpts), forms)
@@ -31,17 +104,64 @@ pub fn Findings.new(responses: [Response], forms: FormLetters, outline: Outline)
     }
   }
 
-  votes = outline.themes.map(theme => votes_for(theme.excerpts, responses, forms))
-  themes = List.filled_by(votes.size, at => {
-    beneath = votes[at..(at + outline.branch(at).size)].flat_map(own => copy own)
-    ThemeCounts.new(beneath, responses.size)
-  })
-
+  themes = theme_counts(responses, forms, outline)
   excerpts = outline.themes.flat_map(theme => copy theme.excerpts)
   Findings { themes, statuses: statuses(excerpts, responses.size, forms) }
 }
 
+fn theme_counts(responses: [Response], forms: FormLetters, outline: Outline) -> List<ThemeCounts> {
+  claim result.size == outline.themes.size
+  claim every top, counts in result {
+    counts.is_count_of(
+      responses.size,
+      vote => is_cast_within(vote, top, outline.themes, responses, forms),
+    )
+  }
+
+  votes = outline.themes.map(theme => votes_for(theme.excerpts, responses, forms))
+  var themes = List<ThemeCounts>()
+  for at in 0..votes.size {
+    invariant themes.size == at
+    invariant every top, counts in themes {
+      counts.is_count_of(
+        responses.size,
+        vote => is_cast_within(vote, top, outline.themes, responses, forms),
+      )
+    }
+
+    beneath = votes_within(votes, outline, at)
+    counts = ThemeCounts.new(beneath, responses.size)
+    prove every vote: Vote {
+      beneath.has(vote) == is_cast_within(vote, at, outline.themes, responses, forms)
+    }
+
+    proof same_counts(
+      counts,
+      responses.size,
+      vote => beneath.has(vote),
+      vote => is_cast_within(vote, at, outline.themes, responses, forms),
+    )
+    themes.push(counts)
+  }
+
+  themes
+}
+
+// Given each theme's own votes, returns those of the theme at `top` and of all that's beneath it.
+fn votes_within(votes: [List<Vote>], outline: Outline, top: Size) -> List<Vote> {
+  claim every vote: Vote {
+    result.has(vote)
+      == any at, own in votes { is_within(outline.themes, at, top) and own.has(vote) }
+  }
+
+  votes[top..(top + outline.branch(top).size)].flat_map(own => copy own)
+}
+
 fn votes_for(excerpts: [Excerpt], responses: [Response], forms: FormLetters) -> List<Vote> {
+  claim every vote: Vote {
+    result.has(vote) == any excerpt in excerpts { casts(excerpt, vote, responses, forms) }
+  }
+
   excerpts.flat_map(excerpt => {
     letter = forms.source_of(excerpt.passage)
     forms.responses_with(excerpt.passage)
@@ -50,14 +170,31 @@ fn votes_for(excerpts: [Excerpt], responses: [Response], forms: FormLetters) -> 
 }
 
 fn ThemeCounts.new(votes: [Vote], population: Size) -> ThemeCounts {
+  claim result.is_count_of(population, vote => votes.has(vote))
+
   var senders = Map<Size, Set<Respondent>>()
   for vote in votes {
     if vote.letter is some(letter) { senders.get_or_insert(letter, Set()).add(vote.respondent) }
   }
 
+  originals = tally.without_copies(votes)
+  (with_copies, without_copies) = (Tally.of(votes, population), Tally.of(originals, population))
+  proof tally.same_count(
+    with_copies,
+    population,
+    (who, stance) => tally.has_said(votes, who, stance),
+    (who, stance) => says(who, stance, vote => votes.has(vote)),
+  )
+  proof tally.same_count(
+    without_copies,
+    population,
+    (who, stance) => tally.has_said(originals, who, stance),
+    (who, stance) => says_first(who, stance, vote => votes.has(vote)),
+  )
+
   ThemeCounts {
-    with_copies: Tally.of(votes, population),
-    without_copies: Tally.of(tally.without_copies(votes), population),
+    with_copies,
+    without_copies,
     letters: senders
       .map((letter, group) => LetterShare { letter, respondent_count: group.size })
       .sorted_by(share => (-share.respondent_count, share.letter)),

@@ -30,6 +30,12 @@ spec fn is_nested(themes: [Theme]) -> Bool {
     and every at in 1..themes.size { themes[at].depth <= themes[at - 1].depth + 1 }
 }
 
+// The theme at `at` is the one at `top`, or lies beneath it at any depth.
+pub spec fn is_within(themes: [Theme], at: Int, top: Int) -> Bool {
+  0 <= top <= at < themes.size
+    and every below in (top + 1)..=at { themes[below].depth > themes[top].depth }
+}
+
 spec fn times_filed(themes: [Theme], excerpt: Excerpt) -> Int {
   themes.sum(theme => theme.excerpts.count_of(excerpt))
 }
@@ -77,7 +83,14 @@ fn last_place_under(themes: [Theme], parent: Size?) -> (Size, Size) {
   (branch_end(themes, at), themes[at].depth + 1)
 }
 
-pub fn Outline.branch(self, at: Size) -> [Theme] { @themes[at..branch_end(@themes, at)] }
+pub fn Outline.branch(self, at: Size) -> [Theme] {
+  claim result == @themes[at..(at + result.size)]
+  claim every other: Int {
+    is_within(@themes, other, at) == (at <= other < at + result.size)
+  }
+
+  @themes[at..branch_end(@themes, at)]
+}
 
 pub fn Outline.parent(self, at: Size) -> Size? {
   @themes[..at].find_last_where(theme => theme.depth < @themes[at].depth)

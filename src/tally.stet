@@ -29,7 +29,7 @@ pub fn Tally.get(self, column: Column) -> Size {
   }
 }
 
-spec fn has_said(votes: [Vote], respondent: Int, stance: Stance) -> Bool {
+pub spec fn has_said(votes: [Vote], respondent: Int, stance: Stance) -> Bool {
   any vote in votes { vote.respondent == respondent and vote.stance == stance }
 }
 
@@ -45,8 +45,32 @@ spec fn position_in(votes: [Vote], respondent: Int) -> Position? {
   }
 }
 
-spec fn holders(votes: [Vote], population: Int, position: Position) -> Int {
-  range_list(0, population).count(respondent => position_in(votes, respondent) == some(position))
+// Each respondent who `says` anything is counted once, in the column for all that they say.
+pub spec fn Tally.is_count_of(self, population: Int, says: fn(Int, Stance) -> Bool) -> Bool {
+  people = range_list(0, population)
+  @respondents
+      == people.count(who => says(who, :support) or says(who, :oppose) or says(who, :neutral))
+    and @support == people.count(who => says(who, :support) and not says(who, :oppose))
+    and @oppose == people.count(who => says(who, :oppose) and not says(who, :support))
+    and @mixed == people.count(who => says(who, :support) and says(who, :oppose))
+    and @neutral == people.count(
+      who => says(who, :neutral) and not says(who, :support) and not says(who, :oppose)
+    )
+}
+
+// A count depends only on who says what, and not on how that's written down.
+pub proof fn same_count(
+  counted: Tally,
+  population: Int,
+  first: fn(Int, Stance) -> Bool,
+  second: fn(Int, Stance) -> Bool,
+) {
+  require counted.is_count_of(population, first)
+  require every who in 0..population {
+    every stance: Stance { first(who, stance) == second(who, stance) }
+  }
+
+  claim counted.is_count_of(population, second)
 }
 
 table after_vote(position: Position?, stance: Stance) -> Position {
@@ -67,10 +91,7 @@ pub fn Tally.of(votes: [Vote], population: Size) -> Tally {
 
   claim result.support + result.oppose + result.mixed + result.neutral == result.respondents
 
-  claim result.support == holders(votes, population, :support)
-  claim result.oppose == holders(votes, population, :oppose)
-  claim result.mixed == holders(votes, population, :mixed)
-  claim result.neutral == holders(votes, population, :neutral)
+  claim result.is_count_of(population, (who, stance) => has_said(votes, who, stance))
 
   positions = positions_of(votes, population)
   Tally {
@@ -98,9 +119,20 @@ spec fn is_same_message(first: Vote, second: Vote) -> Bool {
   first.letter is not none and first.letter == second.letter and first.stance == second.stance
 }
 
+// The vote is for someone's own words, or no earlier respondent sent that letter with that stance.
+pub spec fn Vote.is_original(self, is_cast: fn(Vote) -> Bool) -> Bool {
+  every other: Vote {
+    not (is_cast(other) and is_same_message(other, self) and other.respondent < @respondent)
+  }
+}
+
 // Leaves each form letter to its earliest sender. Each stance is taken separately, so that a sender
 // who turned the letter around isn't dropped as a copy of it.
 pub fn without_copies(votes: [Vote]) -> List<Vote> {
+  claim every vote: Vote {
+    result.has(vote) == (votes.has(vote) and vote.is_original(other => votes.has(other)))
+  }
+
   // Nothing is made up, and nobody's own words are dropped.
   claim every vote in result { votes.has(vote) }
   claim every vote in votes { vote.letter is not none or result.has(vote) }
@@ -118,7 +150,10 @@ pub fn without_copies(votes: [Vote]) -> List<Vote> {
 
   var earliest = Map<(Size?, Stance), Respondent>()
   for at, vote in votes {
-    invariant every seen in votes[..at] { earliest.has((seen.letter, seen.stance)) }
+    invariant every seen in votes[..at] {
+      earliest.get((seen.letter, seen.stance)) is some(first) and first <= seen.respondent
+    }
+
     invariant every message, first in earliest {
       any sent in votes {
         (sent.letter, sent.stance) == message and sent.respondent == first
