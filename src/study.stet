@@ -14,6 +14,9 @@ pub type Study {
   pub readonly forms: Frozen<FormLetters>,
   pub readonly findings: Frozen<Findings>,
 }
+  // What's shown and reported is never out of date.
+  claim identical(@forms.value, FormLetters.find(@responses.value, @kept_apart))
+  claim @findings.value == Findings.new(@responses.value, @forms.value, @outline.value)
 
 pub fn Study.new(take received: List<Response>) -> Study {
   Study.resume(Frozen.of(received), Frozen.of(Outline.new()), Set())
@@ -24,6 +27,9 @@ pub fn Study.resume(
   themes: Frozen<Outline>,
   kept_apart: Set<Size>,
 ) -> Study {
+  claim result.responses == received and result.outline == themes
+  claim identical(result.kept_apart, kept_apart)
+
   forms = FormLetters.find(received.value, kept_apart)
   found = Findings.new(received.value, forms, themes.value)
   Study {
@@ -36,6 +42,9 @@ pub fn Study.resume(
 }
 
 pub fn Study.with_outline(self, take themes: Outline) -> Study {
+  claim result.outline.value == old themes
+  claim result.responses == @responses and identical(result.kept_apart, @kept_apart)
+
   found = Findings.new(@responses.value, @forms.value, themes)
   Study { ..self, outline: Frozen.of(themes), findings: Frozen.of(found) }
 }
