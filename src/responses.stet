@@ -25,8 +25,29 @@ pub Problem is Shown {
   }
 }
 
+spec fn is_same_signer(first: Response, second: Response) -> Bool {
+  not is_anonymous(first.name)
+    and not is_anonymous(second.name)
+    and unicode.name_key(first.name) == unicode.name_key(second.name)
+}
+
+spec fn are_numbered_by_name(responses: [Response]) -> Bool {
+  every at, response in responses {
+    response.respondent <= at and every earlier in 0..at {
+      (responses[earlier].respondent == response.respondent)
+        == is_same_signer(responses[earlier], response)
+    }
+  }
+}
+
 // Reads a CSV file that has the columns id, respondent and text. Other columns are ignored.
 pub fn from_csv(source: Str) -> List<Response> {
+  // Saved work and the report name a response by its id.
+  claim if succeeds { result.all_distinct(response => response.id) }
+
+  // Two responses have one respondent exactly when they're signed with the same name.
+  claim if succeeds { are_numbered_by_name(result) }
+
   var reader = csv.named_reader(source, csv.guess_separator(source))
   reader.rename_columns(name => name.trim().lower_ascii())
   id_column = column(reader, "id")
@@ -35,6 +56,24 @@ pub fn from_csv(source: Str) -> List<Response> {
 
   var responses = List<Response>(), ids = Set<Text>(), known = Map<Text, Respondent>()
   while reader.next() {
+    invariant every response in responses { ids.has(response.id) }
+    invariant responses.all_distinct(response => response.id)
+    invariant every at, response in responses {
+      if is_anonymous(response.name) {
+        response.respondent == at
+      } else {
+        known.get(unicode.name_key(response.name)) == some(response.respondent)
+      }
+    }
+
+    invariant every key, at in known {
+      at < responses.size
+        and not is_anonymous(responses[at].name)
+        and unicode.name_key(responses[at].name) == key
+    }
+
+    invariant are_numbered_by_name(responses)
+
     // A spreadsheet often ends with rows of empty cells.
     if reader.row.all(cell => cell.is_blank()) { continue }
 
