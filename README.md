@@ -30,7 +30,8 @@ To try it on the example:
 
 Late responses can be added to the CSV file between sessions. If one that you filed from is removed,
 or its filed words change or move, the program names it and won't start. `--drop-changed` then
-unfiles those excerpts, and keeps the old work as `analysis-before-drop.json`.
+unfiles those excerpts, and keeps the old work as `analysis-before-drop.json`, with a number added
+if that name is taken.
 
 ## What's proved
 - Given the excerpts that count toward a theme, each respondent is counted once, in exactly one of

@@ -124,6 +124,24 @@ test "changed comments are refused, until their excerpts are dropped on purpose"
   })
 }
 
+test "a second drop keeps the first one's backup" with scenarios {
+  with_comments(() => {
+    var versions = List<Text>()
+    for word in ["Sell", "Shut"] {
+      file_one()
+      versions.push(saved())
+      write_file("comments.csv", comments.replace("Keep", word))
+      program = start("--drop-changed")
+      program.type_text("q")
+      expect program.wait_for_exit(5s) == 0
+    }
+
+    expect versions[0].contains("Keep") and versions[1].contains("Sell")
+    expect read_file("work/analysis-before-drop.json") == versions[0]
+    expect read_file("work/analysis-before-drop-2.json") == versions[1]
+  })
+}
+
 test "damaged work is left alone" with scenarios {
   with_comments(() => {
     file_one()

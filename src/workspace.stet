@@ -8,7 +8,6 @@ import ./study { Study }
 pub data Failure { message: LogLine }
 
 fn work_path(folder: Path) -> Path { "{folder}/analysis.json" }
-fn backup_path(folder: Path) -> Path { "{folder}/analysis-before-drop.json" }
 fn report_path(folder: Path) -> Path { "{folder}/report.txt" }
 
 // Makes the folder if it's new. Two programs would overwrite each other's work, so keep the lock
@@ -16,7 +15,7 @@ fn report_path(folder: Path) -> Path { "{folder}/report.txt" }
 pub fn reserve(folder: Path, comments: Path) -> io.Lock {
   {
     io.make_folders(folder)
-    for output in [work_path(folder), backup_path(folder), report_path(folder)] {
+    for output in [work_path(folder), report_path(folder)] {
       if io.is_same_file(output, comments) {
         fail Failure {
           message: "the comments would be overwritten, so give that file another name",
@@ -36,6 +35,16 @@ pub fn reserve(folder: Path, comments: Path) -> io.Lock {
 
 // Refuses work that no longer matches the comments, unless `drops_changed` is set.
 pub fn load(folder: Path, take received: List<Response>, drops_changed: Bool) -> Study {
+  // Loading writes nothing unless it's asked to drop, and then it keeps what it read first.
+  claim if not drops_changed { save_work never called and back_up never called }
+  claim before save_work(_, _) {
+    any back_up(_, kept) returned _ {
+      any io.read(_, _) returned source { kept == source }
+    }
+  }
+
+  claim never uses files except [io.read, back_up, save_work]
+
   source = io.read(work_path(folder)) catch e {
     if e.reason is :missing { return Study.new(received) }
     fail Failure { message: "can't read the saved work: {e}" }
@@ -54,13 +63,30 @@ pub fn load(folder: Path, take received: List<Response>, drops_changed: Bool) ->
   }
 
   {
-    io.save(backup_path(folder), source)
+    back_up(folder, source)
     save_work(folder, restored.study)
   } catch e {
     fail Failure { message: "can't save the work: {e}" }
   }
 
   restored.study
+}
+
+// An earlier backup may be the only copy of what was dropped then, so each gets a name of its own.
+fn back_up(folder: Path, source: [u8]) {
+  claim if succeeds {
+    any io.save_new(_, kept, _) returned _ { kept == source }
+  }
+
+  claim never uses files except [io.exists, io.save_new]
+
+  var path: Path = "{folder}/analysis-before-drop.json", number = 1
+  while io.exists(path) {
+    number += 1
+    path = "{folder}/analysis-before-drop-{number}.json"
+  }
+
+  io.save_new(path, source)
 }
 
 pub fn save_work(folder: Path, study: Study) {
