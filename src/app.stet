@@ -30,35 +30,46 @@ pub type Dialog = choose_theme(Purpose) | name_theme(Naming) | search | help
 
 pub type Choice = theme(Size) | new_theme(Text) | top_level
 
-pub data App {
-  study: Study,
+pub type App {
+  pub readonly study: Study,
   earlier: List<Study> = [],
-  has_unsaved_work: Bool = false,
+  pub readonly has_unsaved_work: Bool = false,
   // This is shown until a save works.
-  save_problem: Text? = none,
-  screen: Screen = :responses,
+  pub save_problem: Text? = none,
+  pub screen: Screen = :responses,
   // The position of the response that's being read.
-  reading: Size = 0,
-  selection: Selection,
+  pub reading: Size = 0,
+  pub selection: Selection,
   // The position of the selected theme, or 0 if there are no themes.
-  theme: Size = 0,
+  pub theme: Size = 0,
   // The selected and the marked excerpts, by their positions in that theme.
-  excerpt: Size = 0,
-  marked: Set<Size> = Set(),
+  pub excerpt: Size = 0,
+  pub marked: Set<Size> = Set(),
   // The position of the selected form letter.
-  letter: Size = 0,
-  dialog: Dialog? = none,
+  pub letter: Size = 0,
+  pub dialog: Dialog? = none,
   // What's in the dialog's input, and the selected row of its list.
-  typed: Text = "",
-  chosen: Size = 0,
-  last_search: Text = "",
+  pub typed: Text = "",
+  pub chosen: Size = 0,
+  pub last_search: Text = "",
   // This is shown until the next key.
-  notice: Text = "",
+  pub notice: Text = "",
 }
+  // No change goes unsaved. Other modules can only change the study through these methods.
+  claim every method except [mark_saved] {
+    @has_unsaved_work or (not old @has_unsaved_work and identical(@study, old @study))
+  }
 
 pub fn App.new(take start: Study) -> App {
   selection = Selection.new(start.response(0).text)
   App { study: start, selection }
+}
+
+pub fn App.mark_saved(edit self) {
+  claim identical(@study, old @study)
+
+  @has_unsaved_work = false
+  @save_problem = none
 }
 
 pub fn App.response(self) -> read Response { @study.response(@reading) }

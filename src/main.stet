@@ -26,12 +26,29 @@ Options is cli.Cli { comments as "COMMENTS", folder as "FOLDER" }
 const time_to_stop = 5s
 const save_delay = 250ms
 
+// The work is written only by `save_changes`, or as it's loaded, and nothing else marks it as
+// saved.
+claim never uses files except [
+  io.read_text,
+  workspace.reserve,
+  workspace.load,
+  workspace.save_report,
+  save_changes,
+]
+
+claim never uses App.mark_saved except [save_changes]
+
 fn save_changes(folder: Path, edit app: App) {
+  claim if old app.has_unsaved_work and not app.has_unsaved_work {
+    any workspace.save_work(_, saved) returned _ { identical(saved, app.study) }
+  }
+
+  claim if succeeds { not app.has_unsaved_work }
+
   if not app.has_unsaved_work { return }
 
   workspace.save_work(folder, app.study)
-  app.has_unsaved_work = false
-  app.save_problem = none
+  app.mark_saved()
 }
 
 // The part of the view that writes files. A save that fails is tried again until it works.
@@ -64,6 +81,11 @@ fn run_on_screen(folder: Path, edit app: App) -> ui.Ending {
 }
 
 fn run(options: Options) -> ui.Ending {
+  // The folder is locked before its work is read, and however the screen ends, the work is saved.
+  claim before workspace.load(_, _, _) { workspace.reserve returned _ }
+  claim after run_on_screen(_, _) returned _ { save_changes called }
+  claim after run_on_screen(_, _) failed _ { save_changes called }
+
   (comments, folder) = (options.comments.path(), options.folder.path())
   received = responses.from_csv(io.read_text(comments)) catch e {
     fail Failure { message: "can't read the comments: {e}" }
