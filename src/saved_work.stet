@@ -14,16 +14,55 @@ data SavedWork { themes: List<SavedTheme>, independent: List<Text> }
 
 SavedWork is Json { is_saved = true }
 
+spec fn SavedExcerpt.is_record_of(self, excerpt: Excerpt, received: [Response]) -> Bool {
+  span = excerpt.passage.span
+  received.get(excerpt.passage.response) is some(response)
+    and @response == response.id
+    and @start == span.start
+    and span.end <= response.text.size
+    and @text.bytes == response.text.bytes[span.start..span.end]
+    and @stance == excerpt.stance
+    and @is_quoted == excerpt.is_quoted
+}
+
+spec fn SavedTheme.is_record_of(self, theme: Theme, received: [Response]) -> Bool {
+  @title == theme.title
+    and @depth == theme.depth
+    and @excerpts.size == theme.excerpts.size
+    and every at, excerpt in theme.excerpts { @excerpts[at].is_record_of(excerpt, received) }
+}
+
+// It has every theme and excerpt in order, and names just the responses that are kept apart.
+spec fn SavedWork.is_record_of(self, study: Study) -> Bool {
+  received = study.responses.value
+  @themes.size == study.outline.themes.size
+    and (every at, theme in study.outline.themes { @themes[at].is_record_of(theme, received) })
+    and (every at in study.kept_apart { at < received.size and @independent.has(received[at].id) })
+    and every id in @independent {
+      any at in study.kept_apart { received[at].id == id }
+    }
+}
+
 pub fn encode(study: Study) -> Text {
+  claim json.decode_saved<SavedWork>(result).is_record_of(study)
+
+  json.encode(record(study))
+}
+
+fn record(study: Study) -> SavedWork {
+  claim result.is_record_of(study)
+
   themes = study.outline.themes.map(theme => {
     excerpts = theme.excerpts.map(excerpt => to_saved(study, excerpt))
     SavedTheme { title: theme.title, depth: theme.depth, excerpts }
   })
 
-  json.encode(SavedWork { themes, independent: study.kept_apart.map(at => study.response(at).id) })
+  SavedWork { themes, independent: study.kept_apart.map(at => study.response(at).id) }
 }
 
 fn to_saved(study: Study, excerpt: Excerpt) -> SavedExcerpt {
+  claim result.is_record_of(excerpt, study.responses.value)
+
   SavedExcerpt {
     response: study.response(excerpt.passage.response).id,
     start: excerpt.passage.span.start,
@@ -44,14 +83,33 @@ pub BadNesting is Shown {
 }
 
 pub fn decode(source: [u8], take received: List<Response>) -> Restored {
+  // Nothing is left out or altered without being reported.
+  claim if succeeds and result.changed.is_empty() {
+    json.decode_saved<SavedWork>(source).is_record_of(result.study)
+  }
+
   work = json.decode_saved<SavedWork>(source)
   var positions = Map<Text, Size>(), changed = Set<Text>()
-  for at, response in received { positions[response.id] = at }
+  for at, response in received {
+    invariant every id, found in positions { found < received.size and received[found].id == id }
+
+    positions[response.id] = at
+  }
 
   var themes = List<Theme>()
-  for theme in work.themes {
+  for done, theme in work.themes {
+    invariant themes.size == done
+    invariant not changed.is_empty()
+      or every at, made in themes { work.themes[at].is_record_of(made, received) }
+
     var excerpts = List<Excerpt>()
-    for saved in theme.excerpts {
+    spec was_whole = changed.is_empty()
+    for index, saved in theme.excerpts {
+      invariant not changed.is_empty()
+        or (was_whole
+          and excerpts.size == index
+          and every at, made in excerpts { theme.excerpts[at].is_record_of(made, received) })
+
       if positions.get(saved.response) is some(at)
           and locate(saved, received[at].text) is some(span) {
         passage = Passage { response: at, span }
@@ -65,7 +123,17 @@ pub fn decode(source: [u8], take received: List<Response>) -> Restored {
   }
 
   var kept_apart = Set<Size>()
-  for id in work.independent {
+  spec has_all_themes = changed.is_empty()
+  for done, id in work.independent {
+    invariant every at in kept_apart {
+      at < received.size and work.independent.has(received[at].id)
+    }
+
+    invariant not changed.is_empty()
+      or (has_all_themes and every seen in work.independent[..done] {
+        any at in kept_apart { received[at].id == seen }
+      })
+
     if positions.get(id) is some(at) { kept_apart.add(at) } else { changed.add(id) }
   }
 
