@@ -1,3 +1,4 @@
+import ./clerk { Clerk, Consultation, count_by_hand }
 import ./letters { campaign, demand, objection, passage_of, reason, remark, sent }
 import ./outline { Stance }
 
@@ -78,19 +79,6 @@ fn sentences_of(kind: Kind, number: Size) -> List<(Text, Bool)> {
   }
 }
 
-// Takes each sender's stances, and counts them as a clerk would.
-fn count_by_hand(said: [(Size, Stance)]) -> Tally {
-  people = Set.of(said.map(((sender, _)) => sender))
-  sides = people.map(sender => (said.has((sender, :support)), said.has((sender, :oppose))))
-  Tally {
-    respondents: people.size,
-    support: sides.count(side => side == (true, false)),
-    oppose: sides.count(side => side == (false, true)),
-    mixed: sides.count(side => side == (true, true)),
-    neutral: sides.count(side => side == (false, false)),
-  }
-}
-
 test "the counts agree with a count by hand" (extra: List<Sent>, filed: List<Filed>) {
   post = List.filled_by(4, sender => Sent {
     kind: if sender < 2 { :independent } else { :plain_copy },
@@ -127,4 +115,20 @@ test "the counts agree with a count by hand" (extra: List<Sent>, filed: List<Fil
   expect found.themes[0].with_copies == count_by_hand(said)
   expect found.themes[0].without_copies == count_by_hand(said_first)
   expect found.statuses.map(status => status != :unfiled) == is_filed
+}
+
+test "every theme of any outline, and what's waiting, agree with the clerk" (drawn: Consultation) {
+  by_hand = Clerk.new(drawn)
+  study = by_hand.study()
+  for theme in 0..by_hand.theme_count() {
+    counts = study.findings.themes[clerk.position_of(theme, study.outline.value)]
+    expect counts.with_copies == by_hand.with_copies(theme)
+    expect counts.without_copies == by_hand.without_copies(theme)
+    expect counts.letters.map(share => (share.letter, share.respondent_count))
+      == by_hand.shares(theme)
+    expect (counts.warning() is not none) == by_hand.is_flagged(theme)
+  }
+
+  expect study.findings.value.responses_that_are(:unfiled) == by_hand.unfiled()
+  expect study.findings.value.responses_that_are(:remarks_unfiled) == by_hand.with_remarks_waiting()
 }

@@ -1,3 +1,4 @@
+import ./clerk { Clerk, Consultation }
 import ./letters { campaign, objection, passage_of, remark, sent }
 import ./outline { Outline }
 import ./prose { Span }
@@ -98,4 +99,57 @@ test "a quotation keeps its markup, spaces and line breaks" {
 
 test "any quotation reads back exactly" (text: Text) {
   if not text.is_empty() { expect read_back(text) == text }
+}
+
+// Returns the lines between a heading and the next, with single spaces and no blank lines.
+fn lines_under(heading: Str, report: Str) -> List<Text> {
+  lines = report.lines().filter(line => not line.is_blank())
+  first = lines.find(heading) else panic("the report has no line {heading}")
+  below = lines[(first + 1)..]
+  below[..(below.find_where(line => not line.starts_with(margin)) else below.size)].map(
+    line => line.words().list().join(" ")
+  )
+}
+
+fn cells(counted: Tally) -> Text {
+  "{counted.respondents} {counted.support} {counted.oppose} {counted.mixed} {counted.neutral}"
+}
+
+const labels: List<Str> = ["A", "B"]
+
+test "the report has the clerk's counts, and lists all that's waiting" (drawn: Consultation) {
+  by_hand = Clerk.new(drawn)
+  report = write(by_hand.study())
+  for theme in 0..by_hand.theme_count() {
+    heading = report.lines()
+        .first_where(line => not line.starts_with(margin) and line.ends_with("  {theme}"))
+      else panic("the report lacks a theme")
+    lines = lines_under(heading, report)
+    expect lines.any(line => line.starts_with("Note: ")) == by_hand.is_flagged(theme)
+    expect lines.filter(line => not line.starts_with("Note: "))
+      == [
+        "All Support Oppose Mixed Neutral",
+        "With copies {cells(by_hand.with_copies(theme))}",
+        "Without copies {cells(by_hand.without_copies(theme))}",
+      ]
+        + by_hand.shares(theme)
+          .map(((letter, count)) => "Form letter {labels[letter]}: {count} of these respondents.")
+  }
+
+  for letter, kind in by_hand.campaigns() {
+    copies = by_hand.copies_of(kind)
+    changed = copies.count(at => not by_hand.additions(at).is_empty())
+    summary =
+      "{copies.size} copies from {by_hand.sender_count(kind)} respondents, {changed} with additions"
+    expect lines_under("Form letter {labels[letter]}: {summary}", report)[1..]
+      == ["Responses: {copies.map(at => "r{at}").join(", ")}"]
+  }
+
+  for (title, waiting) in [
+    ("RESPONSES THAT NOBODY HAS FILED", by_hand.unfiled()),
+    ("FORM LETTERS WHOSE ADDED REMARKS NOBODY HAS FILED", by_hand.with_remarks_waiting()),
+  ] {
+    expect lines_under("{title}: {waiting.size}", report).map(line => "{line.cut(' ').0}")
+      == waiting.map(at => "r{at}")
+  }
 }

@@ -1,0 +1,216 @@
+// A made-up consultation, and a clerk who works out its findings by hand from the rules in
+// NOTES.md. She's told who copied what, so she shares no code with the program.
+import ./letters { passage_of }
+import ./outline { Outline, Stance }
+import ./responses
+import ./study { Study }
+import ./tally { Tally }
+
+pub type Campaign = first | second
+type Sender = Int where 0 <= it < 6
+type Remark = own | shared | also_shared
+type Remarks = List<Remark> where it.size <= 3
+
+data Sent { campaign: Campaign?, sender: Sender, is_reworded: Bool = false, remarks: Remarks = [] }
+data Filed { theme: u8, response: u8, sentence: u8, takes_next: Bool, stance: Stance }
+
+type Post = List<Sent> where it.size <= 10
+type Parents = List<u8?> where it.size <= 5
+type Filings = List<Filed> where it.size <= 20
+
+// Themes are known by the order in which they're made, and the first is always there.
+pub data Consultation { extra_post: Post, extra_themes: Parents, filings: Filings }
+
+data Excerpt { theme: Size, response: Size, sentences: List<Text> }
+data Said { sender: Size, stance: Stance, copied_from: Campaign? }
+
+pub type Clerk { post: List<Sent>, parents: List<Size?>, filed: Map<Excerpt, Stance> = Map() }
+
+pub fn Clerk.new(drawn: Consultation) -> Clerk {
+  // Each campaign has at least two senders.
+  post = drawn.extra_post + Campaign.all.flat_map(campaign => {
+    List.filled_by(2, at => Sent { campaign, sender: Int(campaign) + at })
+  })
+
+  var clerk = Clerk { post, parents: [none] }
+  for parent in drawn.extra_themes {
+    clerk.parents.push(parent.map(number => Size(number % clerk.parents.size)))
+  }
+
+  for filing in drawn.filings {
+    response = filing.response % post.size
+    all = clerk.sentences(response)
+    sentences = copy all[(filing.sentence % all.size)..].first_items(1 + Int(filing.takes_next))
+    clerk.filed[Excerpt { theme: filing.theme % clerk.parents.size, response, sentences }] =
+      filing.stance
+  }
+
+  clerk
+}
+
+// Takes the same consultation through the program.
+pub fn Clerk.study(self) -> Study {
+  rows = @all().map(at => "r{at},Writer {@post[at].sender},{@sentences(at).join(" ")}\n")
+  received = responses.from_csv("id,respondent,text\n{rows.join("")}")
+  var themes = Outline.new()
+  for number, parent in @parents {
+    _ = themes.add("{number}", parent.map(above => position_of(above, themes)))
+  }
+
+  for excerpt, stance in @filed {
+    passage = passage_of(received, excerpt.response, excerpt.sentences.join(" "))
+    themes.file(position_of(excerpt.theme, themes), passage, stance)
+  }
+
+  Study.new(received).with_outline(themes)
+}
+
+pub fn position_of(theme: Size, themes: Outline) -> Size {
+  themes.themes.find_where(made => made.title == "{theme}") else panic("every theme is made")
+}
+
+fn Clerk.all(self) -> List<Size> { List.filled_by(@post.size, at => at) }
+
+pub fn Clerk.theme_count(self) -> Size { @parents.size }
+
+fn Clerk.sentences(self, response: Size) -> List<Text> {
+  sent = @post[response]
+  var sentences = List<Text>()
+  if sent.campaign is some(campaign) {
+    for part in 0..3 {
+      words = List.filled_by(12, at => "form{campaign.name}{part}x{at}").join(" ")
+      sentences.push(if part == 0 and sent.is_reworded { "{words} not." } else { "{words}." })
+    }
+  } else {
+    sentences.push("Letter{response}.")
+  }
+
+  for remark in sent.remarks {
+    sentences.push_unique(if remark is :own { "Mine{response}." } else { "Ours{Int(remark)}." })
+  }
+
+  sentences
+}
+
+// Returns the campaigns as they're labeled, with the most copies first.
+pub fn Clerk.campaigns(self) -> List<Campaign> {
+  Campaign.all.sorted_by(campaign => (-@copies_of(campaign).size, @copies_of(campaign)[0]))
+}
+
+pub fn Clerk.copies_of(self, campaign: Campaign) -> List<Size> {
+  @all().filter(at => @post[at].campaign == some(campaign))
+}
+
+// Counts the senders of a campaign's copies that have all of these sentences.
+pub fn Clerk.sender_count(self, campaign: Campaign, sentences: [Text] = []) -> Size {
+  Set.of(
+    @copies_of(campaign).filter(at => @has_all(at, sentences)).map(at => @post[at].sender)
+  ).size
+}
+
+fn Clerk.has_all(self, response: Size, sentences: [Text]) -> Bool {
+  sentences.all(sentence => @sentences(response).has(sentence))
+}
+
+pub fn Clerk.additions(self, response: Size) -> List<Text> {
+  campaign = @post[response].campaign else return []
+  @sentences(response)
+    .filter(sentence => @sender_count(campaign, [sentence]) * 2 <= @sender_count(campaign))
+}
+
+fn Clerk.copied_from(self, excerpt: Excerpt) -> Campaign? {
+  campaign = try @post[excerpt.response].campaign
+  has_own_words = excerpt.sentences.any(sentence => {
+    not sentence.starts_with("form") and @sender_count(campaign, [sentence]) == 1
+  })
+
+  if has_own_words { none } else { campaign }
+}
+
+fn Clerk.counted_for(self, excerpt: Excerpt) -> List<Size> {
+  campaign = @copied_from(excerpt) else return [excerpt.response]
+  @copies_of(campaign).filter(at => @has_all(at, excerpt.sentences))
+}
+
+fn Clerk.is_within(self, theme: Size, top: Size) -> Bool {
+  theme == top or (@parents[theme] is some(parent) and @is_within(parent, top))
+}
+
+// A sender is known by where they first come in the file.
+fn Clerk.said_in(self, top: Size) -> List<Said> {
+  var said = List<Said>()
+  for excerpt, stance in @filed {
+    if not @is_within(excerpt.theme, top) { continue }
+    for at in @counted_for(excerpt) {
+      sender = @all().filter(other => @post[other].sender == @post[at].sender)[0]
+      said.push(Said { sender, stance, copied_from: @copied_from(excerpt) })
+    }
+  }
+
+  said
+}
+
+// Takes each sender's stances, and counts them.
+pub fn count_by_hand(said: [(Size, Stance)]) -> Tally {
+  people = Set.of(said.map(((sender, _)) => sender))
+  sides = people.map(sender => (said.has((sender, :support)), said.has((sender, :oppose))))
+  Tally {
+    respondents: people.size,
+    support: sides.count(side => side == (true, false)),
+    oppose: sides.count(side => side == (false, true)),
+    mixed: sides.count(side => side == (true, true)),
+    neutral: sides.count(side => side == (false, false)),
+  }
+}
+
+pub fn Clerk.with_copies(self, theme: Size) -> Tally {
+  count_by_hand(@said_in(theme).map(one => (one.sender, one.stance)))
+}
+
+pub fn Clerk.without_copies(self, theme: Size) -> Tally {
+  var heard = Set<(Campaign, Stance)>(), kept = List<(Size, Stance)>()
+  for one in @said_in(theme).sorted_by(one => one.sender) {
+    if one.copied_from is some(campaign) and not heard.add((campaign, one.stance)) { continue }
+    kept.push((one.sender, one.stance))
+  }
+
+  count_by_hand(kept)
+}
+
+pub fn Clerk.is_flagged(self, theme: Size) -> Bool {
+  (all, left) = (@with_copies(theme), @without_copies(theme))
+  left.respondents * 2 < all.respondents
+    or (all.support > all.oppose) != (left.support > left.oppose)
+    or (all.support < all.oppose) != (left.support < left.oppose)
+}
+
+// Returns each letter that brings anyone to a theme, with how many, and the most first.
+pub fn Clerk.shares(self, theme: Size) -> List<(Size, Size)> {
+  var shares = List<(Size, Size)>()
+  for letter, campaign in @campaigns() {
+    brought = @said_in(theme).filter(one => one.copied_from == some(campaign))
+    if not brought.is_empty() {
+      shares.push((letter, Set.of(brought.map(one => one.sender)).size))
+    }
+  }
+
+  shares.sorted_by(((_, count)) => -count)
+}
+
+fn Clerk.excerpts_for(self, response: Size) -> List<Excerpt> {
+  @filed.keys().filter(excerpt => @counted_for(excerpt).has(response))
+}
+
+pub fn Clerk.unfiled(self) -> List<Size> { @all().filter(at => @excerpts_for(at).is_empty()) }
+
+pub fn Clerk.with_remarks_waiting(self) -> List<Size> {
+  @all().filter(at => {
+    (excerpts, remarks) = (@excerpts_for(at), @additions(at))
+    has_one_from_here = excerpts.any(excerpt => {
+      excerpt.response == at and remarks.any(remark => excerpt.sentences.has(remark))
+    })
+
+    has_all = remarks.all(remark => excerpts.any(excerpt => excerpt.sentences.has(remark)))
+    not excerpts.is_empty() and not has_one_from_here and not has_all
+  })
+}
