@@ -1,4 +1,6 @@
 // These tests run the real main on a simulated machine.
+import tasks
+import unix
 import extra/tui
 import server/scenarios {
   CommandResult, HostProcess, becomes_true, read_file, run_command, set_disk_fault, start_command,
@@ -55,12 +57,12 @@ test "the work carries on in the next session, and p saves the report" with scen
 }
 
 test "the last change is saved however the program is stopped" with scenarios {
-  is_signal = each(true, false)
+  (signal, exit_code) = each<(unix.SignalKind?, Int)>((none, 130), (:term, 143), (:hup, 129))
   with_comments(() => {
     program = start()
     press(program, "oAccess\r", "Filed under")
-    if is_signal { program.signal(:term) } else { program.type_text("\x03") }
-    expect program.wait_for_exit(5s) == if is_signal { 143 } else { 130 }
+    if signal is some(kind) { program.signal(kind) } else { program.type_text("\x03") }
+    expect program.wait_for_exit(5s) == exit_code
     expect saved().contains("Keep the library.")
   })
 }
@@ -75,6 +77,74 @@ test "a change, or its undo, survives a power cut a second later" with scenarios
     scenarios.wait(1s)
     scenarios.power_loss()
     expect saved().contains("themes") and saved().contains("Access") != is_undone
+  })
+}
+
+test "a change is saved soon, though a dialog is open or the changes go on" with scenarios {
+  keys = each("x", "\rsMore")
+  with_comments(() => {
+    program = start()
+    program.type_text("oAccess\rsMore")
+    for number in 0..5 {
+      program.type_text("{keys}{number}")
+      scenarios.wait(100ms)
+    }
+
+    scenarios.power_loss()
+    expect saved().contains("Access")
+  })
+}
+
+test "whatever fails during a save, the folder has the old work or the new" with scenarios {
+  with_comments(() => {
+    file_one()
+    before = saved()
+    program = start()
+    exit_code = simulate(() => {
+      program.type_text("2rible\rq")
+      program.wait_for_exit(1m)
+    })
+
+    scenarios.power_loss()
+    after = before.replace("Access", "Accessible")
+    expect saved() == after or (exit_code != 0 and saved() == before)
+    _ = start()
+  })
+}
+
+test "whatever fails during a drop, the old work is still in the folder" with scenarios {
+  with_comments(() => {
+    file_one()
+    before = saved()
+    write_file("comments.csv", comments.replace("Keep", "Sell"))
+    simulate(() => { _ = run_command("comments.csv work --drop-changed") })
+    scenarios.power_loss()
+    expect saved() == before or read_file("work/analysis-before-drop.json") == before
+
+    _ = start("--drop-changed")
+    expect saved().contains("Access") and not saved().contains("Keep")
+    expect read_file("work/analysis-before-drop.json") == before
+  })
+}
+
+test "of three programs that start at once, one gets the folder" with scenarios {
+  with_comments(() => {
+    programs = simulate(only: [], () => {
+      started = List.filled_by(3, _ => start_command("comments.csv work", has_terminal: true))
+      expect becomes_true(1m, () => started.all(program => {
+        program.exit_code() is not none or screen(program).contains("Responses")
+      }))
+
+      started
+    })
+
+    refused = programs.filter(program => program.exit_code() is not none)
+    expect refused.map(program => program.exit_code()) == [1, 1]
+    for program in programs {
+      if program.exit_code() is not none { continue }
+      program.type_text("oAccess\rq")
+      expect program.wait_for_exit(5s) == 0 and saved().contains("Access")
+    }
   })
 }
 
@@ -148,6 +218,13 @@ test "damaged work is left alone" with scenarios {
     write_file("work/analysis.json", "shopping list")
     expect run_command("comments.csv work --drop-changed").stderr.contains("is damaged")
     expect saved() == "shopping list"
+  })
+}
+
+test "work that can't be read isn't taken for a new start" with scenarios {
+  with_comments(() => {
+    write_file("work/analysis.json/stray", "")
+    expect run_command("comments.csv work").stderr.contains("can't read the saved work")
   })
 }
 
