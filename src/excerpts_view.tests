@@ -19,6 +19,8 @@ test "excerpts are moved, unfiled and given another stance" {
   expect after("  mRent\r").filed() == "Cost: supports Three. | Rent: supports One. supports Two."
   expect after("{down}{down}dd").filed() == "Cost: supports One."
   expect after("  o").filed() == "Cost: opposes One. opposes Two. supports Three."
+  expect after("  n").filed() == "Cost: neutral One. neutral Two. supports Three."
+  expect after("  os").filed() == "Cost: supports One. supports Two. supports Three."
 }
 
 test "once the last excerpt is unfiled, its response is waiting again" {

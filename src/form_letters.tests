@@ -20,6 +20,10 @@ test "form letters are labeled, and their senders are counted once each" {
   expect [0, 25, 26, 701, 702].map(at => label(at)) == ["A", "Z", "AA", "ZZ", "AAA"]
 }
 
+test "no two form letters have one label" {
+  expect Set.of(List.filled_by(20_000, at => label(at))).size == 20_000
+}
+
 test "an added remark is the writer's own, wherever it is and however short" {
   added = each(remark, "I disagree.", "👎")
   expect additions("{campaign} {added}") == ([added], [added])

@@ -1,4 +1,5 @@
 import ./analyst { Analyst, down, escape, left, right, up }
+import ./app { App }
 import ./letters { campaign, remark }
 import ./report
 import ./saved_work
@@ -59,6 +60,62 @@ test "whatever is pressed, the work can be saved, read back and reported" (choic
   study = analyst.app.study
   restored = saved_work.decode(saved_work.encode(study), study.responses.value)
   expect restored.changed.is_empty() and report.write(restored.study) == report.write(study)
+}
+
+// These rearrange the themes and their excerpts. None files, unfiles or changes an excerpt.
+const rearrangements: List<Str> = [
+  up,
+  down,
+  "aC\r",
+  "AD\r",
+  "rx\r",
+  "d",
+  "J",
+  "K",
+  "n\r",
+  "n{down}\r",
+  "nE\r",
+  "m\r",
+  "m{down}\r",
+  "mF\r",
+  "\t ",
+  "\t{down}",
+  "\txG\r",
+  "\tm\r",
+  "\tmH\r",
+  "u",
+]
+
+// Returns every theme's excerpts, in no theme's order.
+fn Analyst.all_excerpts(self) -> List<Text> {
+  @app.study.outline.themes.flat_map(theme => theme.excerpts.map(excerpt => "{excerpt}")).sorted()
+}
+
+type Choices = List<u8> where it.size <= 20
+
+test "no rearranging loses an excerpt, and all of it can be undone" (choices: Choices) {
+  set_time_limit(120s)
+  var analyst = Analyst.new(comments)
+  analyst.press("sCost\r{right}o\r{down}oAccess\r{down}{right}{right}{right}n\r2\tc\t")
+  analyst.app = App.new(analyst.app.study)
+  analyst.press("2")
+  start = copy analyst
+  expect start.all_excerpts().size == 4
+  for choice in choices {
+    keys = rearrangements[choice % rearrangements.size]
+    is_for_excerpts = keys.starts_with("\t")
+    if is_for_excerpts and analyst.app.excerpts().is_empty() { continue }
+
+    analyst.press(keys)
+
+    // Close any dialog, and go back to the themes, since d unfiles among the excerpts.
+    analyst.press(escape)
+    if analyst.sees("c quote") { analyst.press("\t") }
+    expect analyst.all_excerpts() == start.all_excerpts()
+  }
+
+  analyst.press("u".repeat(choices.size))
+  expect analyst.app.study.outline == start.app.study.outline
 }
 
 test "any size of terminal can be drawn" (columns: u8, rows: u8) {

@@ -1,0 +1,33 @@
+import ./letters { sent }
+import ./saved_work
+
+test "undo goes back 200 changes" {
+  var app = App.new(Study.new(sent(["Yes."])))
+  for number in 0..201 {
+    app.typed = "{number}"
+    app.name_theme(:theme)
+  }
+
+  for _ in 0..201 { app.undo() }
+  expect app.study.outline.themes.map(theme => theme.title) == ["0"]
+}
+
+test "whatever can be selected, filed and named reads back from the saved work" (
+  text: Text,
+  title: Text,
+  is_by_words: Bool,
+) {
+  var app = App.new(Study.new(sent(["{text} End."])))
+  if is_by_words { app.selection.switch_step(app.study.response(0).text) }
+  app.typed = "A{title}"
+  app.name_theme(:theme)
+  var filed = Set<Passage>()
+  while app.selection.span() is some(span) and filed.add(Passage { response: 0, span }) {
+    app.choose(:file(Passage { response: 0, span }, :support), :theme(0))
+    app.selection.move(1)
+  }
+
+  restored = saved_work.decode(saved_work.encode(app.study), app.study.responses.value)
+  expect restored.changed.is_empty() and restored.study.outline == app.study.outline
+  expect app.excerpts().map(excerpt => excerpt.passage) == filed.keys()
+}
