@@ -54,6 +54,27 @@ test "a remark that continues a copied sentence is the writer's own" {
   expect additions("{objection} {reason} {longer}") == ([longer], ["as you promised us last May"])
 }
 
+test "five new words in a row are a remark, and four are a rewording" {
+  longer = demand.replace(".", ", as you promised us.")
+  expect additions("{objection} {reason} {longer}").1.is_empty()
+  expect additions("{objection} {reason} {longer.replace("us.", "us all.")}").1
+    == ["as you promised us all"]
+}
+
+test "a short sentence with half of its words new is the writer's own" {
+  usual = "{campaign} Please keep it open."
+  received = sent([usual, usual, "{campaign} Please shut it down."])
+  expect FormLetters.find(received).source_of(passage_of(received, 2, "shut")) is none
+}
+
+test "only a whole full name is left out, and not words that look like a part of it" {
+  (name, usual, other) =
+    each(("No", "Thanks.", "No thanks."), ("Ed Not", "I agre with it.", "I agreed not with it."))
+  var received = sent(["{campaign} {usual}", "{campaign} {usual}", "{campaign} {other}"])
+  received[2].name = name
+  expect FormLetters.find(received).responses_with(passage_of(received, 0, usual)) == [0, 1]
+}
+
 test "a remark that several senders share is a copy too" {
   longer = "{campaign} {remark}"
   received = sent([campaign, campaign, campaign, longer, longer])

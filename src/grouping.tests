@@ -29,6 +29,19 @@ test "a campaign is found when every writer added something" {
     == [[0, 1]]
 }
 
+test "the wording leaves out what only half of the writers added" {
+  texts = [("a", 12), ("b", 12), ("c", 300)].map(
+    ((topic, size)) => "{campaign} {prose_of(topic, 0, size)}"
+  )
+  expect groups(sent(texts.map(text => text[..]))) == [[0, 1, 2]]
+}
+
+test "a copy needs 60% of the wording" {
+  form = prose_of("a", 0, 103)
+  expect groups(sent([form, form, form, prose_of("a", 0, 63), prose_of("a", 0, 62)]))
+    == [[0, 1, 2, 3]]
+}
+
 test "letters that only share a quotation aren't grouped" {
   quoted = "{objection} {reason}"
   expect groups(sent(["{quoted} {prose_of("a", 0, 40)}", "{quoted} {prose_of("b", 0, 40)}"]))

@@ -57,7 +57,7 @@ test "filing one copy files the others, and leaves a writer's remarks waiting" {
   expect analyst.sees("· 2 Bo A") and analyst.sees("Form letter A, 3 copies")
   analyst.press("oClosure\r{down}")
   expect analyst.sees("✓ 2 Bo A") and analyst.sees("+ 3 Cy A") and analyst.sees("· 4 Di")
-  expect analyst.sees("In Closure (opposes)")
+  expect analyst.sees("In Closure (opposes)") and analyst.sees("1 unfiled · 1 with remarks")
 
   analyst.press(" ")
   expect analyst.selected_text() == remark and analyst.sees("with additions")

@@ -77,6 +77,39 @@ test "a whole report" {
     """
 }
 
+test "someone who sent a letter twice is one respondent, wherever the report says how many" {
+  var received = sent([campaign, campaign, campaign])
+  received[2].respondent = 0
+  var filed = Outline.new()
+  closure = filed.add("Closure", none)
+  filed.file(closure, passage_of(received, 2, objection), :oppose)
+  filed.set_quoted(0, 0, true)
+  report = write(Study.new(received).with_outline(filed))
+  expect report.contains("3 responses from 2 respondents.")
+  expect report.contains("Response r2 (opposes; form letter A, 2 respondents)")
+}
+
+test "a passage that a merge repeats is quoted, whichever filing was chosen" {
+  received = sent(["Close it."])
+  var filed = Outline.new()
+  for title in ["first", "second"] {
+    at = filed.add(title, none)
+    filed.file(at, passage_of(received, 0, "Close"), :support)
+  }
+
+  filed.set_quoted(each(0, 1), 0, true)
+  _ = filed.merge(1, 0)
+  expect write(Study.new(received).with_outline(filed)).count("> Close\n") == 1
+}
+
+test "an id or a title can't pass for a quotation" {
+  var received = sent(["Close it."])
+  received[0].id = "1\n    > Keep it."
+  var filed = Outline.new()
+  _ = filed.add("Cost\n    > Keep it.", none)
+  expect not write(Study.new(received).with_outline(filed)).contains("\n    > ")
+}
+
 // Quotes all of a text twice in one theme, and reads the report's quotation back.
 fn read_back(text: Str) -> Text {
   passage = Passage { response: 0, span: Span { start: 0, end: text.size } }
