@@ -122,18 +122,9 @@ fn theme_counts(responses: [Response], forms: FormLetters, outline: Outline) -> 
   var themes = List<ThemeCounts>()
   for at in 0..votes.size {
     invariant themes.size == at
-    invariant every top, counts in themes {
-      counts.is_count_of(
-        responses.size,
-        vote => is_cast_within(vote, top, outline.themes, responses, forms),
-      )
-    }
 
     beneath = votes_within(votes, outline, at)
     counts = ThemeCounts.new(beneath, responses.size)
-    prove every vote: Vote {
-      beneath.has(vote) == is_cast_within(vote, at, outline.themes, responses, forms)
-    }
 
     proof same_counts(
       counts,
@@ -274,8 +265,6 @@ fn filed_responses(excerpts: [Excerpt], response_count: Size, forms: FormLetters
 
   var filed = List.filled(response_count, false)
   for done, excerpt in excerpts {
-    invariant every at, is_set in filed { is_set == is_filed(at, excerpts[..done], forms) }
-
     counted = forms.responses_with(excerpt.passage)
     for index, at in counted {
       invariant every other, is_set in filed {

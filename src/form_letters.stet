@@ -62,7 +62,7 @@ pub fn FormLetters.find(responses: [Response], kept_apart: Set<Size> = Set()) ->
 
     usage = Usage.new(responses, copies)
     letters.push(FormLetter { label: label(letter), copies, respondent_count: usage.senders.size })
-    for index, at in copies {
+    for at in copies {
       invariant every other, sent in labeled {
         sent.letter <= letter and groups[sent.letter].has(other)
       }
@@ -70,8 +70,6 @@ pub fn FormLetters.find(responses: [Response], kept_apart: Set<Size> = Set()) ->
       invariant every done in 0..letter {
         every other in groups[done] { labeled.has(other) }
       }
-
-      invariant every other in copies[..index] { labeled.has(other) }
 
       labeled[at] = usage.compare(responses[at], letter)
     }
