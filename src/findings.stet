@@ -49,6 +49,7 @@ spec fn says(who: Int, stance: Stance, is_cast: fn(Vote) -> Bool) -> Bool {
   }
 }
 
+// They say it in their own words, or as the earliest sender of a form letter.
 spec fn says_first(who: Int, stance: Stance, is_cast: fn(Vote) -> Bool) -> Bool {
   says(who, stance, vote => is_cast(vote) and vote.is_original(is_cast))
 }
@@ -59,6 +60,7 @@ spec fn ThemeCounts.is_count_of(self, population: Int, is_cast: fn(Vote) -> Bool
     and @without_copies.is_count_of(population, (who, stance) => says_first(who, stance, is_cast))
 }
 
+// The counts depend only on which votes are cast.
 proof fn same_counts(
   counts: ThemeCounts,
   population: Int,
@@ -84,6 +86,7 @@ proof fn same_counts(
 }
 
 pub fn Findings.new(responses: [Response], forms: FormLetters, outline: Outline) -> Findings {
+  // A respondent counts once in a theme, however many of their excerpts lie beneath it.
   claim result.themes.size == outline.themes.size
   claim every top, counts in result.themes {
     counts.is_count_of(

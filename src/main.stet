@@ -26,8 +26,7 @@ Options is cli.Cli { comments as "COMMENTS", folder as "FOLDER" }
 const time_to_stop = 5s
 const save_delay = 250ms
 
-// The work is written only by `save_changes`, or as it's loaded, and nothing else marks it as
-// saved.
+// Only these use files, and only `save_changes` marks the work as saved.
 claim never uses files except [
   io.read_text,
   workspace.reserve,

@@ -83,6 +83,8 @@ pub BadNesting is Shown {
 }
 
 pub fn decode(source: [u8], take received: List<Response>) -> Restored {
+  claim if succeeds { result.study.responses.value == old received }
+
   // Nothing is left out or altered without being reported.
   claim if succeeds and result.changed.is_empty() {
     json.decode_saved<SavedWork>(source).is_record_of(result.study)

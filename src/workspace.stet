@@ -90,6 +90,10 @@ fn back_up(folder: Path, source: [u8]) {
 }
 
 pub fn save_work(folder: Path, study: Study) {
+  claim if succeeds {
+    any io.save(_, written, _) returned _ { written == saved_work.encode(study).bytes }
+  }
+
   io.save(work_path(folder), saved_work.encode(study))
 }
 
