@@ -34,22 +34,53 @@ unfiles those excerpts, and keeps the old work as `analysis-before-drop.json`, w
 if that name is taken.
 
 ## What's proved
-- Given the excerpts that count toward a theme, each respondent is counted once, in exactly one of
-  support, oppose, mixed and neutral. Gathering those excerpts from the subthemes, and telling who
-  is one respondent, are only tested.
-- Leaving out the copies keeps everyone's own words, and leaves each form letter exactly one
-  respondent for each stance that it has. Telling own words from copied ones is only tested.
-- An excerpt counts for another response only if that has every sentence that the excerpt touches.
-  How sentences are found and compared, and that no such response is missed, are only tested.
-- Adding, renaming, deleting, nesting, reordering, merging and splitting themes never lose, repeat
-  or change an excerpt, and every subtheme has a parent. Where things end up is only tested.
-- A quotation is the exact bytes of its place in the response. Writing it into the report, with
-  `> ` before each line, is only tested. A saved excerpt is checked against the comments each time
-  it's loaded.
+The numbers are those of the rules in NOTES.md. The proofs cover the calls that return, and don't
+rule out a panic.
 
-Grouping the form letters, the warnings, the lists of unfiled responses, the screens, the report and
-saving are only tested. The counts and the outline are compared with plain models on generated
-inputs, and test/run.py takes the built program through a thousand comments.
+1. **Respondents.** A theme's counts cover exactly the excerpts in it and beneath it, at any depth.
+   Each respondent is counted once, in the one of support, oppose, mixed and neutral that fits, and
+   the counts are never out of date. Two responses have one respondent exactly when their names
+   match, and no two have one id. Which names match or are anonymous, and reading the CSV, are only
+   tested.
+2. **Quotations.** A quotation is the exact bytes of its place in the response. Writing it into the
+   report, with `> ` before each line, is only tested.
+3. **Form letters.** No response is a copy of two letters, or of any once it's marked as not a copy.
+   Each letter has at least two respondents, counts each of them once, and lists exactly the
+   responses that are labeled with it. Leaving out the copies keeps everyone's own words, and leaves
+   each letter just its earliest sender for each stance. Finding the letters, telling own words from
+   copied ones, each letter's share of a theme and the warnings are only tested.
+4. **Whom an excerpt counts for.** It always counts for its writer. Unless it touches that writer's
+   own words, it also counts for every copy of the same letter that has all the sentences that it
+   touches, and it counts for nobody else. How sentences are found and compared, and which of them
+   are additions, are only tested.
+5. **The outline.** Adding, renaming, deleting, nesting, reordering, merging and splitting themes,
+   and moving excerpts, never lose, repeat or change an excerpt, and every subtheme has a parent.
+   That they happen at all, and where things end up, are only tested. Filing, unfiling, changing a
+   stance and choosing a quotation make the change that's asked for, and no other.
+6. **What's waiting.** A response is unfiled exactly when no excerpt in any theme counts for it. A
+   filed copy's remarks wait exactly until one is filed from that copy, or all of them from others.
+   Writing those lists into the report is only tested.
+7. **Saved work.** Every change marks the work as unsaved, and only a successful save of that work
+   clears the mark. A save is tried whenever the screen ends, even by an error. What's written
+   decodes to every theme and excerpt, and to the responses that are marked as not copies. Decoding
+   gives back just what the file says, or else reports a change. Loading writes nothing without
+   `--drop-changed`, and with it makes a backup first. That unchanged work is accepted and changed
+   work refused, which files are used, how soon a save happens and the lock are only tested.
+
+## What's checked as it runs
+Each time that the work is loaded, its excerpts are checked against the comments, and its themes for
+having parents.
+
+## What's only tested
+Besides what's named above, that's the screens, what each key does, undo and the report.
+- src/clerk.tests works out a generated consultation by hand, with nested themes, two campaigns and
+  shared remarks. The findings and the report's text are compared with it. The outline is compared
+  with a plain model too.
+- src/main.tests runs the program through kills, power cuts and disk faults while it saves or drops,
+  and starts three copies on one folder.
+- test/run.py takes the built program through a thousand comments.
+
+The thresholds for finding form letters have been tried only on made-up comments.
 
 ## Where things are
 | In src/ | What it has |
