@@ -35,3 +35,14 @@ test "a file that can't be trusted is refused" {
   expect respondents("") fails Problem.no_responses
   expect respondents("1,Ann,yes, please\n") fails csv.ParseError { line: 2, .. }
 }
+
+test "a table that's pasted into a comment doesn't decide the separator" {
+  table_rows = "year\tvisits\tloans\n".repeat(30)
+  expect from_csv("id,respondent,text\n1,Ann,\"{table_rows}\"\n2,Bo,No.\n")
+      .map(response => response.text)
+    == [table_rows, "No."]
+}
+
+test "other columns are ignored even if they have one name" {
+  expect from_csv("id,respondent,text,Other,other\n1,Ann,Yes.,a,b\n")[0].text == "Yes."
+}
