@@ -46,3 +46,33 @@ test "a table that's pasted into a comment doesn't decide the separator" {
 test "other columns are ignored even if they have one name" {
   expect from_csv("id,respondent,text,Other,other\n1,Ann,Yes.,a,b\n")[0].text == "Yes."
 }
+
+type Separator = comma | semicolon | tab | bar
+
+// A comment, with a table of that many rows after it.
+data Written { text: Text, table_separator: Separator, table_rows: u8 }
+
+table character(separator: Separator) -> csv.Separator {
+  :comma     => ','
+  :semicolon => ';'
+  :tab       => '\t'
+  :bar       => '|'
+}
+
+test "any comments read back as they were written, whatever the other columns are" (
+  separator: Separator,
+  first: Written,
+  rest: List<Written>,
+  other_columns: List<u8>,
+) {
+  texts = ([first] + rest).map(written => {
+    mark = Char(character(written.table_separator))
+    "{written.text}{"a{mark}b{mark}c\n".repeat(written.table_rows)}"
+  })
+
+  others = other_columns.map(number => "Note {number % 4}")
+  var file = csv.Writer.for_programs(character(separator))
+  file.write_row(others + ["id", "respondent", "text"])
+  for at, text in texts { file.write_row(others + ["r{at}", "Ann", text]) }
+  expect from_csv(file.take_text()).map(response => response.text) == texts
+}
