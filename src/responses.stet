@@ -10,6 +10,7 @@ pub data Response { id: Text, name: Text, respondent: Respondent, text: Text }
 
 pub type Problem =
   | missing_column(Text)
+  | repeated_column(Text)
   | missing_id(line: Size)
   | repeated_id(id: Text, line: Size)
   | no_responses
@@ -18,6 +19,7 @@ pub Problem is Shown {
   fn text(self) -> LogLine {
     match self {
       :missing_column(name) => "the first row has no column named {system.unquoted_line(name)}"
+      :repeated_column(name) => "the first row has two columns named {system.unquoted_line(name)}"
       :missing_id(line) => "line {line} has no id"
       :repeated_id(id, line) => "line {line} repeats the id {id}"
       :no_responses => "it has no responses"
@@ -48,11 +50,11 @@ pub fn from_csv(source: Str) -> List<Response> {
   // Two responses have one respondent exactly when they're signed with the same name.
   claim if succeeds { are_numbered_by_name(result) }
 
-  var reader = csv.named_reader(source, csv.guess_separator(source))
-  reader.rename_columns(name => name.trim().lower_ascii())
-  id_column = column(reader, "id")
-  name_column = column(reader, "respondent")
-  text_column = column(reader, "text")
+  var reader = csv.reader(source, separator_of(source))
+  headings = read_headings(edit reader)
+  id_column = column(headings, "id")
+  name_column = column(headings, "respondent")
+  text_column = column(headings, "text")
 
   var responses = List<Response>(), ids = Set<Text>(), known = Map<Text, Respondent>()
   while reader.next() {
@@ -76,6 +78,9 @@ pub fn from_csv(source: Str) -> List<Response> {
 
     // A spreadsheet often ends with rows of empty cells.
     if reader.row.all(cell => cell.is_blank()) { continue }
+    if reader.row.size != headings.size {
+      fail csv.ParseError { line: reader.line, kind: :wrong_cell_count }
+    }
 
     id = unicode.trim(reader.row[id_column])
     if id.is_empty() { fail Problem.missing_id(reader.line) }
@@ -95,8 +100,26 @@ pub fn from_csv(source: Str) -> List<Response> {
   responses
 }
 
-fn column(reader: csv.Reader, name: Str) -> Size {
-  reader.names.find_where(heading => heading == name) else fail Problem.missing_column(name)
+const separators: List<csv.Separator> = [',', ';', '\t', '|']
+
+// Only the first row is asked, since a comment can have anything in it, even a table.
+fn separator_of(source: Str) -> csv.Separator {
+  best = separators.max_by(separator => {
+    var reader = csv.reader(source, separator)
+    headings = read_headings(edit reader) catch _ { return 0 }
+    headings.count(heading => heading is "id" | "respondent" | "text")
+  })
+
+  best else panic("there are separators to choose from")
+}
+
+fn read_headings(edit reader: csv.Reader) -> List<Text> {
+  if reader.next() { reader.row.map(cell => cell.trim().lower_ascii()) } else { [] }
+}
+
+fn column(headings: [Text], name: Text) -> Size {
+  if headings.count(heading => heading == name) > 1 { fail Problem.repeated_column(name) }
+  headings.find(name) else fail Problem.missing_column(name)
 }
 
 // Nothing says that two unsigned responses came from one person, so each is its own respondent.

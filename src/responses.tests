@@ -30,6 +30,8 @@ test "a row of empty cells is skipped, but a blank comment is a response" {
 
 test "a file that can't be trusted is refused" {
   expect from_csv("id,name,text\n1,Ann,a\n") fails Problem.missing_column("respondent")
+  expect from_csv("id,respondent,text,Text\n1,Ann,a,b\n") fails Problem.repeated_column("text")
+  expect respondents("1,Ann\n") fails csv.ParseError { line: 2, kind: :wrong_cell_count }
   expect respondents("1,Ann,a\n,Bo,b\n") fails Problem.missing_id(3)
   expect respondents("1,Ann,a\n1,Bo,b\n") fails Problem.repeated_id("1", 3)
   expect respondents("") fails Problem.no_responses
