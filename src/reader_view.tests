@@ -87,3 +87,9 @@ test "i takes a response out of its form letter, and puts it back" {
   analyst.press("{down}i")
   expect analyst.sees("This response isn't a copy")
 }
+
+test "/ finds words that an e-mail wrapped, or that have a curly apostrophe" {
+  var analyst = Analyst.new("id,respondent,text\n1,Ann,No.\n2,Bo,\"Hi. Don’t shut Mill\r\nRoad.\"")
+  analyst.press(each("/mill road\r", "/don't\r"))
+  expect analyst.selected_text() == "Don’t shut Mill\r\nRoad."
+}
