@@ -31,3 +31,20 @@ test "whatever can be selected, filed and named reads back from the saved work" 
   expect restored.changed.is_empty() and restored.study.outline == app.study.outline
   expect app.excerpts().map(excerpt => excerpt.passage) == filed.keys()
 }
+
+const spacings: List<Str> = [" ", "  ", "\n", "\r\n", "\t", "\u{a0}", " \n\n"]
+
+test "a search finds any run of words, however they're spaced, and opens where it starts" (
+  gaps: [u8; 8],
+  start: u8,
+  length: u8,
+) {
+  words = List.filled_by(gaps.size, at => "é{at}’s.")
+  text = List.filled_by(gaps.size, at => words[at] + spacings[gaps[at] % spacings.size]).join("")
+  wanted = words[(start % words.size)..].first_items(1 + length % 3)
+
+  var app = App.new(Study.new(sent(["No.", text])))
+  app.typed = wanted.join(" ").replace("’", "'")
+  app.search()
+  expect app.reading == 1 and app.selection.span()?.text_in(text) == some(wanted[0])
+}
