@@ -2,6 +2,7 @@
 import text_search
 import unicode
 import ./outline { Excerpt, Outline, Passage, Stance }
+import ./prose
 import ./responses { Response }
 import ./selection { Selection }
 import ./study { Study }
@@ -108,11 +109,11 @@ pub fn App.search(edit self) {
 
   found = @next_response(at => {
     response = @study.response(at)
-    text_search.contains("{response.id} {response.sender()} {response.text}", @last_search)
+    prose.find("{response.id} {response.sender()} {response.text}", @last_search) is not none
   })
 
   at = found else return @notice.add("No response has “{@last_search}”.")
-  @open(at, text_search.find_all(@study.response(at).text, @last_search).first()?.start else 0)
+  @open(at, prose.find(@study.response(at).text, @last_search) else 0)
 }
 
 // Every change to the outline is made to a draft, and then committed.

@@ -1,4 +1,5 @@
 // Finds the sentences and words of a text, as positions in it, so that nothing is ever retyped.
+import text_search
 import unicode
 
 // The bytes of a text from `start` up to, but not including, `end`.
@@ -141,3 +142,16 @@ pub fn phrases(plain: [Text]) -> List<Text> {
     at => plain[at..(at + phrase_words)].join(" "),
   )
 }
+
+// Returns where a text first has the query, apart from case, accents, spacing and the kind of
+// apostrophe.
+pub fn find(text: Str, query: Str) -> Size? {
+  searched = as_typed(text)
+  found = try text_search.find_all(searched, as_typed(query)).first()
+
+  // Both texts have as many characters, other than whitespace, before that place.
+  skipped = searched[..found.start].char_list().count(char => not char.is_space())
+  unicode.char_indices(text).filter(((_, char)) => not char.is_space())[skipped].0
+}
+
+fn as_typed(text: Str) -> Text { unicode.words(text).join(" ").replace("’", "'") }
