@@ -6,6 +6,11 @@ test "sentences end at their punctuation or at a blank line" {
   expect sentence_texts(" \n ").is_empty()
 }
 
+test "a blank line ends a sentence, whatever ends the lines" {
+  line_break = each("\r", "\x0b", "\u{2028}")
+  expect sentence_texts("Dear Minister,{line_break.repeat(2)}No") == ["Dear Minister,", "No"]
+}
+
 test "a wrapped line doesn't end a sentence" {
   expect sentence_texts("Keep the\r\nLibrary open.\nThanks.")
     == ["Keep the\r\nLibrary open.", "Thanks."]

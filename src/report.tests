@@ -130,6 +130,12 @@ test "a quotation keeps its markup, spaces and line breaks" {
   expect read_back(text) == text
 }
 
+test "each line of a quotation is marked, whatever ends the one before" {
+  line_break = each("\r", "\x0b", "\u{2028}")
+  expect prefixed("> ", "Close it.{line_break}2  Savings")
+    == "> Close it.{line_break}> 2  Savings\n"
+}
+
 test "any quotation reads back exactly" (text: Text) {
   if not text.is_empty() { expect read_back(text) == text }
 }
