@@ -1,3 +1,4 @@
+import extra/tui
 import ./clerk { Clerk, Consultation }
 import ./letters { campaign, objection, passage_of, remark, sent }
 import ./outline { Outline }
@@ -110,7 +111,8 @@ test "an id or a title can't pass for a quotation" {
   expect not write(Study.new(received).with_outline(filed)).contains("\n    > ")
 }
 
-// Quotes all of a text twice in one theme, and reads the report's quotation back.
+// Quotes all of a text twice in one theme, and reads back the lines that a screen would show as
+// quoted.
 fn read_back(text: Str) -> Text {
   passage = Passage { response: 0, span: Span { start: 0, end: text.size } }
   var filed = Outline.new()
@@ -122,7 +124,9 @@ fn read_back(text: Str) -> Text {
 
   _ = filed.merge(1, 0)
   report = write(Study.new(sent([text])).with_outline(filed))
-  report.split('\n').filter_map(line => line.strip_prefix("    > ")).join("\n")
+  lines = tui.wrap(tui.styled_runs(report, []), 8 * report.size)
+    .map(runs => runs.map(run => run.text).join(""))
+  lines.filter_map(line => line.strip_prefix("    > ")).join("").trim_suffix("\n")
 }
 
 test "a quotation keeps its markup, spaces and line breaks" {
