@@ -18,6 +18,25 @@ pub fn Span.text_in(self, text: Str) -> Str {
   text.slice(@start, @end) else panic("a span is only used with the text that it was found in")
 }
 
+// Returns each line with its line break. The last has none, and may be empty.
+pub fn lines(text: Str) -> List<Str> {
+  var found = List<Str>(), start = 0
+  for (at, char) in unicode.char_indices(text) {
+    if is_line_break(char) and not text[at..].starts_with("\r\n") {
+      found.push(text[start..(at + char.utf8_size())])
+      start = at + char.utf8_size()
+    }
+  }
+
+  found.push(text[start..])
+  found
+}
+
+// Word processors and old mail programs use those other than LF.
+fn is_line_break(char: Char) -> Bool {
+  char is '\n' | '\r' | '\x0b' | '\x0c' | '\u{85}' | '\u{2028}' | '\u{2029}'
+}
+
 const abbreviations: List<Str> = ["mr", "mrs", "ms", "dr", "prof", "st", "e.g", "i.e", "cf", "vs"]
 
 // Every character but whitespace is in exactly one sentence. E-mail is often wrapped in the middle
@@ -27,7 +46,7 @@ pub fn sentences(text: Str) -> List<Span> {
   for token in tokens(text) {
     if is_open
         and edit spans.last() is some(sentence)
-        and text[sentence.end..token.start].count("\n") < 2 {
+        and lines(text[sentence.end..token.start]).size < 3 {
       sentence = sentence.joined(token)
     } else {
       spans.push(token)

@@ -6,6 +6,7 @@ import unicode
 import unicode/wrapping
 import ./findings { Status, ThemeCounts }
 import ./outline { Excerpt, Passage }
+import ./prose
 import ./responses
 import ./study { Study }
 import ./tally { Column, Tally }
@@ -97,7 +98,7 @@ fn quoted(study: Study, passage: Passage) -> Text {
 }
 
 // Only the prefix is added, so the text keeps its own spaces and line breaks.
-fn prefixed(prefix: Str, text: Str) -> Text { "{prefix}{text.replace("\n", "\n{prefix}")}\n" }
+fn prefixed(prefix: Str, text: Str) -> Text { "{prefix}{prose.lines(text).join(prefix)}\n" }
 
 fn form_letters(study: Study) -> List<Text> {
   var entries = List<Text>()
