@@ -196,3 +196,15 @@ test "the report has the clerk's counts, and lists all that's waiting" (drawn: C
       == waiting.map(at => "r{at}")
   }
 }
+
+test "a form letter isn't shown by a sentence that names its sender" {
+  texts = [0, 1].map(at => campaign.replace("I oppose", "I, Writer Number{at}, oppose"))
+  report = write(Study.new(sent(texts.map(text => text[..]))))
+  expect report.contains("Form letter A") and not report.contains("Writer")
+}
+
+test "a questionnaire is shown by a question, and not by its answer" {
+  question = "Do you agree that the branch on Mill Road should close at the end of the year?"
+  report = write(Study.new(sent(["{question} Yes.", "{question} Yes."])))
+  expect report.contains("> {question}\n")
+}
