@@ -208,3 +208,20 @@ test "a questionnaire is shown by a question, and not by its answer" {
   report = write(Study.new(sent(["{question} Yes.", "{question} Yes."])))
   expect report.contains("> {question}\n")
 }
+
+data Part { is_long: Bool, is_question: Bool, has_name: Bool }
+type Parts = List<Part> where it.size <= 3
+
+test "a form letter is shown by its longest sentence that names nobody" (parts: Parts) {
+  var sentences: List<Text> = ["{campaign.replace(".", ",")} now."]
+  for at, part in parts {
+    name = if part.has_name { "NAME " } else { "" }
+    words = "{at}{"x".repeat(if part.is_long { 200 + at } else { 1 })}"
+    sentences.push("{name}{words}{if part.is_question { "?" } else { "." }}")
+  }
+
+  texts = [0, 1].map(at => sentences.join(" ").replace("NAME", "Writer Number{at}"))
+  report = write(Study.new(sent(texts.map(text => text[..]))))
+  longest = sentences.filter(sentence => not sentence.has('N')).max_by(sentence => sentence.size)
+  expect report.lines().filter_map(line => line.strip_prefix("    > ")) == [longest else ""]
+}
