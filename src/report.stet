@@ -105,12 +105,7 @@ fn form_letters(study: Study) -> List<Text> {
   for at, letter in study.forms.letters {
     var entry = "Form letter {letter.label}: {study.forms.value.summary(at)}\n"
 
-    // Its longest sentence is enough to recognize it by.
-    typical = study.forms.value.typical_copy(at)
-    wording = study.forms.copies[typical].sentences.filter(sentence => not sentence.is_added)
-    if wording.max_by(sentence => sentence.words.size) is some(longest) {
-      entry.add(quoted(study, Passage { response: typical, span: longest.span }))
-    }
+    if sample(study, at) is some(passage) { entry.add(quoted(study, passage)) }
 
     ids = letter.copies.map(response => id(study, response)).join(", ")
     lines = wrapping.at_spaces("Responses: {ids}", 96.0, word => F64(unicode.display_width(word)))
@@ -118,6 +113,19 @@ fn form_letters(study: Study) -> List<Text> {
   }
 
   entries
+}
+
+// A letter's longest sentence is enough to recognize it by. The analyst doesn't choose this
+// quotation, so it mustn't name the sender.
+fn sample(study: Study, letter: Size) -> Passage? {
+  typical = study.forms.value.typical_copy(letter)
+  names = study.response(typical).name_spans()
+  wording = study.forms.copies[typical].sentences.filter(sentence => {
+    not sentence.is_added and not names.any(name => name.overlaps(sentence.span))
+  })
+
+  longest = try wording.max_by(sentence => sentence.span.end - sentence.span.start)
+  Passage { response: typical, span: longest.span }
 }
 
 fn waiting(study: Study, status: Status, title: Str) -> Text {

@@ -2,6 +2,7 @@
 import csv
 import system
 import unicode
+import ./prose { Span }
 
 // A respondent is known by the position of their first response.
 pub type Respondent = Size
@@ -127,6 +128,23 @@ fn is_anonymous(name: Str) -> Bool { name.is_blank() or unicode.equals_no_case(n
 
 pub fn Response.sender(self) -> Str {
   if @name.is_blank() { "Anonymous" } else { @name }
+}
+
+// Returns each place where the text has the sender's full name. A name of one word isn't looked
+// for, since it may be an ordinary word too.
+pub fn Response.name_spans(self) -> List<Span> {
+  name = prose.plain_words(@name, with_symbols: true)
+  if name.size < 2 { return [] }
+
+  spans = prose.words(@text, with_symbols: true)
+  words = prose.plain_words(@text, with_symbols: true)
+  var found = List<Span>()
+  for end in name.size..=words.size {
+    start = end - name.size
+    if words[start..end] == name { found.push(spans[start].joined(spans[end - 1])) }
+  }
+
+  found
 }
 
 pub fn respondent_count(responses: [Response]) -> Size {
