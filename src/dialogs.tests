@@ -34,6 +34,14 @@ test "u undoes one change at a time" {
   expect filed_after("sCost\ro\ruuu") == ""
 }
 
+test "a stance can be corrected from another copy of the letter" {
+  var analyst = Analyst.new(comments)
+  analyst.press("{down}{down}sClosure\r{down}")
+  expect analyst.sees("In Closure (supports)")
+  analyst.press("o\r2")
+  expect analyst.sees("Closure 2/1 0/0 2/1 0/0 0/0")
+}
+
 test "the analyst is told when an excerpt will count for a form letter's senders" {
   var analyst = Analyst.new(comments)
   analyst.press("{down}{down}o")
