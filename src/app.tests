@@ -1,4 +1,4 @@
-import ./letters { sent }
+import ./letters { campaign, passage_of, reason, sent }
 import ./saved_work
 
 test "undo goes back 200 changes" {
@@ -47,4 +47,26 @@ test "a search finds any run of words, however they're spaced, and opens where i
   app.typed = wanted.join(" ").replace("’", "'")
   app.search()
   expect app.reading == 1 and app.selection.span()?.text_in(text) == some(wanted[0])
+}
+
+data Refiling { response: u8, part: u8, stance: Stance }
+
+// The last two are different passages of one sentence.
+const parts: List<Str> = ["I, NAME, agree.", reason, "their homework", "every single afternoon"]
+
+test "a passage keeps only the stance that it was last given, from whichever copy" (
+  filings: List<Refiling>,
+) {
+  texts = [0, 1, 2].map(at => "{campaign} {parts[0]}".replace("NAME", "Writer Number{at}"))
+  received = sent(texts.map(text => text[..]))
+  var app = App.new(Study.new(received)), latest = Map<Size, Stance>()
+  app.typed = "Closure"
+  app.name_theme(:theme)
+  for filing in filings {
+    (response, part) = (filing.response % texts.size, filing.part % parts.size)
+    words = parts[part].replace("NAME", received[response].name)
+    app.choose(:file(passage_of(received, response, words), filing.stance), :theme(0))
+    latest[part] = filing.stance
+    expect Set.of(app.excerpts().map(excerpt => excerpt.stance)) == Set.of(latest.values())
+  }
 }
