@@ -209,6 +209,9 @@ pub fn App.choose(edit self, purpose: Purpose, choice: Choice) {
 
   match (purpose, target) {
     (:file(passage, stance), some(at)) => {
+      twins =
+        draft.themes[at].excerpts.filter(filed => @study.is_same_passage(filed.passage, passage))
+      for twin in twins { draft.file(at, twin.passage, stance) }
       draft.file(at, passage, stance)
       @select_theme(at)
       @selection.stop_extending()

@@ -119,9 +119,9 @@ fn form_letters(study: Study) -> List<Text> {
 // quotation, so it mustn't name the sender.
 fn sample(study: Study, letter: Size) -> Passage? {
   typical = study.forms.value.typical_copy(letter)
-  names = study.response(typical).name_spans()
+  names = study.response(typical).words().filter(word => word.is_name)
   wording = study.forms.copies[typical].sentences.filter(sentence => {
-    not sentence.is_added and not names.any(name => name.overlaps(sentence.span))
+    not sentence.is_added and not names.any(name => name.span.overlaps(sentence.span))
   })
 
   longest = try wording.max_by(sentence => sentence.span.end - sentence.span.start)

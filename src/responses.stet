@@ -130,21 +130,23 @@ pub fn Response.sender(self) -> Str {
   if @name.is_blank() { "Anonymous" } else { @name }
 }
 
-// Returns each place where the text has the sender's full name. A name of one word isn't looked
-// for, since it may be an ordinary word too.
-pub fn Response.name_spans(self) -> List<Span> {
-  name = prose.plain_words(@name, with_symbols: true)
-  if name.size < 2 { return [] }
+// A word or a symbol. `is_name` says that it's a part of the sender's full name.
+pub data Word { span: Span, plain: Text, is_name: Bool }
 
+// A name of one word isn't looked for, since it may be an ordinary word too.
+pub fn Response.words(self) -> List<Word> {
+  name = prose.plain_words(@name, with_symbols: true)
   spans = prose.words(@text, with_symbols: true)
-  words = prose.plain_words(@text, with_symbols: true)
-  var found = List<Span>()
-  for end in name.size..=words.size {
-    start = end - name.size
-    if words[start..end] == name { found.push(spans[start].joined(spans[end - 1])) }
+  plain = prose.plain_words(@text, with_symbols: true)
+  var words = List<Word>()
+  for at, span in spans {
+    words.push(Word { span, plain: plain[at], is_name: false })
+    if name.size >= 2 and plain[..=at].last_items(name.size) == name {
+      for edit word in words[(words.size - name.size)..] { word.is_name = true }
+    }
   }
 
-  found
+  words
 }
 
 pub fn respondent_count(responses: [Response]) -> Size {

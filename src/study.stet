@@ -65,6 +65,22 @@ pub fn Study.speakers(self, passage: Passage) -> Text {
   "form letter {@forms.letters[letter].label}, {senders.size.with_noun("respondent", "respondents")}"
 }
 
+// Two passages are the same if they're the same words of a form letter, in two of its copies.
+pub fn Study.is_same_passage(self, first: Passage, second: Passage) -> Bool {
+  if first.response == second.response { return first == second }
+
+  @forms.value.places_in(second.response, first).any(span => span.overlaps(second.span))
+    and @forms.value.places_in(first.response, second).any(span => span.overlaps(first.span))
+    and @unsigned_words(first) == @unsigned_words(second)
+}
+
+fn Study.unsigned_words(self, passage: Passage) -> List<Text> {
+  @response(passage.response)
+    .words()
+    .filter(word => word.span.overlaps(passage.span) and not word.is_name)
+    .map(word => word.plain)
+}
+
 // Returns the form letter that a response is a copy of.
 pub fn Study.letter_of(self, response: Size) -> read FormLetter? {
   @forms.letters[(try @forms.copies.get(response)).letter]
