@@ -24,6 +24,11 @@ test "a copy is found however much its writer added" {
   expect groups(sent(["{prose_of("a", 0, 300)}. {campaign}", campaign, campaign])) == [[0, 1, 2]]
 }
 
+test "two writers who add the same long remark still sent the letter" {
+  longer = "{campaign} {prose_of("a", 0, 25)}"
+  expect groups(sent([campaign, longer, campaign, longer, campaign])) == [[0, 1, 2, 3, 4]]
+}
+
 test "a campaign is found when every writer added something" {
   expect groups(sent(["{campaign} {prose_of("a", 0, 12)}", "{prose_of("b", 0, 12)} {campaign}"]))
     == [[0, 1]]
