@@ -93,6 +93,26 @@ test "the groups are the campaigns that were planted" (extra: List<Letter>) {
   expect groups(sent(texts.map(text => text[..]))).sorted_by(members => members[0]) == expected
 }
 
+data Postscript { words: u8, has_third_sender: Bool }
+type Postscripts = List<Postscript> where it.size <= 4
+
+test "whatever a few senders add alike, they stay with their campaign" (postscripts: Postscripts) {
+  var texts = List<Text>()
+  for at, postscript in postscripts {
+    text = "{campaign} {prose_of("ours{at}x", 0, postscript.words)}"
+    texts += List.filled(2 + Int(postscript.has_third_sender), text)
+  }
+
+  texts += List.filled(4, "{campaign}")
+  expect groups(sent(texts.map(text => text[..]))) == [List.filled_by(texts.size, at => Size(at))]
+}
+
+test "a paragraph that a few sent by itself doesn't join two campaigns that quote it" {
+  (first, second) = ("{campaign} {prose_of("a", 0, 40)}", "{campaign} {prose_of("b", 0, 40)}")
+  expect groups(sent([campaign, campaign, first, first, first, second, second, second]))
+    == [[2, 3, 4], [5, 6, 7], [0, 1]]
+}
+
 // A stretch of one long text, so that letters overlap by any amount.
 data Stretch { start: u8, length: u8 }
 type Stretches = List<Stretch> where it.size <= 12
