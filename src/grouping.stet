@@ -89,6 +89,29 @@ fn Index.seeds(self) -> List<Size> {
     .sorted_by(at => -@phrases[at].sum(phrase => @holders[phrase].size - 1))
 }
 
+fn has_two_respondents(members: [Size], responses: [Response]) -> Bool {
+  members.any(at => responses[at].respondent != responses[members[0]].respondent)
+}
+
+// Returns the wording of each letter, with the letter that has the most copies first.
+fn Index.wordings(self, responses: [Response], take is_free: List<Bool>) -> List<List<Size>> {
+  var found = List<(List<Size>, Size)>()
+  for seed in @seeds() {
+    if not is_free[seed] { continue }
+
+    wording = @wording_around(seed, is_free)
+    if wording.size < min_wording_phrases { continue }
+
+    members = @holders_of_most(wording, is_free).map(((at, _)) => at)
+    if not has_two_respondents(members, responses) { continue }
+
+    for at in members { is_free[at] = false }
+    found.push((wording, members.size))
+  }
+
+  found.sorted_by(((_, copies)) => -copies).map(((wording, _)) => wording)
+}
+
 // The group lists different responses in order, from at least two respondents, and none is
 // `kept_apart`.
 pub spec fn is_group(members: [Size], responses: [Response], kept_apart: Set<Size>) -> Bool {
@@ -114,7 +137,9 @@ pub fn groups(responses: [Response], kept_apart: Set<Size> = Set()) -> List<List
   index = Index.new(responses)
   var found = List<List<Size>>()
   var is_free = List.filled_by(responses.size, at => not kept_apart.has(at))
-  for seed in index.seeds() {
+
+  // The largest letter chooses first, so a few senders who add the same long remark stay with it.
+  for wording in index.wordings(responses, is_free) {
     invariant is_free.size == responses.size
     invariant every at in 0..is_free.size { not is_free[at] or not kept_apart.has(at) }
     invariant every members in found { is_group(members, responses, kept_apart) }
@@ -124,13 +149,8 @@ pub fn groups(responses: [Response], kept_apart: Set<Size> = Set()) -> List<List
 
     invariant are_disjoint(found)
 
-    if not is_free[seed] { continue }
-
-    wording = index.wording_around(seed, is_free)
-    if wording.size < min_wording_phrases { continue }
-
     members = index.holders_of_most(wording, is_free).map(((at, _)) => at)
-    if Set.of(members.map(at => responses[at].respondent)).size < 2 { continue }
+    if not has_two_respondents(members, responses) { continue }
 
     for at in members { is_free[at] = false }
     found.push(members)
