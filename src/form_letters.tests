@@ -115,6 +115,8 @@ test "an answer that differs only in a symbol is another answer" {
     ("☑ Keep it ☐ Close it", "☐ Keep it ☑ Close it"),
     ("Closure 👎", "Closure 👍"),
     ("Change it by -5%.", "Change it by +5%."),
+    ("Change it by -5%.", "Change it by 5%."),
+    ("(*) Keep it ( ) Close it", "( ) Keep it (*) Close it"),
   )
   received = sent(["{campaign} {usual}", "{campaign} {usual}", "{campaign} {other}"])
   forms = FormLetters.find(received)
