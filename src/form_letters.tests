@@ -124,6 +124,15 @@ test "an answer that differs only in a symbol is another answer" {
   expect forms.added_sentences(2) == [passage_of(received, 2, other).span]
 }
 
+test "a box can be ticked with any mark" (mark: Char) {
+  if mark.is_space() { return }
+
+  box = each("({mark})", "[{mark}]", "[ {mark} ]")
+  (usual, other) = ("{box} Keep it [ ] Close it", "[ ] Keep it {box} Close it")
+  received = sent(["{campaign} {usual}", "{campaign} {usual}", "{campaign} {other}"])
+  expect FormLetters.find(received).responses_with(passage_of(received, 0, usual)) == [0, 1]
+}
+
 test "the marks of a forwarded e-mail don't change a copy" {
   expect additions("> {campaign.replace(" the ", "\n> the ")}") == ([], [])
 }
