@@ -107,7 +107,7 @@ pub fn is_question(sentence: Str) -> Bool {
 pub fn words(text: Str, with_symbols: Bool = false) -> List<Span> {
   var spans = List<Span>(), can_continue = false
   for (at, char) in unicode.char_indices(text) {
-    is_sign = with_symbols and is_symbol(char)
+    is_sign = with_symbols and (is_symbol(char) or is_tick_or_minus(text, at, char))
     if not is_sign and not is_word_char(char) { continue }
 
     span = Span { start: at, end: at + char.utf8_size() }
@@ -139,6 +139,20 @@ fn is_symbol(char: Char) -> Bool {
   if Int(char) < 128 { return char is '$' | '+' | '<' | '=' }
 
   unicode.category(char) is :other_symbol | :currency_symbol | :math_symbol
+}
+
+// Punctuation is a symbol too when it's alone in a box, as in "[*]", or is the sign of a number.
+fn is_tick_or_minus(text: Str, at: Size, char: Char) -> Bool {
+  if char.is_space() or is_word_char(char) { return false }
+
+  (before, after) = (text[..at].bytes, text[(at + char.utf8_size())..].bytes)
+  if char is '-' | '–'
+      and after.first() is some('0'..='9')
+      and before.last() is none | some(' ' | '\n' | '\t' | '(') {
+    return true
+  }
+
+  before.trim_end().last() is some('(' | '[') and after.trim_start().first() is some(')' | ']')
 }
 
 fn is_joiner(gap: Str) -> Bool { gap.is_empty() or gap == "'" or gap == "’" }

@@ -29,6 +29,11 @@ test "words are compared without their case or their kind of apostrophe" {
   expect plain_words("DON’T, Zoe\u{308}!") == ["don't", "zoë"]
 }
 
+test "a dash is a symbol only as the sign of a number" {
+  expect plain_words("-1 (-2) 9-5 B-12 - 3 -a", with_symbols: true).join(" ")
+    == "- 1 - 2 9 5 b 12 3 a"
+}
+
 test "words leave out the punctuation around them" {
   text = "“Don’t,” said Zoë."
   expect words(text).map(span => "{span.text_in(text)}") == ["Don’t", "said", "Zoë"]
