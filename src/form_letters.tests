@@ -137,6 +137,29 @@ test "the marks of a forwarded e-mail don't change a copy" {
   expect additions("> {campaign.replace(" the ", "\n> the ")}") == ([], [])
 }
 
+test "a copy that lost its blank lines is still counted" {
+  usual = "Dear Minister,\n\n{campaign}"
+  other = each(usual.replace("\n\n", "\n"), "> {usual.replace("\n", "\n> ")}\n>")
+  received = sent([usual, usual, other])
+  forms = FormLetters.find(received)
+  expect forms.responses_with(passage_of(received, 0, objection)) == [0, 1, 2]
+  expect forms.added_sentences(2).is_empty()
+}
+
+test "a remark can follow a sentence that seems to end in an initial" {
+  usual = "{campaign} I want option B."
+  received = sent([usual, usual, "{usual} {remark}"])
+  forms = FormLetters.find(received)
+  expect forms.responses_with(passage_of(received, 0, "option B")) == [0, 1, 2]
+  expect forms.added_sentences(2) == [passage_of(received, 2, remark).span]
+}
+
+test "a whole signed letter counts for the copies that aren't signed" {
+  signed = "{campaign}\n\nWriter Number0"
+  received = sent([signed, campaign])
+  expect FormLetters.find(received).responses_with(passage_of(received, 0, signed)) == [0, 1]
+}
+
 test "any text can be added to a copy" (before: Text, after: Text) {
   received = sent([campaign, campaign, "{before}\n\n{campaign}\n\n{after}"])
   expect FormLetters.find(received).responses_with(passage_of(received, 0, reason)) == [0, 1, 2]
