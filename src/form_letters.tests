@@ -160,6 +160,32 @@ test "a whole signed letter counts for the copies that aren't signed" {
   expect FormLetters.find(received).responses_with(passage_of(received, 0, signed)) == [0, 1]
 }
 
+const gaps: List<Str> = [" ", "\n", "\r\n\r\n", "\n>\n> ", ", ", ". ", ".", "! ", "” (", "。"]
+
+// Most gaps between the words are a space, and the others are drawn.
+data Layout { gaps: Map<u8, u8>, is_signed: Bool }
+type Layouts = List<Layout> where it.size <= 4
+
+test "spacing, punctuation and a signature never tell copies apart" (layouts: Layouts) {
+  words = prose.plain_words(campaign)
+  var texts: List<Text> = [campaign, campaign]
+  for layout in layouts {
+    var between = List.filled(words.size, gaps[0])
+    for at, gap in layout.gaps { between[at % words.size] = gaps[gap % gaps.size] }
+    text = List.filled_by(words.size, at => words[at] + between[at]).join("")
+    texts.push(if layout.is_signed { "{text}\n\nWriter Number{texts.size}" } else { text })
+  }
+
+  received = sent(texts.map(text => text[..]))
+  forms = FormLetters.find(received)
+  for response, text in texts {
+    expect forms.added_sentences(response).is_empty()
+    for span in [Span { start: 0, end: text.size }] + prose.words(text)[..words.size] {
+      expect forms.responses_with(Passage { response, span }).size == texts.size
+    }
+  }
+}
+
 test "any text can be added to a copy" (before: Text, after: Text) {
   received = sent([campaign, campaign, "{before}\n\n{campaign}\n\n{after}"])
   expect FormLetters.find(received).responses_with(passage_of(received, 0, reason)) == [0, 1, 2]
