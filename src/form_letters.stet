@@ -1,4 +1,5 @@
 // Labels the form letters, and tells their wording from what each writer added or changed.
+import ./comparison { Comparable }
 import ./grouping
 import ./outline { Passage }
 import ./prose { Span }
@@ -60,9 +61,10 @@ pub fn FormLetters.find(responses: [Response], kept_apart: Set<Size> = Set()) ->
       every at in groups[done] { labeled.has(at) }
     }
 
-    usage = Usage.new(responses, copies)
+    compared = comparison.sentences(responses, copies)
+    usage = Usage.new(responses, copies, compared)
     letters.push(FormLetter { label: label(letter), copies, respondent_count: usage.senders.size })
-    for at in copies {
+    for index, at in copies {
       invariant every other, sent in labeled {
         sent.letter <= letter and groups[sent.letter].has(other)
       }
@@ -71,7 +73,7 @@ pub fn FormLetters.find(responses: [Response], kept_apart: Set<Size> = Set()) ->
         every other in groups[done] { labeled.has(other) }
       }
 
-      labeled[at] = usage.compare(responses[at], letter)
+      labeled[at] = usage.compare(responses[at].text, compared[index], letter)
     }
   }
 
@@ -93,13 +95,13 @@ type Usage {
   form: Map<Text, List<Text>> = Map(),
 }
 
-fn Usage.new(responses: [Response], copies: [Size]) -> Usage {
+fn Usage.new(responses: [Response], copies: [Size], compared: [List<Comparable>]) -> Usage {
   claim identical(result.senders, Set.of(copies.map(at => responses[at].respondent)))
 
   var usage = Usage { senders: Set.of(copies.map(at => responses[at].respondent)) }
-  for at in copies {
+  for index, at in copies {
     response = responses[at]
-    for (span, words) in comparable_sentences(response) {
+    for Comparable { span, words } in compared[index] {
       usage.sentences.get_or_insert(words, Set()).add(response.respondent)
       plain = prose.plain_words(span.text_in(response.text))
       for phrase in prose.phrases(plain) {
@@ -113,48 +115,19 @@ fn Usage.new(responses: [Response], copies: [Size]) -> Usage {
   usage
 }
 
-// Filled-in questionnaires are nearly identical too, and there "Yes." means nothing by itself. So a
-// sentence that follows a question is compared together with it.
-fn comparable_sentences(response: Response) -> List<(Span, Text)> {
-  var sentences = List<(Span, Text)>(), question = ""
-  for span in prose.sentences(response.text) {
-    sentence = span.text_in(response.text)
-    words = comparable(sentence, response.name)
-    sentences.push((span, if words.is_empty() { words } else { question + words }))
-    question = if prose.is_question(sentence) { "{words}? " } else { "" }
-  }
-
-  sentences
-}
-
-// Leaves out the sender's full name, since signing a form letter doesn't add anything to it. It
-// keeps symbols, since a ticked box or an emoji may be all that tells two answers apart.
-fn comparable(sentence: Str, name: Str) -> Text {
-  words = prose.plain_words(sentence, with_symbols: true)
-  if words.is_empty() { return sentence }
-
-  name_words = prose.plain_words(name, with_symbols: true)
-  if name_words.size < 2 { return words.join(" ") }
-
-  " {words.join(" ")} ".replace(" {name_words.join(" ")} ", " ").trim()
-}
-
 fn Usage.is_majority(self, users: Set<Respondent>) -> Bool { users.size * 2 > @senders.size }
 
-fn Usage.compare(self, response: Response, letter: Size) -> LetterCopy {
+fn Usage.compare(self, text: Str, sentences: [Comparable], letter: Size) -> LetterCopy {
   claim result.letter == letter
 
   var compared = LetterCopy { letter, sentences: [], own_words: [] }
-  sentences = comparable_sentences(response)
-  sent = Set.of(sentences.map(((_, words)) => words))
+  sent = Set.of(sentences.map(sentence => sentence.words))
   left_out = @form.filter_map((words, plain) => if sent.has(words) { none } else { plain[..] })
 
-  for (span, words) in sentences {
+  for Comparable { span, words } in sentences {
     users = @sentences[words]
-    is_added = not words.is_empty() and not @is_majority(users)
-    if is_added and users.size == 1 {
-      compared.own_words += @own_words(response.text, span, left_out)
-    }
+    is_added = not @is_majority(users)
+    if is_added and users.size == 1 { compared.own_words += @own_words(text, span, left_out) }
 
     compared.sentences.push(Sentence { span, words, is_added })
   }
