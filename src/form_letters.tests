@@ -75,6 +75,16 @@ test "only a whole full name is left out, and not words that look like a part of
   expect FormLetters.find(received).responses_with(passage_of(received, 0, usual)) == [0, 1]
 }
 
+test "a sender whom the letter names is counted like any other" {
+  sentence = "I stand with Friends of Mill Road."
+  usual = "{campaign} {sentence}"
+  var received = sent([usual, usual, "{usual}\n\nFriends of Mill Road"])
+  received[2].name = "Friends of Mill Road"
+  forms = FormLetters.find(received)
+  expect forms.responses_with(passage_of(received, 0, sentence)) == [0, 1, 2]
+  expect forms.added_sentences(2).is_empty()
+}
+
 test "a remark that several senders share is a copy too" {
   longer = "{campaign} {remark}"
   received = sent([campaign, campaign, campaign, longer, longer])
