@@ -85,6 +85,20 @@ test "a sender whom the letter names is counted like any other" {
   expect forms.added_sentences(2).is_empty()
 }
 
+test "an exact copy counts for every sentence, whatever its sender is called" (
+  first: u8,
+  size: u8,
+) {
+  words = prose.plain_words(campaign)
+  var received = sent([campaign, campaign, campaign])
+  received[2].name = words[(first % words.size)..].first_items(size % 12).join(" ")
+  forms = FormLetters.find(received)
+  expect forms.added_sentences(2).is_empty()
+  for sentence in [objection, reason, demand] {
+    expect forms.responses_with(passage_of(received, 0, sentence)) == [0, 1, 2]
+  }
+}
+
 test "a remark that several senders share is a copy too" {
   longer = "{campaign} {remark}"
   received = sent([campaign, campaign, campaign, longer, longer])
