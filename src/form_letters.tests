@@ -134,6 +134,18 @@ test "an answer counts only for those who gave it to the same question" {
   expect forms.responses_with(passage_of(received, 0, each("Yes.", "year{mark} Yes."))) == [0, 1]
 }
 
+test "a remark beside a question doesn't cost its writer the next sentence" {
+  (usual, other) = each(
+    (reason, "{reason} Have you ever been there?"),
+    ("Where will they go?", "Where will they go? {remark}"),
+    ("Where will they go?", "Where will they go."),
+  )
+  (letter, changed) = ("{objection} {usual} {demand}", "{objection} {other} {demand}")
+  received =
+    sent(["{letter} {rival_campaign}", "{letter} {rival_campaign}", "{changed} {rival_campaign}"])
+  expect FormLetters.find(received).responses_with(passage_of(received, 0, demand)) == [0, 1, 2]
+}
+
 test "an answer that differs only in a symbol is another answer" {
   (usual, other) = each(
     ("☑ Keep it ☐ Close it", "☐ Keep it ☑ Close it"),
