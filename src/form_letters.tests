@@ -146,6 +146,34 @@ test "a remark beside a question doesn't cost its writer the next sentence" {
   expect FormLetters.find(received).responses_with(passage_of(received, 0, demand)) == [0, 1, 2]
 }
 
+type Questions = List<Bool> where 1 <= it.size <= 3
+
+fn ended(words: Str, is_question: Bool) -> Text { "{words}{if is_question { "?" } else { "." }}" }
+
+test "a remark anywhere is just an addition, and its writer counts for all of the letter" (
+  form: [Bool; 5],
+  remarks: Questions,
+  place: u8,
+) {
+  lines = List.filled_by(form.size, at => {
+    ended(
+      List.filled_by(if at % 2 == 0 { 14 } else { 3 }, word => "form{at}x{word}").join(" "),
+      form[at],
+    )
+  })
+
+  at = place % (lines.size + 1)
+
+  // Between a question and its answer, nobody could tell which question is answered.
+  may_ask = at == 0 or not form[at - 1]
+  added = List.filled_by(remarks.size, own => ended("Mine{own}", may_ask and remarks[own]))
+  usual = lines.join(" ")
+  received = sent([usual, usual, (lines[..at] + added + lines[at..]).join(" ")])
+  forms = FormLetters.find(received)
+  expect forms.added_sentences(2) == added.map(own => passage_of(received, 2, own).span)
+  expect forms.responses_with(passage_of(received, 0, usual)) == [0, 1, 2]
+}
+
 test "an answer that differs only in a symbol is another answer" {
   (usual, other) = each(
     ("☑ Keep it ☐ Close it", "☐ Keep it ☑ Close it"),
@@ -196,7 +224,7 @@ test "a whole signed letter counts for the copies that aren't signed" {
   expect FormLetters.find(received).responses_with(passage_of(received, 0, signed)) == [0, 1]
 }
 
-const gaps: List<Str> = [" ", "\n", "\r\n\r\n", "\n>\n> ", ", ", ". ", ".", "! ", "” (", "。"]
+const gaps: List<Str> = [" ", "\n", "\r\n\r\n", "\n>\n> ", ", ", ". ", ".", "! ", "? ", "” (", "。"]
 
 // Most gaps between the words are a space, and the others are drawn.
 data Layout { gaps: Map<u8, u8>, is_signed: Bool }
