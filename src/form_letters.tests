@@ -134,6 +134,13 @@ test "an answer counts only for those who gave it to the same question" {
   expect forms.responses_with(passage_of(received, 0, each("Yes.", "year{mark} Yes."))) == [0, 1]
 }
 
+test "agreeing with one statement isn't agreeing with another" {
+  usual = "{objection}\n\nAgree\n\n{demand}\n\nDisagree\n\n{reason}"
+  received = sent([usual, usual, "{objection}\n\nDisagree\n\n{demand}\n\nAgree\n\n{reason}"])
+  passage = passage_of(received, 0, each("Agree", "{objection}\n\nAgree"))
+  expect FormLetters.find(received).responses_with(passage) == [0, 1]
+}
+
 test "a remark beside a question doesn't cost its writer the next sentence" {
   (usual, other) = each(
     (reason, "{reason} Have you ever been there?"),
