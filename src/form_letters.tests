@@ -141,6 +141,47 @@ test "agreeing with one statement isn't agreeing with another" {
   expect FormLetters.find(received).responses_with(passage) == [0, 1]
 }
 
+type Answer = Int where 0 <= it < 3
+type Sheets = List<[Answer; 3]> where 2 <= it.size <= 6
+
+const answers: List<Str> = ["Agree", "Strongly disagree.", "Neither agree nor disagree"]
+
+const prompt_endings: List<Str> = [
+  "?",
+  ".",
+  ":",
+  "",
+  "? Tick one.",
+  ". Please tick only one of the boxes.",
+]
+
+test "an answer counts for exactly those who gave it there, however the form asks" (
+  sheets: Sheets,
+  ending: u8,
+) {
+  prompts = List.filled_by(3, at => {
+    words = List.filled_by(30, word => "item{at}x{word}").join(" ")
+    "{words}{prompt_endings[ending % prompt_endings.size]}\n\n"
+  })
+
+  texts =
+    sheets.map(sheet => List.filled_by(3, at => prompts[at] + answers[sheet[at]]).join("\n\n"))
+  received = sent(texts.map(text => text[..]))
+  forms = FormLetters.find(received)
+  for at, prompt in prompts {
+    whole = passage_of(received, 0, prompt + answers[sheets[0][at]])
+    answer = Passage {
+      response: 0,
+      span: Span { start: whole.span.start + prompt.size, end: whole.span.end },
+    }
+
+    alike = List
+      .filled_by(sheets.size, other => Size(other))
+      .filter(other => sheets[other][at] == sheets[0][at])
+    expect forms.responses_with(whole) == alike and forms.responses_with(answer) == alike
+  }
+}
+
 test "a remark beside a question doesn't cost its writer the next sentence" {
   (usual, other) = each(
     (reason, "{reason} Have you ever been there?"),
