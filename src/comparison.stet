@@ -1,4 +1,7 @@
 // Decides which sentences of a form letter's copies say the same thing.
+//
+// Filled-in questionnaires are nearly identical too, and there "Yes." means nothing by itself. So
+// an answer is compared together with its *lead*, which is the sentence that it follows.
 import ./division
 import ./prose { Span }
 import ./responses { Respondent, Response, Word }
@@ -6,10 +9,10 @@ import ./responses { Respondent, Response, Word }
 // Two sentences say the same thing if they have the same `words`.
 pub data Comparable { span: Span, words: Text }
 
-// A sentence by itself, whatever it follows.
-data Line { sender: Respondent, span: Span, words: Text, is_question: Bool }
+// A sentence by itself. `lead` is a position in the same copy.
+data Line { sender: Respondent, span: Span, words: Text, is_question: Bool, lead: Size? = none }
 
-// Who sent each sentence.
+// Who sent each sentence, out of `total` senders.
 type Senders { total: Size, of: Map<Text, Set<Respondent>> = Map() }
 
 fn Senders.add(edit self, sender: Respondent, words: Text) {
@@ -23,23 +26,22 @@ fn Senders.most_have(self, words: Text) -> Bool { @count(words) * 2 > @total }
 // Returns the sentences of each of the copies, apart from any that's only a signature.
 pub fn sentences(responses: [Response], copies: [Size]) -> List<List<Comparable>> {
   total = Set.of(copies.map(at => responses[at].respondent)).size
-  var letters = unsigned_lines(responses, copies, total)
-  var senders = Senders { total }, askers = Senders { total }
+  var letters = unsigned_lines(responses, copies, total), senders = Senders { total }
   for lines in letters {
-    for line in lines {
-      senders.add(line.sender, line.words)
-      if line.is_question { askers.add(line.sender, line.words) }
-    }
+    for line in lines { senders.add(line.sender, line.words) }
   }
 
-  // A question mark is punctuation, so the copies have to agree on it too.
-  for edit lines in letters {
-    for edit line in lines {
-      line.is_question = askers.count(line.words) * 2 >= senders.count(line.words)
+  agree_on_questions(edit letters, senders)
+  find_leads(edit letters, senders)
+  (replies, choices) = (replies_in(letters, senders), choices_in(letters, senders))
+  letters.map(lines => lines.map(line => {
+    if line.lead is some(at)
+        and (choices.has(line.words) or (lines[at].is_question and replies.has(line.words))) {
+      return Comparable { span: line.span, words: "{lines[at].words}? {line.words}" }
     }
-  }
 
-  with_questions(letters, senders)
+    Comparable { span: line.span, words: line.words }
+  }))
 }
 
 // Leaves out the sender's full name, since signing a form letter doesn't add anything to it. But a
@@ -78,21 +80,46 @@ const quoting = ascii_set(">| \t\r\n")
 // This keeps symbols, since a ticked box or an emoji may be all that tells two answers apart.
 fn joined(words: [Word]) -> Text { words.map(word => word.plain[..]).join(" ") }
 
-// Returns the position of what each line follows, if the writer's own statements are passed over.
-fn leads(lines: [Line], senders: Senders) -> List<Size?> {
-  var found = List<Size?>(), lead: Size? = none
-  for at, line in lines {
-    found.push(lead)
-    if line.is_question or senders.count(line.words) > 1 { lead = at }
+// A question mark is punctuation, so it mustn't tell copies apart either.
+fn agree_on_questions(edit letters: [List<Line>], senders: Senders) {
+  var askers = Senders { total: senders.total }
+  for lines in letters {
+    for line in lines {
+      if line.is_question { askers.add(line.sender, line.words) }
+    }
   }
 
-  found
+  for edit lines in letters {
+    for edit line in lines {
+      line.is_question = askers.count(line.words) * 2 >= senders.count(line.words)
+    }
+  }
 }
 
-// Filled-in questionnaires are nearly identical too, and there "Yes." means nothing by itself. So a
-// sentence that follows a question is compared together with it, unless most of those who sent that
-// sentence have no question before it.
-fn with_questions(letters: [List<Line>], senders: Senders) -> List<List<Comparable>> {
+// This passes over a writer's own statements, and those that the form repeats, such as "Tick one."
+fn find_leads(edit letters: [List<Line>], senders: Senders) {
+  var repeaters = Senders { total: senders.total }
+  for lines in letters {
+    var seen = Set<Text>()
+    for line in lines {
+      if not seen.add(line.words) { repeaters.add(line.sender, line.words) }
+    }
+  }
+
+  for edit lines in letters {
+    var lead: Size? = none
+    for at, edit line in lines {
+      line.lead = lead
+      if line.is_question
+          or (senders.count(line.words) > 1 and not repeaters.most_have(line.words)) {
+        lead = at
+      }
+    }
+  }
+}
+
+// Returns the statements that at least half of their senders have only right after a question.
+fn replies_in(letters: [List<Line>], senders: Senders) -> Set<Text> {
   var unasked = Senders { total: senders.total }
   for lines in letters {
     for at, line in lines {
@@ -102,17 +129,44 @@ fn with_questions(letters: [List<Line>], senders: Senders) -> List<List<Comparab
     }
   }
 
-  letters.map(lines => {
-    lead_of = leads(lines, senders)
-    List.filled_by(lines.size, at => {
-      Line { span, words, .. } = lines[at]
-      if lead_of[at] is some(lead)
-          and lines[lead].is_question
-          and unasked.count(words) * 2 <= senders.count(words) {
-        return Comparable { span, words: "{lines[lead].words}? {words}" }
-      }
+  Set.of(senders.of.keys().filter(words => unasked.count(words) * 2 <= senders.count(words)))
+}
 
-      Comparable { span, words }
-    })
-  })
+// Returns the sentences that stand in several places of the form, as "Agree" does under a list of
+// statements. Either two senders each have such a sentence in two places, or one has moved it.
+fn choices_in(letters: [List<Line>], senders: Senders) -> Set<Text> {
+  places = letters.map(lines => lines.filter_map(line => {
+    lead = lines[try line.lead].words
+    if senders.most_have(lead) { (line, lead[..]) } else { none }
+  }))
+
+  var leads = Map<Text, Map<Text, Int>>()
+  for pairs in places {
+    for (line, lead) in pairs { leads.get_or_insert(line.words, Map()).increment(lead) }
+  }
+
+  var choices = Set<Text>(), repeaters = Senders { total: senders.total }
+  for at, pairs in places {
+    sent = Set.of(letters[at].map(line => line.words))
+    var first_leads = Map<Text, Text>()
+    for (Line { sender, words, .. }, lead) in pairs {
+      if first_leads.get_or_insert(words, lead) != lead { repeaters.add(sender, words) }
+
+      // A copy that lacks the usual lead hasn't moved anything.
+      usual = leads[words].entry_list().max_by(entry => entry.value)?.key
+        else panic("it was counted above")
+      is_moved = lead != usual and sent.has(usual)
+      if repeaters.count(words) > 1
+          or (is_moved and could_answer(words, lead) and could_answer(words, usual)) {
+        choices.add(words)
+      }
+    }
+  }
+
+  choices
+}
+
+// Four words allow for "Neither agree nor disagree".
+fn could_answer(words: Str, lead: Str) -> Bool {
+  words.split(' ').count() <= 4 < lead.split(' ').count()
 }

@@ -182,6 +182,31 @@ test "an answer counts for exactly those who gave it there, however the form ask
   }
 }
 
+test "short sentences aren't answers for being in another order, or for following a cut" {
+  usual = "{campaign} {rival_campaign} Shame on you. Think again."
+  other = each(
+    "{campaign} {rival_campaign} Think again. Shame on you.",
+    usual.replace(" One modern building will cost far less to heat.", ""),
+  )
+  received = sent([usual, usual, other])
+  expect FormLetters.find(received).added_sentences(2).is_empty()
+}
+
+test "a long sentence is an answer once two senders have it in two places" {
+  (yes, no) = ("I agree with this part.", "I cannot agree with that.")
+  texts = [(yes, no), (no, yes), (yes, yes), (yes, yes)].map(
+    ((first, second)) => "{campaign} {first} {rival_campaign} {second}"
+  )
+  received = sent(texts.map(text => text[..]))
+  expect FormLetters.find(received).responses_with(passage_of(received, 0, yes)) == [0, 2, 3]
+}
+
+test "a writer who repeats a sentence doesn't change whom it counts for" {
+  reworded = campaign.replace("our branch", "the branch")
+  received = sent([campaign, campaign, reworded, "{campaign} {reason}"])
+  expect FormLetters.find(received).responses_with(passage_of(received, 0, reason)) == [0, 1, 2, 3]
+}
+
 test "a remark beside a question doesn't cost its writer the next sentence" {
   (usual, other) = each(
     (reason, "{reason} Have you ever been there?"),
