@@ -55,8 +55,9 @@ rule out a panic.
    are additions, are only tested.
 5. **The outline.** Adding, renaming, deleting, nesting, reordering, merging and splitting themes,
    and moving excerpts, never lose, repeat or change an excerpt, and every subtheme has a parent.
-   That they happen at all, and where things end up, are only tested. Filing, unfiling, changing a
-   stance and choosing a quotation make the change that's asked for, and no other.
+   A move or a split takes just the chosen excerpts to the other theme. Renaming, filing, unfiling,
+   changing a stance and choosing a quotation make the change that's asked for, and no other. That
+   the rest happen at all, and where they put things, are only tested.
 6. **What's waiting.** A response is unfiled exactly when no excerpt in any theme counts for it. A
    filed copy's remarks wait exactly until one is filed from that copy, or all of them from others.
    Writing those lists into the report is only tested.

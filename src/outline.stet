@@ -113,6 +113,7 @@ pub fn Outline.add(edit self, title: Str, parent: Size?) -> Size {
 
 pub fn Outline.rename(edit self, at: Size, title: Str) {
   claim has_same_excerpts(@themes, old @themes)
+  claim @themes == (old @themes).with_item_at(at, Theme { ..(old @themes)[at], title })
 
   @themes[at].title = title
 }
@@ -201,6 +202,10 @@ fn Outline.dissolve(edit self, at: Size) {
 // that theme's position.
 pub fn Outline.split(edit self, at: Size, chosen: Set<Size>, title: Str) -> Size {
   claim has_same_excerpts(@themes, old @themes)
+  claim @themes[at].excerpts == unchosen((old @themes)[at].excerpts, chosen)
+  claim @themes.size == old @themes.size + 1 and every index, theme in old @themes {
+    index == at or @themes[if index < result { index } else { index + 1 }] == theme
+  }
 
   sibling = branch_end(@themes, at)
   @themes.insert(sibling, Theme { title, depth: @themes[at].depth })
@@ -211,6 +216,12 @@ pub fn Outline.split(edit self, at: Size, chosen: Set<Size>, title: Str) -> Size
 // Moves the excerpts at the `chosen` positions of a theme to `target`.
 pub fn Outline.move_excerpts(edit self, at: Size, chosen: Set<Size>, target: Size) {
   claim has_same_excerpts(@themes, old @themes)
+
+  // Just those leave, and since none is lost, they can only have gone to the target.
+  claim at == target or @themes[at].excerpts == unchosen((old @themes)[at].excerpts, chosen)
+  claim @themes.size == old @themes.size and every index, theme in old @themes {
+    index == at or index == target or @themes[index] == theme
+  }
 
   (staying, leaving) = divided(@themes[at].excerpts, chosen)
   @themes[at].excerpts = staying
