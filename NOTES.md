@@ -3,10 +3,21 @@
 ## Open questions
 - **What does "without the copies" leave of a form letter?** Here it still counts once, for its
   earliest sender, since somebody did hold that view. It could also be read as counting for nobody.
+  The earliest sender can differ from theme to theme, so a theme can show fewer than its subtheme.
 - **Who is one respondent?** Here it's whoever has the same `respondent` cell, apart from case and
-  spacing. So two people with one name count as one, unless the file tells them apart.
+  spacing. So two people with one name count as one, unless the file tells them apart. So do all who
+  are entered as "Name withheld" or "N/A", and a letter that only they sent isn't a form letter.
+  Should more names than "Anonymous" mean unsigned?
 - **Who decides support and opposition?** Here the analyst does, for each excerpt, so a respondent
   can support one theme and oppose another.
+- **How much of a response makes it a copy?** Here a campaign is missed if nearly every writer adds
+  more than two thirds of its length, or if it's a slogan of under 13 words. Its senders then count
+  as separate voices. Looser limits would also group people who only quote the proposal, or who
+  happen to give the same short answer.
+- **Should one side be flagged by itself?** Here 25 copies against 30 separate voices aren't flagged,
+  though that side is 25 with the copies and 1 without.
+- **Is a signature a remark?** Here it is, unless it's the full name in the `respondent` cell. So if
+  that cell has e-mail addresses, or letters end with a postal address, every copy waits to be read.
 
 ## Rules that must always hold
 1. A respondent counts once in a theme, however many of their excerpts lie beneath it.
@@ -20,17 +31,22 @@
 
 ## Other rules
 - A response whose `respondent` is blank or "Anonymous" is a separate respondent.
-- Ids have to be present and different. Other columns, and rows of empty cells, are ignored.
+- Ids have to be present and different. Other columns, and rows of empty cells, are ignored. The
+  first row shows whether commas, semicolons, tabs or bars separate the cells.
 - A respondent with excerpts on both sides of a theme is mixed. Neutral excerpts don't change a side.
 - A form letter needs two respondents and about 13 words. It's found when two letters each share
   60% of their four-word phrases with the other, and any letter with 60% of that wording is a copy.
   A letter of 13 different words or more that two respondents sent word for word is always found.
-  But a campaign is missed if nearly every writer adds more than two thirds of its length.
+  A response with the wording of two letters is a copy of the larger, and the other is its addition.
 - Form letters are labeled A, B and so on, largest first, so labels can change when the comments do,
   or when a response is marked as not a copy.
 - An excerpt from a form letter counts for every copy that has the same whole sentences, apart from
-  case, spacing, punctuation and the sender's own full name. A symbol, such as a ticked box or an
-  emoji, has to match. A sentence that follows a question has to follow the same question.
+  case, spacing, punctuation and the sender's own full name. A symbol, such as an emoji, a minus
+  sign or any mark in a box, has to match. Where copies have the same words, their sentences end
+  wherever most of them end one.
+- An answer has to follow the same question or statement. A sentence is an answer if at least half of
+  its senders have it right after a question, if two senders each have it in two places, or if it has
+  at most four words and someone has it under another of the form's longer sentences.
 - A sentence is an addition unless more than half of the letter's senders have it. An addition is
   still a copy if another sender has it too, or if it rewords the form with fewer than five new words
   in a row. A rewording has four of the form's words in a row, or takes most of its words from a
@@ -42,11 +58,14 @@
   out changes which side leads.
 - A response is filed once any excerpt counts for it. A copy's remarks wait until one of them is
   filed from that copy, or all of them from others. A blank response can't be filed, and stays listed.
-- Filing a passage again under one theme changes its stance, each time that it's there. It can be
-  under several themes.
+- Filing a passage again under one theme changes its stance, each time that it's there, and from
+  whichever copy of a form letter. It can be under several themes.
+- Once a response is marked as not a copy, what was filed from it counts for its writer alone.
 - A merge gives the target the other theme's excerpts and subthemes. A split makes a sibling. Only a
   theme with no excerpts and no subthemes can be deleted.
 - Undo goes back 200 changes, within one session.
-- The report cites responses by id and not by name. It's rewritten only when `p` is pressed.
+- The report cites responses by id and not by name. It shows each form letter by its longest
+  sentence that lacks the sender's full name. It's rewritten only when `p` is pressed.
+- A search ignores case, accents, spacing and the kind of apostrophe.
 - Work is saved within about a quarter of a second of a change, and at exit. If that last save fails,
   the work is printed instead. Only one program can have a folder open.

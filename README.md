@@ -50,14 +50,15 @@ rule out a panic.
    each letter just its earliest sender for each stance. Finding the letters, telling own words from
    copied ones, each letter's share of a theme and the warnings are only tested.
 4. **Whom an excerpt counts for.** It always counts for its writer. Unless it touches that writer's
-   own words, it also counts for every copy of the same letter that has all the sentences that it
-   touches, and it counts for nobody else. How sentences are found and compared, and which of them
-   are additions, are only tested.
+   own words, or is only a signature, it also counts for every copy of the same letter that has all
+   the sentences that it touches, and it counts for nobody else. How sentences are found and
+   compared, which question an answer belongs to, and which sentences are additions are only tested.
 5. **The outline.** Adding, renaming, deleting, nesting, reordering, merging and splitting themes,
    and moving excerpts, never lose, repeat or change an excerpt, and every subtheme has a parent.
    A move or a split takes just the chosen excerpts to the other theme. Renaming, filing, unfiling,
    changing a stance and choosing a quotation make the change that's asked for, and no other. That
-   the rest happen at all, and where they put things, are only tested.
+   the rest happen at all, and where they put things, are only tested. So is finding a passage's
+   filings from other copies, when it's filed again.
 6. **What's waiting.** A response is unfiled exactly when no excerpt in any theme counts for it. A
    filed copy's remarks wait exactly until one is filed from that copy, or all of them from others.
    Writing those lists into the report is only tested.
@@ -88,6 +89,7 @@ The thresholds for finding form letters have been tried only on made-up comments
 |-|-|
 | responses, prose | Reading the comments, and their sentences and words |
 | grouping, form_letters | Finding form letters, and what each writer added |
+| division, comparison | Where a letter's sentences end, and which of them match |
 | outline | The themes and their excerpts |
 | tally, findings, study | The counts, and what's waiting |
 | report, saved_work, workspace | What's saved |
