@@ -12,6 +12,8 @@ pub const rival_campaign = "As a taxpayer I welcome the plan to merge the branch
 
 pub const remark = "My late father learned to read in that very room."
 
+pub const letter_a = "I oppose the plan to close the Mill Road library. Children do their homework there every afternoon, and many have nowhere else to go. The nearest other branch is two buses away. Please withdraw the proposal."
+
 // Each text comes from a different respondent.
 pub fn sent(texts: [Str]) -> List<Response> {
   List.filled_by(texts.size, at => {
@@ -23,4 +25,10 @@ pub fn sent(texts: [Str]) -> List<Response> {
 pub fn passage_of(received: [Response], response: Size, words: Str) -> Passage {
   start = received[response].text.find_bytes(words) else panic("it doesn't say {words}")
   Passage { response, span: Span { start, end: start + words.size } }
+}
+
+// Returns a CSV file of these senders and texts, with the ids R1, R2 and so on.
+pub fn csv_from(rows: [(Str, Str)]) -> Text {
+  lines = List.filled_by(rows.size, at => "R{at + 1},{rows[at].0},\"{rows[at].1}\"\n")
+  "id,respondent,text\n{lines.join("")}"
 }

@@ -1,6 +1,6 @@
 import extra/tui
 import ./clerk { Clerk, Consultation }
-import ./letters { campaign, objection, passage_of, remark, sent }
+import ./letters { campaign, csv_from, objection, passage_of, remark, sent }
 import ./outline { Outline }
 import ./prose { Span }
 
@@ -88,6 +88,12 @@ test "someone who sent a letter twice is one respondent, wherever the report say
   report = write(Study.new(received).with_outline(filed))
   expect report.contains("3 responses from 2 respondents.")
   expect report.contains("Response r2 (opposes; form letter A, 2 respondents)")
+}
+
+test "unsigned responses are separate respondents, however the cell says so" {
+  names: List<Str> = ["n/a", "[REDACTED]", "Anon.", "-", "Anon Smith"]
+  received = responses.from_csv(csv_from((names + names).map(name => (name, "Keep it open."))))
+  expect write(Study.new(received)).contains("10 responses from 9 respondents.")
 }
 
 test "a passage that a merge repeats is quoted, whichever filing was chosen" {

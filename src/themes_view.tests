@@ -1,5 +1,5 @@
 import ./analyst { Analyst, down, right, up }
-import ./letters { campaign }
+import ./letters { campaign, csv_from, letter_a }
 
 // Files three themes, and leaves the last one selected.
 fn with_themes() -> Analyst {
@@ -61,4 +61,12 @@ test "the first theme can be added by hand, and deleted again" {
   expect analyst.sees("Cost 0/0")
   analyst.press("d")
   expect analyst.sees("There are no themes yet.")
+}
+
+test "five people who withheld their names are five senders of a form letter" {
+  var analyst = Analyst.new(csv_from(List.filled(5, ("Name withheld", letter_a))))
+  analyst.press("oClosure\r2")
+  expect analyst.sees("Closure 5/1 0/0 5/1") and analyst.sees("0 unfiled")
+  analyst.press("3")
+  expect analyst.sees("A: 5 copies from 5 respondents")
 }
