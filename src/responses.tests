@@ -24,6 +24,55 @@ test "each unsigned response is a separate respondent" {
   expect respondents("1,\u{200b},a\n2,\u{200b},b\n") == [0, 1]
 }
 
+const placeholders: List<Str> = [
+  "",
+  "Anonymous",
+  "Anon",
+  "Name withheld",
+  "Withheld",
+  "Confidential",
+  "Redacted",
+  "Not given",
+  "Unknown",
+  "None",
+  "N/A",
+]
+
+const fillers: List<Str> = ["", " ", "\u{a0}", "\u{200b}", ".", "-", "_", "[", "<", "*", "’", "—"]
+const name_parts: List<Str> = ["x", "7", "é", "李", "٣", "Smith"]
+
+// How a cell is typed. It has fillers in place of the placeholder's own spacing and punctuation.
+data Typing { fillers: Map<u8, u8>, capitals: Set<u8> }
+
+fn Typing.of(self, placeholder: Str) -> Text {
+  letters = placeholder.lower_ascii().replace(" ", "").replace("/", "").char_list()
+  var cell = List.filled_by(letters.size, at => {
+    "{if @capitals.has(u8(at)) { letters[at].upper_ascii() } else { letters[at] }}"
+  })
+
+  for at, filler in @fillers {
+    cell.insert(at % (cell.size + 1), fillers[filler % fillers.size])
+  }
+
+  cell.join("")
+}
+
+test "a cell that names nobody is never one person twice, and a name always is" (typing: Typing) {
+  cell = typing.of(each(placeholders))
+  expect respondents("1,{cell},a\n2,{cell},b\n") == [0, 1]
+  for part in name_parts {
+    for name in ["{cell}{part}", "{part} {cell}"] {
+      expect respondents("1,{name},a\n2,{name},b\n") == [0, 0]
+    }
+  }
+}
+
+test "a symbol isn't a name by itself, but it can be a part of one" {
+  symbol = each("█", "❤️", "👩‍🏫")
+  expect respondents("1,{symbol},a\n2,{symbol},b\n3,Anon {symbol},c\n4,Anon {symbol},d\n")
+    == [0, 1, 2, 2]
+}
+
 test "a row of empty cells is skipped, but a blank comment is a response" {
   expect respondents("1,Ann,\n,,\n2,Bo,b\n") == [0, 1]
 }
