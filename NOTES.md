@@ -4,10 +4,6 @@
 - **What does "without the copies" leave of a form letter?** Here it still counts once, for its
   earliest sender, since somebody did hold that view. It could also be read as counting for nobody.
   The earliest sender can differ from theme to theme, so a theme can show fewer than its subtheme.
-- **Who is one respondent?** Here it's whoever has the same `respondent` cell, apart from case and
-  spacing. So two people with one name count as one, unless the file tells them apart. So do all who
-  are entered as "Name withheld" or "N/A", and a letter that only they sent isn't a form letter.
-  Should more names than "Anonymous" mean unsigned?
 - **Who decides support and opposition?** Here the analyst does, for each excerpt, so a respondent
   can support one theme and oppose another.
 - **How much of a response makes it a copy?** Here a campaign is missed if nearly every writer adds
@@ -30,7 +26,6 @@
 7. The analyst's saved work is never lost or silently changed.
 
 ## Other rules
-- A response whose `respondent` is blank or "Anonymous" is a separate respondent.
 - Ids have to be present and different. Other columns, and rows of empty cells, are ignored. The
   first row shows whether commas, semicolons, tabs or bars separate the cells.
 - A respondent with excerpts on both sides of a theme is mixed. Neutral excerpts don't change a side.

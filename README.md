@@ -13,6 +13,12 @@ The first argument is a CSV file in UTF-8 with the columns `id`, `respondent` an
 changed. The second is a folder, where your work is saved as you go in `analysis.json`, and where
 `p` saves `report.txt`. Run the same command to carry on.
 
+Responses with the same `respondent` cell, apart from case and spacing, are from one respondent, so
+two people with one name count as one. But each unsigned response is a separate respondent. A cell
+is unsigned if it has no letter or digit, or if all of it, apart from case, spacing and punctuation,
+is one of these: Anonymous, Anon, Name withheld, Withheld, Confidential, Redacted, Not given,
+Unknown, None, N/A.
+
 To try it on the example:
 
 1. Press `↓` and `→` to select the objection in Tom Okafor's letter. Press `o`, type `Closure` and
@@ -39,9 +45,9 @@ rule out a panic.
 
 1. **Respondents.** A theme's counts cover exactly the excerpts in it and beneath it, at any depth.
    Each respondent is counted once, in the one of support, oppose, mixed and neutral that fits, and
-   the counts are never out of date. Two responses have one respondent exactly when their names
-   match, and no two have one id. Which names match or are anonymous, and reading the CSV, are only
-   tested.
+   the counts are never out of date. Two responses have one respondent exactly when they're signed
+   with names that match, and no two have one id. Which names match or are unsigned, and reading the
+   CSV, are only tested.
 2. **Quotations.** A quotation is the exact bytes of its place in the response. Writing it into the
    report, with `> ` before each line, is only tested.
 3. **Form letters.** No response is a copy of two letters, or of any once it's marked as not a copy.

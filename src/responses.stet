@@ -123,8 +123,35 @@ fn column(headings: [Text], name: Text) -> Size {
   headings.find(name) else fail Problem.missing_column(name)
 }
 
+// These are without their case, spacing and punctuation. README.md lists them too.
+const unsigned_names: List<Str> = [
+  "anonymous",
+  "anon",
+  "namewithheld",
+  "withheld",
+  "confidential",
+  "redacted",
+  "notgiven",
+  "unknown",
+  "none",
+  "na",
+]
+
 // Nothing says that two unsigned responses came from one person, so each is its own respondent.
-fn is_anonymous(name: Str) -> Bool { name.is_blank() or unicode.equals_no_case(name, "anonymous") }
+fn is_anonymous(name: Str) -> Bool {
+  bare = unicode.split_where(unicode.name_key(name), is_spacing_or_punctuation).join("")
+  unsigned_names.has(bare)
+    or not bare.char_list().any(char => unicode.is_letter(char) or unicode.is_digit(char))
+}
+
+// Unicode calls some of ASCII's punctuation symbols, such as the brackets of "<redacted>".
+fn is_spacing_or_punctuation(char: Char) -> Bool {
+  if Int(char) < 128 { return char is not 'a'..='z' | 'A'..='Z' | '0'..='9' }
+
+  char.is_space()
+    or unicode.is_default_ignorable(char)
+    or unicode.category(char).label.starts_with("P")
+}
 
 pub fn Response.sender(self) -> Str {
   if @name.is_blank() { "Anonymous" } else { @name }
