@@ -14,6 +14,8 @@ pub const remark = "My late father learned to read in that very room."
 
 pub const letter_a = "I oppose the plan to close the Mill Road library. Children do their homework there every afternoon, and many have nowhere else to go. The nearest other branch is two buses away. Please withdraw the proposal."
 
+pub const shelves = "My late husband built its oak shelves by hand."
+
 // Each text comes from a different respondent.
 pub fn sent(texts: [Str]) -> List<Response> {
   List.filled_by(texts.size, at => {
@@ -31,4 +33,10 @@ pub fn passage_of(received: [Response], response: Size, words: Str) -> Passage {
 pub fn csv_from(rows: [(Str, Str)]) -> Text {
   lines = List.filled_by(rows.size, at => "R{at + 1},{rows[at].0},\"{rows[at].1}\"\n")
   "id,respondent,text\n{lines.join("")}"
+}
+
+// Each text comes from a different respondent here too.
+pub fn csv_of(texts: [Str]) -> Text {
+  received = sent(texts)
+  csv_from(received.map(response => (response.name[..], response.text[..])))
 }

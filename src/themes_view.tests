@@ -1,5 +1,6 @@
-import ./analyst { Analyst, down, right, up }
-import ./letters { campaign, csv_from, letter_a }
+import ./analyst { Analyst, down, left, right, up }
+import ./letters { campaign, csv_from, csv_of, letter_a, shelves }
+import ./prose
 
 // Files three themes, and leaves the last one selected.
 fn with_themes() -> Analyst {
@@ -69,4 +70,42 @@ test "five people who withheld their names are five senders of a form letter" {
   expect analyst.sees("Closure 5/1 0/0 5/1") and analyst.sees("0 unfiled")
   analyst.press("3")
   expect analyst.sees("A: 5 copies from 5 respondents")
+}
+
+test "a statement with its long answer doesn't count those who disagreed with it" {
+  statements: List<Str> = [
+    "The Mill Road branch should close next spring.",
+    "The central library should open on Sundays.",
+    "The mobile library should keep its weekly round.",
+  ]
+  texts = statements.map(
+    agreed => statements
+      .map(statement => {
+        verb = if statement == agreed { "agree" } else { "do not agree" }
+        "{statement}\n\nI {verb} with this part of the plan."
+      })
+      .join("\n\n")
+  )
+
+  var analyst = Analyst.new(csv_of(texts.map(text => text[..])))
+  analyst.press("v{right}sClosure\r2")
+  expect analyst.sees("Closure 1/1 1/1 0/0")
+  expect analyst.app.study.findings.statuses == [:filed, :unfiled, :unfiled]
+}
+
+test "two sentences count for a copy with a remark between them, but not for one that swaps them" {
+  [first, second, third, fourth] = prose.sentences(letter_a).map(span => span.text_in(letter_a))
+    else panic("it has four sentences")
+  var analyst = Analyst.new(csv_of([
+    letter_a,
+    letter_a,
+    letter_a,
+    "{first} {shelves} {second} {third} {fourth}",
+    "{second} {first} {third} {fourth}",
+  ]))
+  analyst.press("v{right}oClosure\r2")
+  expect analyst.sees("Closure 4/1 0/0 4/1")
+  expect analyst.app.study.findings.statuses[3..] == [:remarks_unfiled, :unfiled]
+  analyst.press("1{left}o\r2")
+  expect analyst.sees("Closure 5/1 0/0 5/1")
 }
