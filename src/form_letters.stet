@@ -192,6 +192,24 @@ pub spec fn FormLetters.is_copied(self, passage: Passage) -> Bool {
     and every span in sent.own_words { not touches(span, passage.span) }
 }
 
+// The sentences that a span touches, in order.
+spec fn LetterCopy.touched_by(self, span: Span) -> [Sentence] {
+  @sentences.filter(sentence => touches(sentence.span, span))
+}
+
+// Somewhere in `sent`, the second sentence comes after the first with only additions between them.
+spec fn are_together(first: Sentence, second: Sentence, sent: [Sentence]) -> Bool {
+  any after in 0..sent.size {
+    sent[after].words == second.words and any before in 0..after {
+      sent[before].words == first.words and are_additions(sent, before + 1, after)
+    }
+  }
+}
+
+spec fn are_additions(sent: [Sentence], from: Int, to: Int) -> Bool {
+  every at, sentence in sent { not from <= at < to or sentence.is_added }
+}
+
 // A passage counts for its own response. If it was copied, it also counts for each copy of that
 // letter which has every sentence that it touches.
 pub spec fn FormLetters.counts_for(self, passage: Passage, response: Size) -> Bool {
@@ -269,6 +287,16 @@ pub fn FormLetters.responses_with(self, passage: Passage) -> List<Size> {
         and every sentence in original.sentences {
           not sentence.span.overlaps(passage.span)
             or any twin in other.sentences { twin.words == sentence.words }
+        })
+  }
+
+  // Nor if they put one of those, such as an answer, after some other sentence of the form.
+  claim every at in result {
+    at == passage.response
+      or (@copies.get(passage.response)?.touched_by(passage.span) is some(filed)
+        and @copies.get(at) is some(other)
+        and every next in 1..filed.size {
+          are_together(filed[next - 1], filed[next], other.sentences)
         })
   }
 
