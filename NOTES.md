@@ -19,8 +19,8 @@
 1. A respondent counts once in a theme, however many of their excerpts lie beneath it.
 2. A quotation matches the original text exactly.
 3. Form letters are labeled and counted, and their copies never pass for separate voices.
-4. Nobody is counted for words that they didn't send, and a writer's added remarks stay available
-   for filing.
+4. An excerpt counts for nobody who didn't send its sentences together and in that order, and a
+   writer's added remarks stay available for filing.
 5. Nesting, merging and splitting themes never loses or changes an excerpt.
 6. Every response that nobody has filed is listed in the report.
 7. The analyst's saved work is never lost or silently changed.
@@ -35,10 +35,11 @@
   A response with the wording of two letters is a copy of the larger, and the other is its addition.
 - Form letters are labeled A, B and so on, largest first, so labels can change when the comments do,
   or when a response is marked as not a copy.
-- An excerpt from a form letter counts for every copy that has the same whole sentences, apart from
-  case, spacing, punctuation and the sender's own full name. A symbol, such as an emoji, a minus
-  sign or any mark in a box, has to match. Where copies have the same words, their sentences end
-  wherever most of them end one.
+- An excerpt from a form letter counts for every copy that has the same whole sentences in the same
+  order, with nothing between them but that writer's additions or signature.
+- Sentences are compared apart from case, spacing, punctuation and the sender's own full name. A
+  symbol, such as an emoji, a minus sign or any mark in a box, has to match. Where copies have the
+  same words, their sentences end wherever most of them end one.
 - An answer has to follow the same question or statement. A sentence is an answer if at least half of
   its senders have it right after a question, if two senders each have it in two places, or if it has
   at most four words and someone has it under another of the form's longer sentences.

@@ -39,6 +39,11 @@ or its filed words change or move, the program names it and won't start. `--drop
 unfiles those excerpts, and keeps the old work as `analysis-before-drop.json`, with a number added
 if that name is taken.
 
+## Limits
+- **File a long answer together with its statement.** Alone, an answer of more than four words, such
+  as "I agree with this part of the plan.", can't always be placed. It may then count for everyone
+  who gave it under any of the form's statements.
+
 ## What's proved
 The numbers are those of the rules in NOTES.md. The proofs cover the calls that return, and don't
 rule out a panic.
@@ -56,9 +61,10 @@ rule out a panic.
    each letter just its earliest sender for each stance. Finding the letters, telling own words from
    copied ones, each letter's share of a theme and the warnings are only tested.
 4. **Whom an excerpt counts for.** It always counts for its writer. Unless it touches that writer's
-   own words, or is only a signature, it also counts for every copy of the same letter that has all
-   the sentences that it touches, and it counts for nobody else. How sentences are found and
-   compared, which question an answer belongs to, and which sentences are additions are only tested.
+   own words, or is only a signature, it also counts for every copy of the same letter that has the
+   sentences that it touches, in that order and with only additions between them. It counts for
+   nobody else. How sentences are found and compared, which question an answer belongs to, and which
+   sentences are additions or signatures are only tested.
 5. **The outline.** Adding, renaming, deleting, nesting, reordering, merging and splitting themes,
    and moving excerpts, never lose, repeat or change an excerpt, and every subtheme has a parent.
    A move or a split takes just the chosen excerpts to the other theme. Renaming, filing, unfiling,

@@ -210,18 +210,36 @@ spec fn are_additions(sent: [Sentence], from: Int, to: Int) -> Bool {
   every at, sentence in sent { not from <= at < to or sentence.is_added }
 }
 
+// `sent` has the wanted sentences in order, with only additions between them and the last at `end`.
+spec fn ends_at(wanted: [Sentence], sent: [Sentence], end: Int) -> Bool {
+  claim if result {
+    every sentence in wanted {
+      any twin in sent { twin.words == sentence.words }
+    }
+  }
+
+  claim if result {
+    every next in 1..wanted.size { are_together(wanted[next - 1], wanted[next], sent) }
+  }
+
+  last = wanted.last() else return false
+  0 <= end < sent.size
+    and sent[end].words == last.words
+    and (wanted.size == 1 or any before in 0..end {
+      ends_at(wanted[..(wanted.size - 1)], sent, before) and are_additions(sent, before + 1, end)
+    })
+}
+
 // A passage counts for its own response. If it was copied, it also counts for each copy of that
-// letter which has every sentence that it touches.
+// letter which has the sentences that it touches, together and in order.
 pub spec fn FormLetters.counts_for(self, passage: Passage, response: Size) -> Bool {
   response == passage.response
     or (@is_copied(passage)
       and @copies.get(passage.response) is some(original)
       and @copies.get(response) is some(other)
       and other.letter == original.letter
-      and (any sentence in original.sentences { touches(sentence.span, passage.span) })
-      and every sentence in original.sentences {
-        not touches(sentence.span, passage.span)
-          or any twin in other.sentences { twin.words == sentence.words }
+      and any end in 0..other.sentences.size {
+        ends_at(original.touched_by(passage.span), other.sentences, end)
       })
 }
 
@@ -301,20 +319,44 @@ pub fn FormLetters.responses_with(self, passage: Passage) -> List<Size> {
   }
 
   letter = @source_of(passage) else return [passage.response]
-  @letters[letter].copies.filter(at => at == passage.response or @repeats(at, passage))
+  filed = @copies[passage.response].sentences_in(passage.span)
+  @letters[letter].copies.filter(at => at == passage.response or @copies[at].repeats(filed))
+}
+
+fn LetterCopy.sentences_in(self, span: Span) -> List<Sentence> {
+  claim result == @touched_by(span)
+
+  @sentences.filter(sentence => sentence.span.overlaps(span))
 }
 
 // Whole sentences are compared, so that a copy that says "I do not oppose this" isn't counted for
 // the excerpt "oppose this".
-fn FormLetters.repeats(self, response: Size, passage: Passage) -> Bool {
-  original = @copies.get(passage.response) else return false
-  other = @copies.get(response) else return false
-  other.letter == original.letter
-    and original.sentences.any(sentence => sentence.span.overlaps(passage.span))
-    and original.sentences.all(sentence => {
-      not sentence.span.overlaps(passage.span)
-        or other.sentences.any(twin => twin.words == sentence.words)
-    })
+fn LetterCopy.repeats(self, wanted: [Sentence]) -> Bool {
+  claim result == any end in 0..@sentences.size { ends_at(wanted, @sentences, end) }
+
+  // A copy may have a sentence twice, so this keeps every place where those so far can end.
+  var is_end = List.filled(@sentences.size, false)
+  for done, next in wanted {
+    invariant is_end.size == @sentences.size
+    invariant every at, flag in is_end { flag == ends_at(wanted[..done], @sentences, at) }
+
+    var can_follow = false
+    for at, sentence in @sentences {
+      invariant is_end.size == @sentences.size
+      invariant every place, flag in is_end {
+        flag == ends_at(wanted[..(if place < at { done + 1 } else { done })], @sentences, place)
+      }
+
+      invariant can_follow == any before in 0..at {
+        ends_at(wanted[..done], @sentences, before) and are_additions(@sentences, before + 1, at)
+      }
+
+      was_end = replace(edit is_end[at], (done == 0 or can_follow) and sentence.words == next.words)
+      can_follow = was_end or (can_follow and sentence.is_added)
+    }
+  }
+
+  is_end.has(true)
 }
 
 // Returns where a response has the passage, which is nowhere if the passage doesn't count for it.
@@ -323,14 +365,15 @@ pub fn FormLetters.places_in(self, response: Size, passage: Passage) -> List<Spa
   claim result.is_empty() == not @counts_for(passage, response)
 
   if response == passage.response { return [passage.span] }
-  if @source_of(passage) is none or not @repeats(response, passage) { return [] }
 
-  filed = @copies[passage.response].sentences
-  @copies[response].sentences
-    .filter(
-      sentence => filed.any(
-        twin => twin.span.overlaps(passage.span) and twin.words == sentence.words
-      )
-    )
+  letter = @source_of(passage) else return []
+  other = @copies.get(response) else return []
+  if other.letter != letter { return [] }
+
+  filed = @copies[passage.response].sentences_in(passage.span)
+  if not other.repeats(filed) { return [] }
+
+  other.sentences
+    .filter(sentence => filed.any(twin => twin.words == sentence.words))
     .map(sentence => sentence.span)
 }
