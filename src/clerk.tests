@@ -129,7 +129,14 @@ fn Clerk.copied_from(self, excerpt: Excerpt) -> Campaign? {
 
 fn Clerk.counted_for(self, excerpt: Excerpt) -> List<Size> {
   campaign = @copied_from(excerpt) else return [excerpt.response]
-  @copies_of(campaign).filter(at => @has_all(at, excerpt.sentences))
+  @copies_of(campaign).filter(at => @has_together(at, excerpt.sentences))
+}
+
+// She strikes out the writer's other additions, and looks for the sentences in a row.
+fn Clerk.has_together(self, response: Size, sentences: [Text]) -> Bool {
+  added = @additions(response)
+  left = @sentences(response).filter(sentence => sentences.has(sentence) or not added.has(sentence))
+  left.join(" ").contains(sentences.join(" "))
 }
 
 fn Clerk.is_within(self, theme: Size, top: Size) -> Bool {
