@@ -14,6 +14,8 @@ pub const remark = "My late father learned to read in that very room."
 
 pub const letter_a = "I oppose the plan to close the Mill Road library. Children do their homework there every afternoon, and many have nowhere else to go. The nearest other branch is two buses away. Please withdraw the proposal."
 
+pub const letter_b = "The mobile library must keep its weekly round of the villages. Many older readers cannot travel into town at all. It costs less than one per cent of the budget."
+
 pub const shelves = "My late husband built its oak shelves by hand."
 
 // Each text comes from a different respondent.

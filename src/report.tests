@@ -1,6 +1,8 @@
 import extra/tui
 import ./clerk { Clerk, Consultation }
-import ./letters { campaign, csv_from, objection, passage_of, remark, sent }
+import ./letters {
+  campaign, csv_from, csv_of, letter_a, letter_b, objection, passage_of, remark, sent, shelves,
+}
 import ./outline { Outline }
 import ./prose { Span }
 
@@ -201,6 +203,66 @@ test "the report has the clerk's counts, and lists all that's waiting" (drawn: C
     expect lines_under("{title}: {waiting.size}", report).map(line => "{line.cut(' ').0}")
       == waiting.map(at => "r{at}")
   }
+}
+
+const both_letters = "{letter_a}\n\n{letter_b}"
+const weekly_round = "The mobile library must keep its weekly round of the villages."
+
+// R1 to R5 are letter A, R6 to R8 are letter B, and the `others` follow. Letter B's first sentence
+// is filed from R6, and the `words` are filed from R9 and quoted.
+fn report_on_two_letters(others: [Str], words: [Str]) -> Text {
+  received =
+    responses.from_csv(csv_of(List.filled(5, letter_a) + List.filled(3, letter_b) + others))
+  var filed = Outline.new()
+  theme = filed.add("Mobile", none)
+  filed.file(theme, passage_of(received, 5, weekly_round), :oppose)
+  for at, excerpt in words {
+    filed.file(theme, passage_of(received, 8, excerpt), :oppose)
+    filed.set_quoted(theme, at + 1, true)
+  }
+
+  write(Study.new(received).with_outline(filed))
+}
+
+test "a second form letter in a response is a copy of that letter" {
+  report = report_on_two_letters([both_letters], [weekly_round])
+  expect lines_under("1  Mobile", report)[1..] == [
+    "With copies 4 0 4 0 0",
+    "Without copies 1 0 1 0 0",
+    "Form letter B: 4 of these respondents.",
+    "Note: 3 of these 4 respondents are here only through copies of a form letter.",
+    "> {weekly_round}",
+    "Response R9 (opposes; form letter B, 1 respondent)",
+  ]
+  expect lines_under("Form letter A: 6 copies from 6 respondents, 1 with additions", report)[1..]
+    == ["Responses: R1, R2, R3, R4, R5, R9"]
+  expect lines_under("Form letter B: 3 copies from 3 respondents, 0 with additions", report)[1..]
+    == ["Responses: R6, R7, R8", "Also in: R9"]
+}
+
+test "a remark after a second form letter is its writer's own" {
+  report = report_on_two_letters(["{both_letters} {shelves}"], [weekly_round, shelves])
+  expect lines_under("1  Mobile", report)[1..4] == [
+    "With copies 4 0 4 0 0",
+    "Without copies 2 0 2 0 0",
+    "Form letter B: 4 of these respondents.",
+  ]
+}
+
+test "a second form letter that two responses hold isn't taken for the first" {
+  report = report_on_two_letters([both_letters, both_letters], [weekly_round])
+  expect lines_under("1  Mobile", report)[1..4] == [
+    "With copies 5 0 5 0 0",
+    "Without copies 1 0 1 0 0",
+    "Form letter B: 5 of these respondents.",
+  ]
+  expect not report.contains("Form letter A: 2") and report.contains("\n    Also in: R9, R10\n")
+}
+
+test "an excerpt that runs from one form letter into another is a copy of the larger" {
+  report = report_on_two_letters([both_letters], [both_letters])
+  expect lines_under("1  Mobile", report)[3..5]
+    == ["Form letter B: 3 of these respondents.", "Form letter A: 1 of these respondents."]
 }
 
 test "a form letter isn't shown by a sentence that names its sender" {
