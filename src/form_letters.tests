@@ -374,3 +374,67 @@ test "any text can be added to a copy" (before: Text, after: Text) {
   received = sent([campaign, campaign, "{before}\n\n{campaign}\n\n{after}"])
   expect FormLetters.find(received).responses_with(passage_of(received, 0, reason)) == [0, 1, 2]
 }
+
+// A response that has all of letter A, and perhaps B and C. `moves` shuffles its sentences.
+data Holder {
+  has_letter: [Bool; 2],
+  reworded: Set<u8>,
+  has_remark: Bool,
+  is_signed: Bool,
+  moves: Map<u8, u8>,
+}
+
+type Holders = List<Holder> where it.size <= 3
+type Origin = letter(Size) | writer | signature
+
+fn sentences_of_letter(letter: Size) -> List<Text> {
+  List.filled_by(2, at => "{List.filled_by(30, word => "l{letter}s{at}w{word}").join(" ")}.")
+    + ["Save{letter} it{letter} now{letter}."]
+}
+
+// Every letter has this greeting, so in these responses it's the largest letter's.
+const greeting = "Dear Minister."
+
+fn Holder.sentences(self, writer: Size) -> List<(Text, Origin)> {
+  var sentences: List<(Text, Origin)> = [(greeting, :letter(0))]
+  for letter in 0..3 {
+    if letter > 0 and not @has_letter[letter - 1] { continue }
+    for sentence in sentences_of_letter(letter) {
+      is_reworded = @reworded.has(u8(sentences.size))
+      sentences.push(
+        (if is_reworded { sentence.replace(".", " please.") } else { sentence }, :letter(letter))
+      )
+    }
+  }
+
+  if @has_remark { sentences.push(("Mine{writer}.", :writer)) }
+  if @is_signed { sentences.push(("Writer Number{writer}.", :signature)) }
+  for from, to in @moves { sentences.swap(from % sentences.size, to % sentences.size) }
+  sentences
+}
+
+test "an excerpt is a copy of the largest letter that it touches, unless its writer had a hand in it" (
+  holders: Holders,
+) {
+  written = List.filled_by(holders.size, at => holders[at].sentences(at))
+  var texts = written.map(sentences => sentences.map(((text, _)) => text).join(" "))
+  for letter, senders in [8, 3, 2] {
+    texts += List.filled(senders, "{greeting} {sentences_of_letter(letter).join(" ")}")
+  }
+
+  received = sent(texts.map(text => text[..]))
+  forms = FormLetters.find(received)
+  for at, sentences in written {
+    for from in 0..sentences.size {
+      for to in (from + 1)..=sentences.size {
+        touched = sentences[from..to]
+        passage = passage_of(received, at, touched.map(((text, _)) => text).join(" "))
+        largest =
+          touched.filter_map(((_, origin)) => if origin is :letter(n) { n } else { none }).min()
+        is_own = touched.any(((_, origin)) => origin is :writer)
+        expect forms.source_of(passage) == if is_own { none } else { some(largest else 0) }
+        expect forms.responses_with(passage).all(other => forms.letters[0].copies.has(other))
+      }
+    }
+  }
+}
