@@ -18,7 +18,8 @@
 ## Rules that must always hold
 1. A respondent counts once in a theme, however many of their excerpts lie beneath it.
 2. A quotation matches the original text exactly.
-3. Form letters are labeled and counted, and their copies never pass for separate voices.
+3. Form letters are labeled and counted, and their copies never pass for separate voices, even in a
+   response that holds two letters.
 4. An excerpt counts for nobody who didn't send its sentences together and in that order, and a
    writer's added remarks stay available for filing.
 5. Nesting, merging and splitting themes never loses or changes an excerpt.
@@ -32,7 +33,12 @@
 - A form letter needs two respondents and about 13 words. It's found when two letters each share
   60% of their four-word phrases with the other, and any letter with 60% of that wording is a copy.
   A letter of 13 different words or more that two respondents sent word for word is always found.
-  A response with the wording of two letters is a copy of the larger, and the other is its addition.
+- A response with the wording of two letters is a copy of the larger, and the other waits as its
+  addition. The report lists it under the smaller after "Also in:".
+- An excerpt there is a copy of the smaller letter if it touches only that letter's sentences, which
+  include rewordings of them and remarks that its senders have. It's cited and tallied as that
+  letter, but it counts for the same responses as any other addition. One that touches the sentences
+  of several letters is a copy of the largest of those.
 - Form letters are labeled A, B and so on, largest first, so labels can change when the comments do,
   or when a response is marked as not a copy.
 - An excerpt from a form letter counts for every copy that has the same whole sentences in the same

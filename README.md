@@ -58,13 +58,17 @@ rule out a panic.
 3. **Form letters.** No response is a copy of two letters, or of any once it's marked as not a copy.
    Each letter has at least two respondents, counts each of them once, and lists exactly the
    responses that are labeled with it. Leaving out the copies keeps everyone's own words, and leaves
-   each letter just its earliest sender for each stance. Finding the letters, telling own words from
-   copied ones, each letter's share of a theme and the warnings are only tested.
-4. **Whom an excerpt counts for.** It always counts for its writer. Unless it touches that writer's
-   own words, or is only a signature, it also counts for every copy of the same letter that has the
-   sentences that it touches, in that order and with only additions between them. It counts for
-   nobody else. How sentences are found and compared, which question an answer belongs to, and which
-   sentences are additions or signatures are only tested.
+   each letter just its earliest sender for each stance. In a response that holds two letters, an
+   excerpt with no own words is a copy of the smaller just when it touches only that one's
+   sentences. Finding the letters and the responses that they're also in, telling own words from
+   copied ones, which letter a sentence is from, each letter's share of a theme and the warnings are
+   only tested.
+4. **Whom an excerpt counts for.** It always counts for its writer. Unless it's only a signature, or
+   touches words that the writer didn't get from that letter or its other senders, it also counts
+   for every copy of the same letter that has the sentences that it touches, in that order and with
+   only additions between them. It counts for nobody else. How sentences are found and compared,
+   which question an answer belongs to, and which sentences are additions or signatures are only
+   tested.
 5. **The outline.** Adding, renaming, deleting, nesting, reordering, merging and splitting themes,
    and moving excerpts, never lose, repeat or change an excerpt, and every subtheme has a parent.
    A move or a split takes just the chosen excerpts to the other theme. Renaming, filing, unfiling,

@@ -22,8 +22,7 @@ pub data Findings { themes: List<ThemeCounts>, statuses: List<Status> }
 spec fn casts(excerpt: Excerpt, vote: Vote, responses: [Response], forms: FormLetters) -> Bool {
   passage = excerpt.passage
   vote.stance == excerpt.stance
-    and vote.letter
-      == (if forms.is_copied(passage) { forms.copies.get(passage.response)?.letter } else { none })
+    and vote.letter == forms.source_of(passage)
     and any at, response in responses {
       response.respondent == vote.respondent and forms.counts_for(passage, at)
     }

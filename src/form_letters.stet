@@ -1,6 +1,6 @@
 // Labels the form letters, and tells their wording from what each writer added or changed.
 import ./comparison { Comparable }
-import ./grouping
+import ./grouping { Group }
 import ./outline { Passage }
 import ./prose { Span }
 import ./responses { Respondent, Response }
@@ -13,6 +13,8 @@ pub data FormLetter {
   // The positions of the responses that are copies of it, in order.
   copies: List<Size>,
   respondent_count: Size,
+  // The copies of larger letters that have enough of this one to be copies of it, in order.
+  also_in: List<Size> = [],
 }
 
 pub data Sentence {
@@ -21,12 +23,16 @@ pub data Sentence {
   words: Text,
   // A sentence is added unless more than half of the letter's senders have it word for word.
   is_added: Bool,
+  // This is the copy's letter, unless the sentence was added from a smaller one.
+  letter: Size,
 }
 
 pub data LetterCopy {
   letter: Size,
   sentences: List<Sentence>,
   // The parts of the added sentences that the writer didn't get from the form or another sender.
+  unshared: List<Span>,
+  // The parts of those that didn't come from a smaller letter either.
   own_words: List<Span>,
 }
 
@@ -45,39 +51,54 @@ pub type FormLetters {
   }
 
 pub fn FormLetters.find(responses: [Response], kept_apart: Set<Size> = Set()) -> FormLetters {
-  claim result.letters.map(form => form.copies) == grouping.groups(responses, kept_apart)
+  claim result.letters.map(form => form.copies)
+    == grouping.find(responses, kept_apart).map(group => group.members)
   claim every form in result.letters {
     grouping.is_group(form.copies, responses, kept_apart)
       and form.respondent_count == Set.of(form.copies.map(at => responses[at].respondent)).size
   }
 
   var letters = List<FormLetter>(), labeled = Map<Size, LetterCopy>()
-  groups = grouping.groups(responses, kept_apart)
-  for letter, copies in groups {
+  groups = grouping.find(responses, kept_apart)
+  compared = groups.map(group => comparison.sentences(responses, group.members))
+  usages = List.filled_by(groups.size, at => Usage.new(responses, groups[at].members, compared[at]))
+  for letter, Group { members: copies, also_in } in groups {
     invariant letters.size == letter
-    invariant every done, form in letters { form.copies == groups[done] }
-    invariant every at, sent in labeled { sent.letter < letter and groups[sent.letter].has(at) }
-    invariant every done in 0..letter {
-      every at in groups[done] { labeled.has(at) }
+    invariant every done, form in letters { form.copies == groups[done].members }
+    invariant every at, sent in labeled {
+      sent.letter < letter and groups[sent.letter].members.has(at)
     }
 
-    compared = comparison.sentences(responses, copies)
-    usage = Usage.new(responses, copies, compared)
-    letters.push(FormLetter { label: label(letter), copies, respondent_count: usage.senders.size })
+    invariant every done in 0..letter {
+      every at in groups[done].members { labeled.has(at) }
+    }
+
+    respondent_count = usages[letter].senders.size
+    letters.push(FormLetter { label: label(letter), copies, respondent_count, also_in })
     for index, at in copies {
       invariant every other, sent in labeled {
-        sent.letter <= letter and groups[sent.letter].has(other)
+        sent.letter <= letter and groups[sent.letter].members.has(other)
       }
 
       invariant every done in 0..letter {
-        every other in groups[done] { labeled.has(other) }
+        every other in groups[done].members { labeled.has(other) }
       }
 
-      labeled[at] = usage.compare(responses[at].text, compared[index], letter)
+      held = [letter] + smaller_letters_in(at, groups)
+      labeled[at] = LetterCopy.new(responses[at], compared[letter][index], held, usages)
     }
   }
 
   FormLetters { letters, copies: labeled }
+}
+
+fn smaller_letters_in(response: Size, groups: [Group]) -> List<Size> {
+  var letters = List<Size>()
+  for letter, group in groups {
+    if group.also_in.has(response) { letters.push(letter) }
+  }
+
+  letters
 }
 
 // Counts as a spreadsheet's columns do: A to Z, and then AA.
@@ -117,42 +138,91 @@ fn Usage.new(responses: [Response], copies: [Size], compared: [List<Comparable>]
 
 fn Usage.is_majority(self, users: Set<Respondent>) -> Bool { users.size * 2 > @senders.size }
 
-fn Usage.compare(self, text: Str, sentences: [Comparable], letter: Size) -> LetterCopy {
-  claim result.letter == letter
+// `held` lists the letter that the response is a copy of, and then the smaller ones that are in it.
+fn LetterCopy.new(
+  response: Response,
+  sentences: [Comparable],
+  held: [Size],
+  usages: [Usage],
+) -> LetterCopy {
+  claim result.letter == held[0]
 
-  var compared = LetterCopy { letter, sentences: [], own_words: [] }
+  letter = held[0]
+  var compared = LetterCopy { letter, sentences: [], unshared: [], own_words: [] }
   sent = Set.of(sentences.map(sentence => sentence.words))
-  left_out = @form.filter_map((words, plain) => if sent.has(words) { none } else { plain[..] })
+  left_out = held.map(at => usages[at].left_out_of(sent))
 
   for Comparable { span, words } in sentences {
-    users = @sentences[words]
-    is_added = not @is_majority(users)
-    if is_added and users.size == 1 { compared.own_words += @own_words(text, span, left_out) }
+    if usages[letter].form.has(words) {
+      compared.sentences.push(Sentence { span, words, is_added: false, letter })
+      continue
+    }
 
-    compared.sentences.push(Sentence { span, words, is_added })
+    plain = prose.plain_words(span.text_in(response.text))
+    likenesses = List.filled_by(held.size, at => {
+      usage = usages[held[at]]
+      Likeness {
+        is_form: usage.form.has(words),
+        is_shared: usage.sentences.get(words) is some(users)
+          and users.any(user => user != response.respondent),
+        is_copied: usage.copied_words(plain, left_out[at]),
+      }
+    })
+
+    closest = likenesses.find_max_by(likeness => likeness.rank()) else panic("it holds a letter")
+    compared.sentences.push(Sentence { span, words, is_added: true, letter: held[closest] })
+    compared.unshared += new_words(response.text, span, likenesses[..1])
+    compared.own_words += new_words(response.text, span, likenesses)
   }
 
   compared
 }
 
-// Returns the whole sentence if it takes nothing from the form, or else its long runs of new words.
-// `left_out` has the words of the form's sentences that this copy lacks.
-fn Usage.own_words(self, text: Str, sentence: Span, left_out: [[Text]]) -> List<Span> {
-  words = prose.words(sentence.text_in(text))
-  plain = prose.plain_words(sentence.text_in(text))
-  var is_copied = List.filled(words.size, false)
+// What an added sentence has in common with one letter.
+data Likeness {
+  // Most of the letter's senders have it word for word.
+  is_form: Bool,
+  // Another of them does.
+  is_shared: Bool,
+  // Whether each of its words comes from the form.
+  is_copied: List<Bool>,
+}
+
+// A sentence belongs to the letter that it ranks highest for, or to the larger in a tie.
+fn Likeness.rank(self) -> (Bool, Bool, Bool, Int) {
+  copied = @is_copied.count(flag => flag)
+  (@is_form, copied * 2 > @is_copied.size, @is_shared, copied)
+}
+
+// Returns the words of the form's sentences that a response lacks.
+fn Usage.left_out_of(self, sent: Set<Text>) -> List<[Text]> {
+  @form.filter_map((words, plain) => if sent.has(words) { none } else { plain[..] })
+}
+
+// Says which of a sentence's words come from the form.
+fn Usage.copied_words(self, plain: [Text], left_out: [[Text]]) -> List<Bool> {
+  var is_copied = List.filled(plain.size, false)
   for first, phrase in prose.phrases(plain) {
-    if not @is_majority(@phrases[phrase]) { continue }
+    if not (@phrases.get(phrase) is some(users) and @is_majority(users)) { continue }
     for at in first..(first + prose.phrase_words) { is_copied[at] = true }
   }
 
-  // One changed word can spoil every phrase of a short sentence.
-  if not is_copied.has(true) {
-    replaced = left_out.first_where(form => plain.count(word => form.has(word)) * 2 > plain.size)
-      else return [sentence]
-    is_copied = plain.map(word => replaced.has(word))
-  }
+  if is_copied.has(true) { return is_copied }
 
+  // One changed word can spoil every phrase of a short sentence.
+  replaced = left_out.first_where(form => plain.count(word => form.has(word)) * 2 > plain.size)
+    else return is_copied
+  plain.map(word => replaced.has(word))
+}
+
+// Returns the whole sentence if it takes nothing from these letters, or else its long runs of new
+// words.
+fn new_words(text: Str, sentence: Span, likenesses: [Likeness]) -> List<Span> {
+  if likenesses.any(likeness => likeness.is_shared) { return [] }
+  if not likenesses.any(likeness => likeness.is_copied.has(true)) { return [sentence] }
+
+  words = prose.words(sentence.text_in(text))
+  is_copied = List.filled_by(words.size, at => likenesses.any(likeness => likeness.is_copied[at]))
   var runs = List<Span>(), first = 0
   for run in is_copied.chunks_by(flag => flag) {
     if not run[0] and run.size >= min_remark_words {
@@ -190,6 +260,12 @@ pub spec fn FormLetters.is_remark(self, passage: Passage) -> Bool {
 pub spec fn FormLetters.is_copied(self, passage: Passage) -> Bool {
   @copies.get(passage.response) is some(sent)
     and every span in sent.own_words { not touches(span, passage.span) }
+}
+
+// The passage is in a copy of a form letter, and has only what that letter's other senders have.
+spec fn FormLetters.is_shared(self, passage: Passage) -> Bool {
+  @copies.get(passage.response) is some(sent)
+    and every span in sent.unshared { not touches(span, passage.span) }
 }
 
 // The sentences that a span touches, in order.
@@ -230,11 +306,11 @@ spec fn ends_at(wanted: [Sentence], sent: [Sentence], end: Int) -> Bool {
     })
 }
 
-// A passage counts for its own response. If it was copied, it also counts for each copy of that
+// A passage counts for its own response. If it's shared, it also counts for each copy of that
 // letter which has the sentences that it touches, together and in order.
 pub spec fn FormLetters.counts_for(self, passage: Passage, response: Size) -> Bool {
   response == passage.response
-    or (@is_copied(passage)
+    or (@is_shared(passage)
       and @copies.get(passage.response) is some(original)
       and @copies.get(response) is some(other)
       and other.letter == original.letter
@@ -284,10 +360,31 @@ pub fn FormLetters.summary(self, letter: Size) -> Text {
 
 // Returns the form letter that a passage was copied from, or none if its writer had a hand in it.
 pub fn FormLetters.source_of(self, passage: Passage) -> Size? {
-  claim result == if @is_copied(passage) { @copies.get(passage.response)?.letter } else { none }
+  claim (result is not none) == @is_copied(passage)
+
+  // It's the response's own letter, unless the passage touches only the sentences of smaller ones.
+  claim if result is some(letter) and @copies.get(passage.response) is some(sent) {
+    touched = sent.touched_by(passage.span).map(sentence => sentence.letter)
+    if touched.is_empty() or touched.has(sent.letter) {
+      letter == sent.letter
+    } else {
+      touched.has(letter) and every other in touched { letter <= other }
+    }
+  }
 
   sent = try @copies.get(passage.response)
-  if sent.own_words.any(span => span.overlaps(passage.span)) { none } else { sent.letter }
+  if sent.own_words.any(span => span.overlaps(passage.span)) { return none }
+
+  letters = sent.sentences_in(passage.span).map(sentence => sentence.letter)
+  if letters.has(sent.letter) { sent.letter } else { letters.min() else sent.letter }
+}
+
+// Returns the copy that a passage is in, or none if no other copy can count for the passage.
+fn FormLetters.copy_sharing(self, passage: Passage) -> read LetterCopy? {
+  sent = try @copies.get(passage.response)
+  if sent.unshared.any(span => span.overlaps(passage.span)) { return none }
+
+  sent
 }
 
 // Returns the responses that a passage counts for: its own, and each copy that has the same words.
@@ -318,9 +415,11 @@ pub fn FormLetters.responses_with(self, passage: Passage) -> List<Size> {
         })
   }
 
-  letter = @source_of(passage) else return [passage.response]
-  filed = @copies[passage.response].sentences_in(passage.span)
-  @letters[letter].copies.filter(at => at == passage.response or @copies[at].repeats(filed))
+  original = @copy_sharing(passage) else return [passage.response]
+  filed = original.sentences_in(passage.span)
+  @letters[original.letter].copies.filter(
+    at => at == passage.response or @copies[at].repeats(filed)
+  )
 }
 
 fn LetterCopy.sentences_in(self, span: Span) -> List<Sentence> {
@@ -366,11 +465,11 @@ pub fn FormLetters.places_in(self, response: Size, passage: Passage) -> List<Spa
 
   if response == passage.response { return [passage.span] }
 
-  letter = @source_of(passage) else return []
+  original = @copy_sharing(passage) else return []
   other = @copies.get(response) else return []
-  if other.letter != letter { return [] }
+  if other.letter != original.letter { return [] }
 
-  filed = @copies[passage.response].sentences_in(passage.span)
+  filed = original.sentences_in(passage.span)
   if not other.repeats(filed) { return [] }
 
   other.sentences

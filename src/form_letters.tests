@@ -1,4 +1,6 @@
-import ./letters { campaign, demand, objection, passage_of, reason, remark, rival_campaign, sent }
+import ./letters {
+  campaign, demand, letter_a, letter_b, objection, passage_of, reason, remark, rival_campaign, sent,
+}
 
 // Returns the added sentences and the own words of a text that's sent after three plain copies.
 fn additions(text: Str) -> (List<Text>, List<Text>) {
@@ -424,6 +426,12 @@ test "an excerpt is a copy of the largest letter that it touches, unless its wri
 
   received = sent(texts.map(text => text[..]))
   forms = FormLetters.find(received)
+  for smaller in [1, 2] {
+    expect forms.letters[smaller].also_in == List
+      .filled_by(holders.size, at => Size(at))
+      .filter(at => holders[at].has_letter[smaller - 1])
+  }
+
   for at, sentences in written {
     for from in 0..sentences.size {
       for to in (from + 1)..=sentences.size {
@@ -437,4 +445,46 @@ test "an excerpt is a copy of the largest letter that it touches, unless its wri
       }
     }
   }
+}
+
+// The first two responses hold both letters, and each has its ending after letter B.
+fn with_two_letters(endings: [Str; 2], others: [Str] = []) -> List<Response> {
+  texts = endings.map(ending => "{letter_a}\n\n{letter_b} {ending}")
+  sent(texts.map(text => text[..]) + List.filled(7, letter_a) + [letter_b, letter_b] + others)
+}
+
+test "a second letter's excerpt counts for no copy of that letter, and waits as an addition" {
+  received = with_two_letters(["", remark])
+  forms = FormLetters.find(received)
+  expect forms.responses_with(passage_of(received, 0, letter_b)) == [0, 1]
+  expect forms.responses_with(passage_of(received, 9, letter_b)) == [9, 10]
+  expect forms.added_sentences(0).size == 3
+}
+
+test "a remark that's shared beside two letters stays with the larger, even if it echoes the other" {
+  shared = each(remark, "My late father drove its weekly round of farms for thirty years.")
+  received = with_two_letters([shared, shared])
+  expect FormLetters.find(received).source_of(passage_of(received, 0, shared)) == 0
+}
+
+test "a remark that the smaller letter's senders share is a copy of that letter" {
+  longer = "{letter_b} {remark}"
+  received = with_two_letters([remark, ""], [longer, longer])
+  expect FormLetters.find(received).source_of(passage_of(received, 0, remark)) == 1
+}
+
+test "a remark that continues a second letter's sentence is the writer's own" {
+  longer = letter_b.replace("budget.", "budget, as you told us last May.")
+  received = sent(["{letter_a} {longer}", letter_a, letter_a, letter_a, letter_b, letter_b])
+  forms = FormLetters.find(received)
+  expect forms.source_of(passage_of(received, 0, "one per cent")) == 1
+  expect forms.source_of(passage_of(received, 0, "budget, as you")) is none
+}
+
+test "two letters that run together in one sentence aren't their sender's own words" {
+  joined = "{campaign.trim_suffix(".")}\n{letter_b}"
+  received = sent([joined, campaign, campaign, campaign, campaign, letter_b, letter_b])
+  forms = FormLetters.find(received)
+  expect forms.source_of(passage_of(received, 0, joined)) == 0
+  expect forms.source_of(passage_of(received, 0, "weekly round")) == 1
 }

@@ -13,6 +13,10 @@ const min_wording_phrases = 10
 // One changed word spoils four phrases, so this allows about one word in ten to differ.
 fn is_most_of(part: Size, whole: Size) -> Bool { part * 100 >= whole * 60 }
 
+// Both list positions in order. `also_in` has the responses that have most of this letter's wording
+// too, but that joined a larger one.
+pub data Group { members: List<Size>, also_in: List<Size> }
+
 // A phrase is known by its position in `holders`.
 type Index {
   // The different phrases of each response.
@@ -120,41 +124,42 @@ pub spec fn is_group(members: [Size], responses: [Response], kept_apart: Set<Siz
     and any at in members { responses[at].respondent != responses[members[0]].respondent }
 }
 
-// No response is in two groups.
-pub spec fn are_disjoint(found: [List<Size>]) -> Bool {
+// No response is a member of two groups.
+pub spec fn are_disjoint(found: [Group]) -> Bool {
   every first in 0..found.size {
     every second in 0..found.size {
-      first == second or every at in found[first] { not found[second].has(at) }
+      first == second or every at in found[first].members { not found[second].members.has(at) }
     }
   }
 }
 
-// Returns the positions of each group's responses, with the largest group first.
-pub fn groups(responses: [Response], kept_apart: Set<Size> = Set()) -> List<List<Size>> {
-  claim every members in result { is_group(members, responses, kept_apart) }
+// Returns the groups, with the largest first.
+pub fn find(responses: [Response], kept_apart: Set<Size> = Set()) -> List<Group> {
+  claim every group in result { is_group(group.members, responses, kept_apart) }
   claim are_disjoint(result)
 
   index = Index.new(responses)
-  var found = List<List<Size>>()
-  var is_free = List.filled_by(responses.size, at => not kept_apart.has(at))
+  may_join = List.filled_by(responses.size, at => not kept_apart.has(at))
+  var found = List<Group>(), is_free = copy may_join
 
   // The largest letter chooses first, so a few senders who add the same long remark stay with it.
   for wording in index.wordings(responses, is_free) {
     invariant is_free.size == responses.size
     invariant every at in 0..is_free.size { not is_free[at] or not kept_apart.has(at) }
-    invariant every members in found { is_group(members, responses, kept_apart) }
-    invariant every members in found {
-      every at in members { not is_free[at] }
+    invariant every group in found { is_group(group.members, responses, kept_apart) }
+    invariant every group in found {
+      every at in group.members { not is_free[at] }
     }
 
     invariant are_disjoint(found)
 
-    members = index.holders_of_most(wording, is_free).map(((at, _)) => at)
+    holders = index.holders_of_most(wording, may_join).map(((at, _)) => at)
+    (members, also_in) = (holders.filter(at => is_free[at]), holders.filter(at => not is_free[at]))
     if not has_two_respondents(members, responses) { continue }
 
     for at in members { is_free[at] = false }
-    found.push(members)
+    found.push(Group { members, also_in })
   }
 
-  found.sorted_by(members => (-members.size, members[0]))
+  found.sorted_by(group => (-group.members.size, group.members[0]))
 }

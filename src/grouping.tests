@@ -1,5 +1,9 @@
 import ./letters { campaign, demand, objection, reason, remark, rival_campaign, sent }
 
+fn groups(received: [Response], kept_apart: Set<Size> = Set()) -> List<List<Size>> {
+  find(received, kept_apart).map(group => group.members)
+}
+
 // Returns words that are found nowhere else.
 fn prose_of(topic: Str, from: Int, to: Int) -> Text {
   List.filled_by(to - from, at => "{topic}{from + at}").join(" ")
@@ -133,4 +137,14 @@ test "a letter that two people sent word for word is grouped, whatever else was 
 test "a response that's kept apart neither joins a group nor makes one" {
   expect groups(sent([campaign, campaign, campaign]), Set.of([Size(0)])) == [[1, 2]]
   expect groups(sent([campaign, campaign]), Set.of([Size(1)])).is_empty()
+}
+
+test "a letter is also in the copies of a larger one that have 60% of it, unless they're kept apart" {
+  (large, small) = (prose_of("a", 0, 200), prose_of("b", 0, 103))
+  (enough, too_little) = ("{large} {prose_of("b", 0, 63)}", "{large} {prose_of("b", 0, 62)}")
+  received = sent([enough, too_little, enough, enough, large, large, large, small, small])
+  expect find(received, Set.of([Size(2)])) == [
+    Group { members: [0, 1, 3, 4, 5, 6], also_in: [] },
+    Group { members: [7, 8], also_in: [0, 3] },
+  ]
 }

@@ -107,12 +107,18 @@ fn form_letters(study: Study) -> List<Text> {
 
     if sample(study, at) is some(passage) { entry.add(quoted(study, passage)) }
 
-    ids = letter.copies.map(response => id(study, response)).join(", ")
-    lines = wrapping.at_spaces("Responses: {ids}", 96.0, word => F64(unicode.display_width(word)))
-    entries.push(entry + prefixed(margin, lines.join("\n")))
+    entry.add(id_list(study, "Responses", letter.copies))
+    if not letter.also_in.is_empty() { entry.add(id_list(study, "Also in", letter.also_in)) }
+    entries.push(entry)
   }
 
   entries
+}
+
+fn id_list(study: Study, title: Str, listed: [Size]) -> Text {
+  ids = listed.map(response => id(study, response)).join(", ")
+  lines = wrapping.at_spaces("{title}: {ids}", 96.0, word => F64(unicode.display_width(word)))
+  prefixed(margin, lines.join("\n"))
 }
 
 // A letter's longest sentence is enough to recognize it by. The analyst doesn't choose this
