@@ -1,5 +1,5 @@
 import ./analyst { Analyst, down, escape, left, right }
-import ./letters { campaign, remark }
+import ./letters { campaign, csv_of, letter_a, remark }
 
 const comments = """
   id,respondent,text
@@ -86,6 +86,20 @@ test "i takes a response out of its form letter, and puts it back" {
   expect analyst.sees("+ 3 Cy A") and analyst.app.study.findings.themes[0].with_copies.oppose == 3
   analyst.press("{down}i")
   expect analyst.sees("This response isn't a copy")
+}
+
+test "i says how many other responses no longer count, and that u undoes it" {
+  var analyst = Analyst.new(csv_of(List.filled(5, letter_a)))
+  analyst.press("oClosure\roAccess\ri")
+  expect analyst.sees(
+    "This response no longer counts as a copy. 4 other responses no longer count in at least one theme. Press u to undo."
+  )
+  analyst.press("2")
+  expect analyst.sees("Closure 1/1") and analyst.sees("Access 1/1")
+  analyst.press("u")
+  expect analyst.sees("Closure 5/1") and analyst.sees("Access 5/1")
+  analyst.press("1{down}i")
+  expect analyst.app.notice == "This response no longer counts as a copy."
 }
 
 test "/ finds words that an e-mail wrapped, or that have a curly apostrophe" {
