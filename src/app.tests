@@ -1,4 +1,5 @@
-import ./letters { campaign, passage_of, reason, sent }
+import ./clerk { Clerk, Consultation }
+import ./letters { campaign, demand, objection, passage_of, reason, remark, sent }
 import ./saved_work
 
 test "undo goes back 200 changes" {
@@ -69,4 +70,57 @@ test "a passage keeps only the stance that it was last given, from whichever cop
     latest[part] = filing.stance
     expect Set.of(app.excerpts().map(excerpt => excerpt.stance)) == Set.of(latest.values())
   }
+}
+
+// Returns the themes that the reader shows a response to be filed in, and all those above them.
+fn themes_of(response: Size, study: Study) -> Set<Size> {
+  var themes = Set<Size>()
+  for filing in study.filings_in(response) {
+    var next: Size? = filing.theme
+    while next is some(at) and themes.add(at) { next = study.outline.value.parent(at) }
+  }
+
+  themes
+}
+
+type Presses = List<u8> where it.size <= 4
+
+test "whenever i costs other responses a theme, the notice says how many, and u puts them back" (
+  drawn: Consultation,
+  presses: Presses,
+) {
+  var app = App.new(Clerk.new(drawn).study())
+  everyone = List.filled_by(app.study.responses.value.size, at => Size(at))
+  for press in presses {
+    before = copy app.study
+    app.open(press % everyone.size)
+    app.notice.clear()
+    app.toggle_kept_apart()
+    lost = everyone.count(at => {
+      at != app.reading and not themes_of(at, app.study).has_all(themes_of(at, before))
+    })
+
+    expect app.notice.contains("other response") == (lost > 0)
+    if lost > 0 {
+      expect app.notice.contains(". {lost} other response") and app.notice.ends_with("u to undo.")
+      var undone = copy app
+      undone.undo()
+      expect undone.study.findings == before.findings
+    }
+  }
+}
+
+test "putting a response back in its letter says who no longer counts, too" {
+  // With a third sender, the remark is a part of the letter, and so parts its first two sentences.
+  longer = "{objection} {remark} {reason} {demand} {demand.replace("Please", "Do")}"
+  usual = longer.replace(" {remark}", "")
+  received = sent([usual, usual, longer, longer, longer])
+  var filed = Outline.new()
+  theme = filed.add("Closure", none)
+  filed.file(theme, passage_of(received, 0, "{objection} {reason}"), :oppose)
+  var app = App.new(Study.resume(Frozen.of(received), Frozen.of(filed), Set.of([Size(4)])))
+  app.open(4)
+  app.toggle_kept_apart()
+  expect app.notice
+    == "This response can be grouped with a form letter again. 2 other responses no longer count in at least one theme. Press u to undo."
 }
