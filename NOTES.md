@@ -63,6 +63,8 @@
 - Filing a passage again under one theme changes its stance, each time that it's there, and from
   whichever copy of a form letter. It can be under several themes.
 - Once a response is marked as not a copy, what was filed from it counts for its writer alone.
+  Whenever `i` makes other responses stop counting in one theme or more, whether it marks or unmarks,
+  the notice says how many responses, and that `u` undoes it.
 - A merge gives the target the other theme's excerpts and subthemes. A split makes a sibling. Only a
   theme with no excerpts and no subthemes can be deleted.
 - Undo goes back 200 changes, within one session.

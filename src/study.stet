@@ -86,6 +86,30 @@ pub fn Study.letter_of(self, response: Size) -> read FormLetter? {
   @forms.letters[(try @forms.copies.get(response)).letter]
 }
 
+// Returns the responses that count in some theme here, but not in that theme in `regrouped`.
+pub fn Study.responses_lost_in(self, regrouped: Study) -> Set<Size> {
+  require regrouped.outline == @outline
+
+  after = regrouped.responses_by_theme()
+  var lost = Set<Size>()
+  for at, before in @responses_by_theme() { lost.add_all(before.difference(after[at])) }
+  lost
+}
+
+// Returns the responses that count in each theme, which includes the themes beneath it.
+fn Study.responses_by_theme(self) -> List<Set<Size>> {
+  var counted = List.filled(@outline.themes.size, Set<Size>())
+  for at, theme in reverse @outline.themes {
+    for excerpt in theme.excerpts {
+      counted[at].extend(@forms.value.responses_with(excerpt.passage))
+    }
+
+    if @outline.value.parent(at) is some(above) { counted[above].add_all(counted[at]) }
+  }
+
+  counted
+}
+
 pub data Filing { span: Span, theme: Size, stance: Stance }
 
 // Returns what's filed from a response, which includes what was filed from other copies of it.
