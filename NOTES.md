@@ -10,8 +10,6 @@
   more than two thirds of its length, or if it's a slogan of under 13 words. Its senders then count
   as separate voices. Looser limits would also group people who only quote the proposal, or who
   happen to give the same short answer.
-- **Should one side be flagged by itself?** Here 25 copies against 30 separate voices aren't flagged,
-  though that side is 25 with the copies and 1 without.
 - **Is a signature a remark?** Here it is, unless it's the full name in the `respondent` cell. So if
   that cell has e-mail addresses, or letters end with a postal address, every copy waits to be read.
 
@@ -56,8 +54,9 @@
   writer alone.
 - Without the copies, a form letter counts once for each stance that it's filed with in a theme, for
   the sender who comes first in the file.
-- A theme is flagged when more than half of its respondents go with the copies, or when leaving them
-  out changes which side leads.
+- A theme is flagged when leaving out the copies changes which side leads, takes away more than half
+  of its respondents, or takes away more than half of its Support or of its Oppose. The note gives
+  the first of those that applies. If both sides fall so, it gives both, support first.
 - A response is filed once any excerpt counts for it. A copy's remarks wait until one of them is
   filed from that copy, or all of them from others. A blank response can't be filed, and stays listed.
 - Filing a passage again under one theme changes its stance, each time that it's there, and from

@@ -187,6 +187,8 @@ pub fn Clerk.without_copies(self, theme: Size) -> Tally {
 pub fn Clerk.is_flagged(self, theme: Size) -> Bool {
   (all, left) = (@with_copies(theme), @without_copies(theme))
   left.respondents * 2 < all.respondents
+    or left.support * 2 < all.support
+    or left.oppose * 2 < all.oppose
     or (all.support > all.oppose) != (left.support > left.oppose)
     or (all.support < all.oppose) != (left.support < left.oppose)
 }

@@ -201,9 +201,18 @@ pub fn ThemeCounts.warning(self) -> Text? {
   }
 
   copies = @with_copies.respondents - @without_copies.respondents
-  if copies * 2 <= @with_copies.respondents { return none }
+  if copies * 2 > @with_copies.respondents {
+    return "{copies} of these {@with_copies.respondents} respondents are here only through copies of a form letter."
+  }
 
-  "{copies} of these {@with_copies.respondents} respondents are here only through copies of a form letter."
+  sides = [
+    ("Support", @with_copies.support, @without_copies.support),
+    ("Opposition", @with_copies.oppose, @without_copies.oppose),
+  ]
+  notes = sides
+    .filter(((_, all, left)) => left * 2 < all)
+    .map(((side, all, left)) => "{side} is {all} with the copies, but {left} without them.")
+  if notes.is_empty() { none } else { notes.join(" ") }
 }
 
 fn lead(counted: Tally) -> Str {

@@ -1,5 +1,5 @@
 import ./clerk { Clerk, Consultation, count_by_hand }
-import ./letters { campaign, demand, objection, passage_of, reason, remark, sent }
+import ./letters { campaign, demand, objection, passage_of, reason, remark, rival_campaign, sent }
 import ./outline { Stance }
 
 // Files each excerpt under a subtheme of its own, all beneath one theme.
@@ -45,6 +45,28 @@ test "a theme is pointed out when more than half of it is copies" {
   expect findings_after(sent([campaign, campaign, campaign]), [(0, reason, :oppose)]).themes[0]
       .warning()
     == "2 of these 3 respondents are here only through copies of a form letter."
+}
+
+// Each side has copies of one letter, and some separate responses.
+fn warning_for(support: (Size, Size), oppose: (Size, Size), neutral: Size = 0) -> Text? {
+  groups: List<(Str, Size, Stance)> = [
+    (rival_campaign, support.0, :support),
+    ("Yes.", support.1, :support),
+    (campaign, oppose.0, :oppose),
+    ("No.", oppose.1, :oppose),
+    ("Hm.", neutral, :neutral),
+  ]
+  rows = groups.flat_map(((text, count, stance)) => List.filled(count, (text, stance)))
+  filed = List.filled_by(rows.size, at => (Size(at), rows[at].0, rows[at].1))
+  findings_after(sent(rows.map(((text, _)) => text)), filed).themes[0].warning()
+}
+
+test "a side is pointed out when less than half of it is left without the copies" {
+  expect warning_for((0, 30), (25, 0)) == "Opposition is 25 with the copies, but 1 without them."
+  expect warning_for((4, 1), (0, 6)) == "Support is 5 with the copies, but 2 without them."
+  expect warning_for((3, 1), (0, 6)) is none
+  expect warning_for((3, 0), (4, 1), neutral: 4)
+    == "Support is 3 with the copies, but 1 without them. Opposition is 5 with the copies, but 2 without them."
 }
 
 test "a copy's remarks wait until one of them is filed" {

@@ -1,6 +1,7 @@
 import ./analyst { Analyst, down, left, right, up }
 import ./letters { campaign, csv_from, csv_of, letter_a, shelves }
 import ./prose
+import ./report
 
 // Files three themes, and leaves the last one selected.
 fn with_themes() -> Analyst {
@@ -108,4 +109,20 @@ test "two sentences count for a copy with a remark between them, but not for one
   expect analyst.app.study.findings.statuses[3..] == [:remarks_unfiled, :unfiled]
   analyst.press("1{left}o\r2")
   expect analyst.sees("Closure 5/1 0/0 5/1")
+}
+
+// Files that many copies of a letter as opposing, and six separate responses as supporting.
+fn against_six(copies: Size) -> Analyst {
+  var analyst = Analyst.new(csv_of(List.filled(copies, letter_a) + List.filled(6, "Close it.")))
+  analyst.press("oClosure\r{" s\r".repeat(6)}2")
+  analyst
+}
+
+test "a theme is flagged when one side is mostly copies, though the other leads anyway" {
+  (five, two) = (against_six(5), against_six(2))
+  note = "Opposition is 5 with the copies, but 1 without them."
+  expect five.sees("⚑ Closure 11/7") and five.sees("⚑ {note}")
+  expect report.write(five.app.study).contains("\n    Note: {note}\n")
+  expect two.sees("Closure 8/7") and not two.sees("⚑ Closure")
+  expect not report.write(two.app.study).contains("Note:")
 }
