@@ -1,18 +1,5 @@
 # Notes
 
-## Open questions
-- **What does "without the copies" leave of a form letter?** Here it still counts once, for its
-  earliest sender, since somebody did hold that view. It could also be read as counting for nobody.
-  The earliest sender can differ from theme to theme, so a theme can show fewer than its subtheme.
-- **Who decides support and opposition?** Here the analyst does, for each excerpt, so a respondent
-  can support one theme and oppose another.
-- **How much of a response makes it a copy?** Here a campaign is missed if nearly every writer adds
-  more than two thirds of its length, or if it's a slogan of under 13 words. Its senders then count
-  as separate voices. Looser limits would also group people who only quote the proposal, or who
-  happen to give the same short answer.
-- **Is a signature a remark?** Here it is, unless it's the full name in the `respondent` cell. So if
-  that cell has e-mail addresses, or letters end with a postal address, every copy waits to be read.
-
 ## Rules that must always hold
 1. A respondent counts once in a theme, however many of their excerpts lie beneath it.
 2. A quotation matches the original text exactly.
@@ -27,7 +14,8 @@
 ## Other rules
 - Ids have to be present and different. Other columns, and rows of empty cells, are ignored. The
   first row shows whether commas, semicolons, tabs or bars separate the cells.
-- A respondent with excerpts on both sides of a theme is mixed. Neutral excerpts don't change a side.
+- The analyst sets the stance of each excerpt, so a respondent can support one theme and oppose
+  another. One with excerpts on both sides of a theme is mixed. Neutral excerpts don't change a side.
 - A form letter needs two respondents and about 13 words. It's found when two letters each share
   60% of their four-word phrases with the other, and any letter with 60% of that wording is a copy.
   A letter of 13 different words or more that two respondents sent word for word is always found.
@@ -44,6 +32,8 @@
 - Sentences are compared apart from case, spacing, punctuation and the sender's own full name. A
   symbol, such as an emoji, a minus sign or any mark in a box, has to match. Where copies have the
   same words, their sentences end wherever most of them end one.
+- A signature is the full name in the `respondent` cell. Any other is a remark, so if that cell has
+  e-mail addresses, or letters end with a postal address, every copy waits to be read.
 - An answer has to follow the same question or statement. A sentence is an answer if at least half of
   its senders have it right after a question, if two senders each have it in two places, or if it has
   at most four words and someone has it under another of the form's longer sentences.

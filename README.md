@@ -43,6 +43,15 @@ if that name is taken.
 - **File a long answer together with its statement.** Alone, an answer of more than four words, such
   as "I agree with this part of the plan.", can't always be placed. It may then count for everyone
   who gave it under any of the form's statements.
+- **Some campaigns are missed,** and their senders then count as separate voices. That happens if
+  nearly every writer adds more than two thirds of the letter's length, if it's a slogan of under 13
+  words, or if fewer than two respondents sent it without a larger form letter in the same response.
+- **The count without the copies can depend on the order of the rows.** A form letter still counts
+  once there, for its earliest sender in the file, who may be counted for their own words already.
+  That sender can differ from theme to theme, so this count can be lower in a theme than in its
+  subtheme.
+- **Quotations are exact, control characters included.** So `report.txt` can hold a terminal escape
+  that a sender wrote. Read it in an editor, and don't print it to a terminal.
 
 ## What's proved
 The numbers are those of the rules in NOTES.md. The proofs cover the calls that return, and don't
