@@ -1,4 +1,4 @@
-import ./letters { campaign, objection, passage_of, sent }
+import ./letters { campaign, demand, objection, passage_of, reason, sent }
 
 const texts: List<Str> = ["Zoë says \"no\". Truly.", campaign, campaign, campaign]
 
@@ -17,6 +17,22 @@ test "saved work reads back as it was" {
   restored = decode(encode(sample()), sent(texts))
   expect restored.changed.is_empty() and restored.study.outline == sample().outline
   expect restored.study.kept_apart == sample().kept_apart
+}
+
+test "saved work opens whole, though its excerpts no longer count for all whom they did" {
+  excerpt = `{"response":"r0","start":0,"text":"TEXT","stance":"oppose","is_quoted":true}`.replace(
+    "TEXT",
+    "{objection} {reason}",
+  )
+  saved =
+    `{"themes":[{"title":"Closure","depth":0,"excerpts":[EXCERPT]}],"independent":["r3"]}`.replace(
+      "EXCERPT",
+      excerpt,
+    )
+  restored = decode(saved, sent([campaign, campaign, "{reason} {objection} {demand}", campaign]))
+  expect restored.changed.is_empty() and encode(restored.study) == saved
+  expect restored.study.letter_of(2) is not none
+  expect restored.study.findings.statuses == [:filed, :filed, :unfiled, :unfiled]
 }
 
 test "the comments can be reordered and added to, and a late copy is counted" {
