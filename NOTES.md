@@ -1,5 +1,11 @@
 # Notes
 
+## Open questions
+- **May a statement that's itself an addition stand between an excerpt's sentences?** Here any
+  addition may. So if two responses each add a questionnaire to a larger letter, a statement that's
+  filed with its long answer from one also counts for the other, if that one gave the answer to a
+  later statement. Passing over fewer additions would change whom a second letter counts for.
+
 ## Rules that must always hold
 1. A respondent counts once in a theme, however many of their excerpts lie beneath it.
 2. A quotation matches the original text exactly.

@@ -42,7 +42,8 @@ if that name is taken.
 ## Limits
 - **File a long answer together with its statement.** Alone, an answer of more than four words, such
   as "I agree with this part of the plan.", can't always be placed. It may then count for everyone
-  who gave it under any of the form's statements.
+  who gave it under any of the form's statements. So may a statement with its answer, where several
+  responses add the whole questionnaire to a larger form letter.
 - **Some campaigns are missed,** and their senders then count as separate voices. That happens if
   nearly every writer adds more than two thirds of the letter's length, if it's a slogan of under 13
   words, or if fewer than two respondents sent it without a larger form letter in the same response.
