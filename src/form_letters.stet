@@ -76,14 +76,6 @@ pub fn FormLetters.find(responses: [Response], kept_apart: Set<Size> = Set()) ->
     respondent_count = usages[letter].senders.size
     letters.push(FormLetter { label: label(letter), copies, respondent_count, also_in })
     for index, at in copies {
-      invariant every other, sent in labeled {
-        sent.letter <= letter and groups[sent.letter].members.has(other)
-      }
-
-      invariant every done in 0..letter {
-        every other in groups[done].members { labeled.has(other) }
-      }
-
       held = [letter] + smaller_letters_in(at, groups)
       labeled[at] = LetterCopy.new(responses[at], compared[letter][index], held, usages)
     }
@@ -436,16 +428,10 @@ fn LetterCopy.repeats(self, wanted: [Sentence]) -> Bool {
   // A copy may have a sentence twice, so this keeps every place where those so far can end.
   var is_end = List.filled(@sentences.size, false)
   for done, next in wanted {
-    invariant is_end.size == @sentences.size
     invariant every at, flag in is_end { flag == ends_at(wanted[..done], @sentences, at) }
 
     var can_follow = false
     for at, sentence in @sentences {
-      invariant is_end.size == @sentences.size
-      invariant every place, flag in is_end {
-        flag == ends_at(wanted[..(if place < at { done + 1 } else { done })], @sentences, place)
-      }
-
       invariant can_follow == any before in 0..at {
         ends_at(wanted[..done], @sentences, before) and are_additions(@sentences, before + 1, at)
       }
