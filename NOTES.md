@@ -1,21 +1,22 @@
 # Notes
 
 ## Open questions
-- **May a statement that's itself an addition stand between an excerpt's sentences?** Here any
-  addition may. So if two responses each add a questionnaire to a larger letter, a statement that's
-  filed with its long answer from one also counts for the other, if that one gave the answer to a
-  later statement. Passing over fewer additions would change whom a second letter counts for.
+None.
 
 ## Rules that must always hold
 1. A respondent counts once in a theme, however many of their excerpts lie beneath it.
 2. A quotation matches the original text exactly.
 3. Form letters are labeled and counted, and their copies never pass for separate voices, even in a
    response that holds two letters.
-4. An excerpt counts for nobody who didn't send its sentences together and in that order, and a
-   writer's added remarks stay available for filing.
+4. An excerpt counts for nobody who didn't send its sentences, or wordings joined with them, together
+   and in that order, and a writer's added remarks stay available for filing.
 5. Nesting, merging and splitting themes never loses or changes an excerpt.
 6. Every response that nobody has filed is listed in the report.
 7. The analyst's saved work is never lost or silently changed.
+8. Setting a wording aside changes no count, takes nobody off the unfiled list, and leaves every
+   other remark waiting.
+9. No decision about wordings changes an excerpt, a quotation or which responses are copies, and
+   parting a row gives back the counts as if it had never been joined.
 
 ## Other rules
 - Ids have to be present and different. Other columns, and rows of empty cells, are ignored. The
@@ -39,7 +40,8 @@
   symbol, such as an emoji, a minus sign or any mark in a box, has to match. Where copies have the
   same words, their sentences end wherever most of them end one.
 - A signature is the full name in the `respondent` cell. Any other is a remark, so if that cell has
-  e-mail addresses, or letters end with a postal address, every copy waits to be read.
+  e-mail addresses, or letters end with a postal address, every copy waits until that's read or set
+  aside.
 - An answer has to follow the same question or statement. A sentence is an answer if at least half of
   its senders have it right after a question, if two senders each have it in two places, or if it has
   at most four words and someone has it under another of the form's longer sentences.
@@ -54,17 +56,35 @@
   of its respondents, or takes away more than half of its Support or of its Oppose. The note gives
   the first of those that applies. If both sides fall so, it gives both, support first.
 - A response is filed once any excerpt counts for it. A copy's remarks wait until one of them is
-  filed from that copy, or all of them from others. A blank response can't be filed, and stays listed.
+  filed from that copy, even one that's set aside, or until each is set aside or filed from another.
+  A blank response can't be filed, and stays listed.
 - Filing a passage again under one theme changes its stance, each time that it's there, and from
-  whichever copy of a form letter. It can be under several themes.
+  whichever copy of a form letter, in whichever joined wording. It can be under several themes.
 - Once a response is marked as not a copy, what was filed from it counts for its writer alone.
   Whenever `i` makes other responses stop counting in one theme or more, whether it marks or unmarks,
   the notice says how many responses, and that `u` undoes it.
 - A merge gives the target the other theme's excerpts and subthemes. A split makes a sibling. Only a
   theme with no excerpts and no subthemes can be deleted.
+- Joined wordings are one sentence in every rule. So the same answer to joined questions or
+  statements is one row too, until those are parted, and a row that's form can be reworded from any
+  of its wordings.
+- An answer's wording includes what it answers, so a decision about "Yes." holds under that question
+  alone. The list shows the question beside it.
+- A decision belongs to the wordings, in every letter, and is kept when no copy has them. So `=` and
+  `d` act on all that's joined with a row, even wordings that this letter lacks. Parting a row that's
+  set aside leaves its wordings set aside.
+- After `=` or `d`, the notice says how many responses start counting in some theme and how many
+  stop, if any do, and that `u` undoes it.
+- Narrowing the list looks at each wording as its first copy has it. Marks are dropped by narrowing,
+  by a decision, by `i` and by undo. Choosing another letter drops the narrowing too.
+- In the report, "Wordings joined" counts the wordings that the analyst joined herself, in rows where
+  the letter has several of those. "Set aside in" lists the copies with an addition that's set aside.
+  "In these words" counts those of a quotation's respondents who have its own wordings, together and
+  in order.
 - Undo goes back 200 changes, within one session.
 - The report cites responses by id and not by name. It shows each form letter by its longest
-  sentence that lacks the sender's full name. It's rewritten only when `p` is pressed.
+  sentence that lacks the sender's full name. That sentence, and the typical copy that it comes from,
+  are chosen as if there were no decisions. The report is rewritten only when `p` is pressed.
 - A search ignores case, accents, spacing and the kind of apostrophe.
 - Work is saved within about a quarter of a second of a change, and at exit. If that last save fails,
   the work is printed instead. Only one program can have a folder open.
