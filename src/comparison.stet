@@ -3,11 +3,17 @@
 // Filled-in questionnaires are nearly identical too, and there "Yes." means nothing by itself. So
 // an answer is compared together with its *lead*, which is the sentence that it follows.
 import ./division
+import ./joins { Joins }
 import ./prose { Span }
 import ./responses { Respondent, Response, Word }
 
-// Two sentences say the same thing if they have the same `words`.
-pub data Comparable { span: Span, words: Text }
+pub data Comparable {
+  span: Span,
+  // What the sender wrote, which is what the analyst's decisions are about.
+  wording: Text,
+  // Two sentences say the same thing if these are the same, as they are for joined wordings.
+  words: Text,
+}
 
 // A sentence by itself. `lead` is a position in the same copy.
 data Line { sender: Respondent, span: Span, words: Text, is_question: Bool, lead: Size? = none }
@@ -24,7 +30,7 @@ fn Senders.count(self, words: Text) -> Size { @of.get(words)?.size else 0 }
 fn Senders.most_have(self, words: Text) -> Bool { @count(words) * 2 > @total }
 
 // Returns the sentences of each of the copies, apart from any that's only a signature.
-pub fn sentences(responses: [Response], copies: [Size]) -> List<List<Comparable>> {
+pub fn sentences(responses: [Response], copies: [Size], joins: Joins) -> List<List<Comparable>> {
   total = Set.of(copies.map(at => responses[at].respondent)).size
   var letters = unsigned_lines(responses, copies, total), senders = Senders { total }
   for lines in letters {
@@ -35,12 +41,14 @@ pub fn sentences(responses: [Response], copies: [Size]) -> List<List<Comparable>
   find_leads(edit letters, senders)
   (replies, choices) = (replies_in(letters, senders), choices_in(letters, senders))
   letters.map(lines => lines.map(line => {
-    if line.lead is some(at)
+    wording = if line.lead is some(at)
         and (choices.has(line.words) or (lines[at].is_question and replies.has(line.words))) {
-      return Comparable { span: line.span, words: "{lines[at].words}? {line.words}" }
+      "{lines[at].words}? {line.words}"
+    } else {
+      line.words
     }
 
-    Comparable { span: line.span, words: line.words }
+    Comparable { span: line.span, wording, words: joins.name_of(wording) }
   }))
 }
 

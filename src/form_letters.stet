@@ -1,6 +1,7 @@
 // Labels the form letters, and tells their wording from what each writer added or changed.
 import ./comparison { Comparable }
 import ./grouping { Group }
+import ./joins { Joins }
 import ./outline { Passage }
 import ./prose { Span }
 import ./responses { Respondent, Response }
@@ -19,9 +20,11 @@ pub data FormLetter {
 
 pub data Sentence {
   span: Span,
-  // What's compared with other copies.
+  // What the analyst's decisions know it by.
+  wording: Text,
+  // What's compared with other copies. Joined wordings have the same.
   words: Text,
-  // A sentence is added unless more than half of the letter's senders have it word for word.
+  // A sentence is added unless more than half of the letter's senders have it.
   is_added: Bool,
   // This is the copy's letter, unless the sentence was added from a smaller one.
   letter: Size,
@@ -50,7 +53,12 @@ pub type FormLetters {
     every at in form.copies { @copies.get(at) is some(sent) and sent.letter == letter }
   }
 
-pub fn FormLetters.find(responses: [Response], kept_apart: Set<Size> = Set()) -> FormLetters {
+pub fn FormLetters.find(
+  responses: [Response],
+  kept_apart: Set<Size> = Set(),
+  joins: Joins = Joins {},
+) -> FormLetters {
+  // Which responses are copies doesn't depend on what's joined.
   claim result.letters.map(form => form.copies)
     == grouping.find(responses, kept_apart).map(group => group.members)
   claim every form in result.letters {
@@ -60,7 +68,7 @@ pub fn FormLetters.find(responses: [Response], kept_apart: Set<Size> = Set()) ->
 
   var letters = List<FormLetter>(), labeled = Map<Size, LetterCopy>()
   groups = grouping.find(responses, kept_apart)
-  compared = groups.map(group => comparison.sentences(responses, group.members))
+  compared = groups.map(group => comparison.sentences(responses, group.members, joins))
   usages = List.filled_by(groups.size, at => Usage.new(responses, groups[at].members, compared[at]))
   for letter, Group { members: copies, also_in } in groups {
     invariant letters.size == letter
@@ -104,8 +112,10 @@ type Usage {
   senders: Set<Respondent> = Set(),
   sentences: Map<Text, Set<Respondent>> = Map(),
   phrases: Map<Text, Set<Respondent>> = Map(),
-  // The plain words of each sentence that more than half of them have.
-  form: Map<Text, List<Text>> = Map(),
+  // Each sentence that more than half of them have, with the plain words of each of its wordings.
+  form: Map<Text, Map<Text, List<Text>>> = Map(),
+  // The phrases of the form's joined wordings, however few of the senders have each.
+  joined_phrases: Set<Text> = Set(),
 }
 
 fn Usage.new(responses: [Response], copies: [Size], compared: [List<Comparable>]) -> Usage {
@@ -113,22 +123,37 @@ fn Usage.new(responses: [Response], copies: [Size], compared: [List<Comparable>]
 
   var usage = Usage { senders: Set.of(copies.map(at => responses[at].respondent)) }
   for index, at in copies {
+    for Comparable { words, .. } in compared[index] {
+      usage.sentences.get_or_insert(words, Set()).add(responses[at].respondent)
+      if usage.is_majority(usage.sentences[words]) { usage.form[words] = Map() }
+    }
+  }
+
+  for index, at in copies {
     response = responses[at]
-    for Comparable { span, words } in compared[index] {
-      usage.sentences.get_or_insert(words, Set()).add(response.respondent)
+    for Comparable { span, wording, words } in compared[index] {
       plain = prose.plain_words(span.text_in(response.text))
       for phrase in prose.phrases(plain) {
         usage.phrases.get_or_insert(phrase, Set()).add(response.respondent)
       }
 
-      if usage.is_majority(usage.sentences[words]) { usage.form[words] = plain }
+      if edit usage.form.get(words) is some(wordings) { wordings[wording] = plain }
     }
+  }
+
+  for _, wordings in usage.form {
+    if wordings.size == 1 { continue }
+    for _, plain in wordings { usage.joined_phrases.extend(prose.phrases(plain)) }
   }
 
   usage
 }
 
 fn Usage.is_majority(self, users: Set<Respondent>) -> Bool { users.size * 2 > @senders.size }
+
+fn Usage.is_form_phrase(self, phrase: Text) -> Bool {
+  (@phrases.get(phrase) is some(users) and @is_majority(users)) or @joined_phrases.has(phrase)
+}
 
 // `held` lists the letter that the response is a copy of, and then the smaller ones that are in it.
 fn LetterCopy.new(
@@ -144,9 +169,9 @@ fn LetterCopy.new(
   sent = Set.of(sentences.map(sentence => sentence.words))
   left_out = held.map(at => usages[at].left_out_of(sent))
 
-  for Comparable { span, words } in sentences {
+  for Comparable { span, wording, words } in sentences {
     if usages[letter].form.has(words) {
-      compared.sentences.push(Sentence { span, words, is_added: false, letter })
+      compared.sentences.push(Sentence { span, wording, words, is_added: false, letter })
       continue
     }
 
@@ -162,7 +187,14 @@ fn LetterCopy.new(
     })
 
     closest = likenesses.find_max_by(likeness => likeness.rank()) else panic("it holds a letter")
-    compared.sentences.push(Sentence { span, words, is_added: true, letter: held[closest] })
+    compared.sentences.push(Sentence {
+      span,
+      wording,
+      words,
+      is_added: true,
+      letter: held[closest],
+    })
+
     compared.unshared += new_words(response.text, span, likenesses[..1])
     compared.own_words += new_words(response.text, span, likenesses)
   }
@@ -172,7 +204,7 @@ fn LetterCopy.new(
 
 // What an added sentence has in common with one letter.
 data Likeness {
-  // Most of the letter's senders have it word for word.
+  // Most of the letter's senders have it.
   is_form: Bool,
   // Another of them does.
   is_shared: Bool,
@@ -188,14 +220,20 @@ fn Likeness.rank(self) -> (Bool, Bool, Bool, Int) {
 
 // Returns the words of the form's sentences that a response lacks.
 fn Usage.left_out_of(self, sent: Set<Text>) -> List<[Text]> {
-  @form.filter_map((words, plain) => if sent.has(words) { none } else { plain[..] })
+  var left_out = List<[Text]>()
+  for words, wordings in @form {
+    if sent.has(words) { continue }
+    for _, plain in wordings { left_out.push(plain) }
+  }
+
+  left_out
 }
 
 // Says which of a sentence's words come from the form.
 fn Usage.copied_words(self, plain: [Text], left_out: [[Text]]) -> List<Bool> {
   var is_copied = List.filled(plain.size, false)
   for first, phrase in prose.phrases(plain) {
-    if not (@phrases.get(phrase) is some(users) and @is_majority(users)) { continue }
+    if not @is_form_phrase(phrase) { continue }
     for at in first..(first + prose.phrase_words) { is_copied[at] = true }
   }
 

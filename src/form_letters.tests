@@ -1,5 +1,6 @@
 import ./letters {
-  campaign, demand, letter_a, letter_b, objection, passage_of, reason, remark, rival_campaign, sent,
+  address_letters, town_letters, campaign, demand, letter_a, letter_b, objection, passage_of,
+  reason, remark, rival_campaign, sent,
 }
 
 // Returns the added sentences and the own words of a text that's sent after three plain copies.
@@ -487,4 +488,59 @@ test "two letters that run together in one sentence aren't their sender's own wo
   forms = FormLetters.find(received)
   expect forms.source_of(passage_of(received, 0, joined)) == 0
   expect forms.source_of(passage_of(received, 0, "weekly round")) == 1
+}
+
+// Joins the sentences that have these words, each in its response.
+fn joining(received: [Response], places: [(Size, Str)], take joins: Joins = Joins {}) -> Joins {
+  forms = FormLetters.find(received, joins: joins)
+  joins.join(places.map(((at, words)) => {
+    forms.copies[at].sentences_in(passage_of(received, at, words).span)[0].wording
+  }))
+
+  joins
+}
+
+fn forms_joining(received: [Response], places: [(Size, Str)]) -> FormLetters {
+  FormLetters.find(received, joins: joining(received, places))
+}
+
+test "joined wordings count for each other, and are form once most senders have them" {
+  received = sent(town_letters().map(text => text[..]))
+  forms = forms_joining(received, [(0, "Ashby"), (4, "Northgate")])
+  expect forms.responses_with(passage_of(received, 4, "oppose")) == [0, 1, 4]
+  expect forms.added_sentences(0).size == 1
+
+  all = forms_joining(received, [(0, "Ashby"), (2, "Kirkby"), (4, "Northgate")])
+  expect all.responses_with(passage_of(received, 0, "oppose")) == [0, 1, 2, 3, 4]
+  expect all.summary(0) == "6 copies from 6 respondents, 1 with additions"
+}
+
+test "a joined wording is nobody's own words, once two senders have it" {
+  received = sent(address_letters().map(text => text[..]))
+  forms = forms_joining(received, [(0, "Larch"), (1, "Elm")])
+  expect forms.source_of(passage_of(received, 0, "Larch")) == 0
+  expect forms.source_of(passage_of(received, 2, "Oak")) is none
+
+  twice = sent(["{campaign} {remark} Shame on you.", campaign])
+  expect forms_joining(twice, [(0, remark), (0, "Shame")]).source_of(passage_of(twice, 0, remark))
+    is none
+}
+
+test "any of the form's joined wordings can be reworded" {
+  endings: List<Str> = [remark, "Shame on you.", "Our reading group has met upstairs for years."]
+  reworded = each(remark.replace("father", "mother"), "Shame upon you.")
+  texts = (endings + [reworded]).map(ending => "{campaign} {ending}")
+  received = sent(texts.map(text => text[..]))
+  passage = passage_of(received, 3, reworded)
+  expect FormLetters.find(received).source_of(passage) is none
+
+  forms = forms_joining(received, [(0, remark), (1, "Shame"), (2, "group")])
+  expect forms.source_of(passage) == 0 and forms.responses_with(passage) == [3]
+}
+
+test "a join holds in every letter" {
+  texts = [campaign, rival_campaign].flat_map(text => ["{text} {remark}", "{text} Shame on you."])
+  received = sent(texts.map(text => text[..]))
+  forms = forms_joining(received, [(0, remark), (1, "Shame")])
+  expect forms.responses_with(passage_of(received, 2, remark)) == [2, 3]
 }

@@ -18,6 +18,28 @@ pub const letter_b = "The mobile library must keep its weekly round of the villa
 
 pub const shelves = "My late husband built its oak shelves by hand."
 
+// Returns letter A with a town merged into its first sentence.
+pub fn from_town(town: Str) -> Text { "As a resident of {town}, {letter_a}" }
+
+// Six copies that vary in how they begin. The last one turns the letter around.
+pub fn town_letters() -> List<Text> {
+  ["Ashby", "Ashby", "Kirkby", "Kirkby", "Northgate"].map(town => from_town(town))
+    + [from_town("Ashby").replace("I oppose", "I do not oppose")]
+}
+
+pub const addresses: List<Str> = [
+  "12 Larch Street in Ashby",
+  "7 Elm Road in Kirkby",
+  "31 Oak Lane in Northgate",
+  "4 Birch Close in Stoke",
+  "58 Rowan Way in Denton",
+]
+
+// Copies of letter A, whose first sentences each have their sender's address.
+pub fn address_letters() -> List<Text> {
+  addresses.map(address => "I live at {address} and {letter_a}")
+}
+
 // Each text comes from a different respondent.
 pub fn sent(texts: [Str]) -> List<Response> {
   List.filled_by(texts.size, at => {
