@@ -3,6 +3,7 @@
 // Filled-in questionnaires are nearly identical too, and there "Yes." means nothing by itself. So
 // an answer is compared together with its *lead*, which is the sentence that it follows.
 import ./division
+import ./grouping { Group }
 import ./joins { Joins }
 import ./prose { Span }
 import ./responses { Respondent, Response, Word }
@@ -15,8 +16,16 @@ pub data Comparable {
   words: Text,
 }
 
-// A sentence by itself. `lead` is a position in the same copy.
-data Line { sender: Respondent, span: Span, words: Text, is_question: Bool, lead: Size? = none }
+// A sentence by itself.
+data Line {
+  sender: Respondent,
+  span: Span,
+  words: Text,
+  is_question: Bool,
+  // These are positions in the same copy. `answers` is the lead, if the sentence is an answer.
+  lead: Size? = none,
+  answers: Size? = none,
+}
 
 // Who sent each sentence, out of `total` senders.
 type Senders { total: Size, of: Map<Text, Set<Respondent>> = Map() }
@@ -29,10 +38,68 @@ fn Senders.count(self, words: Text) -> Size { @of.get(words)?.size else 0 }
 
 fn Senders.most_have(self, words: Text) -> Bool { @count(words) * 2 > @total }
 
-// Returns the sentences of each of the copies, apart from any that's only a signature.
-pub fn sentences(responses: [Response], copies: [Size], joins: Joins) -> List<List<Comparable>> {
+// Returns the sentences of each copy of each letter, apart from any that's only a signature.
+pub fn sentences(
+  responses: [Response],
+  groups: [Group],
+  joins: Joins,
+) -> List<List<List<Comparable>>> {
+  var compared = groups.map(group => sentences_of_letter(responses, group.members, joins))
+
+  // So far, `words` only allows for what an answer follows. If the answer is joined too, its row
+  // takes in the same answer under the lead's other wordings.
+  var same = copy joins
+  for copies in compared {
+    for sent in copies {
+      for Comparable { wording, words, .. } in sent {
+        if joins.has(wording) and same.name_of(wording) != same.name_of(words) {
+          same.join([wording, words])
+        }
+      }
+    }
+  }
+
+  for edit copies in compared {
+    for edit sent in copies {
+      for edit sentence in sent { sentence.words = same.name_of(sentence.words) }
+    }
+  }
+
+  compared
+}
+
+fn sentences_of_letter(
+  responses: [Response],
+  copies: [Size],
+  joins: Joins,
+) -> List<List<Comparable>> {
   total = Set.of(copies.map(at => responses[at].respondent)).size
-  var letters = unsigned_lines(responses, copies, total), senders = Senders { total }
+  var letters = unsigned_lines(responses, copies, total)
+  find_answers(edit letters, total)
+  unjoined = letters.map(lines => lines.map(line => wording_of(line, lines)))
+  if unjoined.any(wordings => wordings.any(wording => joins.has(wording))) {
+    follow_joins(edit letters, unjoined, joins, total)
+  }
+
+  List.filled_by(letters.size, index => letters[index].map(line => {
+    wording = wording_of(line, letters[index])
+    if line.answers is some(at) and joins.has(unjoined[index][at]) {
+      words = answer_to(joins.name_of(unjoined[index][at]), line)
+      return Comparable { span: line.span, wording, words }
+    }
+
+    Comparable { span: line.span, wording, words: wording }
+  }))
+}
+
+fn wording_of(line: Line, lines: [Line]) -> Text {
+  if line.answers is some(at) { answer_to(lines[at].words, line) } else { line.words }
+}
+
+fn answer_to(lead: Str, line: Line) -> Text { "{lead}? {line.words}" }
+
+fn find_answers(edit letters: [List<Line>], total: Size) {
+  var senders = Senders { total }
   for lines in letters {
     for line in lines { senders.add(line.sender, line.words) }
   }
@@ -40,16 +107,40 @@ pub fn sentences(responses: [Response], copies: [Size], joins: Joins) -> List<Li
   agree_on_questions(edit letters, senders)
   find_leads(edit letters, senders)
   (replies, choices) = (replies_in(letters, senders), choices_in(letters, senders))
-  letters.map(lines => lines.map(line => {
-    wording = if line.lead is some(at)
-        and (choices.has(line.words) or (lines[at].is_question and replies.has(line.words))) {
-      "{lines[at].words}? {line.words}"
-    } else {
-      line.words
+  for edit lines in letters {
+    for at in 0..lines.size {
+      lead = lines[at].lead else continue
+      if choices.has(lines[at].words)
+          or (lines[lead].is_question and replies.has(lines[at].words)) {
+        lines[at].answers = lead
+      }
     }
+  }
+}
 
-    Comparable { span: line.span, wording, words: joins.name_of(wording) }
-  }))
+// Finds the answers again, as if all the senders of a row had used the same words. A statement that
+// everyone worded differently only has answers once it's joined. What was an answer stays one,
+// though its lead may change.
+fn follow_joins(edit letters: [List<Line>], unjoined: [List<Text>], joins: Joins, total: Size) {
+  var alike = copy letters, first_words = Map<Text, Text>()
+  for index, edit lines in alike {
+    for at, edit line in lines {
+      wording = unjoined[index][at]
+      if joins.has(wording) {
+        line.words = first_words.get_or_insert(joins.name_of(wording), line.words)
+      }
+    }
+  }
+
+  find_answers(edit alike, total)
+  for index, edit lines in letters {
+    for at, edit line in lines {
+      // A joined sentence that became an answer would be another wording, and so leave its row.
+      if line.answers is none and joins.has(line.words) { continue }
+      again = alike[index][at]
+      if again.answers is not none { line.answers = again.lead else line.answers }
+    }
+  }
 }
 
 // Leaves out the sender's full name, since signing a form letter doesn't add anything to it. But a

@@ -68,7 +68,7 @@ pub fn FormLetters.find(
 
   var letters = List<FormLetter>(), labeled = Map<Size, LetterCopy>()
   groups = grouping.find(responses, kept_apart)
-  compared = groups.map(group => comparison.sentences(responses, group.members, joins))
+  compared = comparison.sentences(responses, groups, joins)
   usages = List.filled_by(groups.size, at => Usage.new(responses, groups[at].members, compared[at]))
   for letter, Group { members: copies, also_in } in groups {
     invariant letters.size == letter

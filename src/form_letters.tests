@@ -544,3 +544,89 @@ test "a join holds in every letter" {
   forms = forms_joining(received, [(0, remark), (1, "Shame")])
   expect forms.responses_with(passage_of(received, 2, remark)) == [2, 3]
 }
+
+data Sheet { towns: [Answer; 3], answers: [Answer; 3] }
+type MergedSheets = List<Sheet> where 2 <= it.size <= 6
+
+// Each of the three prompts has a town merged into it, unless they're `is_plain`.
+fn Sheet.parts(self, ending: Str, is_plain: Bool) -> List<Text> {
+  [0, 1, 2].flat_map(at => {
+    words = List.filled_by(30, word => "item{at}x{word}").join(" ")
+    ["{words} town{if is_plain { 0 } else { @towns[at] }}{ending}", "{answers[@answers[at]]}"]
+  })
+}
+
+fn questionnaires(sheets: [Sheet], ending: Str, is_plain: Bool = false) -> List<Response> {
+  texts = sheets.map(sheet => sheet.parts(ending, is_plain).join("\n\n"))
+  sent(texts.map(text => text[..]))
+}
+
+test "once its wordings are joined, a prompt's answers count for exactly those who gave them there" (
+  sheets: MergedSheets,
+  is_question: Bool,
+) {
+  ending = if is_question { "?" } else { "." }
+  received = questionnaires(sheets, ending)
+  var joins = Joins {}
+  for prompt in ["item0", "item1", "item2"] {
+    joins = joining(received, List.filled_by(sheets.size, at => (Size(at), prompt)), joins)
+  }
+
+  forms = FormLetters.find(received, joins: joins)
+  plain = FormLetters.find(questionnaires(sheets, ending, is_plain: true))
+  for writer, sheet in sheets {
+    expect forms.added_sentences(writer) == plain.added_sentences(writer)
+    spans = prose.sentences(received[writer].text)
+    for at, given in sheet.answers {
+      alike = List
+        .filled_by(sheets.size, other => Size(other))
+        .filter(other => sheets[other].answers[at] == given)
+      answer = spans[2 * at + 1]
+      for span in [answer, answer.joined(spans[2 * at])] {
+        expect forms.responses_with(Passage { response: writer, span }) == alike
+      }
+    }
+  }
+}
+
+test "an answer moves to its own statement, once that's joined with another sender's" {
+  received = questionnaires(
+    [
+      Sheet { towns: [1, 0, 0], answers: [1, 0, 1] },
+      Sheet { towns: [1, 1, 0], answers: [1, 0, 1] },
+      Sheet { towns: [1, 1, 0], answers: [1, 1, 1] },
+    ],
+    ".",
+  )
+  forms = forms_joining(received, [(0, "item1"), (1, "item1")])
+  expect forms.responses_with(passage_of(received, 0, "Agree")) == [0, 1]
+}
+
+fn asked(town: Str, first: Str, second: Str) -> Text {
+  "{campaign} Do you use the branch in {town}? {first} Would you travel to the next one? {second}"
+}
+
+test "joined answers are one under their own question, in any of its wordings" {
+  received = sent([
+    asked("Ashby", "Yes.", "No."),
+    asked("Ashby", "Often.", "Yes."),
+    asked("Kirkby", "Yes.", "Often."),
+    asked("Kirkby", "Often.", "No."),
+    asked("Kirkby", "No.", "Yes."),
+  ])
+  replies = joining(received, [(0, "Yes"), (1, "Often")])
+  expect FormLetters.find(received, joins: replies).responses_with(passage_of(received, 0, "Yes"))
+    == [0, 1]
+
+  towns: List<(Size, Str)> = [(0, "Ashby"), (2, "Kirkby")]
+  both = joining(received, if each(true, false) { towns } else { towns.reversed() }, replies)
+  forms = FormLetters.find(received, joins: both)
+  expect forms.responses_with(passage_of(received, 0, "Yes")) == [0, 1, 2, 3]
+  expect forms.responses_with(passage_of(received, 1, "Yes")) == [1, 4]
+}
+
+test "two of the form's own sentences can be joined" {
+  received = sent(List.filled(2, "{campaign} {rival_campaign}"))
+  sentences = forms_joining(received, [(0, reason), (0, "modern")]).copies[0].sentences
+  expect sentences[1].words == sentences[4].words
+}
