@@ -142,7 +142,7 @@ pub fn App.toggle_kept_apart(edit self) {
     return @notice.add("This response isn't a copy of a form letter.")
   }
 
-  next = Study.resume(@study.responses, @study.outline, kept_apart)
+  next = Study.resume(@study.responses, @study.outline, kept_apart, @study.joins.value)
   lost = @study.responses_lost_in(next).count(at => at != @reading)
   if lost > 0 {
     others = lost.with_noun("other response no longer counts", "other responses no longer count")

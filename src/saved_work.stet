@@ -3,6 +3,7 @@
 // The comments stay in their own file, which may grow or be edited between sessions. So a saved
 // excerpt names its response by id, and keeps its words to be checked against that file.
 import json { Json }
+import ./joins { Joins }
 import ./outline { Excerpt, Outline, Passage, Stance, Theme }
 import ./prose { Span }
 import ./responses { Response }
@@ -10,7 +11,13 @@ import ./study { Study }
 
 data SavedExcerpt { response: Text, start: Size, text: Text, stance: Stance, is_quoted: Bool }
 data SavedTheme { title: Text, depth: Size, excerpts: List<SavedExcerpt> }
-data SavedWork { themes: List<SavedTheme>, independent: List<Text> }
+
+data SavedWork {
+  themes: List<SavedTheme>,
+  independent: List<Text>,
+  // This is left out until there's such a decision.
+  joined: Map<Text, Text>? = none,
+}
 
 SavedWork is Json { is_saved = true }
 
@@ -32,10 +39,12 @@ spec fn SavedTheme.is_record_of(self, theme: Theme, received: [Response]) -> Boo
     and every at, excerpt in theme.excerpts { @excerpts[at].is_record_of(excerpt, received) }
 }
 
-// It has every theme and excerpt in order, and names just the responses that are kept apart.
+// It has every theme and excerpt in order, and names just the responses that are kept apart and the
+// wordings that there's a decision about.
 spec fn SavedWork.is_record_of(self, study: Study) -> Bool {
   received = study.responses.value
   @themes.size == study.outline.themes.size
+    and (@joined else Map()) == study.joins.names
     and (every at, theme in study.outline.themes { @themes[at].is_record_of(theme, received) })
     and (every at in study.kept_apart { at < received.size and @independent.has(received[at].id) })
     and every id in @independent {
@@ -57,7 +66,11 @@ fn record(study: Study) -> SavedWork {
     SavedTheme { title: theme.title, depth: theme.depth, excerpts }
   })
 
-  SavedWork { themes, independent: study.kept_apart.map(at => study.response(at).id) }
+  SavedWork {
+    themes,
+    independent: study.kept_apart.map(at => study.response(at).id),
+    joined: if study.joins.names.is_empty() { none } else { study.joins.names },
+  }
 }
 
 fn to_saved(study: Study, excerpt: Excerpt) -> SavedExcerpt {
@@ -140,7 +153,13 @@ pub fn decode(source: [u8], take received: List<Response>) -> Restored {
   }
 
   restored = Outline.from_themes(themes) else fail BadNesting {}
-  Restored { study: Study.resume(Frozen.of(received), Frozen.of(restored), kept_apart), changed }
+
+  // A decision is kept whether or not any response still has its wordings.
+  joins = Joins { names: work.joined else Map() }
+  Restored {
+    study: Study.resume(Frozen.of(received), Frozen.of(restored), kept_apart, joins),
+    changed,
+  }
 }
 
 // Returns none unless the text still has the excerpt's words, in the same place.

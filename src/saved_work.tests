@@ -72,3 +72,13 @@ test "whatever is restored says what was saved" (start: Size, text: Text, words:
   restored = decode(json.encode(work), sent([text]))
   expect not restored.changed.is_empty() or encode(restored.study) == json.encode(work)
 }
+
+test "any wordings that are joined read back, though no response has them" (
+  rows: List<List<Text>>,
+) {
+  var joins = Joins {}
+  for row in rows { joins.join(row) }
+  study = Study.resume(Frozen.of(sent(["Yes."])), Frozen.of(Outline.new()), Set(), joins)
+  restored = decode(encode(study), sent(["No."]))
+  expect restored.changed.is_empty() and restored.study.joins.value == joins
+}

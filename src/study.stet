@@ -1,6 +1,7 @@
 // The responses, the analyst's work on them, and all that follows from those.
 import ./findings { Findings }
 import ./form_letters { FormLetter, FormLetters }
+import ./joins { Joins }
 import ./outline { Outline, Passage, Stance }
 import ./prose { Span }
 import ./responses { Response }
@@ -11,11 +12,12 @@ pub type Study {
   pub readonly outline: Frozen<Outline>,
   // The responses that the analyst has said aren't copies, however much they look like one.
   pub readonly kept_apart: Set<Size>,
+  pub readonly joins: Frozen<Joins>,
   pub readonly forms: Frozen<FormLetters>,
   pub readonly findings: Frozen<Findings>,
 }
   // What's shown and reported is never out of date.
-  claim identical(@forms.value, FormLetters.find(@responses.value, @kept_apart))
+  claim identical(@forms.value, FormLetters.find(@responses.value, @kept_apart, @joins.value))
   claim @findings.value == Findings.new(@responses.value, @forms.value, @outline.value)
 
 pub fn Study.new(take received: List<Response>) -> Study {
@@ -26,16 +28,18 @@ pub fn Study.resume(
   received: Frozen<List<Response>>,
   themes: Frozen<Outline>,
   kept_apart: Set<Size>,
+  joins: Joins = Joins {},
 ) -> Study {
   claim result.responses == received and result.outline == themes
-  claim identical(result.kept_apart, kept_apart)
+  claim identical(result.kept_apart, kept_apart) and identical(result.joins.value, joins)
 
-  forms = FormLetters.find(received.value, kept_apart)
+  forms = FormLetters.find(received.value, kept_apart, joins)
   found = Findings.new(received.value, forms, themes.value)
   Study {
     responses: received,
     outline: themes,
     kept_apart,
+    joins: Frozen.of(joins),
     forms: Frozen.of(forms),
     findings: Frozen.of(found),
   }
@@ -44,6 +48,7 @@ pub fn Study.resume(
 pub fn Study.with_outline(self, take themes: Outline) -> Study {
   claim result.outline.value == old themes
   claim result.responses == @responses and identical(result.kept_apart, @kept_apart)
+  claim identical(result.joins, @joins)
 
   found = Findings.new(@responses.value, @forms.value, themes)
   Study { ..self, outline: Frozen.of(themes), findings: Frozen.of(found) }
