@@ -6,6 +6,7 @@ import ./prose
 import ./responses { Response }
 import ./selection { Selection }
 import ./study { Study }
+import ./wordings { WordingList }
 
 // Each step keeps a copy of the outline.
 const undo_steps = 200
@@ -27,7 +28,7 @@ pub table Naming | prompt: Str {
   split          | "Split the marked excerpts off as"
 }
 
-pub type Dialog = choose_theme(Purpose) | name_theme(Naming) | search | help
+pub type Dialog = choose_theme(Purpose) | name_theme(Naming) | search | narrow | help
 
 pub type Choice = theme(Size) | new_theme(Text) | top_level
 
@@ -47,7 +48,10 @@ pub type App {
   pub excerpt: Size = 0,
   pub marked: Set<Size> = Set(),
   // The position of the selected form letter.
-  pub letter: Size = 0,
+  pub readonly letter: Size = 0,
+  // That letter's wordings, which are only up to date while they're listed.
+  pub wordings: WordingList = WordingList.new(),
+  pub readonly is_listing_wordings: Bool = false,
   pub dialog: Dialog? = none,
   // What's in the dialog's input, and the selected row of its list.
   pub typed: Text = "",
@@ -75,9 +79,14 @@ pub fn App.mark_saved(edit self) {
 
 pub fn App.response(self) -> read Response { @study.response(@reading) }
 
+pub fn App.show_screen(edit self, screen: Screen) {
+  if screen != @screen { @is_listing_wordings = false }
+  @screen = screen
+}
+
 // Shows a response, and selects its sentence at the byte `offset`.
 pub fn App.open(edit self, response: Size, offset: Size = 0) {
-  @screen = :responses
+  @show_screen(:responses)
   @reading = response
   @selection = Selection.new(@response().text, :sentence, offset)
 }
@@ -153,7 +162,11 @@ pub fn App.toggle_kept_apart(edit self) {
 }
 
 pub fn App.undo(edit self) {
-  @study = @earlier.pop() else return @notice.add("There's nothing to undo.")
+  restored = @earlier.pop() else return @notice.add("There's nothing to undo.")
+
+  // The selected letter may be another one now, or gone.
+  if restored.kept_apart != @study.kept_apart { @is_listing_wordings = false }
+  @study = restored
   @select_theme(if @theme < @study.outline.themes.size { @theme } else { 0 })
   @has_unsaved_work = true
   @notice = "Undone."
@@ -310,4 +323,31 @@ pub fn App.unfile(edit self) {
 pub fn App.open_excerpt(edit self) {
   passage = @excerpts()[@excerpt].passage
   @open(passage.response, passage.span.start)
+}
+
+pub fn App.select_letter(edit self, at: Size) {
+  @letter = at
+  @wordings = WordingList.new()
+}
+
+pub fn App.toggle_wordings(edit self) {
+  @is_listing_wordings = not @is_listing_wordings
+  if @is_listing_wordings { @wordings.refresh(@study, @letter) }
+}
+
+// Shows only the wordings that have what's typed.
+pub fn App.narrow_wordings(edit self) {
+  @dialog = none
+  @wordings = WordingList.new(unicode.trim(@typed))
+  @wordings.refresh(@study, @letter)
+}
+
+fn App.say_no_row(edit self) {
+  @notice = "No wording has “{@wordings.query}”. Press / to see more."
+}
+
+pub fn App.open_wording(edit self) {
+  row = @wordings.selected_row() else return @say_no_row()
+  first = row.wordings[0].first
+  @open(first.response, first.span.start)
 }

@@ -14,6 +14,8 @@ pub data Comparable {
   wording: Text,
   // Two sentences say the same thing if these are the same, as they are for joined wordings.
   words: Text,
+  // The sentence that it answers, if it's an answer.
+  lead: Span?,
 }
 
 // A sentence by itself.
@@ -83,12 +85,18 @@ fn sentences_of_letter(
 
   List.filled_by(letters.size, index => letters[index].map(line => {
     wording = wording_of(line, letters[index])
-    if line.answers is some(at) and joins.has(unjoined[index][at]) {
-      words = answer_to(joins.name_of(unjoined[index][at]), line)
-      return Comparable { span: line.span, wording, words }
+    words = if line.answers is some(at) and joins.has(unjoined[index][at]) {
+      answer_to(joins.name_of(unjoined[index][at]), line)
+    } else {
+      wording
     }
 
-    Comparable { span: line.span, wording, words: wording }
+    Comparable {
+      span: line.span,
+      wording,
+      words,
+      lead: line.answers.map(at => letters[index][at].span),
+    }
   }))
 }
 

@@ -9,6 +9,7 @@ pub fn show(edit app: App) {
     :choose_theme(purpose) => choose_theme(edit app, purpose)
     :name_theme(naming) => name_theme(edit app, naming)
     :search => search(edit app)
+    :narrow => narrow(edit app)
     :help => help(edit app)
   }
 }
@@ -64,6 +65,14 @@ fn search(edit app: App) {
   })
 }
 
+fn narrow(edit app: App) {
+  ui.dialog("narrow", "Show the wordings that have", () => {
+    if ui.text_input("query", edit app.typed, placeholder: "anything") { app.narrow_wordings() }
+    if ui.is_pressed(:escape) { app.dialog = none }
+    ui.label("Enter narrow the list   Esc cancel", style: ui.theme().muted)
+  })
+}
+
 const keys = """
   Anywhere    1 2 3  switch screens   p  save the report   u  undo   q  quit
 
@@ -83,6 +92,8 @@ const keys = """
               x      split off a new theme  m      move to another theme
               s o n  change the stance      d      unfile
               Enter  show it in its response
+
+  Letters     Tab    its wordings, and back /      narrow the list
   """
 
 fn help(edit app: App) {

@@ -24,6 +24,8 @@ pub data Sentence {
   wording: Text,
   // What's compared with other copies. Joined wordings have the same.
   words: Text,
+  // The sentence that it answers, if it's an answer.
+  lead: Span?,
   // A sentence is added unless more than half of the letter's senders have it.
   is_added: Bool,
   // This is the copy's letter, unless the sentence was added from a smaller one.
@@ -131,7 +133,7 @@ fn Usage.new(responses: [Response], copies: [Size], compared: [List<Comparable>]
 
   for index, at in copies {
     response = responses[at]
-    for Comparable { span, wording, words } in compared[index] {
+    for Comparable { span, wording, words, .. } in compared[index] {
       plain = prose.plain_words(span.text_in(response.text))
       for phrase in prose.phrases(plain) {
         usage.phrases.get_or_insert(phrase, Set()).add(response.respondent)
@@ -169,9 +171,9 @@ fn LetterCopy.new(
   sent = Set.of(sentences.map(sentence => sentence.words))
   left_out = held.map(at => usages[at].left_out_of(sent))
 
-  for Comparable { span, wording, words } in sentences {
+  for Comparable { span, wording, words, lead } in sentences {
     if usages[letter].form.has(words) {
-      compared.sentences.push(Sentence { span, wording, words, is_added: false, letter })
+      compared.sentences.push(Sentence { span, wording, words, lead, is_added: false, letter })
       continue
     }
 
@@ -191,6 +193,7 @@ fn LetterCopy.new(
       span,
       wording,
       words,
+      lead,
       is_added: true,
       letter: held[closest],
     })

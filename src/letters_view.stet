@@ -1,6 +1,7 @@
 // The screen that lists the form letters, and shows a typical copy of each.
 import extra/term_ui as ui
 import ./app { App }
+import ./wordings_view
 
 pub fn show(edit app: App) {
   forms = app.study.forms
@@ -8,10 +9,18 @@ pub fn show(edit app: App) {
     return ui.panel("Form letters", height: :fill, () => ui.text("No form letters were found."))
   }
 
+  if ui.is_pressed(:tab, help: if app.is_listing_wordings { "back" } else { "wordings" }) {
+    app.toggle_wordings()
+  }
+
+  if app.is_listing_wordings {
+    letter_line(app, app.letter)
+    return wordings_view.show(edit app)
+  }
+
   ui.panel("Form letters", height: :fixed(min(forms.letters.size, 8) + 2), () => {
-    app.letter = ui.list("letters", forms.letters.size, app.letter, letter => {
-      ui.label("{forms.letters[letter].label}: {forms.value.summary(letter)}")
-    })
+    chosen = ui.list("letters", forms.letters.size, app.letter, letter => letter_line(app, letter))
+    if chosen != app.letter { app.select_letter(chosen) }
   })
 
   typical = forms.value.typical_copy(app.letter)
@@ -23,4 +32,9 @@ pub fn show(edit app: App) {
   )
 
   if ui.is_pressed(:enter, help: "file from this copy") { app.open(typical) }
+}
+
+fn letter_line(app: App, letter: Size) {
+  forms = app.study.forms
+  ui.label("{forms.letters[letter].label}: {forms.value.summary(letter)}")
 }

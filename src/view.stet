@@ -47,7 +47,7 @@ fn header(edit app: App) {
         reverse: is_current,
       })
 
-      if ui.is_pressed(:char(screen.key)) { app.screen = screen }
+      if ui.is_pressed(:char(screen.key)) { app.show_screen(screen) }
     }
 
     ui.spacer()

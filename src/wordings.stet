@@ -1,0 +1,61 @@
+// A form letter's wordings, as the rows of a list that the analyst works through.
+import ./outline { Passage }
+import ./prose { Span }
+import ./responses { Respondent }
+import ./study { Study }
+
+pub data Wording {
+  // What the analyst's decisions know it by.
+  key: Text,
+  // Where the letter's copies first have it, and the sentence that it answers there.
+  first: Passage,
+  lead: Span?,
+}
+
+// One sentence of a letter, with its wordings in the file's order.
+pub data Row { wordings: List<Wording> = [], respondent_count: Size = 0, is_added: Bool }
+
+// Returns the rows with the most respondents first, and then in the file's order.
+pub fn rows_of(study: Study, letter: Size) -> List<Row> {
+  var rows = Map<Text, Row>(), senders = Map<Text, Set<Respondent>>(), seen = Set<(Text, Text)>()
+  for at in study.forms.letters[letter].copies {
+    for sentence in study.forms.copies[at].sentences {
+      edit row = rows.get_or_insert(sentence.words, Row { is_added: sentence.is_added })
+      if senders.get_or_insert(sentence.words, Set()).add(study.response(at).respondent) {
+        row.respondent_count += 1
+      }
+
+      if seen.add((sentence.words, sentence.wording)) {
+        first = Passage { response: at, span: sentence.span }
+        row.wordings.push(Wording { key: sentence.wording, first, lead: sentence.lead })
+      }
+    }
+  }
+
+  rows.values().sorted_by(row => -row.respondent_count)
+}
+
+pub type WordingList {
+  // Only the rows that have this are shown, unless it's empty.
+  pub readonly query: Text = "",
+  // Finding these takes too long to do for every frame.
+  pub readonly rows: Frozen<List<Row>> = Frozen.of(List<Row>()),
+  pub selected: Size = 0,
+}
+
+pub fn WordingList.new(query: Text = "") -> WordingList { WordingList { query } }
+
+// Finds the rows again, and keeps the selection on its wording if that's still shown.
+pub fn WordingList.refresh(edit self, study: Study, letter: Size) {
+  kept = @selected_row()?.wordings[0].key
+  rows = rows_of(study, letter).filter(row => {
+    @query.is_empty()
+      or row.wordings.any(wording => prose.find(study.quotation(wording.first), @query) is not none)
+  })
+
+  @selected = rows.find_where(row => row.wordings.any(wording => some(wording.key) == kept)) else 0
+  @rows = Frozen.of(rows)
+}
+
+// Returns none if no row is shown.
+pub fn WordingList.selected_row(self) -> read Row? { @rows.value.get(@selected) }

@@ -1,0 +1,65 @@
+// The list of one form letter's wordings, which Tab opens on the Form letters screen.
+import unicode
+import extra/term_ui as ui
+import extra/tui { Color, Run, Style }
+import ./app { App }
+import ./outline { Passage }
+import ./study { Study }
+import ./wordings { Row, Wording }
+
+pub fn show(edit app: App) {
+  query = app.wordings.query
+  count = app.wordings.rows.value.size
+  title = "{count.with_noun("row", "rows")}{if query.is_empty() { "" } else { " with “{query}”" }}"
+  ui.panel("Wordings · {title} · respondents who sent each", height: :fill, () => {
+    app.wordings.selected =
+      ui.list("wordings", count, app.wordings.selected, at => row_line(app, at))
+  })
+
+  if app.wordings.selected_row() is some(row) { in_full(app.study, row) }
+
+  if ui.is_pressed(:char('/'), help: "narrow") { app.open_dialog(:narrow) }
+  if ui.is_pressed(:enter, help: "open") { app.open_wording() }
+}
+
+fn row_line(app: App, at: Size) {
+  row = app.wordings.rows.value[at]
+  ui.row(gap: 1, () => {
+    ui.label("{row.respondent_count}", align: :right, width: :fixed(5))
+    if row.is_added {
+      ui.label("addition", style: Style { color: :yellow }, width: :fixed(9))
+    } else {
+      ui.label("form", width: :fixed(9))
+    }
+
+    ui.styled_text(runs: wording_runs(app.study, row.wordings[0]), wraps: false, width: :fill)
+    if row.wordings.size > 1 { ui.label("{row.wordings.size} wordings") }
+  })
+}
+
+// "Yes." means nothing by itself, so an answer is shown with what it answers.
+fn wording_runs(study: Study, wording: Wording) -> List<Run> {
+  own = Run { text: on_one_line(study, wording.first), style: Style {} }
+  span = wording.lead else return [own]
+  lead = on_one_line(study, Passage { ..wording.first, span })
+  [own, Run { text: " ← {lead}", style: Style { color: :cyan } }]
+}
+
+fn on_one_line(study: Study, passage: Passage) -> Text {
+  unicode.words(study.quotation(passage)).join(" ")
+}
+
+fn in_full(study: Study, row: Row) {
+  count = row.wordings.size.with_noun("wording", "wordings")
+  ui.panel("{count} in full · ← → scroll", height: :fill, padding: (1, 0), () => {
+    // Each row has a list of its own, so that it starts at the top.
+    name = "full {row.wordings[0].key}"
+    ui.scroll_list(name, row.wordings.size, takes_focus: false, at => ui.row(gap: 1, () => {
+      ui.label("{study.response(row.wordings[at].first.response).id}:", style: ui.theme().muted)
+      ui.styled_text(runs: wording_runs(study, row.wordings[at]), width: :fill)
+    }))
+
+    if ui.is_pressed(:right) { ui.scroll_by(name, 3) }
+    if ui.is_pressed(:left) { ui.scroll_by(name, -3) }
+  })
+}
