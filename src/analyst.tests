@@ -2,6 +2,7 @@
 import extra/term_ui as ui
 import extra/tui { Frame }
 import ./app { App }
+import ./findings { Status }
 import ./responses
 import ./study { Study }
 import ./view
@@ -37,6 +38,17 @@ pub fn Analyst.sees(self, text: Str) -> Bool {
 
 pub fn Analyst.selected_text(self) -> Text {
   if @app.selection.span() is some(span) { span.text_in(@app.response().text) } else { "" }
+}
+
+// Returns the first theme's respondents with and without the copies, as in "5/1".
+pub fn Analyst.count(self) -> Text {
+  counts = @app.study.findings.themes[0]
+  "{counts.with_copies.respondents}/{counts.without_copies.respondents}"
+}
+
+pub fn Analyst.ids(self, status: Status) -> Text {
+  study = @app.study
+  study.findings.value.responses_that_are(status).map(at => study.response(at).id).join(" ")
 }
 
 // Writes the outline as in "Cost: supports Close it. | -Heating:".

@@ -1,6 +1,7 @@
 // The state of the interface, and what the analyst can do to it. It uses no ports.
 import text_search
 import unicode
+import ./joins { Joins }
 import ./outline { Excerpt, Outline, Passage, Stance }
 import ./prose
 import ./responses { Response }
@@ -159,6 +160,7 @@ pub fn App.toggle_kept_apart(edit self) {
   }
 
   @advance_to(next)
+  @update_wordings()
 }
 
 pub fn App.undo(edit self) {
@@ -168,6 +170,7 @@ pub fn App.undo(edit self) {
   if restored.kept_apart != @study.kept_apart { @is_listing_wordings = false }
   @study = restored
   @select_theme(if @theme < @study.outline.themes.size { @theme } else { 0 })
+  @update_wordings()
   @has_unsaved_work = true
   @notice = "Undone."
 }
@@ -342,12 +345,59 @@ pub fn App.narrow_wordings(edit self) {
   @wordings.refresh(@study, @letter)
 }
 
-fn App.say_no_row(edit self) {
-  @notice = "No wording has “{@wordings.query}”. Press / to see more."
+// Call this after any change to the study that may change a letter's rows.
+fn App.update_wordings(edit self) {
+  @wordings.marked.clear()
+  if @is_listing_wordings { @wordings.refresh(@study, @letter) }
 }
 
 pub fn App.open_wording(edit self) {
-  row = @wordings.selected_row() else return @say_no_row()
-  first = row.wordings[0].first
+  first = @wordings.rows.value[@wordings.selected].wordings[0].first
   @open(first.response, first.span.start)
+}
+
+pub fn App.join_wordings(edit self) {
+  rows = @wordings.marked_rows()
+  if rows.size < 2 {
+    return @notice.add("Mark two rows or more to join, with Space or a.")
+  }
+
+  var joins = copy @study.joins.value
+  joins.join(rows.flat_map(row => row.keys()))
+  @wordings.selected = @wordings.marked.keys().sorted()[0]
+  @change_joins(joins, "Joined {rows.size} rows into one.")
+}
+
+pub fn App.part_wordings(edit self) {
+  keys = @wordings.rows.value[@wordings.selected].keys()
+  if not keys.any(key => @study.joins.value.has(key)) {
+    return @notice.add(
+      if keys.size == 1 {
+        "This row isn't joined, so there's nothing to part."
+      } else {
+        "These are one row because what they answer is joined. Part that row."
+      }
+    )
+  }
+
+  var joins = copy @study.joins.value
+  joins.part(keys)
+  @change_joins(joins, "Parted the row into its wordings.")
+}
+
+fn App.change_joins(edit self, joins: Joins, done: Str) {
+  next = @study.with_joins(joins)
+  (gained, lost) = (next.responses_lost_in(@study).size, @study.responses_lost_in(next).size)
+  @notice = done
+  if gained > 0 {
+    @notice.add(" {gained.with_noun("response starts", "responses start")} counting in some theme.")
+  }
+
+  if lost > 0 {
+    @notice.add(" {lost.with_noun("response stops", "responses stop")} counting in some theme.")
+  }
+
+  @notice.add(" Press u to undo.")
+  @advance_to(next)
+  @update_wordings()
 }

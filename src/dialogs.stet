@@ -94,6 +94,8 @@ const keys = """
               Enter  show it in its response
 
   Letters     Tab    its wordings, and back /      narrow the list
+              Space  mark a row (a: all)    Enter  show it in its first copy
+              = d    join, or part again
   """
 
 fn help(edit app: App) {

@@ -54,6 +54,14 @@ pub fn Study.with_outline(self, take themes: Outline) -> Study {
   Study { ..self, outline: Frozen.of(themes), findings: Frozen.of(found) }
 }
 
+pub fn Study.with_joins(self, joins: Joins) -> Study {
+  // No excerpt changes, and so no quotation does.
+  claim result.responses == @responses and result.outline == @outline
+  claim identical(result.kept_apart, @kept_apart) and identical(result.joins.value, joins)
+
+  Study.resume(@responses, @outline, @kept_apart, joins)
+}
+
 pub fn Study.response(self, at: Size) -> read Response { @responses.value[at] }
 
 pub fn Study.quotation(self, passage: Passage) -> Str {

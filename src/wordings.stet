@@ -15,6 +15,8 @@ pub data Wording {
 // One sentence of a letter, with its wordings in the file's order.
 pub data Row { wordings: List<Wording> = [], respondent_count: Size = 0, is_added: Bool }
 
+pub fn Row.keys(self) -> List<Text> { @wordings.map(wording => wording.key) }
+
 // Returns the rows with the most respondents first, and then in the file's order.
 pub fn rows_of(study: Study, letter: Size) -> List<Row> {
   var rows = Map<Text, Row>(), senders = Map<Text, Set<Respondent>>(), seen = Set<(Text, Text)>()
@@ -40,12 +42,15 @@ pub type WordingList {
   pub readonly query: Text = "",
   // Finding these takes too long to do for every frame.
   pub readonly rows: Frozen<List<Row>> = Frozen.of(List<Row>()),
+  // These are positions in `rows`.
   pub selected: Size = 0,
+  pub marked: Set<Size> = Set(),
 }
 
 pub fn WordingList.new(query: Text = "") -> WordingList { WordingList { query } }
 
-// Finds the rows again, and keeps the selection on its wording if that's still shown.
+// Finds the rows again, and keeps the selection on its wording if that's still shown. The marks
+// have to be dropped whenever the rows may have changed.
 pub fn WordingList.refresh(edit self, study: Study, letter: Size) {
   kept = @selected_row()?.wordings[0].key
   rows = rows_of(study, letter).filter(row => {
@@ -59,3 +64,16 @@ pub fn WordingList.refresh(edit self, study: Study, letter: Size) {
 
 // Returns none if no row is shown.
 pub fn WordingList.selected_row(self) -> read Row? { @rows.value.get(@selected) }
+
+pub fn WordingList.marked_rows(self) -> List<Row> {
+  @marked.keys().sorted().map(at => @rows.value[at])
+}
+
+pub fn WordingList.toggle_mark(edit self) {
+  if not @marked.swap_remove(@selected) { @marked.add(@selected) }
+  if @selected + 1 < @rows.value.size { @selected += 1 }
+}
+
+pub fn WordingList.mark_all(edit self) {
+  for at in 0..@rows.value.size { @marked.add(at) }
+}

@@ -19,12 +19,26 @@ pub fn show(edit app: App) {
   if app.wordings.selected_row() is some(row) { in_full(app.study, row) }
 
   if ui.is_pressed(:char('/'), help: "narrow") { app.open_dialog(:narrow) }
-  if ui.is_pressed(:enter, help: "open") { app.open_wording() }
+  if is_row_key(edit app, :char(' '), "mark") { app.wordings.toggle_mark() }
+  if is_row_key(edit app, :char('a'), "all") { app.wordings.mark_all() }
+  if is_row_key(edit app, :char('='), "join") { app.join_wordings() }
+  if is_row_key(edit app, :char('d'), "part") { app.part_wordings() }
+  if is_row_key(edit app, :enter, "open") { app.open_wording() }
+}
+
+// Returns whether the key is pressed, unless there's no row for it to act on.
+fn is_row_key(edit app: App, key: tui.Key, help: Str) -> Bool {
+  if not ui.is_pressed(key, help: help) { return false }
+  if app.wordings.selected_row() is not none { return true }
+
+  app.notice = "No wording has “{app.wordings.query}”. Press / and Enter to see them all."
+  false
 }
 
 fn row_line(app: App, at: Size) {
   row = app.wordings.rows.value[at]
   ui.row(gap: 1, () => {
+    ui.label(if app.wordings.marked.has(at) { "[x]" } else { "[ ]" })
     ui.label("{row.respondent_count}", align: :right, width: :fixed(5))
     if row.is_added {
       ui.label("addition", style: Style { color: :yellow }, width: :fixed(9))

@@ -1,20 +1,23 @@
-import ./analyst { Analyst, down, escape, left, right }
-import ./letters { campaign, csv_from, csv_of, letter_a, letter_b, remark, town_letters }
+import ./analyst { Analyst, down, escape, left, right, up }
+import ./letters {
+  address_letters, campaign, from_town, csv_from, csv_of, letter_a, letter_b, remark, town_letters,
+}
+import ./prose
 
 // Returns the rows on the screen, each as far as the first words of its text.
 fn Analyst.rows(self) -> List<Text> {
   @frame.text().lines().filter_map(line => {
-    words = line.replace("│", "").words().list()
+    words = line.replace("│", "").replace("[ ]", "").words().list()
     kind = try words.find_where(word => word is "form" | "addition")
     if kind == 0 or words[kind - 1].to_int() is none { return none }
     words[..min(kind + 6, words.size)].join(" ")
   })
 }
 
-fn with_towns() -> Analyst { Analyst.new(csv_of(town_letters().map(text => text[..]))) }
+fn reading(texts: [Text]) -> Analyst { Analyst.new(csv_of(texts.map(text => text[..]))) }
 
 test "Tab enters and leaves the wordings, which come by their respondents and then in order" {
-  var analyst = with_towns()
+  var analyst = reading(town_letters())
   analyst.press("3\t")
   expect analyst.rows() == [
     "6 form Children do their homework there",
@@ -38,7 +41,7 @@ test "someone who sent a wording twice is one of its respondents" {
 }
 
 test "Enter opens a row's first copy at that sentence, and Tab comes back to the row" {
-  var analyst = with_towns()
+  var analyst = reading(town_letters())
   analyst.press("3\t{down.repeat(5)}\r")
   expect analyst.app.screen is :responses and analyst.app.response().id == "R5"
   analyst.press("3")
@@ -50,7 +53,7 @@ test "Enter opens a row's first copy at that sentence, and Tab comes back to the
 }
 
 test "/ narrows the list as a search matches, and an empty one shows everything" {
-  var analyst = with_towns()
+  var analyst = reading(town_letters())
   analyst.press("3\t/i  ÖPPOSE\r")
   expect analyst.rows().size == 3 and analyst.sees("3 rows with “i ÖPPOSE”")
   analyst.press("/{escape}")
@@ -91,4 +94,106 @@ test "the list closes if undo takes its letter away" {
   expect analyst.sees("No form letters were found.")
   analyst.press("u")
   expect analyst.sees("A typical copy")
+}
+
+// R1's first sentence is filed and quoted.
+fn with_town_filed() -> Analyst {
+  var analyst = reading(town_letters())
+  analyst.press("oClosure\r2\tc")
+  analyst
+}
+
+const join_towns = "3\t/I oppose\ra="
+
+test "= joins the marked rows, d parts them, and each says who starts or stops counting" {
+  var analyst = with_town_filed()
+  expect analyst.count() == "2/1" and analyst.ids(:unfiled) == "R3 R4 R5 R6"
+  analyst.press(join_towns)
+  expect analyst.rows() == ["5 form As a resident of Ashby,"]
+  expect analyst.sees("R3: As a resident of Kirkby") and analyst.frame.text().count("library.") == 3
+  expect analyst.sees("3 responses start counting in some theme. Press u to undo.")
+  expect analyst.count() == "5/1" and analyst.ids(:unfiled) == "R6"
+  expect analyst.ids(:remarks_unfiled) == ""
+  analyst.press("d")
+  expect analyst.app.notice
+    == "Parted the row into its wordings. 3 responses stop counting in some theme. Press u to undo."
+  expect analyst.rows().size == 3 and analyst.count() == "2/1"
+}
+
+test "Space marks a row or unmarks it, and the joined row is selected" {
+  var analyst = reading(town_letters())
+  analyst.press("3\t{down.repeat(3)}   {up.repeat(3)} ")
+  expect analyst.rows().filter(row => row.starts_with("[x]")).size == 2
+  analyst.press("{down}=")
+  expect analyst.app.notice == "Joined 2 rows into one. Press u to undo."
+  expect analyst.rows()[3] == "3 addition As a resident of Kirkby,"
+    and analyst.sees("2 wordings in full")
+  analyst.press("u")
+  expect analyst.rows().size == 7
+}
+
+test "marks last while a copy is read, but not once the rows may have changed" {
+  var analyst = reading(town_letters())
+  analyst.press("oClosure\r3\ta\r3\t")
+  expect analyst.sees("[x]")
+  analyst.press(each("/\r", "u", "1i3\t"))
+  expect analyst.sees("[ ]") and not analyst.sees("[x]")
+}
+
+test "a key with nothing to act on says why, and changes nothing" {
+  (keys, why) = each(
+    ("=", "Mark two rows or more"),
+    (" =", "Mark two rows or more"),
+    ("d", "This row isn't joined"),
+    ("/zebra\r{each("a", " ", "=", "d")}", "No wording has “zebra”."),
+  )
+  var analyst = reading(town_letters())
+  analyst.press("3\t{keys}")
+  expect analyst.sees(why) and not analyst.app.has_unsaved_work
+}
+
+test "joined wordings still have to stand together and in order" {
+  [first, second, third, last] = prose.sentences(letter_a).map(span => span.text_in(letter_a))
+    else panic("it has four sentences")
+  var analyst =
+    reading(town_letters() + ["As a resident of Kirkby, {first} {third} {second} {last}"])
+  analyst.press("{join_towns}1v{right}oClosure\r")
+  expect analyst.count() == "5/1" and analyst.ids(:unfiled) == "R6 R7"
+}
+
+test "a join can make responses stop counting too" {
+  // Once the two remarks are form, they part the letter's first two sentences.
+  var analyst = reading(
+    ["", "", " {remark}", " {remark}", " Shame on you."].map(
+      added => campaign.replace("Road.", "Road.{added}")
+    )
+  )
+  analyst.press("v{right}oClosure\r3\t{down.repeat(3)}  =")
+  expect analyst.sees("3 responses stop counting in some theme.") and analyst.count() == "2/1"
+}
+
+test "joined addresses are no longer separate voices" {
+  var analyst = reading(address_letters())
+  analyst.press("oClosure\r{down}o\r")
+  expect analyst.count() == "2/2"
+  analyst.press("3\t/I live at\ra=")
+  expect analyst.count() == "5/1"
+}
+
+test "a join outlasts i, and is one step of undo" {
+  var analyst = with_town_filed()
+  analyst.press("{join_towns}1{down}{down}i")
+  expect analyst.count() == "4/1"
+  analyst.press("u")
+  expect analyst.count() == "5/1"
+  analyst.press("u")
+  expect analyst.count() == "2/1"
+}
+
+test "answers that are one row through their questions are parted with those" {
+  var analyst = reading(["Ashby", "Kirkby"].map(town => "{campaign} Do you know {town}? Yes."))
+  analyst.press("3\t/know\ra=/yes\rd")
+  expect analyst.rows().size == 1 and analyst.sees("what they answer is joined")
+  analyst.press("/know\rd/yes\r")
+  expect analyst.rows().size == 2
 }
