@@ -455,7 +455,7 @@ pub fn FormLetters.responses_with(self, passage: Passage) -> List<Size> {
   )
 }
 
-fn LetterCopy.sentences_in(self, span: Span) -> List<Sentence> {
+pub fn LetterCopy.sentences_in(self, span: Span) -> List<Sentence> {
   claim result == @touched_by(span)
 
   @sentences.filter(sentence => sentence.span.overlaps(span))

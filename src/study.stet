@@ -4,7 +4,7 @@ import ./form_letters { FormLetter, FormLetters }
 import ./joins { Joins }
 import ./outline { Outline, Passage, Stance }
 import ./prose { Span }
-import ./responses { Response }
+import ./responses { Response, Word }
 
 // A Study is copied for every key and every step of undo, so its large parts are Frozen.
 pub type Study {
@@ -78,20 +78,31 @@ pub fn Study.speakers(self, passage: Passage) -> Text {
   "form letter {@forms.letters[letter].label}, {senders.size.with_noun("respondent", "respondents")}"
 }
 
-// Two passages are the same if they're the same words of a form letter, in two of its copies.
+// Two passages are the same if they're the same words of a form letter, in two of its copies. Whole
+// sentences may be in different wordings, if those are joined.
 pub fn Study.is_same_passage(self, first: Passage, second: Passage) -> Bool {
   if first.response == second.response { return first == second }
 
   @forms.value.places_in(second.response, first).any(span => span.overlaps(second.span))
     and @forms.value.places_in(first.response, second).any(span => span.overlaps(first.span))
-    and @unsigned_words(first) == @unsigned_words(second)
+    and (@unsigned_words(first) == @unsigned_words(second) or @parts(first) == @parts(second))
 }
 
 fn Study.unsigned_words(self, passage: Passage) -> List<Text> {
-  @response(passage.response)
-    .words()
-    .filter(word => word.span.overlaps(passage.span) and not word.is_name)
-    .map(word => word.plain)
+  words_in(passage.span, @response(passage.response).words())
+}
+
+// Returns a passage in a copy as its whole sentences, and the words that it has of any other.
+fn Study.parts(self, passage: Passage) -> List<Text> {
+  words = @response(passage.response).words()
+  @forms.copies[passage.response].sentences_in(passage.span).flat_map(sentence => {
+    taken = words_in(passage.span, words.filter(word => word.span.overlaps(sentence.span)))
+    if taken == words_in(sentence.span, words) { [sentence.words] } else { taken }
+  })
+}
+
+fn words_in(span: Span, words: [Word]) -> List<Text> {
+  words.filter(word => word.span.overlaps(span) and not word.is_name).map(word => word.plain)
 }
 
 // Returns the form letter that a response is a copy of.

@@ -197,3 +197,11 @@ test "answers that are one row through their questions are parted with those" {
   analyst.press("/know\rd/yes\r")
   expect analyst.rows().size == 2
 }
+
+test "a stance can be corrected from another wording, but not by filing a part of that" {
+  (selecting, mixed) = each(("", 0), ("w", 5), ("v{right}", 5))
+  var analyst = with_town_filed()
+  analyst.press("{join_towns}1{down}{down}{selecting}s\r")
+  counted = analyst.app.study.findings.themes[0].with_copies
+  expect (counted.support, counted.oppose, counted.mixed) == (5 - mixed, 0, mixed)
+}
