@@ -79,12 +79,12 @@ None.
   by a decision, by `i` and by undo. Choosing another letter drops the narrowing too.
 - In the report, "Wordings joined" counts the wordings that the analyst joined herself, in rows where
   the letter has several of those. "Set aside in" lists the copies with an addition that's set aside.
-  "In these words" counts those of a quotation's respondents who have its own wordings, together and
-  in order.
+  "In these words" counts those of a quotation's respondents who would count for it with nothing
+  joined.
 - Undo goes back 200 changes, within one session.
 - The report cites responses by id and not by name. It shows each form letter by its longest
-  sentence that lacks the sender's full name. That sentence, and the typical copy that it comes from,
-  are chosen as if there were no decisions. The report is rewritten only when `p` is pressed.
+  sentence that lacks the sender's full name. That sentence is chosen as if there were no decisions.
+  The report is rewritten only when `p` is pressed.
 - A search ignores case, accents, spacing and the kind of apostrophe.
 - Work is saved within about a quarter of a second of a change, and at exit. If that last save fails,
   the work is printed instead. Only one program can have a folder open.

@@ -3,6 +3,7 @@ import extra/term_ui as ui
 import extra/tui { Frame }
 import ./app { App }
 import ./findings { Status }
+import ./report
 import ./responses
 import ./study { Study }
 import ./view
@@ -50,6 +51,8 @@ pub fn Analyst.ids(self, status: Status) -> Text {
   study = @app.study
   study.findings.value.responses_that_are(status).map(at => study.response(at).id).join(" ")
 }
+
+pub fn Analyst.report(self) -> Text { report.write(@app.study) }
 
 // Writes the outline as in "Cost: supports Close it. | -Heating:".
 pub fn Analyst.filed(self) -> Text {

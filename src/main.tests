@@ -6,6 +6,7 @@ import server/scenarios {
   CommandResult, HostProcess, becomes_true, read_file, run_command, set_disk_fault, start_command,
   write_file,
 }
+import ./letters { csv_of, from_town, letter_b, town_letters }
 
 const comments = "id,respondent,text\n1,Ann,Keep the library. It is warm.\n2,Bo,Close it.\n"
 
@@ -240,5 +241,33 @@ test "it says why it can't start" with scenarios {
     expect run_command("comments.csv bad.csv").stderr.contains("can't use the folder")
     write_file("work/report.txt", comments)
     expect run_command("work/report.txt work").stderr.contains("would be overwritten")
+  })
+}
+
+// Runs a session on these comments, and returns its report with single spaces.
+fn report_after(csv: Str, keys: Str) -> Text {
+  write_file("comments.csv", csv)
+  program = start()
+  program.type_text("{keys}pq")
+  expect program.wait_for_exit(5s) == 0
+  (read_file("work/report.txt") else "").words().list().join(" ")
+}
+
+test "a join holds for late responses and new labels, and while a wording is gone" with scenarios {
+  with_comments(() => {
+    first = town_letters()
+    _ = report_after(csv_of(first.map(text => text[..])), "oClosure\r2\tc3\t/I oppose\ra=")
+
+    later = first + [first[2], from_town("Stoke")] + List.filled(9, "{letter_b}")
+    csv = csv_of(later.map(text => text[..]))
+    whole = report_after(csv, "")
+    expect whole.contains("With copies 6 0 6 0 0 Without copies 1 0 1 0 0 Form letter B: 6")
+    expect whole.contains("R7, R8 Wordings joined: 3 into 1")
+      and whole.contains("R8 (form letter B)")
+
+    fewer = report_after(csv.lines().filter(row => not row.starts_with("R5,")).join("\n"), "2rs\r")
+    expect fewer.contains("Closures") and fewer.contains("Wordings joined: 2 into 1")
+    expect fewer.contains("With copies 5 0 5 0 0 Without copies 1 0 1 0 0")
+    expect report_after(csv, "") == whole.replace("Closure", "Closures")
   })
 }

@@ -10,6 +10,7 @@ import ./prose
 import ./responses
 import ./study { Study }
 import ./tally { Column, Tally }
+import ./wordings
 
 const introduction = """
   A respondent counts once in a theme, which includes the themes beneath it. Someone with excerpts
@@ -26,8 +27,9 @@ pub fn write(study: Study) -> Text {
   report.add(
     "{received.size.with_noun("response", "responses")} from {senders}.\n\n{introduction}\n"
   )
-  report.add(section("THEMES", themes(study)))
-  report.add(section("FORM LETTERS", form_letters(study)))
+  unjoined = study.without_joins()
+  report.add(section("THEMES", themes(study, unjoined)))
+  report.add(section("FORM LETTERS", form_letters(study, unjoined)))
   report.add(waiting(study, :unfiled, "RESPONSES THAT NOBODY HAS FILED"))
   report.add(waiting(study, :remarks_unfiled, "FORM LETTERS WHOSE ADDED REMARKS NOBODY HAS FILED"))
   report
@@ -38,7 +40,7 @@ fn section(title: Str, entries: [Text]) -> Text {
   "\n\n{title}\n\n{if entries.is_empty() { "None.\n" } else { entries.join("\n") }}"
 }
 
-fn themes(study: Study) -> List<Text> {
+fn themes(study: Study, unjoined: Study) -> List<Text> {
   var entries = List<Text>(), numbers = List<Int>()
   for at, theme in study.outline.themes {
     numbers.truncate(theme.depth + 1)
@@ -52,7 +54,7 @@ fn themes(study: Study) -> List<Text> {
     var quoted = Set<Passage>()
     for excerpt in theme.excerpts {
       if excerpt.is_quoted and quoted.add(excerpt.passage) {
-        entries.push(quotation(study, excerpt))
+        entries.push(quotation(study, unjoined, excerpt))
       }
     }
   }
@@ -82,15 +84,22 @@ fn count_row(title: Text, counted: Tally) -> List<Text> {
   [title] + Column.all.map(column => "{counted.get(column)}")
 }
 
-fn quotation(study: Study, excerpt: Excerpt) -> Text {
+fn quotation(study: Study, unjoined: Study, excerpt: Excerpt) -> Text {
   passage = excerpt.passage
   source = if study.forms.value.source_of(passage) is none {
     ""
   } else {
-    "; {study.speakers(passage)}"
+    "; {study.speakers(passage)}{in_these_words(study, unjoined, passage)}"
   }
 
   "{quoted(study, passage)}{margin}Response {id(study, passage.response)} ({excerpt.stance.label}{source})\n"
+}
+
+// Returns nothing unless some respondents count for the passage only through a join.
+fn in_these_words(study: Study, unjoined: Study, passage: Passage) -> Text {
+  counted = study.respondents_for(passage)
+  exact = counted.intersection(unjoined.respondents_for(passage)).size
+  if exact < counted.size { ", {exact} in these words" } else { "" }
 }
 
 fn quoted(study: Study, passage: Passage) -> Text {
@@ -100,19 +109,30 @@ fn quoted(study: Study, passage: Passage) -> Text {
 // Only the prefix is added, so the text keeps its own spaces and line breaks.
 fn prefixed(prefix: Str, text: Str) -> Text { "{prefix}{prose.lines(text).join(prefix)}\n" }
 
-fn form_letters(study: Study) -> List<Text> {
+fn form_letters(study: Study, unjoined: Study) -> List<Text> {
   var entries = List<Text>()
   for at, letter in study.forms.letters {
     var entry = "Form letter {letter.label}: {study.forms.value.summary(at)}\n"
 
-    if sample(study, at) is some(passage) { entry.add(quoted(study, passage)) }
+    // Joined wordings may hold addresses, so they're no sample even when they're form.
+    if sample(unjoined, at) is some(passage) { entry.add(quoted(study, passage)) }
 
     entry.add(id_list(study, "Responses", letter.copies))
     if not letter.also_in.is_empty() { entry.add(id_list(study, "Also in", letter.also_in)) }
+    entry.add(joined_line(study, at))
     entries.push(entry)
   }
 
   entries
+}
+
+fn joined_line(study: Study, letter: Size) -> Text {
+  if study.joins.names.is_empty() { return "" }
+
+  sizes = wordings.rows_of(study, letter)
+    .map(row => row.wordings.count(wording => study.joins.value.has(wording.key)))
+    .filter(size => size > 1)
+  if sizes.is_empty() { "" } else { "{margin}Wordings joined: {sizes.sum()} into {sizes.size}\n" }
 }
 
 fn id_list(study: Study, title: Str, listed: [Size]) -> Text {

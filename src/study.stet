@@ -4,7 +4,7 @@ import ./form_letters { FormLetter, FormLetters }
 import ./joins { Joins }
 import ./outline { Outline, Passage, Stance }
 import ./prose { Span }
-import ./responses { Response, Word }
+import ./responses { Respondent, Response, Word }
 
 // A Study is copied for every key and every step of undo, so its large parts are Frozen.
 pub type Study {
@@ -62,6 +62,10 @@ pub fn Study.with_joins(self, joins: Joins) -> Study {
   Study.resume(@responses, @outline, @kept_apart, joins)
 }
 
+pub fn Study.without_joins(self) -> Study {
+  if @joins.names.is_empty() { self } else { @with_joins(Joins {}) }
+}
+
 pub fn Study.response(self, at: Size) -> read Response { @responses.value[at] }
 
 pub fn Study.quotation(self, passage: Passage) -> Str {
@@ -71,10 +75,14 @@ pub fn Study.quotation(self, passage: Passage) -> Str {
   passage.span.text_in(@responses.value[passage.response].text)
 }
 
+pub fn Study.respondents_for(self, passage: Passage) -> Set<Respondent> {
+  Set.of(@forms.value.responses_with(passage).map(at => @response(at).respondent))
+}
+
 // Says whom a passage counts for, as in "form letter A, 412 respondents" or "Ann Lee".
 pub fn Study.speakers(self, passage: Passage) -> Text {
   letter = @forms.value.source_of(passage) else return @response(passage.response).sender()
-  senders = Set.of(@forms.value.responses_with(passage).map(at => @response(at).respondent))
+  senders = @respondents_for(passage)
   "form letter {@forms.letters[letter].label}, {senders.size.with_noun("respondent", "respondents")}"
 }
 

@@ -172,12 +172,14 @@ test "a join can make responses stop counting too" {
   expect analyst.sees("3 responses stop counting in some theme.") and analyst.count() == "2/1"
 }
 
-test "joined addresses are no longer separate voices" {
+test "joined addresses are no longer separate voices, and aren't the letter's sample" {
   var analyst = reading(address_letters())
   analyst.press("oClosure\r{down}o\r")
   expect analyst.count() == "2/2"
   analyst.press("3\t/I live at\ra=")
   expect analyst.count() == "5/1"
+  expect analyst.report().contains("> Children do their")
+    and not analyst.report().contains("I live")
 }
 
 test "a join outlasts i, and is one step of undo" {
@@ -204,4 +206,41 @@ test "a stance can be corrected from another wording, but not by filing a part o
   analyst.press("{join_towns}1{down}{down}{selecting}s\r")
   counted = analyst.app.study.findings.themes[0].with_copies
   expect (counted.support, counted.oppose, counted.mixed) == (5 - mixed, 0, mixed)
+}
+
+test "the report says what rests on a join, and is as before once that's parted" {
+  var analyst = with_town_filed()
+  before = analyst.report()
+  expect not before.contains("joined") and not before.contains("these words")
+  analyst.press(join_towns)
+  expect analyst.report().contains("""
+        > As a resident of Ashby, I oppose the plan to close the Mill Road library.
+        Response R1 (opposes; form letter A, 5 respondents, 2 in these words)
+
+
+    FORM LETTERS
+
+    Form letter A: 6 copies from 6 respondents, 1 with additions
+        > Children do their homework there every afternoon, and many have nowhere else to go.
+        Responses: R1, R2, R3, R4, R5, R6
+        Wordings joined: 3 into 1
+
+    """)
+  analyst.press("d")
+  expect analyst.report() == before
+}
+
+test "the report tells of joins only where they apply" {
+  var analyst = reading(town_letters() + List.filled(2, "{letter_b} {remark}"))
+  analyst.press("{right}oClosure\r2\tc3\t/Ashby\ra=/resident\r{down}  =")
+  expect analyst.report().contains("(opposes; form letter A, 6 respondents)")
+  expect analyst.report().count("Wordings joined") == 1
+  expect analyst.report().contains("R6\n    Wordings joined: 4 into 2\n")
+}
+
+test "answers that count through a joined question aren't in the quoted words" {
+  var analyst = reading(["Ashby", "Kirkby"].map(town => "{campaign} Do you know {town}? Yes."))
+  analyst.press("/yes\roClosure\r2\tc3\t/know\ra=")
+  expect analyst.report().contains("2 respondents, 1 in these words)")
+  expect analyst.report().contains("Wordings joined: 2 into 1")
 }
