@@ -108,7 +108,7 @@ pub fn App.open_next_waiting(edit self) {
     else return @notice.add("Every response has been filed.")
 
   is_remark_next = @study.findings.statuses[at] is :remarks_unfiled
-  @open(at, if is_remark_next { @study.forms.value.added_sentences(at)[0].start } else { 0 })
+  @open(at, if is_remark_next { @study.worth_reading(at)[0].start } else { 0 })
 }
 
 // Opens the next response whose id, sender or text has what's typed, or else the last search.
@@ -152,7 +152,9 @@ pub fn App.toggle_kept_apart(edit self) {
     return @notice.add("This response isn't a copy of a form letter.")
   }
 
-  next = Study.resume(@study.responses, @study.outline, kept_apart, @study.joins.value)
+  next = Study.resume(
+    @study.responses, @study.outline, kept_apart, @study.joins.value, @study.set_aside.value,
+  )
   lost = @study.responses_lost_in(next).count(at => at != @reading)
   if lost > 0 {
     others = lost.with_noun("other response no longer counts", "other responses no longer count")

@@ -84,8 +84,14 @@ proof fn same_counts(
   )
 }
 
-pub fn Findings.new(responses: [Response], forms: FormLetters, outline: Outline) -> Findings {
-  // A respondent counts once in a theme, however many of their excerpts lie beneath it.
+pub fn Findings.new(
+  responses: [Response],
+  forms: FormLetters,
+  outline: Outline,
+  set_aside: Set<Text> = Set(),
+) -> Findings {
+  // A respondent counts once in a theme, however many of their excerpts lie beneath it, and
+  // whatever is set aside.
   claim result.themes.size == outline.themes.size
   claim every top, counts in result.themes {
     counts.is_count_of(
@@ -96,7 +102,7 @@ pub fn Findings.new(responses: [Response], forms: FormLetters, outline: Outline)
 
   claim result.statuses.size == responses.size
   claim every at, status in result.statuses {
-    status == status_of(at, outline.themes.flat_map(theme => theme.excerpts), forms)
+    status == status_of(at, outline.themes.flat_map(theme => theme.excerpts), forms, set_aside)
   }
 
   // A response is unfiled exactly when nothing in any theme counts for it.
@@ -108,7 +114,7 @@ pub fn Findings.new(responses: [Response], forms: FormLetters, outline: Outline)
 
   themes = theme_counts(responses, forms, outline)
   excerpts = outline.themes.flat_map(theme => copy theme.excerpts)
-  Findings { themes, statuses: statuses(excerpts, responses.size, forms) }
+  Findings { themes, statuses: statuses(excerpts, responses.size, forms, set_aside) }
 }
 
 fn theme_counts(responses: [Response], forms: FormLetters, outline: Outline) -> List<ThemeCounts> {
@@ -241,20 +247,31 @@ spec fn is_settled(response: Size, span: Span, excerpts: [Excerpt], forms: FormL
   }
 }
 
-spec fn status_of(response: Size, excerpts: [Excerpt], forms: FormLetters) -> Status {
+spec fn status_of(
+  response: Size,
+  excerpts: [Excerpt],
+  forms: FormLetters,
+  set_aside: Set<Text>,
+) -> Status {
   if not is_filed(response, excerpts, forms) { return :unfiled }
   if is_reviewed(response, excerpts, forms) { return :filed }
 
   is_waiting = any span: Span {
-    forms.is_addition(response, span) and not is_settled(response, span, excerpts, forms)
+    forms.is_worth_reading(response, span, set_aside)
+      and not is_settled(response, span, excerpts, forms)
   }
 
   if is_waiting { :remarks_unfiled } else { :filed }
 }
 
-fn statuses(excerpts: [Excerpt], response_count: Size, forms: FormLetters) -> List<Status> {
+fn statuses(
+  excerpts: [Excerpt],
+  response_count: Size,
+  forms: FormLetters,
+  set_aside: Set<Text>,
+) -> List<Status> {
   claim result.size == response_count
-  claim every at, status in result { status == status_of(at, excerpts, forms) }
+  claim every at, status in result { status == status_of(at, excerpts, forms, set_aside) }
 
   filed = filed_responses(excerpts, response_count, forms)
 
@@ -265,7 +282,7 @@ fn statuses(excerpts: [Excerpt], response_count: Size, forms: FormLetters) -> Li
     if not filed[at] { return :unfiled }
     if reviewed.has(at) { return :filed }
 
-    is_waiting = forms.added_sentences(at).any(span => not settled.has((at, span)))
+    is_waiting = forms.worth_reading(at, set_aside).any(span => not settled.has((at, span)))
     if is_waiting { :remarks_unfiled } else { :filed }
   })
 }

@@ -282,6 +282,18 @@ pub spec fn FormLetters.is_addition(self, response: Size, span: Span) -> Bool {
     and any sentence in sent.sentences { sentence.is_added and sentence.span == span }
 }
 
+// That's an addition whose wording isn't set aside.
+pub spec fn FormLetters.is_worth_reading(
+  self,
+  response: Size,
+  span: Span,
+  set_aside: Set<Text>,
+) -> Bool {
+  @copies.get(response) is some(sent) and any sentence in sent.sentences {
+    sentence.is_added and sentence.span == span and not set_aside.has(sentence.wording)
+  }
+}
+
 // The passage touches a sentence that its writer added or changed.
 pub spec fn FormLetters.is_remark(self, passage: Passage) -> Bool {
   any span: Span {
@@ -374,6 +386,26 @@ pub fn FormLetters.added_sentences(self, response: Size) -> List<Span> {
   sent.sentences.filter_map(sentence => if sentence.is_added { sentence.span } else { none })
 }
 
+// Returns those of a response's additions that aren't set aside.
+pub fn FormLetters.worth_reading(self, response: Size, set_aside: Set<Text>) -> List<Span> {
+  claim every span: Span {
+    result.has(span) == @is_worth_reading(response, span, set_aside)
+  }
+
+  sent = @copies.get(response) else return []
+  sent.sentences.filter_map(sentence => {
+    if sentence.is_added and not set_aside.has(sentence.wording) { sentence.span } else { none }
+  })
+}
+
+// Returns the others. Setting a wording aside has no effect where it's form.
+pub fn FormLetters.set_aside_in(self, response: Size, set_aside: Set<Text>) -> List<Span> {
+  sent = @copies.get(response) else return []
+  sent.sentences.filter_map(sentence => {
+    if sentence.is_added and set_aside.has(sentence.wording) { sentence.span } else { none }
+  })
+}
+
 // Returns the copy that has the most of the form's sentences, and then the fewest added ones.
 pub fn FormLetters.typical_copy(self, letter: Size) -> Size {
   typical = @letters[letter].copies.min_by(at => {
@@ -385,9 +417,9 @@ pub fn FormLetters.typical_copy(self, letter: Size) -> Size {
 }
 
 // Says how many sent a letter, as in "412 copies from 410 respondents, 37 with additions".
-pub fn FormLetters.summary(self, letter: Size) -> Text {
+pub fn FormLetters.summary(self, letter: Size, set_aside: Set<Text>) -> Text {
   form = @letters[letter]
-  changed = form.copies.count(at => not @added_sentences(at).is_empty())
+  changed = form.copies.count(at => not @worth_reading(at, set_aside).is_empty())
   "{form.copies.size} copies from {form.respondent_count} respondents, {changed} with additions"
 }
 

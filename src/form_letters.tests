@@ -512,7 +512,7 @@ test "joined wordings count for each other, and are form once most senders have 
 
   all = forms_joining(received, [(0, "Ashby"), (2, "Kirkby"), (4, "Northgate")])
   expect all.responses_with(passage_of(received, 0, "oppose")) == [0, 1, 2, 3, 4]
-  expect all.summary(0) == "6 copies from 6 respondents, 1 with additions"
+  expect all.summary(0, Set()) == "6 copies from 6 respondents, 1 with additions"
 }
 
 test "a joined wording is nobody's own words, once two senders have it" {

@@ -112,7 +112,8 @@ fn prefixed(prefix: Str, text: Str) -> Text { "{prefix}{prose.lines(text).join(p
 fn form_letters(study: Study, unjoined: Study) -> List<Text> {
   var entries = List<Text>()
   for at, letter in study.forms.letters {
-    var entry = "Form letter {letter.label}: {study.forms.value.summary(at)}\n"
+    var entry =
+      "Form letter {letter.label}: {study.forms.value.summary(at, study.set_aside.value)}\n"
 
     // Joined wordings may hold addresses, so they're no sample even when they're form.
     if sample(unjoined, at) is some(passage) { entry.add(quoted(study, passage)) }
@@ -120,6 +121,8 @@ fn form_letters(study: Study, unjoined: Study) -> List<Text> {
     entry.add(id_list(study, "Responses", letter.copies))
     if not letter.also_in.is_empty() { entry.add(id_list(study, "Also in", letter.also_in)) }
     entry.add(joined_line(study, at))
+    with_set_aside = letter.copies.filter(response => not study.set_aside_in(response).is_empty())
+    if not with_set_aside.is_empty() { entry.add(id_list(study, "Set aside in", with_set_aside)) }
     entries.push(entry)
   }
 

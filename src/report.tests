@@ -293,3 +293,21 @@ test "a form letter is shown by its longest sentence that names nobody" (parts: 
   longest = sentences.filter(sentence => not sentence.has('N')).max_by(sentence => sentence.size)
   expect report.lines().filter_map(line => line.strip_prefix("    > ")) == [longest else ""]
 }
+
+test "a wording that's set aside doesn't wait, and the report says which copies have it" {
+  (mobile, library) = ("{letter_b} {shelves}", "{letter_a} {shelves}")
+  received = sent([letter_a, library, "{library} {remark}", letter_a, mobile, mobile])
+  var filed = Outline.new()
+  theme = filed.add("Closure", none)
+  filed.file(theme, passage_of(received, 0, "I oppose"), :oppose)
+  study = Study.new(received).with_outline(filed)
+  report = write(study.with_set_aside(Set.of([study.forms.copies[1].sentences[4].wording])))
+  expect lines_under("Form letter A: 4 copies from 4 respondents, 1 with additions", report)[1..]
+    == ["Responses: r0, r1, r2, r3", "Set aside in: r1, r2"]
+  expect lines_under("FORM LETTERS WHOSE ADDED REMARKS NOBODY HAS FILED: 1", report)
+    == ["r2 (form letter A)"]
+
+  // There it's form.
+  expect lines_under("Form letter B: 2 copies from 2 respondents, 0 with additions", report)[1..]
+    == ["Responses: r4, r5"]
+}

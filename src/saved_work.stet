@@ -15,8 +15,9 @@ data SavedTheme { title: Text, depth: Size, excerpts: List<SavedExcerpt> }
 data SavedWork {
   themes: List<SavedTheme>,
   independent: List<Text>,
-  // This is left out until there's such a decision.
+  // These are left out until there's such a decision.
   joined: Map<Text, Text>? = none,
+  set_aside: List<Text>? = none,
 }
 
 SavedWork is Json { is_saved = true }
@@ -45,6 +46,7 @@ spec fn SavedWork.is_record_of(self, study: Study) -> Bool {
   received = study.responses.value
   @themes.size == study.outline.themes.size
     and (@joined else Map()) == study.joins.names
+    and Set.of(@set_aside else []) == study.set_aside.value
     and (every at, theme in study.outline.themes { @themes[at].is_record_of(theme, received) })
     and (every at in study.kept_apart { at < received.size and @independent.has(received[at].id) })
     and every id in @independent {
@@ -70,6 +72,7 @@ fn record(study: Study) -> SavedWork {
     themes,
     independent: study.kept_apart.map(at => study.response(at).id),
     joined: if study.joins.names.is_empty() { none } else { study.joins.names },
+    set_aside: if study.set_aside.value.is_empty() { none } else { study.set_aside.value.keys() },
   }
 }
 
@@ -156,8 +159,9 @@ pub fn decode(source: [u8], take received: List<Response>) -> Restored {
 
   // A decision is kept whether or not any response still has its wordings.
   joins = Joins { names: work.joined else Map() }
+  set_aside = Set.of(work.set_aside else [])
   Restored {
-    study: Study.resume(Frozen.of(received), Frozen.of(restored), kept_apart, joins),
+    study: Study.resume(Frozen.of(received), Frozen.of(restored), kept_apart, joins, set_aside),
     changed,
   }
 }

@@ -73,12 +73,14 @@ test "whatever is restored says what was saved" (start: Size, text: Text, words:
   expect not restored.changed.is_empty() or encode(restored.study) == json.encode(work)
 }
 
-test "any wordings that are joined read back, though no response has them" (
+test "any decisions read back, though no response has their wordings" (
   rows: List<List<Text>>,
+  set_aside: Set<Text>,
 ) {
   var joins = Joins {}
   for row in rows { joins.join(row) }
-  study = Study.resume(Frozen.of(sent(["Yes."])), Frozen.of(Outline.new()), Set(), joins)
+  study = Study.resume(Frozen.of(sent(["Yes."])), Frozen.of(Outline.new()), Set(), joins, set_aside)
   restored = decode(encode(study), sent(["No."]))
   expect restored.changed.is_empty() and restored.study.joins.value == joins
+  expect restored.study.set_aside.value == set_aside
 }

@@ -13,12 +13,15 @@ pub type Study {
   // The responses that the analyst has said aren't copies, however much they look like one.
   pub readonly kept_apart: Set<Size>,
   pub readonly joins: Frozen<Joins>,
+  // The wordings that she has said hold nothing to file.
+  pub readonly set_aside: Frozen<Set<Text>>,
   pub readonly forms: Frozen<FormLetters>,
   pub readonly findings: Frozen<Findings>,
 }
   // What's shown and reported is never out of date.
   claim identical(@forms.value, FormLetters.find(@responses.value, @kept_apart, @joins.value))
-  claim @findings.value == Findings.new(@responses.value, @forms.value, @outline.value)
+  claim @findings.value
+    == Findings.new(@responses.value, @forms.value, @outline.value, @set_aside.value)
 
 pub fn Study.new(take received: List<Response>) -> Study {
   Study.resume(Frozen.of(received), Frozen.of(Outline.new()), Set())
@@ -29,17 +32,20 @@ pub fn Study.resume(
   themes: Frozen<Outline>,
   kept_apart: Set<Size>,
   joins: Joins = Joins {},
+  set_aside: Set<Text> = Set(),
 ) -> Study {
   claim result.responses == received and result.outline == themes
   claim identical(result.kept_apart, kept_apart) and identical(result.joins.value, joins)
+  claim identical(result.set_aside.value, set_aside)
 
   forms = FormLetters.find(received.value, kept_apart, joins)
-  found = Findings.new(received.value, forms, themes.value)
+  found = Findings.new(received.value, forms, themes.value, set_aside)
   Study {
     responses: received,
     outline: themes,
     kept_apart,
     joins: Frozen.of(joins),
+    set_aside: Frozen.of(set_aside),
     forms: Frozen.of(forms),
     findings: Frozen.of(found),
   }
@@ -48,9 +54,9 @@ pub fn Study.resume(
 pub fn Study.with_outline(self, take themes: Outline) -> Study {
   claim result.outline.value == old themes
   claim result.responses == @responses and identical(result.kept_apart, @kept_apart)
-  claim identical(result.joins, @joins)
+  claim identical(result.joins, @joins) and identical(result.set_aside, @set_aside)
 
-  found = Findings.new(@responses.value, @forms.value, themes)
+  found = Findings.new(@responses.value, @forms.value, themes, @set_aside.value)
   Study { ..self, outline: Frozen.of(themes), findings: Frozen.of(found) }
 }
 
@@ -59,7 +65,15 @@ pub fn Study.with_joins(self, joins: Joins) -> Study {
   claim result.responses == @responses and result.outline == @outline
   claim identical(result.kept_apart, @kept_apart) and identical(result.joins.value, joins)
 
-  Study.resume(@responses, @outline, @kept_apart, joins)
+  Study.resume(@responses, @outline, @kept_apart, joins, @set_aside.value)
+}
+
+pub fn Study.with_set_aside(self, wordings: Set<Text>) -> Study {
+  claim result.responses == @responses and result.outline == @outline
+  claim identical(result.forms, @forms) and identical(result.set_aside.value, wordings)
+
+  found = Findings.new(@responses.value, @forms.value, @outline.value, wordings)
+  Study { ..self, set_aside: Frozen.of(wordings), findings: Frozen.of(found) }
 }
 
 pub fn Study.without_joins(self) -> Study {
@@ -111,6 +125,14 @@ fn Study.parts(self, passage: Passage) -> List<Text> {
 
 fn words_in(span: Span, words: [Word]) -> List<Text> {
   words.filter(word => word.span.overlaps(span) and not word.is_name).map(word => word.plain)
+}
+
+pub fn Study.worth_reading(self, response: Size) -> List<Span> {
+  @forms.value.worth_reading(response, @set_aside.value)
+}
+
+pub fn Study.set_aside_in(self, response: Size) -> List<Span> {
+  @forms.value.set_aside_in(response, @set_aside.value)
 }
 
 // Returns the form letter that a response is a copy of.
