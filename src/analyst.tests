@@ -37,6 +37,10 @@ pub fn Analyst.sees(self, text: Str) -> Bool {
   @frame.text().words().list().join(" ").contains(text)
 }
 
+pub fn Analyst.sees_dim(self, text: Str) -> Bool {
+  @frame.runs().any(row => row.any(run => run.style.dim and run.text.contains(text)))
+}
+
 pub fn Analyst.selected_text(self) -> Text {
   if @app.selection.span() is some(span) { span.text_in(@app.response().text) } else { "" }
 }

@@ -1,13 +1,12 @@
 // The state of the interface, and what the analyst can do to it. It uses no ports.
 import text_search
 import unicode
-import ./joins { Joins }
 import ./outline { Excerpt, Outline, Passage, Stance }
 import ./prose
 import ./responses { Response }
 import ./selection { Selection }
 import ./study { Study }
-import ./wordings { WordingList }
+import ./wordings { Row, WordingList }
 
 // Each step keeps a copy of the outline.
 const undo_steps = 200
@@ -108,7 +107,15 @@ pub fn App.open_next_waiting(edit self) {
     else return @notice.add("Every response has been filed.")
 
   is_remark_next = @study.findings.statuses[at] is :remarks_unfiled
-  @open(at, if is_remark_next { @study.worth_reading(at)[0].start } else { 0 })
+  @open(at, if is_remark_next { @study.worth_reading(at)[0].start } else { @start_of(at) })
+}
+
+// Returns where a response starts, after any sentences there that are set aside.
+fn App.start_of(self, response: Size) -> Size {
+  sent = @study.forms.copies.get(response) else return 0
+  set_aside = @study.set_aside_in(response)
+  first = sent.sentences.find_where(sentence => not set_aside.has(sentence.span)) else 0
+  if first == 0 { 0 } else { sent.sentences[first].span.start }
 }
 
 // Opens the next response whose id, sender or text has what's typed, or else the last search.
@@ -364,10 +371,12 @@ pub fn App.join_wordings(edit self) {
     return @notice.add("Mark two rows or more to join, with Space or a.")
   }
 
+  keys = rows.flat_map(row => row.keys())
   var joins = copy @study.joins.value
-  joins.join(rows.flat_map(row => row.keys()))
+  joins.join(keys)
+  brought_back = @study.with_set_aside(@study.set_aside.value.difference(joins.rows_of(keys)))
   @wordings.selected = @wordings.marked.keys().sorted()[0]
-  @change_joins(joins, "Joined {rows.size} rows into one.")
+  @advance_to_joins(brought_back.with_joins(joins), "Joined {rows.size} rows into one.")
 }
 
 pub fn App.part_wordings(edit self) {
@@ -384,11 +393,10 @@ pub fn App.part_wordings(edit self) {
 
   var joins = copy @study.joins.value
   joins.part(keys)
-  @change_joins(joins, "Parted the row into its wordings.")
+  @advance_to_joins(@study.with_joins(joins), "Parted the row into its wordings.")
 }
 
-fn App.change_joins(edit self, joins: Joins, done: Str) {
-  next = @study.with_joins(joins)
+fn App.advance_to_joins(edit self, take next: Study, done: Str) {
   (gained, lost) = (next.responses_lost_in(@study).size, @study.responses_lost_in(next).size)
   @notice = done
   if gained > 0 {
@@ -402,4 +410,42 @@ fn App.change_joins(edit self, joins: Joins, done: Str) {
   @notice.add(" Press u to undo.")
   @advance_to(next)
   @update_wordings()
+}
+
+// Acts on the marked rows, or on the selected one if none are marked.
+pub fn App.set_rows_aside(edit self) {
+  marked = @wordings.marked_rows()
+  @toggle_set_aside(
+    if marked.is_empty() { [@wordings.rows.value[@wordings.selected]] } else { marked }
+  )
+}
+
+pub fn App.set_selection_aside(edit self) {
+  span = @selection.span() else return @notice.add("There's nothing here to set aside.")
+  rows = wordings.rows_touched_by(@study, Passage { response: @reading, span })
+    else return @notice.add("This response isn't a copy of a form letter, so it has no additions.")
+  if rows.is_empty() {
+    return @notice.add("This is a signature, which never waits.")
+  }
+
+  @toggle_set_aside(rows)
+}
+
+fn App.toggle_set_aside(edit self, rows: [Row]) {
+  additions = rows.filter(row => row.is_added)
+  if additions.is_empty() {
+    return @notice.add("This is the form letter's own wording. Only additions can be set aside.")
+  }
+
+  keys = @study.joins.value.rows_of(additions.flat_map(row => row.keys()))
+  count = additions.size.with_noun("addition", "additions")
+  if additions.all(row => row.is_set_aside(@study)) {
+    @advance_to(@study.with_set_aside(@study.set_aside.value.difference(keys)))
+    @notice = "Brought back {count}."
+  } else {
+    @advance_to(@study.with_set_aside(@study.set_aside.value.union(keys)))
+    @notice = "Set aside {count}. Press u to undo."
+  }
+
+  @wordings.marked.clear()
 }

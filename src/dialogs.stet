@@ -80,9 +80,10 @@ const keys = """
               ← →    move the selection     /      search
               v      extend it              w      by words or sentences
               s o n  file it as supporting, opposing or neutral
+              -      set aside the additions that it touches, or bring back
               i      this isn't a copy of a form letter, or is after all
               ·  unfiled    +  has added remarks to file    ✓  filed
-              Yellow text was added to a form letter. Green text is filed.
+              Yellow was added to a letter, dim is set aside, green is filed.
 
   Themes      a A    add a theme, or a subtheme    r    rename    d  delete
               n m    nest or merge it elsewhere    K J  move up or down
@@ -93,9 +94,8 @@ const keys = """
               s o n  change the stance      d      unfile
               Enter  show it in its response
 
-  Letters     Tab    its wordings, and back /      narrow the list
-              Space  mark a row (a: all)    Enter  show it in its first copy
-              = d    join, or part again
+  Letters     Tab    wordings   /  narrow   Space a  mark one, or all
+              = d    join, or part again    -  set aside   Enter  open a copy
   """
 
 fn help(edit app: App) {

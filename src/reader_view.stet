@@ -23,6 +23,7 @@ pub fn show(edit app: App) {
   if ui.is_pressed(:char('n'), help: "neutral") { app.start_filing(:neutral) }
   if ui.is_pressed(:char(' '), help: "next unfiled") { app.open_next_waiting() }
   if ui.is_pressed(:char('i')) { app.toggle_kept_apart() }
+  if ui.is_pressed(:char('-')) { app.set_selection_aside() }
   if ui.is_pressed(:char('/')) { app.open_dialog(:search) }
   selection_keys(edit app)
 }
@@ -50,7 +51,7 @@ fn reading_panel(app: App) {
   filings = app.study.filings_in(app.reading)
   ui.panel("{response.id} · {response.sender()}", width: :fill, padding: (1, 0), () => {
     if app.study.letter_of(app.reading) is some(letter) {
-      has_added = not app.study.forms.value.added_sentences(app.reading).is_empty()
+      has_added = not app.study.worth_reading(app.reading).is_empty()
       ending = if has_added { ", with additions" } else { "" }
       ui.text("Form letter {letter.label}, {letter.copies.size} copies{ending}", style: Style {
         color: :magenta,
@@ -106,10 +107,11 @@ fn draw_text(edit frame: Frame, app: App, filings: [Filing]) {
 
   // Later styles win.
   var ranges = List<StyledRange>()
-  for added in app.study.forms.value.added_sentences(app.reading) {
+  for added in app.study.worth_reading(app.reading) {
     ranges.push(styled(added, Style { color: :yellow, bold: true }))
   }
 
+  for span in app.study.set_aside_in(app.reading) { ranges.push(styled(span, Style { dim: true })) }
   for filing in filings {
     ranges.push(styled(filing.span, Style { color: :green, underline: true }))
   }

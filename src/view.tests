@@ -11,6 +11,7 @@ test "? lists the keys" {
   var analyst = Analyst.new(comments)
   analyst.press("?")
   expect analyst.sees("save the report") and analyst.sees("show it in its response")
+  expect analyst.sees("- set aside the additions") and analyst.sees("= d join, or part again")
   analyst.press(escape)
   expect not analyst.sees("save the report")
 }
@@ -49,6 +50,12 @@ const moves: List<Str> = [
   "/no\r",
   "o",
   "m",
+  "3\t",
+  "a",
+  "=",
+  "-",
+  "3\ta=",
+  "3\t{down}  =",
 ]
 
 test "whatever is pressed, the work can be saved, read back and reported" (choices: List<u8>) {

@@ -17,6 +17,10 @@ pub data Row { wordings: List<Wording> = [], respondent_count: Size = 0, is_adde
 
 pub fn Row.keys(self) -> List<Text> { @wordings.map(wording => wording.key) }
 
+pub fn Row.is_set_aside(self, study: Study) -> Bool {
+  @is_added and @wordings.all(wording => study.set_aside.value.has(wording.key))
+}
+
 // Returns the rows with the most respondents first, and then in the file's order.
 pub fn rows_of(study: Study, letter: Size) -> List<Row> {
   var rows = Map<Text, Row>(), senders = Map<Text, Set<Respondent>>(), seen = Set<(Text, Text)>()
@@ -35,6 +39,13 @@ pub fn rows_of(study: Study, letter: Size) -> List<Row> {
   }
 
   rows.values().sorted_by(row => -row.respondent_count)
+}
+
+// Returns the rows of the sentences that a passage touches, or none if it isn't in a copy.
+pub fn rows_touched_by(study: Study, passage: Passage) -> List<Row>? {
+  sent = try study.forms.copies.get(passage.response)
+  touched = Set.of(sent.sentences_in(passage.span).map(sentence => sentence.wording))
+  rows_of(study, sent.letter).filter(row => row.wordings.any(wording => touched.has(wording.key)))
 }
 
 pub type WordingList {

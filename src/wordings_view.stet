@@ -23,6 +23,7 @@ pub fn show(edit app: App) {
   if is_row_key(edit app, :char('a'), "all") { app.wordings.mark_all() }
   if is_row_key(edit app, :char('='), "join") { app.join_wordings() }
   if is_row_key(edit app, :char('d'), "part") { app.part_wordings() }
+  if is_row_key(edit app, :char('-'), "set aside") { app.set_rows_aside() }
   if is_row_key(edit app, :enter, "open") { app.open_wording() }
 }
 
@@ -35,28 +36,31 @@ fn is_row_key(edit app: App, key: tui.Key, help: Str) -> Bool {
   false
 }
 
+table row_kind(is_added: Bool, is_set_aside: Bool) -> (Str, Color) {
+  false | _     => ("form", :usual)
+  true  | false => ("addition", :yellow)
+  true  | true  => ("set aside", :usual)
+}
+
 fn row_line(app: App, at: Size) {
   row = app.wordings.rows.value[at]
+  dim = row.is_set_aside(app.study)
+  (kind, color) = row_kind(row.is_added, dim)
   ui.row(gap: 1, () => {
     ui.label(if app.wordings.marked.has(at) { "[x]" } else { "[ ]" })
     ui.label("{row.respondent_count}", align: :right, width: :fixed(5))
-    if row.is_added {
-      ui.label("addition", style: Style { color: :yellow }, width: :fixed(9))
-    } else {
-      ui.label("form", width: :fixed(9))
-    }
-
-    ui.styled_text(runs: wording_runs(app.study, row.wordings[0]), wraps: false, width: :fill)
+    ui.label(kind, style: Style { color, dim }, width: :fixed(9))
+    ui.styled_text(runs: wording_runs(app.study, row.wordings[0], dim), wraps: false, width: :fill)
     if row.wordings.size > 1 { ui.label("{row.wordings.size} wordings") }
   })
 }
 
 // "Yes." means nothing by itself, so an answer is shown with what it answers.
-fn wording_runs(study: Study, wording: Wording) -> List<Run> {
-  own = Run { text: on_one_line(study, wording.first), style: Style {} }
+fn wording_runs(study: Study, wording: Wording, dim: Bool) -> List<Run> {
+  own = Run { text: on_one_line(study, wording.first), style: Style { dim } }
   span = wording.lead else return [own]
   lead = on_one_line(study, Passage { ..wording.first, span })
-  [own, Run { text: " ← {lead}", style: Style { color: :cyan } }]
+  [own, Run { text: " ← {lead}", style: Style { color: :cyan, dim } }]
 }
 
 fn on_one_line(study: Study, passage: Passage) -> Text {
@@ -64,13 +68,14 @@ fn on_one_line(study: Study, passage: Passage) -> Text {
 }
 
 fn in_full(study: Study, row: Row) {
+  dim = row.is_set_aside(study)
   count = row.wordings.size.with_noun("wording", "wordings")
   ui.panel("{count} in full · ← → scroll", height: :fill, padding: (1, 0), () => {
     // Each row has a list of its own, so that it starts at the top.
     name = "full {row.wordings[0].key}"
     ui.scroll_list(name, row.wordings.size, takes_focus: false, at => ui.row(gap: 1, () => {
       ui.label("{study.response(row.wordings[at].first.response).id}:", style: ui.theme().muted)
-      ui.styled_text(runs: wording_runs(study, row.wordings[at]), width: :fill)
+      ui.styled_text(runs: wording_runs(study, row.wordings[at], dim), width: :fill)
     }))
 
     if ui.is_pressed(:right) { ui.scroll_by(name, 3) }

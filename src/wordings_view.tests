@@ -1,14 +1,15 @@
 import ./analyst { Analyst, down, escape, left, right, up }
 import ./letters {
-  address_letters, campaign, from_town, csv_from, csv_of, letter_a, letter_b, remark, town_letters,
+  objection, address_letters, addresses, shelves, campaign, from_town, csv_from, csv_of, letter_a,
+  letter_b, remark, town_letters,
 }
 import ./prose
 
 // Returns the rows on the screen, each as far as the first words of its text.
 fn Analyst.rows(self) -> List<Text> {
   @frame.text().lines().filter_map(line => {
-    words = line.replace("│", "").replace("[ ]", "").words().list()
-    kind = try words.find_where(word => word is "form" | "addition")
+    words = line.replace("set aside ", "aside ").replace("│", "").replace("[ ]", "").words().list()
+    kind = try words.find_where(word => word is "form" | "addition" | "aside")
     if kind == 0 or words[kind - 1].to_int() is none { return none }
     words[..min(kind + 6, words.size)].join(" ")
   })
@@ -145,7 +146,8 @@ test "a key with nothing to act on says why, and changes nothing" {
     ("=", "Mark two rows or more"),
     (" =", "Mark two rows or more"),
     ("d", "This row isn't joined"),
-    ("/zebra\r{each("a", " ", "=", "d")}", "No wording has “zebra”."),
+    (each("-", "  -"), "Only additions can be set aside."),
+    ("/zebra\r{each("a", " ", "=", "d", "-")}", "No wording has “zebra”."),
   )
   var analyst = reading(town_letters())
   analyst.press("3\t{keys}")
@@ -243,4 +245,93 @@ test "answers that count through a joined question aren't in the quoted words" {
   analyst.press("/yes\roClosure\r2\tc3\t/know\ra=")
   expect analyst.report().contains("2 respondents, 1 in these words)")
   expect analyst.report().contains("Wordings joined: 2 into 1")
+}
+
+// Five copies that end with their senders' addresses. R3 has a remark too.
+fn with_addresses() -> Analyst {
+  reading(List.filled_by(5, at => {
+    added = if at == 2 { " {shelves}" } else { "" }
+    "{letter_a}{added}\n\nYours sincerely,\nWriter Number{at}\n{addresses[at]}"
+  }))
+}
+
+const set_addresses_aside = "3\t/Yours sincerely\ra-"
+
+test "addresses that are set aside no longer bury a remark" {
+  var analyst = with_addresses()
+  analyst.press("oClosure\r")
+  expect analyst.count() == "5/1" and analyst.ids(:remarks_unfiled) == "R1 R2 R3 R4 R5"
+  analyst.press(set_addresses_aside)
+  expect analyst.rows().count(row => row.starts_with("1 aside Yours sincerely,")) == 5
+  expect analyst.count() == "5/1" and analyst.ids(:remarks_unfiled) == "R3"
+  expect analyst.report().contains("5 respondents, 1 with additions")
+  expect analyst.report().contains("\n    Set aside in: R1, R2, R3, R4, R5\n")
+  analyst.press("1")
+  expect not analyst.sees("with additions")
+    and analyst.sees_dim("Yours")
+    and not analyst.sees_dim("Children")
+  analyst.press(" ")
+  expect analyst.selected_text() == shelves
+}
+
+test "setting aside takes nobody off the unfiled list" {
+  var analyst = with_addresses()
+  analyst.press(set_addresses_aside)
+  expect analyst.ids(:unfiled) == "R1 R2 R3 R4 R5"
+    and analyst.sees_dim("Yours sincerely, Writer Number1")
+}
+
+test "- sets aside the selected addition, which can still be filed" {
+  var analyst = with_addresses()
+  analyst.press("oClosure\r{set_addresses_aside}1 -")
+  expect analyst.ids(:remarks_unfiled) == "" and analyst.report().contains("0 with additions")
+  analyst.press("o\r")
+  expect analyst.count() == "5/2"
+
+  before = analyst.report()
+  analyst.press("{up}{up}-")
+  expect analyst.sees("Only additions can be set aside.") and analyst.report() == before
+  analyst.press("3\t =")
+  expect analyst.sees("Mark two rows or more") and analyst.report() == before
+}
+
+test "- brings additions back only if all are set aside, and passes over the form" {
+  var analyst = with_addresses()
+  analyst.press("oClosure\r{set_addresses_aside}/\ra-")
+  expect analyst.sees("Set aside 6 additions.") and analyst.ids(:remarks_unfiled) == ""
+  analyst.press("{down.repeat(4)}-")
+  expect analyst.sees("Brought back 1 addition.") and analyst.ids(:remarks_unfiled) == "R1"
+  analyst.press("1{down}{down}v{right.repeat(5)}-")
+  expect analyst.ids(:remarks_unfiled) == "R1 R3"
+  analyst.press("uuu")
+  expect analyst.ids(:remarks_unfiled) == "R3"
+}
+
+test "a join brings its rows back, and is then set aside as one" {
+  var analyst = with_addresses()
+  analyst.press("oClosure\r{set_addresses_aside}  =")
+  expect analyst.ids(:remarks_unfiled) == "R1 R2 R3"
+  analyst.press("1{right.repeat(4)}-")
+  expect analyst.ids(:remarks_unfiled) == "R3"
+  analyst.press("3\td")
+  expect analyst.rows().size == 5 and analyst.ids(:remarks_unfiled) == "R3"
+}
+
+test "Space passes over what's set aside at the top of a copy, filed or not" {
+  var analyst = reading(["Hm.", "Our ref 17. {campaign} {remark}", "{campaign}"])
+  analyst.press("{down}-{up} ")
+  expect analyst.selected_text() == objection
+  analyst.press("oClosure\r{up}o\r ")
+  expect analyst.selected_text() == remark
+}
+
+test "- says why there's nothing to set aside in a response" {
+  (keys, why) = each(
+    ("", "isn't a copy of a form letter"),
+    (down, "nothing here"),
+    ("{down}{down}{right.repeat(3)}", "This is a signature"),
+  )
+  var analyst = reading(["Hm.", "", "{campaign} Writer Number2", "{campaign}"])
+  analyst.press("{keys}-")
+  expect analyst.sees(why) and not analyst.app.has_unsaved_work
 }
