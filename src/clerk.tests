@@ -1,5 +1,6 @@
 // A made-up consultation, and a clerk who works out its findings by hand from the rules in
 // NOTES.md. She's told who copied what, so she shares no code with the program.
+import ./app { App }
 import ./letters { passage_of }
 import ./outline { Outline, Stance }
 import ./responses
@@ -14,17 +15,36 @@ type Remarks = List<Remark> where it.size <= 3
 data Sent { campaign: Campaign?, sender: Sender, is_reworded: Bool = false, remarks: Remarks = [] }
 data Filed { theme: u8, response: u8, sentence: u8, takes_next: Bool, stance: Stance }
 
+// A decision is about the openings of a campaign's copies, or else about their remarks.
+type Action = join | part | set_aside
+type Picks = List<u8> where 1 <= it.size <= 3
+data Decided { campaign: Campaign, is_about_openings: Bool, picks: Picks, action: Action }
+
+type Decisions = List<Decided> where it.size <= 4
 type Post = List<Sent> where it.size <= 10
 type Parents = List<u8?> where it.size <= 5
 type Filings = List<Filed> where it.size <= 20
 
 // Themes are known by the order in which they're made, and the first is always there.
-pub data Consultation { extra_post: Post, extra_themes: Parents, filings: Filings }
+pub data Consultation {
+  extra_post: Post,
+  extra_themes: Parents,
+  filings: Filings,
+  decisions: Decisions,
+}
 
 data Excerpt { theme: Size, response: Size, sentences: List<Text> }
 data Said { sender: Size, stance: Stance, copied_from: Campaign? }
 
-pub type Clerk { post: List<Sent>, parents: List<Size?>, filed: Map<Excerpt, Stance> = Map() }
+pub type Clerk {
+  post: List<Sent>,
+  parents: List<Size?>,
+  filed: Map<Excerpt, Stance> = Map(),
+  // Each key that's pressed, with a sentence from each of the rows that it's for.
+  pressed: List<(Campaign, Action, List<Text>)> = [],
+  joined: List<Set<Text>> = [],
+  set_aside: Set<Text> = Set(),
+}
 
 pub fn Clerk.new(drawn: Consultation) -> Clerk {
   // Each campaign has at least two senders.
@@ -45,7 +65,77 @@ pub fn Clerk.new(drawn: Consultation) -> Clerk {
       filing.stance
   }
 
+  for decided in drawn.decisions {
+    offered = clerk.wordings(decided.campaign).filter(sentence => {
+      if decided.is_about_openings {
+        sentence.contains("0x0 ")
+      } else {
+        not sentence.starts_with("form")
+      }
+    })
+
+    if offered.is_empty() { continue }
+    clerk.decide(
+      decided.campaign,
+      decided.action,
+      decided.picks.map(pick => offered[pick % offered.size]),
+    )
+  }
+
   clerk
+}
+
+fn Clerk.decide(edit self, campaign: Campaign, action: Action, chosen: [Text]) {
+  @pressed.push((campaign, action, chosen))
+  match action {
+    :join => {
+      row = Set.of(chosen.flat_map(sentence => @row(sentence).keys()))
+      if row == @row(chosen[0]) { return }
+      @joined = @joined.filter(other => not other.has_any(row)) + [row]
+      @set_aside = @set_aside.difference(row)
+    }
+    :part => @joined.retain(row => not row.has(chosen[0]))
+    :set_aside => {
+      added = chosen.filter(sentence => @is_addition(campaign, sentence))
+      all = Set.of(added.flat_map(sentence => @row(sentence).keys()))
+      @set_aside = if @set_aside.has_all(all) {
+        @set_aside.difference(all)
+      } else {
+        @set_aside.union(all)
+      }
+    }
+  }
+}
+
+fn Clerk.row(self, sentence: Text) -> Set<Text> {
+  @joined.first_where(row => row.has(sentence)) else Set.of([sentence])
+}
+
+// She copies out every sentence in the first wording of its row.
+fn Clerk.copied_out(self, sentences: [Text]) -> List<Text> {
+  sentences.map(sentence => @row(sentence).keys()[0])
+}
+
+fn Clerk.wordings(self, campaign: Campaign) -> List<Text> {
+  Set.of(@copies_of(campaign).flat_map(at => @sentences(at))).keys()
+}
+
+// Returns the lines of a campaign's entry in the report that rest on decisions.
+pub fn Clerk.decision_lines(self, campaign: Campaign) -> List<Text> {
+  var lines = List<Text>()
+  sizes = @joined
+    .map(row => @wordings(campaign).count(sentence => row.has(sentence)))
+    .filter(size => size > 1)
+  if not sizes.is_empty() {
+    lines.push("Wordings joined: {sizes.sum()} into {sizes.size}")
+  }
+
+  passed_over = @copies_of(campaign).filter(at => @additions(at) != @worth_reading(at))
+  if not passed_over.is_empty() {
+    lines.push("Set aside in: {passed_over.map(at => "r{at}").join(", ")}")
+  }
+
+  lines
 }
 
 // Takes the same consultation through the program.
@@ -62,7 +152,27 @@ pub fn Clerk.study(self) -> Study {
     themes.file(position_of(excerpt.theme, themes), passage, stance)
   }
 
-  Study.new(received).with_outline(themes)
+  var app = App.new(Study.new(received).with_outline(themes))
+  for (campaign, action, chosen) in @pressed {
+    app.select_letter(@campaigns().find(campaign) else panic("every campaign is a letter"))
+    app.toggle_wordings()
+    places: List<Size> = chosen.map(sentence => {
+      app.wordings.rows.value.find_where(
+        row => row.wordings.any(wording => app.study.quotation(wording.first) == sentence)
+      ) else panic("every wording is listed")
+    })
+
+    (app.wordings.selected, app.wordings.marked) = (places[0], Set.of(places))
+    match action {
+      :join => app.join_wordings()
+      :part => app.part_wordings()
+      :set_aside => app.set_rows_aside()
+    }
+
+    app.toggle_wordings()
+  }
+
+  app.study
 }
 
 pub fn position_of(theme: Size, themes: Outline) -> Size {
@@ -109,13 +219,20 @@ pub fn Clerk.sender_count(self, campaign: Campaign, sentences: [Text] = []) -> S
 }
 
 fn Clerk.has_all(self, response: Size, sentences: [Text]) -> Bool {
-  sentences.all(sentence => @sentences(response).has(sentence))
+  @copied_out(sentences).all(sentence => @copied_out(@sentences(response)).has(sentence))
 }
 
-pub fn Clerk.additions(self, response: Size) -> List<Text> {
+fn Clerk.is_addition(self, campaign: Campaign, sentence: Text) -> Bool {
+  @sender_count(campaign, [sentence]) * 2 <= @sender_count(campaign)
+}
+
+fn Clerk.additions(self, response: Size) -> List<Text> {
   campaign = @post[response].campaign else return []
-  @sentences(response)
-    .filter(sentence => @sender_count(campaign, [sentence]) * 2 <= @sender_count(campaign))
+  @sentences(response).filter(sentence => @is_addition(campaign, sentence))
+}
+
+pub fn Clerk.worth_reading(self, response: Size) -> List<Text> {
+  @additions(response).filter(sentence => not @set_aside.has(sentence))
 }
 
 fn Clerk.copied_from(self, excerpt: Excerpt) -> Campaign? {
@@ -134,9 +251,10 @@ fn Clerk.counted_for(self, excerpt: Excerpt) -> List<Size> {
 
 // She strikes out the writer's other additions, and looks for the sentences in a row.
 fn Clerk.has_together(self, response: Size, sentences: [Text]) -> Bool {
-  added = @additions(response)
-  left = @sentences(response).filter(sentence => sentences.has(sentence) or not added.has(sentence))
-  left.join(" ").contains(sentences.join(" "))
+  (wanted, added) = (@copied_out(sentences), @copied_out(@additions(response)))
+  left = @copied_out(@sentences(response))
+    .filter(sentence => wanted.has(sentence) or not added.has(sentence))
+  left.join(" ").contains(wanted.join(" "))
 }
 
 fn Clerk.is_within(self, theme: Size, top: Size) -> Bool {
@@ -219,7 +337,10 @@ pub fn Clerk.with_remarks_waiting(self) -> List<Size> {
       excerpt.response == at and remarks.any(remark => excerpt.sentences.has(remark))
     })
 
-    has_all = remarks.all(remark => excerpts.any(excerpt => excerpt.sentences.has(remark)))
+    has_all = @worth_reading(at).all(remark => {
+      excerpts.any(excerpt => excerpt.sentences.any(sentence => @row(remark).has(sentence)))
+    })
+
     not excerpts.is_empty() and not has_one_from_here and not has_all
   })
 }

@@ -189,11 +189,11 @@ test "the report has the clerk's counts, and lists all that's waiting" (drawn: C
 
   for letter, kind in by_hand.campaigns() {
     copies = by_hand.copies_of(kind)
-    changed = copies.count(at => not by_hand.additions(at).is_empty())
+    changed = copies.count(at => not by_hand.worth_reading(at).is_empty())
     summary =
       "{copies.size} copies from {by_hand.sender_count(kind)} respondents, {changed} with additions"
     expect lines_under("Form letter {labels[letter]}: {summary}", report)[1..]
-      == ["Responses: {copies.map(at => "r{at}").join(", ")}"]
+      == ["Responses: {copies.map(at => "r{at}").join(", ")}"] + by_hand.decision_lines(kind)
   }
 
   for (title, waiting) in [

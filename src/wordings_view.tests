@@ -335,3 +335,84 @@ test "- says why there's nothing to set aside in a response" {
   analyst.press("{keys}-")
   expect analyst.sees(why) and not analyst.app.has_unsaved_work
 }
+
+// These have questions, statements with answers, a second letter and a remark that's sent twice.
+fn varied_letters() -> List<Text> {
+  endings: List<Str> = [
+    "Do you know Ashby? Yes. {remark}",
+    "Do you know Kirkby? Yes. Thank you.",
+    "Thank you. Do you know Ashby? No. {remark} {remark}",
+    "{letter_b} {shelves}",
+    "Do you know Stoke? Thank you. {shelves}",
+    "",
+  ]
+  List.filled_by(6, at => "{town_letters()[at]} {endings[at]}")
+    + List.filled(2, "{letter_b} {shelves}")
+}
+
+data Filed { response: u8, sentence: u8 }
+type Filings = List<Filed> where 1 <= it.size <= 4
+type Rows = List<u8> where it.size <= 3
+type Markings = List<Rows> where it.size <= 3
+
+// Files and quotes each of these sentences, and then lists the first letter's wordings.
+fn listing_after(filings: [Filed]) -> Analyst {
+  var analyst = reading(varied_letters())
+  analyst.press("2aClosure\r")
+  for filing in filings {
+    analyst.app.open(filing.response % varied_letters().size)
+    analyst.press("{right.repeat(filing.sentence % 8)}o\r")
+  }
+
+  analyst.press("2\tc3\t")
+  analyst
+}
+
+fn Analyst.mark(edit self, rows: [u8]) {
+  @app.wordings.marked = Set.of(rows.map(row => Size(row % @app.wordings.rows.value.size)))
+}
+
+test "any marked rows become one, and parting that leaves the report as it was" (
+  filings: Filings,
+  rows: Rows,
+) {
+  var analyst = listing_after(filings)
+  before = copy analyst
+  analyst.mark(rows)
+  marked = analyst.app.wordings.marked_rows()
+  if marked.size < 2 { return }
+
+  analyst.press("=")
+  (study, joined) =
+    (analyst.app.study, analyst.app.wordings.selected_row() else panic("it's shown"))
+  expect Set.of(joined.keys()).has_all(Set.of(marked.flat_map(row => row.keys())))
+  expect study.outline == before.app.study.outline
+  expect study.forms.letters == before.app.study.forms.letters
+  analyst.press("d")
+  expect analyst.report() == before.report()
+}
+
+test "setting aside changes no count, files nobody, and leaves every other remark waiting" (
+  filings: Filings,
+  joined: Rows,
+  markings: Markings,
+) {
+  var analyst = listing_after(filings)
+  analyst.mark(joined)
+  analyst.press("=")
+  before = copy analyst.app.study
+  for rows in markings {
+    analyst.mark(rows)
+    analyst.press("-")
+    after = analyst.app.study
+    expect after.findings.themes == before.findings.themes
+    for at, status in after.findings.statuses {
+      expect status == before.findings.statuses[at]
+        or (status is :filed
+          and before.findings.statuses[at] is :remarks_unfiled
+          and after.worth_reading(at).all(span => {
+            after.filings_in(at).any(filing => filing.span.overlaps(span))
+          }))
+    }
+  }
+}
