@@ -143,10 +143,17 @@ fn follow_joins(edit letters: [List<Line>], unjoined: [List<Text>], joins: Joins
   find_answers(edit alike, total)
   for index, edit lines in letters {
     for at, edit line in lines {
-      // A joined sentence that became an answer would be another wording, and so leave its row.
-      if line.answers is none and joins.has(line.words) { continue }
       again = alike[index][at]
-      if again.answers is not none { line.answers = again.lead else line.answers }
+      if again.answers is none { continue }
+      lead = again.lead else continue
+
+      // With another lead it's another wording, which would take a joined sentence out of its row.
+      // That's only right for an answer that turns out to follow some other joined row.
+      (own, leading) = (unjoined[index][at], unjoined[index][lead])
+      follows_other_row = joins.has(leading) and joins.name_of(leading) != joins.name_of(own)
+      if not joins.has(own) or (line.answers is not none and follows_other_row) {
+        line.answers = lead
+      }
     }
   }
 }

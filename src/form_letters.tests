@@ -602,6 +602,39 @@ test "an answer moves to its own statement, once that's joined with another send
   expect forms.responses_with(passage_of(received, 0, "Agree")) == [0, 1]
 }
 
+type Places = List<(u8, u8)> where it.size <= 8
+
+test "any of a questionnaire's sentences are one once they're joined, even prompts and answers" (
+  sheets: MergedSheets,
+  is_question: Bool,
+  places: Places,
+) {
+  received = questionnaires(sheets, if is_question { "?" } else { "." })
+  before = FormLetters.find(received)
+  chosen = places.map(((copy_at, at)) => (Size(copy_at % sheets.size), at % 6))
+  var joins = Joins {}
+  joins.join(chosen.map(((response, at)) => before.copies[response].sentences[at].wording))
+  after = FormLetters.find(received, joins: joins)
+  expect Set.of(chosen.map(((response, at)) => after.copies[response].sentences[at].words)).size
+    <= 1
+}
+
+test "an answer moves to its own statement, though the answer that it passed for is joined" {
+  received = questionnaires(
+    [
+      Sheet { towns: [0, 0, 0], answers: [1, 0, 1] },
+      Sheet { towns: [0, 1, 0], answers: [0, 0, 0] },
+      Sheet { towns: [0, 1, 0], answers: [2, 0, 0] },
+    ],
+    ".",
+  )
+  replies = joining(received, [(1, "Agree"), (2, "Neither")])
+  forms =
+    FormLetters.find(received, joins: joining(received, [(0, "item1"), (1, "item1")], replies))
+  expect forms.responses_with(passage_of(received, 1, "Agree")) == [1, 2]
+  expect forms.responses_with(passage_of(received, 0, "Agree")) == [0, 1, 2]
+}
+
 fn asked(town: Str, first: Str, second: Str) -> Text {
   "{campaign} Do you use the branch in {town}? {first} Would you travel to the next one? {second}"
 }
