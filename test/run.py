@@ -97,6 +97,19 @@ try:
     press("start", "", "Responses")
     press("file the form letter", "oClosure\r", f"{550 * scale:,} respondents.")
 
+    # Each decision takes in every row of the larger letter, and is then reversed.
+    press("list its wordings", "3\t", "in full")
+    listed = re.search(r"([\d,]+) rows", str(screen))[1].replace(",", "")
+    press("set them aside", "a-", "· 0 with remarks")
+    press("bring them back", "a-", f"· {100 * scale} with remarks")
+    press("join them", "a=", "rows into one")
+    press("report the join", "p", "work/report.txt")
+    with open("work/report.txt") as file:
+        assert f"Wordings joined: {listed} into 1" in file.read()
+    press("part them", "d", "Parted the row")
+    press("narrow the list", f"/{against[3]}\r", "1 row with")
+    press("go back", "1", "Form letter A")
+
     # Space goes on to the 100 remarks, and then to the other campaign and the independent letters.
     # The last ten of those are left unfiled.
     keys = " oClosure\r" * (100 * scale) + " sSavings\r" + " s\r" * (400 * scale - 10)
