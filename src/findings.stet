@@ -90,8 +90,7 @@ pub fn Findings.new(
   outline: Outline,
   set_aside: Set<Text> = Set(),
 ) -> Findings {
-  // A respondent counts once in a theme, however many of their excerpts lie beneath it, and
-  // whatever is set aside.
+  // A respondent counts once in a theme, however many of their excerpts lie beneath it.
   claim result.themes.size == outline.themes.size
   claim every top, counts in result.themes {
     counts.is_count_of(
@@ -99,6 +98,9 @@ pub fn Findings.new(
       vote => is_cast_within(vote, top, outline.themes, responses, forms),
     )
   }
+
+  // What's set aside has no part in the counts.
+  claim result.themes == theme_counts(responses, forms, outline)
 
   claim result.statuses.size == responses.size
   claim every at, status in result.statuses {
@@ -262,6 +264,28 @@ spec fn status_of(
   }
 
   if is_waiting { :remarks_unfiled } else { :filed }
+}
+
+// Setting wordings aside takes nobody off the unfiled list. It only stops a copy from waiting once
+// each of its remarks is set aside, or was settled already.
+pub proof fn setting_aside_hides_no_other_remark(
+  response: Size,
+  excerpts: [Excerpt],
+  forms: FormLetters,
+  set_aside: Set<Text>,
+) {
+  spec before = status_of(response, excerpts, forms, Set())
+  spec after = status_of(response, excerpts, forms, set_aside)
+
+  claim after == before
+    or (before is :remarks_unfiled
+      and after is :filed
+      and forms.copies.get(response) is some(sent)
+      and every sentence in sent.sentences {
+        not sentence.is_added
+          or set_aside.has(sentence.wording)
+          or is_settled(response, sentence.span, excerpts, forms)
+      })
 }
 
 fn statuses(
