@@ -30,10 +30,29 @@ To try it on the example:
 | Screen | Keys |
 |-|-|
 | Any | `1` `2` `3` switch screens, `u` undo, `p` save the report, `?` all the keys, `q` quit |
-| Responses | `←` `→` select a sentence, `v` extend, `w` go by words, `s` `o` `n` file as supporting, opposing or neutral, Space next one waiting, `/` search, `i` this isn't a copy |
+| Responses | `←` `→` select a sentence, `v` extend, `w` go by words, `s` `o` `n` file as supporting, opposing or neutral, Space next one waiting, `/` search, `i` this isn't a copy, `-` set aside the selected additions |
 | Themes | `a` `A` add a theme or a subtheme, `r` rename, `n` nest, `m` merge, `K` `J` reorder, `d` delete |
 | A theme's excerpts (Tab) | Space mark, `x` split off, `m` move, `c` quote, `s` `o` `n` change the stance, `d` unfile |
+| Form letters | Enter open a typical copy, Tab list the letter's wordings |
+| A letter's wordings (Tab) | `/` narrow, Space mark, `a` mark all that are shown, `=` join, `d` part, `-` set aside or bring back, Enter open the first copy, `←` `→` scroll the full text |
 
+### A form letter's wordings
+Campaign mail varies, so the program may not see that two sentences are the same, or that one holds
+nothing to file. On the Form letters screen, Tab lists a letter's sentences with how many
+respondents sent each, and whether it's form, an addition or set aside.
+
+- **If a town or an address is merged into a sentence,** narrow the list to it with `/`, and press
+  `a` and `=`. Those wordings are then one sentence in every rule, for excerpts that you've filed
+  already too. `d` parts them again.
+- **If an addition holds nothing to file,** such as an address under a signature, press `-` on it,
+  here or in the response. It no longer waits or makes a copy "with additions", and no count changes.
+  It's shown dim, and can still be filed. `-` again brings it back.
+
+Each decision is saved, and is one step of undo. It holds in every letter and for late responses.
+The report shows what rests on it: "Wordings joined: 3 into 1" and "Set aside in: R1, R2" under the
+letter, and "5 respondents, 2 in these words" under a quotation.
+
+### Late responses
 Late responses can be added to the CSV file between sessions. If one that you filed from is removed,
 or its filed words change or move, the program names it and won't start. `--drop-changed` then
 unfiles those excerpts, and keeps the old work as `analysis-before-drop.json`, with a number added
@@ -51,6 +70,9 @@ if that name is taken.
   once there, for its earliest sender in the file, who may be counted for their own words already.
   That sender can differ from theme to theme, so this count can be lower in a theme than in its
   subtheme.
+- **A decision is about wordings as they're compared.** An answer's wording includes what it
+  answers. So if late responses or a join change what a sentence is taken to answer, or where it
+  ends, it's listed as a new wording, and you have to join it or set it aside again.
 - **Quotations are exact, control characters included.** So `report.txt` can hold a terminal escape
   that a sender wrote. Read it in an editor, and don't print it to a terminal.
 
@@ -77,8 +99,8 @@ rule out a panic.
    touches words that the writer didn't get from that letter or its other senders, it also counts
    for every copy of the same letter that has the sentences that it touches, in that order and with
    only additions between them. It counts for nobody else. How sentences are found and compared,
-   which question an answer belongs to, and which sentences are additions or signatures are only
-   tested.
+   which includes taking joined wordings for one, which question an answer belongs to, and which
+   sentences are additions or signatures are only tested.
 5. **The outline.** Adding, renaming, deleting, nesting, reordering, merging and splitting themes,
    and moving excerpts, never lose, repeat or change an excerpt, and every subtheme has a parent.
    A move or a split takes just the chosen excerpts to the other theme. Renaming, filing, unfiling,
@@ -86,14 +108,22 @@ rule out a panic.
    the rest happen at all, and where they put things, are only tested. So is finding a passage's
    filings from other copies, when it's filed again.
 6. **What's waiting.** A response is unfiled exactly when no excerpt in any theme counts for it. A
-   filed copy's remarks wait exactly until one is filed from that copy, or all of them from others.
-   Writing those lists into the report is only tested.
+   filed copy's remarks wait exactly until one is filed from that copy, or each is set aside or
+   filed from another. Writing those lists into the report is only tested.
 7. **Saved work.** Every change marks the work as unsaved, and only a successful save of that work
    clears the mark. A save is tried whenever the screen ends, even by an error. What's written
-   decodes to every theme and excerpt, and to the responses that are marked as not copies. Decoding
-   gives back just what the file says, or else reports a change. Loading writes nothing without
-   `--drop-changed`, and with it makes a backup first. That unchanged work is accepted and changed
-   work refused, which files are used, how soon a save happens and the lock are only tested.
+   decodes to every theme and excerpt, to the responses that are marked as not copies, and to the
+   wordings that are joined or set aside. Decoding gives back just what the file says, or else
+   reports a change. Loading writes nothing without `--drop-changed`, and with it makes a backup
+   first. That unchanged work is accepted and changed work refused, which files are used, how soon a
+   save happens and the lock are only tested.
+8. **Setting aside.** It changes no count, and takes nobody off the unfiled list. It only stops a
+   copy from waiting once each of its remarks is set aside or filed. Which wordings `-` acts on is
+   only tested.
+9. **Joining.** Neither it nor setting aside changes an excerpt, or which responses are copies.
+   Joining or parting changes just the rows that it's given, and parting leaves no record of them.
+   The counts follow from the joins that stand now, and not from earlier ones. Which rows `=` and `d`
+   act on, their notices, and what the report says about decisions are only tested.
 
 ## What's checked as it runs
 Each time that the work is loaded, its excerpts are checked against the comments, and its themes for
@@ -101,9 +131,9 @@ having parents.
 
 ## What's only tested
 Besides what's named above, that's the screens, what each key does, undo and the report.
-- src/clerk.tests works out a generated consultation by hand, with nested themes, two campaigns and
-  shared remarks. The findings and the report's text are compared with it. The outline is compared
-  with a plain model too.
+- src/clerk.tests works out a generated consultation by hand, with nested themes, two campaigns,
+  shared remarks and decisions about wordings. The findings and the report's text are compared with
+  it. The outline and the joins are compared with plain models too.
 - src/main.tests runs the program through kills, power cuts and disk faults while it saves or drops,
   and starts three copies on one folder.
 - test/run.py takes the built program through a thousand comments.
@@ -116,6 +146,7 @@ The thresholds for finding form letters have been tried only on made-up comments
 | responses, prose | Reading the comments, and their sentences and words |
 | grouping, form_letters | Finding form letters, and what each writer added |
 | division, comparison | Where a letter's sentences end, and which of them match |
+| joins, wordings | The wordings that are one sentence, and a letter's list of them |
 | outline | The themes and their excerpts |
 | tally, findings, study | The counts, and what's waiting |
 | report, saved_work, workspace | What's saved |
