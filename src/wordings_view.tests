@@ -416,3 +416,9 @@ test "setting aside changes no count, files nobody, and leaves every other remar
     }
   }
 }
+
+test "Tab lists a letter that's still there, after undo takes the selected one away" {
+  var analyst = Analyst.new(csv_of([letter_b, letter_b, letter_a, letter_a, letter_a]))
+  analyst.press("ii3{down}u\t")
+  expect analyst.sees("3 form I oppose the plan")
+}
