@@ -5,7 +5,7 @@ None.
 
 ## Rules that must always hold
 1. A respondent counts once in a theme, however many of their excerpts lie beneath it.
-2. A quotation matches the original text exactly.
+2. A quotation matches the original text exactly, even where the report has to break its lines.
 3. Form letters are labeled and counted, and their copies never pass for separate voices, even in a
    response that holds two letters.
 4. An excerpt counts for nobody who didn't send its sentences, or wordings joined with them, together
@@ -17,6 +17,8 @@ None.
    other remark waiting.
 9. No decision about wordings changes an excerpt, a quotation or which responses are copies, and
    parting a row gives back the counts as if it had never been joined.
+10. No line of the report is wider than 80 columns, whatever is in the comments or the outline.
+11. Nothing is cut short or left out to make the report fit.
 
 ## Other rules
 - Ids have to be present and different. Other columns, and rows of empty cells, are ignored. The
@@ -85,6 +87,15 @@ None.
 - The report cites responses by id and not by name. It shows each form letter by its longest
   sentence that lacks the sender's full name. That sentence is chosen as if there were no decisions.
   The report is rewritten only when `p` is pressed.
+- The report breaks lines at any space but a no-break one. A tab in a quotation reaches to the next
+  multiple of eight columns.
+- An id that fills a line of the report leaves its comma to the next. One that's too wide for any
+  line is broken like other text.
+- A theme's number that leaves under two columns for its title is wrapped together with the title,
+  and they continue after four spaces.
+- Some programs don't start a new line at a vertical tab, a form feed or one of Unicode's own line
+  breaks. So the report adds a line feed after one in a quotation, where the lines on both sides
+  wouldn't fit as one.
 - A search ignores case, accents, spacing and the kind of apostrophe.
 - Work is saved within about a quarter of a second of a change, and at exit. If that last save fails,
   the work is printed instead. Only one program can have a folder open.
