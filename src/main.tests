@@ -6,7 +6,7 @@ import server/scenarios {
   CommandResult, HostProcess, becomes_true, read_file, run_command, set_disk_fault, start_command,
   write_file,
 }
-import ./letters { csv_of, from_town, letter_b, town_letters }
+import ./letters { csv_of, from_town, letter_a, letter_b, town_letters }
 
 const comments = "id,respondent,text\n1,Ann,Keep the library. It is warm.\n2,Bo,Close it.\n"
 
@@ -269,5 +269,24 @@ test "a join holds for late responses and new labels, and while a wording is gon
     expect fewer.contains("Closures") and fewer.contains("Wordings joined: 2 into 1")
     expect fewer.contains("With copies 5 0 5 0 0 Without copies 1 0 1 0 0")
     expect report_after(csv, "") == whole.replace("Closure", "Closures")
+  })
+}
+
+test "a long title is wrapped in the report, and is still one line in the next session"
+    with scenarios {
+  title = "Closing the branch would leave children and older residents with nowhere to study, borrow books or get online"
+  with_comments(() => {
+    _ = report_after(csv_of(List.filled(40, letter_a)), "oClosure\r2A{title}\r")
+    expect (read_file("work/report.txt") else "").contains("""
+
+      1.1  Closing the branch would leave children and older residents with nowhere to
+           study, borrow books or get online
+
+      """)
+    expect saved().contains(title)
+
+    program = start()
+    press(program, "2", "Closing the branch")
+    expect not screen(program).contains("get online")
   })
 }

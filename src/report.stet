@@ -6,6 +6,7 @@ import unicode
 import unicode/wrapping
 import ./findings { Status, ThemeCounts }
 import ./outline { Excerpt, Passage }
+import ./page
 import ./prose
 import ./responses
 import ./study { Study }
@@ -13,9 +14,10 @@ import ./tally { Column, Tally }
 import ./wordings
 
 const introduction = """
-  A respondent counts once in a theme, which includes the themes beneath it. Someone with excerpts
-  on both sides is mixed. Without the copies, a form letter counts for one sender on each side that
-  it takes, and anyone's own remarks still count. The lines that begin with > are exact quotations.
+  A respondent counts once in a theme, which includes the themes beneath it.
+  Someone with excerpts on both sides is mixed. Without the copies, a form letter
+  counts for one sender on each side that it takes, and anyone's own remarks still
+  count. The lines that begin with > are exact quotations.
   """
 
 const margin = "    "
@@ -46,9 +48,9 @@ fn themes(study: Study, unjoined: Study) -> List<Text> {
     numbers.truncate(theme.depth + 1)
     numbers.grow_to(theme.depth + 1, 0)
     numbers[theme.depth] += 1
-    heading =
-      "{numbers.map(number => "{number}").join(".")}  {printf.replace_control_chars(theme.title)}\n"
-    entries.push(heading + prefixed(margin, counts(study, study.findings.themes[at])))
+    label = "{numbers.map(number => "{number}").join(".")}  "
+    heading = page.hanging(label, printf.replace_control_chars(theme.title), margin)
+    entries.push(heading + counts(study, study.findings.themes[at]))
 
     // A merge can bring together two filings of one passage.
     var quoted = Set<Passage>()
@@ -68,17 +70,20 @@ fn counts(study: Study, counted: ThemeCounts) -> Text {
     count_row("With copies", counted.with_copies),
     count_row("Without copies", counted.without_copies),
   ]
-  var text =
-    "{unicode.format_table(rows, [:left, :right, :right, :right, :right, :right]).trim_end()}"
+  aligned = unicode.format_table(rows, [:left, :right, :right, :right, :right, :right])
+  var text = prefixed(margin, aligned.trim_end())
   for share in counted.letters {
+    label = study.forms.letters[share.letter].label
     text.add(
-      "\nForm letter {study.forms.letters[share.letter].label}: {share.respondent_count} of these respondents."
+      indented(page.words("Form letter {label}: {share.respondent_count} of these respondents."))
     )
   }
 
-  if counted.warning() is some(warning) { text.add("\nNote: {warning}") }
+  if counted.warning() is some(warning) { text.add(indented(page.words("Note: {warning}"))) }
   text
 }
+
+fn indented(words: [page.Word]) -> Text { page.wrapped(margin, margin, words) }
 
 fn count_row(title: Text, counted: Tally) -> List<Text> {
   [title] + Column.all.map(column => "{counted.get(column)}")
@@ -112,8 +117,8 @@ fn prefixed(prefix: Str, text: Str) -> Text { "{prefix}{prose.lines(text).join(p
 fn form_letters(study: Study, unjoined: Study) -> List<Text> {
   var entries = List<Text>()
   for at, letter in study.forms.letters {
-    var entry =
-      "Form letter {letter.label}: {study.forms.value.summary(at, study.set_aside.value)}\n"
+    summary = study.forms.value.summary(at, study.set_aside.value)
+    var entry = page.hanging("Form letter {letter.label}: ", summary, margin)
 
     // Joined wordings may hold addresses, so they're no sample even when they're form.
     if sample(unjoined, at) is some(passage) { entry.add(quoted(study, passage)) }

@@ -5,6 +5,7 @@ import ./letters {
 }
 import ./outline { Outline }
 import ./prose { Span }
+import ./responses { Response }
 
 test "a whole report" {
   received = sent([
@@ -170,14 +171,20 @@ const labels: List<Str> = ["A", "B"]
 
 test "the report has the clerk's counts, and lists all that's waiting" (drawn: Consultation) {
   by_hand = Clerk.new(drawn)
-  report = write(by_hand.study())
+  study = by_hand.study()
+  report = write(study)
   for theme in 0..by_hand.theme_count() {
     heading = report.lines()
         .first_where(line => not line.starts_with(margin) and line.ends_with("  {theme}"))
       else panic("the report lacks a theme")
     lines = lines_under(heading, report)
-    expect lines.any(line => line.starts_with("Note: ")) == by_hand.is_flagged(theme)
-    expect lines.filter(line => not line.starts_with("Note: "))
+    note = lines.find_where(line => line.starts_with("Note: ")) else lines.size
+    expect (note < lines.size) == by_hand.is_flagged(theme)
+    position = study.outline.themes.find_where(listed => listed.title == "{theme}")
+      else panic("the outline lacks a theme")
+    expect lines[note..].join(" ").strip_prefix("Note: ")
+      == study.findings.themes[position].warning()
+    expect lines[..note]
       == [
         "All Support Oppose Mixed Neutral",
         "With copies {cells(by_hand.with_copies(theme))}",
@@ -230,7 +237,8 @@ test "a second form letter in a response is a copy of that letter" {
     "With copies 4 0 4 0 0",
     "Without copies 1 0 1 0 0",
     "Form letter B: 4 of these respondents.",
-    "Note: 3 of these 4 respondents are here only through copies of a form letter.",
+    "Note: 3 of these 4 respondents are here only through copies of a form",
+    "letter.",
     "> {weekly_round}",
     "Response R9 (opposes; form letter B, 1 respondent)",
   ]
@@ -310,4 +318,37 @@ test "a wording that's set aside doesn't wait, and the report says which copies 
   // There it's form.
   expect lines_under("Form letter B: 2 copies from 2 respondents, 0 with additions", report)[1..]
     == ["Responses: r4, r5"]
+}
+
+// Files the first response's first sentence as opposing, under a theme with this title.
+fn with_first_filed(received: List<Response>, title: Str = "Closure") -> Study {
+  var filed = Outline.new()
+  theme = filed.add(title, none)
+  filed.file(theme, Passage { response: 0, span: prose.sentences(received[0].text)[0] }, :oppose)
+  Study.new(received).with_outline(filed)
+}
+
+fn forty_copies() -> List<Response> { responses.from_csv(csv_of(List.filled(40, letter_a))) }
+
+test "a long note continues at its margin, under the same table" {
+  expect write(with_first_filed(forty_copies())).contains("""
+    1  Closure
+                        All  Support  Oppose  Mixed  Neutral
+        With copies      40        0      40      0        0
+        Without copies    1        0       1      0        0
+        Form letter A: 40 of these respondents.
+        Note: 39 of these 40 respondents are here only through copies of a form
+        letter.
+
+    """)
+}
+
+test "a title of one word is broken where the line is full" {
+  (title, heading) = each(
+    ("x".repeat(77), "x".repeat(77)),
+    ("x".repeat(78), "{"x".repeat(77)}\n   x"),
+    ("館".repeat(40), "{"館".repeat(38)}\n   館館"),
+    ("e\u{301}".repeat(77), "e\u{301}".repeat(77)),
+  )
+  expect write(with_first_filed(sent(["Close it."]), title)).contains("\n1  {heading}\n{margin}")
 }
