@@ -49,6 +49,8 @@ pub fn hanging(label: Str, text: Str, margin: Str) -> Text {
   wrapped(label, " ".repeat(column), words(text))
 }
 
+pub fn fits(line: Str) -> Bool { column_after(0, line) <= width }
+
 fn column_after(column: Int, text: Str) -> Int { column + unicode.display_width(text) }
 
 // Lines that are being filled, without what each begins with.

@@ -3,7 +3,6 @@
 // Responses are cited by id, because a report is published and a sender may be an e-mail address.
 import printf
 import unicode
-import unicode/wrapping
 import ./findings { Status, ThemeCounts }
 import ./outline { Excerpt, Passage }
 import ./page
@@ -97,7 +96,10 @@ fn quotation(study: Study, unjoined: Study, excerpt: Excerpt) -> Text {
     "; {study.speakers(passage)}{in_these_words(study, unjoined, passage)}"
   }
 
-  "{quoted(study, passage)}{margin}Response {id(study, passage.response)} ({excerpt.stance.label}{source})\n"
+  citation = page.words("Response ")
+    + id_words(study, passage.response)
+    + page.words("({excerpt.stance.label}{source})")
+  quoted(study, passage) + indented(citation)
 }
 
 // Returns nothing unless some respondents count for the passage only through a join.
@@ -144,9 +146,12 @@ fn joined_line(study: Study, letter: Size) -> Text {
 }
 
 fn id_list(study: Study, title: Str, listed: [Size]) -> Text {
-  ids = listed.map(response => id(study, response)).join(", ")
-  lines = wrapping.at_spaces("{title}: {ids}", 96.0, word => F64(unicode.display_width(word)))
-  prefixed(margin, lines.join("\n"))
+  var words = page.words("{title}: ")
+  for at, response in listed {
+    words += id_words(study, response, if at + 1 < listed.size { "," } else { "" })
+  }
+
+  indented(words)
 }
 
 // A letter's longest sentence is enough to recognize it by. The analyst doesn't choose this
@@ -164,13 +169,17 @@ fn sample(study: Study, letter: Size) -> Passage? {
 
 fn waiting(study: Study, status: Status, title: Str) -> Text {
   lines = study.findings.value.responses_that_are(status).map(at => {
-    label = if study.letter_of(at) is some(letter) { " (form letter {letter.label})" } else { "" }
-    "{margin}{id(study, at)}{label}\n"
+    label = if study.letter_of(at) is some(letter) { "(form letter {letter.label})" } else { "" }
+    indented(id_words(study, at) + page.words(label))
   })
 
   section("{title}: {lines.size}", if lines.is_empty() { [] } else { [lines.join("")] })
 }
 
-fn id(study: Study, response: Size) -> Text {
-  printf.replace_control_chars(study.response(response).id)
+// An id that can fit on a line is one word, whatever spaces it has, so that a search finds it.
+fn id_words(study: Study, response: Size, ending: Str = "") -> List<page.Word> {
+  id = printf.replace_control_chars(study.response(response).id)
+  if page.fits(margin + id) { return [page.Word { text: id + ending, gap: " " }] }
+
+  page.words("{id}{ending} ")
 }

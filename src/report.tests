@@ -1,4 +1,5 @@
 import extra/tui
+import ./analyst { Analyst }
 import ./clerk { Clerk, Consultation }
 import ./letters {
   campaign, csv_from, csv_of, letter_a, letter_b, objection, passage_of, remark, sent, shelves,
@@ -351,4 +352,61 @@ test "a title of one word is broken where the line is full" {
     ("e\u{301}".repeat(77), "e\u{301}".repeat(77)),
   )
   expect write(with_first_filed(sent(["Close it."]), title)).contains("\n1  {heading}\n{margin}")
+}
+
+test "a list of ids fills its lines" {
+  expect write(Study.new(forty_copies())).contains("""
+        Responses: R1, R2, R3, R4, R5, R6, R7, R8, R9, R10, R11, R12, R13, R14, R15,
+        R16, R17, R18, R19, R20, R21, R22, R23, R24, R25, R26, R27, R28, R29, R30,
+        R31, R32, R33, R34, R35, R36, R37, R38, R39, R40
+
+    """)
+}
+
+fn copies_with(ids: [Text]) -> List<Response> {
+  var received = sent(List.filled(ids.size, letter_a))
+  for at, id in ids { received[at].id = id }
+  received
+}
+
+test "an id with spaces stays on one line" {
+  received = copies_with(List.filled_by(6, at => "WEB 2027 000{at + 1}"))
+  expect write(Study.new(received)).contains("""
+        Responses: WEB 2027 0001, WEB 2027 0002, WEB 2027 0003, WEB 2027 0004,
+        WEB 2027 0005, WEB 2027 0006
+
+    """)
+}
+
+test "an id that fills a line is whole in a list, in a citation and where it waits" {
+  id = "WEB  {"7".repeat(69)} 1"
+  received = copies_with([id, "R2"])
+  unfiled = write(Study.new(received))
+  expect unfiled.contains("\n    Responses:\n    {id}\n    , R2\n")
+  expect unfiled.contains("\n    {id}\n    (form letter A)\n    R2 (form letter A)\n")
+
+  study = with_first_filed(received)
+  var filed = study.outline.value
+  filed.set_quoted(0, 0, true)
+  expect write(study.with_outline(filed))
+    .contains("\n    Response\n    {id}\n    (opposes; form letter A, 2 respondents)\n")
+}
+
+test "an id that's too wide for a line is broken between its words, or else its characters" {
+  (half, full) = ("7".repeat(38), "8".repeat(76))
+  expect write(Study.new(copies_with(["{half} {half}", "{full}9", "R3"])))
+    .contains("\n    Responses: {half}\n    {half},\n    {full}\n    9, R3\n")
+}
+
+test "a long citation continues at its margin" {
+  towns: List<Str> = ["Ashby", "Ashby", "Kirkby", "Kirkby", "Northgate"]
+  texts = towns.map(town => letters.from_town(town))
+  var analyst = Analyst.new(csv_of(texts.map(text => text[..])).replace("\nR", "\nCONS-2027-00000"))
+  analyst.press("3\t/I oppose\ra=1oClosure\r2\tc")
+  expect analyst.report().contains("""
+        > As a resident of Ashby, I oppose the plan to close the Mill Road library.
+        Response CONS-2027-000001 (opposes; form letter A, 5 respondents, 2 in these
+        words)
+
+    """)
 }
