@@ -1,7 +1,10 @@
 // Breaks text into lines that fit a printed page. Columns are counted as a terminal shows them.
 import unicode
+import ./prose
 
 const width = 80
+
+const tab_width = 8
 
 // No letter is wider than this, so a line with this much room can always take one.
 const widest_letter = 2
@@ -49,9 +52,50 @@ pub fn hanging(label: Str, text: Str, margin: Str) -> Text {
   wrapped(label, " ".repeat(column), words(text))
 }
 
+// Begins each of the text's own lines with `mark`, and each line that continues one with
+// `continued`. Nothing is dropped, so the text can be read back exactly.
+pub fn quoted(mark: Str, continued: Str, text: Str) -> Text {
+  var written = ""
+  for line in prose.lines(text) {
+    // A terminal or a printer may carry on along the same line after any break but these two.
+    (_, unended) = unicode.split_suffix_where(written, char => char is not '\n' | '\r')
+    if not unended.is_empty() and not fits("{unended}{mark}{line}") { written.add("\n") }
+    written.add(mark + parts_of(line, mark, continued).join("\n{continued}"))
+  }
+
+  written + "\n"
+}
+
+// The space at a break begins the next part, where it can be seen and e-mail won't trim it.
+fn parts_of(line: Str, mark: Str, continued: Str) -> List<Text> {
+  var lines = Lines.new(mark, continued), rest = line, has_word = false
+  while not rest.is_empty() {
+    (gap, after) = unicode.split_prefix_where(rest, is_gap)
+    (word, later) = unicode.split_prefix_where(after, char => not is_gap(char))
+    last_space = unicode.grapheme_start(gap, gap.size - 1)
+    lines.add(gap[..last_space])
+
+    // The first word has a fresh line already, unless its indentation is in the way.
+    spaced = gap[last_space..] + word
+    if not lines.has_room(spaced) and (has_word or fits(mark + word)) { lines.start_next() }
+    lines.add(spaced)
+    (rest, has_word) = (later, true)
+  }
+
+  lines.all()
+}
+
 pub fn fits(line: Str) -> Bool { column_after(0, line) <= width }
 
-fn column_after(column: Int, text: Str) -> Int { column + unicode.display_width(text) }
+fn column_after(start: Int, text: Str) -> Int {
+  var column = start
+  for at, part in text.split('\t').list() {
+    if at > 0 { column = (column + 1).round_up(tab_width) }
+    column += unicode.display_width(part)
+  }
+
+  column
+}
 
 // Lines that are being filled, without what each begins with.
 type Lines { full: List<Text> = [], last: Text = "", column: Int, indent: Int }

@@ -72,3 +72,36 @@ test "words are laid out as they would be by hand" (runs: List<Run>) {
   text = runs.map(run => (if run.is_wide { "館" } else { "e\u{301}" }).repeat(run.length)).join(" ")
   expect under_one(text) == by_hand(runs)
 }
+
+fn quote(text: Str) -> Text { quoted("    > ", "    |", text) }
+
+test "a quotation's own line breaks look different from the page's" {
+  full = "x".repeat(74)
+  expect quote("{full}\nnow") == "    > {full}\n    > now\n"
+  expect quote("{full}\r\nnow") == "    > {full}\r\n    > now\n"
+  expect quote("{full} now") == "    > {full}\n    | now\n"
+  expect quote("{full}now") == "    > {full}\n    |now\n"
+  expect quote("{full}  now") == "    > {full}\n    |  now\n"
+}
+
+test "a quoted word is only broken if it's too wide for a line of its own" {
+  (spaces, word) = (" ".repeat(9), "x".repeat(74))
+  expect quote("So{spaces} {word}") == "    > So{spaces}\n    | {word}\n"
+  expect quote("{spaces} {word}") == "    > {spaces}\n    | {word}\n"
+  expect quote("So {word}x now") == "    > So\n    | {word}\n    |x now\n"
+  expect quote("\u{3000}{"館".repeat(40)}") == "    > \u{3000}{"館".repeat(36)}\n    |館館館館\n"
+}
+
+test "a tab reaches to the next tab stop" {
+  fitting = "a\t\t{"x".repeat(64)}"
+  expect quote(fitting) == "    > {fitting}\n"
+  expect quote("{fitting}x") == "    > a\t\n    |\t{"x".repeat(65)}\n"
+  expect quote("\t".repeat(11)) == "    > {"\t".repeat(10)}\n    |\t\n"
+}
+
+test "lines fit even where an unusual line break doesn't start a new one" {
+  (line, line_break) = ("x".repeat(30), each("\x0b", "\x0c", "\u{85}", "\u{2028}", "\u{2029}"))
+  marked = "    > {line}{line_break}"
+  expect quote("{line}{line_break}".repeat(2) + line) == "{marked}{marked}\n    > {line}\n"
+  expect quote("{line}\r".repeat(3)) == "{"    > {line}\r".repeat(3)}    > \n"
+}

@@ -6,7 +6,6 @@ import unicode
 import ./findings { Status, ThemeCounts }
 import ./outline { Excerpt, Passage }
 import ./page
-import ./prose
 import ./responses
 import ./study { Study }
 import ./tally { Column, Tally }
@@ -16,7 +15,8 @@ const introduction = """
   A respondent counts once in a theme, which includes the themes beneath it.
   Someone with excerpts on both sides is mixed. Without the copies, a form letter
   counts for one sender on each side that it takes, and anyone's own remarks still
-  count. The lines that begin with > are exact quotations.
+  count. Quotations are exact. Each of the writer's lines begins with >, and |
+  continues one that's too long for the page.
   """
 
 const margin = "    "
@@ -70,7 +70,7 @@ fn counts(study: Study, counted: ThemeCounts) -> Text {
     count_row("Without copies", counted.without_copies),
   ]
   aligned = unicode.format_table(rows, [:left, :right, :right, :right, :right, :right])
-  var text = prefixed(margin, aligned.trim_end())
+  var text = aligned.lines().map(row => "{margin}{row}\n").join("")
   for share in counted.letters {
     label = study.forms.letters[share.letter].label
     text.add(
@@ -110,11 +110,8 @@ fn in_these_words(study: Study, unjoined: Study, passage: Passage) -> Text {
 }
 
 fn quoted(study: Study, passage: Passage) -> Text {
-  prefixed("{margin}> ", study.quotation(passage))
+  page.quoted("{margin}> ", "{margin}|", study.quotation(passage))
 }
-
-// Only the prefix is added, so the text keeps its own spaces and line breaks.
-fn prefixed(prefix: Str, text: Str) -> Text { "{prefix}{prose.lines(text).join(prefix)}\n" }
 
 fn form_letters(study: Study, unjoined: Study) -> List<Text> {
   var entries = List<Text>()

@@ -121,6 +121,9 @@ test "an id or a title can't pass for a quotation" {
   expect not write(Study.new(received).with_outline(filed)).contains("\n    > ")
 }
 
+// Puts back together each quoted line that was too long for the page.
+fn rejoined(report: Str) -> Text { report.replace("\n    |", "") }
+
 // Quotes all of a text twice in one theme, and reads back the lines that a screen would show as
 // quoted.
 fn read_back(text: Str) -> Text {
@@ -133,7 +136,7 @@ fn read_back(text: Str) -> Text {
   }
 
   _ = filed.merge(1, 0)
-  report = write(Study.new(sent([text])).with_outline(filed))
+  report = rejoined(write(Study.new(sent([text])).with_outline(filed)))
   lines = tui.wrap(tui.styled_runs(report, []), 8 * report.size)
     .map(runs => runs.map(run => run.text).join(""))
   lines.filter_map(line => line.strip_prefix("    > ")).join("").trim_suffix("\n")
@@ -146,7 +149,7 @@ test "a quotation keeps its markup, spaces and line breaks" {
 
 test "each line of a quotation is marked, whatever ends the one before" {
   line_break = each("\r", "\x0b", "\u{2028}")
-  expect prefixed("> ", "Close it.{line_break}2  Savings")
+  expect page.quoted("> ", "|", "Close it.{line_break}2  Savings")
     == "> Close it.{line_break}> 2  Savings\n"
 }
 
@@ -154,9 +157,11 @@ test "any quotation reads back exactly" (text: Text) {
   if not text.is_empty() { expect read_back(text) == text }
 }
 
-// Returns the lines between a heading and the next, with single spaces and no blank lines.
+// Returns the lines between a heading and the next, with single spaces, whole quotations and no
+// blank lines.
 fn lines_under(heading: Str, report: Str) -> List<Text> {
-  lines = report.lines().filter(line => not line.is_blank())
+  whole = rejoined(report)
+  lines = whole.lines().filter(line => not line.is_blank())
   first = lines.find(heading) else panic("the report has no line {heading}")
   below = lines[(first + 1)..]
   below[..(below.find_where(line => not line.starts_with(margin)) else below.size)].map(
@@ -283,7 +288,7 @@ test "a form letter isn't shown by a sentence that names its sender" {
 test "a questionnaire is shown by a question, and not by its answer" {
   question = "Do you agree that the branch on Mill Road should close at the end of the year?"
   report = write(Study.new(sent(["{question} Yes.", "{question} Yes."])))
-  expect report.contains("> {question}\n")
+  expect rejoined(report).contains("> {question}\n")
 }
 
 data Part { is_long: Bool, is_question: Bool, has_name: Bool }
@@ -298,7 +303,7 @@ test "a form letter is shown by its longest sentence that names nobody" (parts: 
   }
 
   texts = [0, 1].map(at => sentences.join(" ").replace("NAME", "Writer Number{at}"))
-  report = write(Study.new(sent(texts.map(text => text[..]))))
+  report = rejoined(write(Study.new(sent(texts.map(text => text[..])))))
   longest = sentences.filter(sentence => not sentence.has('N')).max_by(sentence => sentence.size)
   expect report.lines().filter_map(line => line.strip_prefix("    > ")) == [longest else ""]
 }

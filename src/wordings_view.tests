@@ -223,7 +223,8 @@ test "the report says what rests on a join, and is as before once that's parted"
     FORM LETTERS
 
     Form letter A: 6 copies from 6 respondents, 1 with additions
-        > Children do their homework there every afternoon, and many have nowhere else to go.
+        > Children do their homework there every afternoon, and many have nowhere
+        | else to go.
         Responses: R1, R2, R3, R4, R5, R6
         Wordings joined: 3 into 1
 

@@ -127,7 +127,8 @@ finally:
 
 with open("work/report.txt") as file:
     report = file.read()
-lines = [" ".join(line.split()) for line in report.splitlines()]
+assert max(len(line) for line in report.splitlines()) == 80
+lines = [" ".join(line.split()) for line in report.replace("\n    |", "").splitlines()]
 independent = 400 * scale - 10
 for line in [
     f"With copies {1000 * scale - 10} {50 * scale + independent} {550 * scale} 0 0",
