@@ -415,3 +415,92 @@ test "a long citation continues at its margin" {
 
     """)
 }
+
+const awkward: List<Str> = [
+  "x",
+  "word ",
+  " ",
+  "\t",
+  "\n",
+  "\r",
+  "\r\n",
+  "\x0b",
+  "\u{2028}",
+  "\u{a0}",
+  "\u{3000}",
+  "館",
+  "e\u{301}",
+  "\u{301}",
+  "❤\u{fe0f}",
+  "\u{fe0f}",
+  "👩\u{200d}",
+  "🏽",
+  "🇬",
+  "\u{1100}",
+  "क्",
+  "> ",
+  "|",
+  ",",
+]
+
+type Repeats = Int where 1 <= it <= 90
+data Run { kind: u8, repeats: Repeats }
+type Runs = List<Run> where 1 <= it.size <= 8
+
+fn text_of(runs: [Run]) -> Text {
+  runs.map(run => awkward[run.kind % awkward.size].repeat(run.repeats)).join("")
+}
+
+// Counts as a terminal that starts a line only after LF or CR, and has a tab stop every 8 columns.
+fn widest_line(report: Str) -> Int {
+  var widest = 0, column = 0
+  for character in unicode.graphemes(report) {
+    column = match character {
+      "\n" | "\r" | "\r\n" => 0
+      "\t" => column + 8 - column % 8
+      else => column + unicode.display_width(character)
+    }
+
+    widest = max(widest, column)
+  }
+
+  widest
+}
+
+fn without_spaces(text: Str) -> Text { unicode.words(text).join("") }
+
+type Depth = Int where 0 <= it <= 45
+
+test "whatever is in the comments and the outline, all of it fits the page" (
+  title_runs: Runs,
+  id_runs: Runs,
+  text_runs: Runs,
+  depth: Depth,
+) {
+  (title, id, text) = (text_of(title_runs), "R{text_of(id_runs)}1", text_of(text_runs))
+  var received = copies_with(["{id}a", "{id}b", "{id}c"])
+  received[2].text = text
+  var filed = Outline.new(), theme = filed.add("Top", none)
+  for _ in 0..depth { theme = filed.add("Above", theme) }
+  theme = filed.add(title, theme)
+  filed.file(theme, Passage { response: 2, span: Span { start: 0, end: text.size } }, :oppose)
+  filed.set_quoted(theme, 0, true)
+  report = write(Study.new(received).with_outline(filed))
+  expect widest_line(report) <= 80
+
+  (shown_title, shown_id) = (printf.replace_control_chars(title), printf.replace_control_chars(id))
+  for entry in [
+    "1{".1".repeat(depth + 1)} {shown_title} All Support",
+    "Response {shown_id}c (opposes) FORM LETTERS",
+    "Responses: {shown_id}a, {shown_id}b RESPONSES",
+    "FILED: 2 {shown_id}a (form letter A) {shown_id}b (form letter A) FORM LETTERS",
+  ] {
+    expect without_spaces(report).contains(without_spaces(entry))
+  }
+
+  if unicode.display_width("{shown_id}a") <= 76 { expect report.count("{shown_id}a") == 2 }
+}
+
+test "a quotation that's broken to fit reads back exactly" (runs: Runs) {
+  expect read_back(text_of(runs)) == text_of(runs)
+}
