@@ -68,8 +68,12 @@ pub fn quoted(mark: Str, continued: Str, text: Str) -> Text {
 
 // The space at a break begins the next part, where it can be seen and e-mail won't trim it.
 fn parts_of(line: Str, mark: Str, continued: Str) -> List<Text> {
+  claim result.join("").bytes == line.bytes
+
   var lines = Lines.new(mark, continued), rest = line, has_word = false
   while not rest.is_empty() {
+    invariant lines.content() + rest.bytes == line.bytes
+
     (gap, after) = unicode.split_prefix_where(rest, is_gap)
     (word, later) = unicode.split_prefix_where(after, char => not is_gap(char))
     last_space = unicode.grapheme_start(gap, gap.size - 1)
@@ -106,41 +110,58 @@ fn Lines.new(lead: Str, indent: Str) -> Lines {
 
 fn Lines.all(self) -> List<Text> { @full + [@last] }
 
+spec fn Lines.content(self) -> [u8] { @full.join("").bytes + @last.bytes }
+
 fn Lines.has_room(self, text: Str) -> Bool { column_after(@column, text) <= width }
 
 fn Lines.start_next(edit self) {
+  claim @content() == (old self).content()
+
   @full.push(replace(edit @last, ""))
   @column = @indent
 }
 
 // Breaks the text between characters wherever a line is full.
 fn Lines.add(edit self, text: Str) {
-  for character in unicode.graphemes(text) {
+  claim @content() == (old self).content() + text.bytes
+
+  var rest = text
+  while not rest.is_empty() {
+    invariant @content() + rest.bytes == (old self).content() + text.bytes
+
+    character = unicode.first_graphemes(rest, 1)
+    rest = rest[character.size..]
+
     // Unicode lets any number of letters combine into one character.
     if column_after(@indent, character) <= width {
       @add_whole(character)
     } else {
-      for letter in letters(character) { @add_whole(letter) }
+      @add_letters(character)
     }
   }
 }
 
 fn Lines.add_whole(edit self, text: Str) {
+  claim @content() == (old self).content() + text.bytes
+
   if not @has_room(text) { @start_next() }
   @last.add(text)
   @column = column_after(@column, text)
 }
 
-// Returns each letter with the accents that are written over it.
-fn letters(text: Str) -> List<Str> {
-  var found = List<Str>(), start = 0
+// Each letter keeps the accents that are written over it.
+fn Lines.add_letters(edit self, text: Str) {
+  claim @content() == (old self).content() + text.bytes
+
+  var start = 0
   for (at, char) in unicode.char_indices(text) {
+    invariant @content() == (old self).content() + text.bytes[..start]
+
     if at > start and unicode.char_width(char) > 0 {
-      found.push(text[start..at])
+      @add_whole(text[start..at])
       start = at
     }
   }
 
-  found.push(text[start..])
-  found
+  @add_whole(text[start..])
 }
