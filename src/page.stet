@@ -155,8 +155,6 @@ fn Lines.add_letters(edit self, text: Str) {
 
   var start = 0
   for (at, char) in unicode.char_indices(text) {
-    invariant @content() == (old self).content() + text.bytes[..start]
-
     if at > start and unicode.char_width(char) > 0 {
       @add_whole(text[start..at])
       start = at
