@@ -52,6 +52,38 @@ Each decision is saved, and is one step of undo. It holds in every letter and fo
 The report shows what rests on it: "Wordings joined: 3 into 1" and "Set aside in: R1, R2" under the
 letter, and "5 respondents, 2 in these words" under a quotation.
 
+### How the report is laid out
+After an introduction come the themes, each with its counts, any note and your quotations. Then come
+the form letters, the responses that are unfiled and the copies whose remarks are.
+
+No line is wider than 80 columns, as a terminal shows them: a Chinese character takes two, and an
+accent over a letter takes none. Nothing is cut short. A longer line continues below, with as many
+words on each line as fit. A word that's too wide for any line starts on a fresh one, or right after
+its theme's number, and is broken between characters.
+
+```
+1.1  Closing the branch would leave children and older residents with nowhere to
+     study, borrow books or get online
+                    All  Support  Oppose  Mixed  Neutral
+    With copies      40        0      40      0        0
+    Without copies    1        0       1      0        0
+    Form letter A: 40 of these respondents.
+    Note: 39 of these 40 respondents are here only through copies of a form
+    letter.
+
+    > Children do their homework there every afternoon, and many have nowhere
+    | else to go.
+    Response R1 (opposes; form letter A, 40 respondents)
+```
+
+- **A title** continues under its own first letter.
+- **Notes, citations and lists of ids** continue at their own margin. An id that can fit on one line
+  is kept on one, even if it has spaces, so you can search for it.
+- **A quotation** has `> ` before each of the writer's own lines, and `|` before a line that only
+  continues the one above. All that follows the `|` is the writer's, even the space, so there's none
+  where a word was broken. Delete the `|`, its margin and the line break before it, and you have the
+  writer's line exactly.
+
 ### Late responses
 Late responses can be added to the CSV file between sessions. If one that you filed from is removed,
 or its filed words change or move, the program names it and won't start. `--drop-changed` then
@@ -75,6 +107,8 @@ if that name is taken.
   ends, it's listed as a new wording, and you have to join it or set it aside again.
 - **Quotations are exact, control characters included.** So `report.txt` can hold a terminal escape
   that a sender wrote. Read it in an editor, and don't print it to a terminal.
+- **A title or an id may have a `>` or a `|` of its own,** which can land at the start of a line. A
+  quotation always has its citation, or its letter's "Responses:", right below it.
 
 ## What's proved
 The numbers are those of the rules in NOTES.md. The proofs cover the calls that return, and don't
@@ -85,8 +119,9 @@ rule out a panic.
    the counts are never out of date. Two responses have one respondent exactly when they're signed
    with names that match, and no two have one id. Which names match or are unsigned, and reading the
    CSV, are only tested.
-2. **Quotations.** A quotation is the exact bytes of its place in the response. Writing it into the
-   report, with `> ` before each line, is only tested.
+2. **Quotations.** A quotation is the exact bytes of its place in the response. Where one of its
+   lines is broken to fit the page, the parts add up to exactly that line. Finding its lines, and
+   writing them into the report after `> ` and `|`, are only tested.
 3. **Form letters.** No response is a copy of two letters, or of any once it's marked as not a copy.
    Each letter has at least two respondents, counts each of them once, and lists exactly the
    responses that are labeled with it. Leaving out the copies keeps everyone's own words, and leaves
@@ -134,6 +169,9 @@ Besides what's named above, that's the screens, what each key does, undo and the
 - src/clerk.tests works out a generated consultation by hand, with nested themes, two campaigns,
   shared remarks and decisions about wordings. The findings and the report's text are compared with
   it. The outline and the joins are compared with plain models too.
+- The report's width, and that no title or id loses anything to it (rules 10 and 11), are tested on
+  generated titles, ids and quotations, with tabs, emoji and outlines up to 47 deep. Where a title
+  breaks is compared with a plain model.
 - src/main.tests runs the program through kills, power cuts and disk faults while it saves or drops,
   and starts three copies on one folder.
 - test/run.py takes the built program through a thousand comments.
@@ -150,5 +188,6 @@ The thresholds for finding form letters have been tried only on made-up comments
 | outline | The themes and their excerpts |
 | tally, findings, study | The counts, and what's waiting |
 | report, saved_work, workspace | What's saved |
+| page | Fitting the report's lines into 80 columns |
 | app, selection | The state of the interface, and its actions |
 | view, *_view, dialogs, main | The screens and their keys |
