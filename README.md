@@ -111,61 +111,63 @@ if that name is taken.
   quotation always has its citation, or its letter's "Responses:", right below it.
 
 ## What's proved
-The numbers are those of the rules in NOTES.md. The proofs cover the calls that return, and don't
-rule out a panic.
+The numbers are those of the rules in NOTES.md. The proofs don't rule out a panic.
 
-1. **Respondents.** A theme's counts cover exactly the excerpts in it and beneath it, at any depth.
-   Each respondent is counted once, in the one of support, oppose, mixed and neutral that fits, and
-   the counts are never out of date. Two responses have one respondent exactly when they're signed
-   with names that match, and no two have one id. Which names match or are unsigned, and reading the
-   CSV, are only tested.
-2. **Quotations.** A quotation is the exact bytes of its place in the response. Where one of its
-   lines is broken to fit the page, the parts add up to exactly that line. Finding its lines, and
-   writing them into the report after `> ` and `|`, are only tested.
-3. **Form letters.** No response is a copy of two letters, or of any once it's marked as not a copy.
-   Each letter has at least two respondents, counts each of them once, and lists exactly the
-   responses that are labeled with it. Leaving out the copies keeps everyone's own words, and leaves
-   each letter just its earliest sender for each stance. In a response that holds two letters, an
-   excerpt with no own words is a copy of the smaller just when it touches only that one's
-   sentences. Finding the letters and the responses that they're also in, telling own words from
-   copied ones, which letter a sentence is from, each letter's share of a theme and the warnings are
-   only tested.
-4. **Whom an excerpt counts for.** It always counts for its writer. Unless it's only a signature, or
-   touches words that the writer didn't get from that letter or its other senders, it also counts
-   for every copy of the same letter that has the sentences that it touches, in that order and with
-   only additions between them. It counts for nobody else. How sentences are found and compared,
-   which includes taking joined wordings for one, which question an answer belongs to, and which
-   sentences are additions or signatures are only tested.
+**How the comments are read is only tested,** and every count rests on it. That's reading the CSV,
+matching names, finding the form letters, dividing them into sentences, and deciding which sentences
+are the same, which question an answer belongs to, and what's a signature, an addition or a writer's
+own words. The proofs take those findings as given, so a count can still be wrong. REVIEWS.md has
+cases where it is.
+
+**So are the screens, the keys and the report.** The proofs are about what's worked out and saved,
+and not about what a key acts on or how the answer is shown.
+
+1. **Respondents.** A theme's counts cover exactly the excerpts in it and beneath it, at any depth,
+   and are never out of date. Each respondent is counted once, as support, oppose, mixed or neutral,
+   whichever fits. Two responses have one respondent exactly when they're signed with names that
+   match. No two responses have the same id.
+2. **Quotations.** A quotation is exactly the text at its place in the response. Where one of its
+   lines is broken to fit the page, the parts add up to exactly that line.
+3. **Form letters.** A response is labeled with one letter at most, and with none once it's marked as
+   not a copy. Each letter has at least two respondents, counts each of them once, and lists exactly
+   the responses with its label. The count without the copies keeps everyone's own words, and just
+   one sender of each letter for each stance. In a response that holds two letters, a copied excerpt
+   belongs to the smaller exactly when it touches only that one's sentences. Each letter's share of a
+   theme, the warnings and the "Also in" lists are only tested.
+4. **Whom an excerpt counts for.** It always counts for its writer. It also counts for each copy of
+   the same letter that has its sentences in the same order, with only additions between them, and
+   for nobody else. But it counts for its writer alone if it's only a signature, or touches words
+   that came from neither that letter nor its other senders.
 5. **The outline.** Adding, renaming, deleting, nesting, reordering, merging and splitting themes,
    and moving excerpts, never lose, repeat or change an excerpt, and every subtheme has a parent.
    A move or a split takes just the chosen excerpts to the other theme. Renaming, filing, unfiling,
-   changing a stance and choosing a quotation make the change that's asked for, and no other. That
-   the rest happen at all, and where they put things, are only tested. So is finding a passage's
-   filings from other copies, when it's filed again.
+   changing a stance and choosing a quotation make the change that's asked for, and no other. Where
+   themes and excerpts end up after the other changes is only tested. So is changing a passage's
+   stance when it's filed again from another copy.
 6. **What's waiting.** A response is unfiled exactly when no excerpt in any theme counts for it. A
-   filed copy's remarks wait exactly until one is filed from that copy, or each is set aside or
-   filed from another. Writing those lists into the report is only tested.
-7. **Saved work.** Every change marks the work as unsaved, and only a successful save of that work
-   clears the mark. A save is tried whenever the screen ends, even by an error. What's written
-   decodes to every theme and excerpt, to the responses that are marked as not copies, and to the
-   wordings that are joined or set aside. Decoding gives back just what the file says, or else
-   reports a change. Loading writes nothing without `--drop-changed`, and with it makes a backup
-   first. That unchanged work is accepted and changed work refused, which files are used, how soon a
-   save happens and the lock are only tested.
-8. **Setting aside.** It changes no count, and takes nobody off the unfiled list. It only stops a
-   copy from waiting once each of its remarks is set aside or filed. Which wordings `-` acts on is
-   only tested.
+   filed copy's remarks wait until any one of them is filed from that copy, or each is set aside or
+   filed from another, and no longer.
+7. **Saved work.** A change stays marked as unsaved until a save of it succeeds, and a save is tried
+   whenever the screen closes, even after an error. A save holds every theme, excerpt, decision about
+   wordings and "not a copy" mark. Reading it back gives exactly that work, or else reports a
+   problem. Starting the program leaves the saved work alone, except that `--drop-changed` rewrites
+   it after making a backup. It's only tested that the program then opens the work that it read, or
+   refuses it if the filed words have changed. So are which files are used, how soon a save happens,
+   and keeping a second program out. That `--drop-changed` keeps the excerpts that haven't changed
+   has been checked only by hand.
+8. **Setting aside.** It changes no theme's counts, and takes nobody off the unfiled list. It only
+   stops a copy from waiting once each of its remarks is set aside or filed.
 9. **Joining.** Neither it nor setting aside changes an excerpt, or which responses are copies.
-   Joining or parting changes just the rows that it's given, and parting leaves no record of them.
-   The counts follow from the joins that stand now, and not from earlier ones. Which rows `=` and `d`
-   act on, their notices, and what the report says about decisions are only tested.
+   Joining or parting rows leaves your other joins as they were, and the counts depend only on the
+   joins that stand now. What a join does to the list and the counts is only tested. It can reach
+   other rows, as when joining two questions makes one row of the same answer to both.
 
 ## What's checked as it runs
 Each time that the work is loaded, its excerpts are checked against the comments, and its themes for
 having parents.
 
 ## What's only tested
-Besides what's named above, that's the screens, what each key does, undo and the report.
+That's undo, and what's named above.
 - src/clerk.tests works out a generated consultation by hand, with nested themes, two campaigns,
   shared remarks and decisions about wordings. The findings and the report's text are compared with
   it. The outline and the joins are compared with plain models too.
