@@ -1,4 +1,6 @@
-import ./letters { campaign, demand, objection, reason, remark, rival_campaign, sent }
+import ./letters {
+  campaign, demand, letter_a, letter_b, objection, reason, remark, rival_campaign, sent,
+}
 
 fn groups(received: [Response], kept_apart: Set<Size> = Set()) -> List<List<Size>> {
   find(received, kept_apart).map(group => group.members)
@@ -147,4 +149,31 @@ test "a letter is also in the copies of a larger one that have 60% of it, unless
     Group { members: [0, 1, 3, 4, 5, 6], also_in: [] },
     Group { members: [7, 8], also_in: [0, 3] },
   ]
+}
+
+const opening =
+  "I am writing in response to the consultation on the future of library services in the borough."
+
+fn after_opening(endings: [Text], greeting: Str = "") -> List<Response> {
+  texts = endings.map(ending => "{greeting}{opening} {ending}")
+  sent(texts.map(text => text[..]))
+}
+
+test "a stock opening makes no copies of independent letters, and hides no campaign" {
+  endings = List.filled(5, "{letter_a}")
+    + List.filled(3, "{letter_b}")
+    + List.filled_by(6, at => "{prose_of("own{at}x", 0, 30)}.")
+    + ["I object.", "Go ahead."]
+  expect find(after_opening(endings, each("", "Dear Minister,\n\n"))) == [
+    Group { members: [0, 1, 2, 3, 4], also_in: [] },
+    Group { members: [5, 6, 7], also_in: [] },
+    Group { members: [14, 15], also_in: [] },
+  ]
+}
+
+test "a letter of one sentence has to be 60% of its copy, and other letters don't" {
+  endings: List<Text> = ["", "", "", "{prose_of("a", 0, 9)}.", "{prose_of("b", 0, 10)}."]
+  expect groups(after_opening(endings)) == [[0, 1, 2, 3]]
+  expect groups(sent([letter_a, letter_a, letter_a, "{letter_a} {prose_of("a", 0, 200)}."]))
+    == [[0, 1, 2, 3]]
 }
