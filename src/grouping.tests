@@ -177,3 +177,47 @@ test "a letter of one sentence has to be 60% of its copy, and other letters don'
   expect groups(sent([letter_a, letter_a, letter_a, "{letter_a} {prose_of("a", 0, 200)}."]))
     == [[0, 1, 2, 3]]
 }
+
+// Some people send the same few words after the opening.
+data Reply { words: Words, has_third_sender: Bool }
+type Words = Int where 0 <= it <= 12
+type Replies = List<Reply> where it.size <= 3
+type OwnLengths = List<u8> where 1 <= it.size <= 4
+
+test "whoever else uses a stock sentence, it makes no copy of a letter that's mostly its writer's" (
+  replies: Replies,
+  own_lengths: OwnLengths,
+  has_greeting: Bool,
+) {
+  var endings = List.filled(3, "{letter_a}") + List.filled(2, "{letter_b}")
+  for at, length in own_lengths { endings.push("{prose_of("own{at}x", 0, 20 + Int(length))}.") }
+
+  first_reply = endings.size
+  for at, reply in replies {
+    endings += List.filled(2 + Int(reply.has_third_sender), prose_of("reply{at}x", 0, reply.words))
+  }
+
+  found = find(after_opening(endings, if has_greeting { "Dear Minister,\n\n" } else { "" }))
+  expect found.filter(group => (group.members + group.also_in).any(at => at < first_reply))
+    == [Group { members: [0, 1, 2], also_in: [] }, Group { members: [3, 4], also_in: [] }]
+}
+
+type SentenceLengths = List<Words> where it.size <= 4
+
+test "what's added costs a copy its place only if the letter has just one longer sentence" (
+  drawn: SentenceLengths,
+  added: u8,
+  unpunctuated: u8,
+) {
+  var lengths = drawn.filter(length => length > 0)
+  while lengths.sum() < 13 { lengths.push(4) }
+
+  form = List.filled_by(lengths.size, at => "{prose_of("s{at}x", 0, lengths[at])}.").join(" ")
+  var texts = List.filled(3, form) + ["{form} {prose_of("own", 0, added)}"]
+  texts[unpunctuated % 4] = texts[unpunctuated % 4].replace(".", "")
+
+  phrases = lengths.sum() - 3
+  is_copy = lengths.count(length => length > 4) != 1 or phrases * 10 >= (phrases + added) * 6
+  expect groups(sent(texts.map(text => text[..])))
+    == [List.filled_by(3 + Int(is_copy), at => Size(at))]
+}
