@@ -1,7 +1,11 @@
 # Notes
 
 ## Open questions
-None.
+- **Should one sentence make a copy of a letter that has others too?** If two people reply with a
+  stock opening and "I object to the closure.", their letter has two longer sentences, and the opening
+  alone is 60% of it. The ticket says that such letters "take copies as today", which would take in
+  everyone with that opening. It also says that one stock sentence never does that. For now the second
+  wins, as rule 12.
 
 ## Rules that must always hold
 1. A respondent counts once in a theme, however many of their excerpts lie beneath it.
@@ -19,6 +23,7 @@ None.
    parting a row gives back the counts as if it had never been joined.
 10. No line of the report is wider than 80 columns, whatever is in the comments or the outline.
 11. Nothing is cut short or left out to make the report fit.
+12. One stock sentence never makes copies of letters that are mostly their writers' own words.
 
 ## Other rules
 - Ids have to be present and different. Other columns, and rows of empty cells, are ignored. The
@@ -28,6 +33,9 @@ None.
 - A form letter needs two respondents and about 13 words. It's found when two letters each share
   60% of their four-word phrases with the other, and any letter with 60% of that wording is a copy.
   A letter of 13 different words or more that two respondents sent word for word is always found.
+- Where the wording has just one sentence of more than four words, it also has to be 60% of a copy's
+  own phrases. Where it has several, a response with phrases from just one of them is no copy if
+  most of its phrases aren't the letter's. Both hold for "Also in:" too.
 - A response with the wording of two letters is a copy of the larger, and the other waits as its
   addition. The report lists it under the smaller after "Also in:".
 - An excerpt there is a copy of the smaller letter if it touches only that letter's sentences, which

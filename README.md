@@ -98,6 +98,12 @@ if that name is taken.
 - **Some campaigns are missed,** and their senders then count as separate voices. That happens if
   nearly every writer adds more than two thirds of the letter's length, if it's a slogan of under 13
   words, or if fewer than two respondents sent it without a larger form letter in the same response.
+  If a letter has only one sentence of more than four words, a copy that adds more than about two
+  thirds of its length is missed too, since that sentence can't be told from a stock opening.
+- **Stock wording can still pass for a form letter.** Short replies that are mostly the same opening
+  are listed as one. And if two replies are little but an opening of two sentences, each of more than
+  four words, everyone who used both is a copy, however much else they wrote. So is someone who has
+  one such sentence, and four words in a row from the other. Press `i` on those short replies.
 - **The count without the copies can depend on the order of the rows.** A form letter still counts
   once there, for its earliest sender in the file, who may be counted for their own words already.
   That sender can differ from theme to theme, so this count can be lower in a theme than in its

@@ -3,6 +3,7 @@
 // A few letters that are mostly the same settle a group's *wording*, and every letter that has most
 // of that wording then joins, however much its writer added. Letters are compared with the wording
 // and not with each other, so a chain of slightly different ones can't join two campaigns.
+// Independent letters may share a stock sentence, so one sentence has to be much of a copy too.
 import ./prose
 import ./responses { Response }
 
@@ -21,24 +22,43 @@ pub data Group { members: List<Size>, also_in: List<Size> }
 type Index {
   // The different phrases of each response.
   phrases: List<List<Size>> = [],
+  // All the phrases of each response, in order.
+  texts: List<List<Size>> = [],
   // The responses that have each phrase.
   holders: List<List<Size>> = [],
+  // How many of those end a sentence inside it.
+  breaks: List<Size> = [],
 }
 
 fn Index.new(responses: [Response]) -> Index {
   var index = Index {}, numbers = Map<Text, Size>()
   for at, response in responses {
-    var own = List<Size>()
-    for phrase in prose.phrases(prose.plain_words(response.text)) {
+    var plain = List<Text>(), sentence_of = List<Size>()
+    for sentence, span in prose.sentences(response.text) {
+      plain.append(prose.plain_words(span.text_in(response.text)))
+      sentence_of.grow_to(plain.size, sentence)
+    }
+
+    var own = List<Size>(), text = List<Size>()
+    for first, phrase in prose.phrases(plain) {
       number = numbers.get_or_insert(phrase, index.holders.size)
-      if number == index.holders.size { index.holders.push([]) }
+      if number == index.holders.size {
+        index.holders.push([])
+        index.breaks.push(0)
+      }
+
+      text.push(number)
       if index.holders[number].last() != some(at) {
         index.holders[number].push(at)
+        index.breaks[number] += Int(
+          sentence_of[first] != sentence_of[first + prose.phrase_words - 1]
+        )
         own.push(number)
       }
     }
 
     index.phrases.push(own)
+    index.texts.push(text)
   }
 
   index
@@ -62,12 +82,52 @@ fn Index.holders_of_most(self, phrases: [Size], is_free: [Bool]) -> List<(Size, 
   found
 }
 
+// `sentences` has the phrases inside each of its sentences of more than four words.
+data Wording { phrases: List<Size>, sentences: List<Set<Size>> }
+
+// Reads the sentences from the closest copy, but ends them where most responses do, since that copy
+// may have lost its punctuation.
+fn Index.wording_of(self, phrases: [Size], is_free: [Bool]) -> Wording {
+  (closest, _) = @holders_of_most(phrases, is_free)
+      .max_by(((at, shared)) => (shared, -@texts[at].size))
+    else panic("its seed has most of it")
+  wanted = Set.of(phrases)
+  sentences = @texts[closest]
+    .split_where(phrase => @breaks[phrase] * 2 >= @holders[phrase].size)
+    .map(inside => Set.of(inside).intersection(wanted))
+
+  // Four words make one phrase.
+  Wording { phrases, sentences: sentences.filter(inside => inside.size > 1) }
+}
+
+// Says whether a response may have only a stock sentence in common with a letter. `own` is all of
+// its phrases, and `shared` of those are the wording's.
+fn Wording.is_stock_in(self, own: [Size], shared: Size) -> Bool {
+  if @sentences.size == 1 { return not is_most_of(shared, own.size) }
+  if shared * 2 >= own.size { return false }
+
+  // A stock sentence can be most of a wording that has others too, as when two replies are alike.
+  sent = Set.of(own)
+  held = Set.of(@sentences.flat_map(inside => inside.intersection(sent).keys()))
+  not held.is_empty() and @sentences.any(inside => inside.has_all(held))
+}
+
+// Returns the responses that are still free and are copies of a letter with this wording.
+fn Index.copies_of(self, wording: Wording, is_free: [Bool]) -> List<Size> {
+  claim every at in result { at < is_free.size and is_free[at] }
+  claim result.strictly_sorted((first, second) => first < second)
+
+  @holders_of_most(wording.phrases, is_free)
+    .filter(((at, shared)) => not wording.is_stock_in(@phrases[at], shared))
+    .map(((at, _)) => at)
+}
+
 // Returns the phrases that more than half of the letters that are nearly identical to `seed` have.
 // If they vary so much that those are too few, or would leave the seed out, it returns the seed's.
-fn Index.wording_around(self, seed: Size, is_free: [Bool]) -> List<Size> {
+fn Index.wording_around(self, seed: Size, is_free: [Bool]) -> Wording? {
   alike = @holders_of_most(@phrases[seed], is_free)
     .filter(((at, shared)) => is_most_of(shared, @phrases[at].size))
-  if alike.size < 2 { return [] }
+  if alike.size < 2 { return none }
 
   var counts = Map<Size, Int>()
   for (at, _) in alike {
@@ -76,9 +136,12 @@ fn Index.wording_around(self, seed: Size, is_free: [Bool]) -> List<Size> {
 
   common = counts.filter_map((phrase, count) => if count * 2 > alike.size { phrase } else { none })
   in_seed = Set.of(@phrases[seed]).intersection(Set.of(common)).size
-  if common.size >= min_wording_phrases and is_most_of(in_seed, common.size) { return common }
+  if common.size >= min_wording_phrases and is_most_of(in_seed, common.size) {
+    wording = @wording_of(common, is_free)
+    if not wording.is_stock_in(@phrases[seed], in_seed) { return wording }
+  }
 
-  @phrases[seed]
+  @wording_of(@phrases[seed], is_free)
 }
 
 // Returns the responses that could start a group. Those whose phrases are the most widely shared
@@ -98,15 +161,13 @@ fn has_two_respondents(members: [Size], responses: [Response]) -> Bool {
 }
 
 // Returns the wording of each letter, with the letter that has the most copies first.
-fn Index.wordings(self, responses: [Response], take is_free: List<Bool>) -> List<List<Size>> {
-  var found = List<(List<Size>, Size)>()
+fn Index.wordings(self, responses: [Response], take is_free: List<Bool>) -> List<Wording> {
+  var found = List<(Wording, Size)>()
   for seed in @seeds() {
     if not is_free[seed] { continue }
 
-    wording = @wording_around(seed, is_free)
-    if wording.size < min_wording_phrases { continue }
-
-    members = @holders_of_most(wording, is_free).map(((at, _)) => at)
+    wording = @wording_around(seed, is_free) else continue
+    members = @copies_of(wording, is_free)
     if not has_two_respondents(members, responses) { continue }
 
     for at in members { is_free[at] = false }
@@ -153,7 +214,7 @@ pub fn find(responses: [Response], kept_apart: Set<Size> = Set()) -> List<Group>
 
     invariant are_disjoint(found)
 
-    holders = index.holders_of_most(wording, may_join).map(((at, _)) => at)
+    holders = index.copies_of(wording, may_join)
     (members, also_in) = (holders.filter(at => is_free[at]), holders.filter(at => not is_free[at]))
     if not has_two_respondents(members, responses) { continue }
 

@@ -11,6 +11,11 @@ fn prose_of(topic: Str, from: Int, to: Int) -> Text {
   List.filled_by(to - from, at => "{topic}{from + at}").join(" ")
 }
 
+// Returns that many such words, as two sentences.
+fn letter_of(topic: Str, size: Int) -> Text {
+  "{prose_of(topic, 0, 15)}. {prose_of(topic, 15, size)}"
+}
+
 test "each campaign is a group, and the largest comes first" {
   texts = [rival_campaign, campaign, remark, campaign, rival_campaign, campaign]
   expect groups(sent(texts)) == [[1, 3, 5], [0, 4]]
@@ -88,7 +93,7 @@ test "the groups are the campaigns that were planted" (extra: List<Letter>) {
   planted =
     Campaign.all.flat_map(kind => List.filled(2, Letter { campaign: kind, added_words: 0 })) + extra
   texts = List.filled_by(planted.size, at => {
-    form = if planted[at].campaign is some(kind) { prose_of(kind.name, 0, 30) } else { "" }
+    form = if planted[at].campaign is some(kind) { letter_of(kind.name, 30) } else { "" }
     "{form} {prose_of("own{at}x", 0, planted[at].added_words / 4)}"
   })
 
@@ -142,8 +147,8 @@ test "a response that's kept apart neither joins a group nor makes one" {
 }
 
 test "a letter is also in the copies of a larger one that have 60% of it, unless they're kept apart" {
-  (large, small) = (prose_of("a", 0, 200), prose_of("b", 0, 103))
-  (enough, too_little) = ("{large} {prose_of("b", 0, 63)}", "{large} {prose_of("b", 0, 62)}")
+  (large, small) = (letter_of("a", 200), letter_of("b", 103))
+  (enough, too_little) = ("{large} {letter_of("b", 63)}", "{large} {letter_of("b", 62)}")
   received = sent([enough, too_little, enough, enough, large, large, large, small, small])
   expect find(received, Set.of([Size(2)])) == [
     Group { members: [0, 1, 3, 4, 5, 6], also_in: [] },
