@@ -69,3 +69,9 @@ pub fn Analyst.filed(self) -> Text {
     })
     .join(" | ")
 }
+
+// Files one sentence of a response as opposing, under Closure. Both are counted from 0.
+pub fn Analyst.file(edit self, response: Size, sentence: Size) {
+  @app.open(response)
+  @press("{right.repeat(sentence)}oClosure\r")
+}

@@ -16,6 +16,9 @@ pub const letter_a = "I oppose the plan to close the Mill Road library. Children
 
 pub const letter_b = "The mobile library must keep its weekly round of the villages. Many older readers cannot travel into town at all. It costs less than one per cent of the budget."
 
+pub const close_question = "Should the council close the Mill Road library next spring?"
+pub const sunday_question = "Should the central library be open on Sundays instead of Mondays?"
+
 pub const shelves = "My late husband built its oak shelves by hand."
 
 // Returns letter A with a town merged into its first sentence.
