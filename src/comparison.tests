@@ -1,5 +1,7 @@
 import ./analyst { Analyst }
-import ./letters { close_question, csv_of, letter_a, sunday_question }
+import ./form_letters { FormLetters }
+import ./letters { close_question, csv_of, letter_a, passage_of, sent, sunday_question }
+import ./outline { Passage }
 
 // Files one sentence, and returns it, the count with and without the copies, and who's unfiled.
 fn filing(texts: [Text], response: Size, sentence: Size) -> (Text, Text, Text) {
@@ -35,4 +37,186 @@ test "leaving out or rewording the longer sentence doesn't move a short one" {
     letter_a.replace("two buses", "three buses"),
   ]
   expect filing(texts, 0, 3) == ("Please withdraw the proposal.", "6/1", "")
+}
+
+// A sentence of a questionnaire. An answer has the number of the question that it was given to.
+data Printed { text: Text, question: Int? = none }
+
+// It's long enough that the copies are found, whatever their answers.
+fn statement(number: Int, ending: Str = ".") -> Printed {
+  Printed { text: "{List.filled_by(60, word => "item{number}x{word}").join(" ")}{ending}" }
+}
+
+// Returns whom each answer counts for, and who really gave it to that question.
+fn counted_and_right(sheets: [List<Printed>]) -> List<(List<Size>, List<Size>)> {
+  texts = sheets.map(sheet => sheet.map(printed => printed.text).join("\n\n"))
+  forms = FormLetters.find(sent(texts.map(text => text[..])))
+  var found = List<(List<Size>, List<Size>)>()
+  for response, sheet in sheets {
+    var start = 0
+    for printed in sheet {
+      span = Span { start, end: start + printed.text.size }
+      start = span.end + 2
+      if printed.question is none { continue }
+
+      right = List.filled_by(sheets.size, at => Size(at)).filter(at => sheets[at].has(printed))
+      found.push((forms.responses_with(Passage { response, span }), right))
+    }
+  }
+
+  found
+}
+
+type Ticks = List<[[Bool; 3]; 3]> where 2 <= it.size <= 6
+type Prompt = nothing | short | long | short_question | long_question
+
+table prompt_lines(prompt: Prompt) -> List<Str> {
+  :nothing        => []
+  :short          => ["Tick any."]
+  :long           => ["Please tick all of those that apply."]
+  :short_question => ["Do you agree?"]
+  :long_question  => ["Which of these do you agree with?"]
+}
+
+fn asking(number: Int, is_question: Bool, prompt: Prompt) -> List<Printed> {
+  [statement(number, if is_question { "?" } else { "." })]
+    + prompt_lines(prompt).map(text => Printed { text })
+}
+
+test "a box counts for exactly those who left it so under that question" (
+  ticks: Ticks,
+  is_question: Bool,
+  prompt: Prompt,
+  has_brackets: Bool,
+  has_long_box: Bool,
+) {
+  boxes: [Str; 2] = if has_brackets { ["[ ]", "[x]"] } else { ["☐", "☒"] }
+  labels: [Str; 3] = [
+    if has_long_box { "Yes, I agree with all of it." } else { "Yes." },
+    "Neither agree nor disagree.",
+    "No.",
+  ]
+  sheets = ticks.map(sheet => [0, 1, 2].flat_map(number => {
+    asking(number, is_question, prompt) + List.filled_by(3, at => Printed {
+      text: "{boxes[Int(sheet[number][at])]} {labels[at]}",
+      question: if at == 0 and has_long_box { none } else { number },
+    })
+  }))
+
+  for (counted, right) in counted_and_right(sheets) { expect counted == right }
+}
+
+const branches: List<Str> = ["Ashby.", "Kirkby.", "The old town hall."]
+
+test "a choice counts only for those who have it in that list, and for all once each is in two" (
+  ticks: Ticks,
+  is_question: Bool,
+  prompt: Prompt,
+  is_reversed: [Bool; 6],
+) {
+  sheets = List.filled_by(ticks.size, writer => [0, 1, 2].flat_map(number => {
+    chosen = [0, 1, 2]
+      .filter(at => ticks[writer][number][at])
+      .map(at => Printed { text: branches[at], question: number })
+    asking(number, is_question, prompt)
+      + if is_reversed[writer] { chosen.reversed() } else { chosen }
+  }))
+
+  // A choice that's only ever in one list can't always be told from a heading.
+  has_no_headings = [0, 1, 2].all(at => {
+    [0, 1, 2].count(number => ticks.any(sheet => sheet[number][at])) != 1
+  })
+
+  for (counted, right) in counted_and_right(sheets) {
+    expect counted.all(at => right.has(at))
+    if has_no_headings { expect counted == right }
+  }
+}
+
+type Choice = Int where 0 <= it < 3
+type Choices = List<[Choice; 4]> where 2 <= it.size <= 6
+
+const opinions: List<Str> = ["Agree.", "Disagree.", "No opinion."]
+
+test "short questions tell answers apart, and so do headings under which two people answer alike" (
+  drawn: Choices,
+  style: Choice,
+) {
+  headings: List<Str> = match style {
+    0 => ["On weekdays?", "At weekends?", "On weekdays?", "At weekends?"]
+    1 => ["Mill Road?", "Sunday opening?", "The van?", "Fines?"]
+    else => ["Mill Road.", "Sunday opening.", "The van.", "Fines."]
+  }
+
+  alike: List<[Choice; 4]> = [[0; 4], [0; 4], [1; 4], [1; 4], [2; 4], [2; 4]]
+  sheets = (if style == 2 { drawn + alike } else { drawn }).map(sheet => {
+    [0, 1, 2, 3].flat_map(at => {
+      answered: List<Printed> = [
+        Printed { text: headings[at] },
+        Printed { text: opinions[sheet[at]], question: at },
+      ]
+      if at % 2 == 0 { [statement(at)] + answered } else { answered }
+    })
+  })
+
+  for (counted, right) in counted_and_right(sheets) { expect counted == right }
+}
+
+type Change = kept | left_out | reworded | remarked_on
+
+fn changed(number: Int, change: Change, writer: Size) -> List<Printed> {
+  usual = statement(number)
+  match change {
+    :kept => [usual]
+    :left_out => []
+    :reworded => [Printed { text: "Not {usual.text}" }]
+    :remarked_on => [usual, Printed { text: "Household{writer} has thought hard about this." }]
+  }
+}
+
+type Changes = List<(Change, Choice)> where it.size <= 4
+
+test "a short sentence counts for every copy, whichever longer ones they leave out or reword" (
+  changes: Changes,
+) {
+  all = List.filled(5, (Change.kept, Choice(0))) + changes
+  sheets = List.filled_by(all.size, writer => [0, 1, 2, 3].flat_map(number => {
+    (change, at) = all[writer]
+    short = Printed { text: "Think again{number}.", question: number }
+
+    // Only the copies that change something end with this, so most may have it under the wrong one.
+    thanks: List<Printed> = if number == 2 and writer >= 4 {
+      [Printed { text: "Thank you.", question: number }]
+    } else {
+      []
+    }
+
+    changed(number, if number == at { change } else { :kept }, writer) + thanks + [short]
+  }))
+
+  for (counted, right) in counted_and_right(sheets) { expect counted == right }
+}
+
+type Returns = List<(Change, Choice, [Bool; 4])> where 1 <= it.size <= 2
+
+test "a box counts for nobody else when a question is skipped, reworded or remarked on" (
+  returns: Returns,
+  usual: [Bool; 4],
+) {
+  all = List.filled(3, (Change.kept, Choice(0), usual)) + returns
+  sheets = List.filled_by(all.size, writer => [0, 1, 2, 3].flat_map(number => {
+    (change, at, ticks) = all[writer]
+
+    // It skips the first, since the box before a later one could be that one's, with no question.
+    if change is :left_out and number == 0 { return [] }
+
+    boxes: List<Text> = if ticks[number] { ["☒ Yes.", "☐ No."] } else { ["☐ Yes.", "☒ No."] }
+    changed(number, if number == at and change is not :left_out { change } else { :kept }, writer)
+      + boxes.map(text => Printed { text, question: number })
+  }))
+
+  for (counted, right) in counted_and_right(sheets) {
+    expect counted.all(at => right.has(at))
+    if not returns.any(((change, _, _)) => change is :reworded) { expect counted == right }
+  }
 }
