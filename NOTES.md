@@ -24,6 +24,8 @@
 10. No line of the report is wider than 80 columns, whatever is in the comments or the outline.
 11. Nothing is cut short or left out to make the report fit.
 12. One stock sentence never makes copies of letters that are mostly their writers' own words.
+13. Nobody is counted for a short answer that they didn't give, unless the analyst joined the
+    wordings, within the limits that README.md states.
 
 ## Other rules
 - Ids have to be present and different. Other columns, and rows of empty cells, are ignored. The
@@ -53,8 +55,16 @@
   e-mail addresses, or letters end with a postal address, every copy waits until that's read or set
   aside.
 - An answer has to follow the same question or statement. A sentence is an answer if at least half of
-  its senders have it right after a question, if two senders each have it in two places, or if it has
-  at most four words and someone has it under another of the form's longer sentences.
+  its senders have it right after a question, or if two senders each have it in two places.
+- A sentence of at most four words, not counting symbols or a mark in a box, stands under the form's
+  last longer sentence before it. Boxes, choices and prompts that the form repeats are passed over.
+  Once any copy has moved it under another, it's an answer, and counts only under the same one.
+  Leaving out or rewording the longer sentence isn't a move, and nor is having none before it. An
+  answer under a rewording is another wording, until the two longer sentences are joined.
+- A short question or a heading in between still has to match, for a sentence that's an answer to it.
+  A statement there is a choice, and not a heading, if it has been moved, or if it comes first in some
+  copies and others start with the answer instead. But it's a heading if a copy has the same sentence
+  before it and after it.
 - A sentence is an addition unless more than half of the letter's senders have it. An addition is
   still a copy if another sender has it too, or if it rewords the form with fewer than five new words
   in a row. A rewording has four of the form's words in a row, or takes most of its words from a

@@ -95,6 +95,17 @@ if that name is taken.
   as "I agree with this part of the plan.", can't always be placed. It may then count for everyone
   who gave it under any of the form's statements. So may a statement with its answer, where several
   responses add the whole questionnaire to a larger form letter.
+- **Under a short heading, file the answer with its heading.** Alone, "Agree." is tied to "Sunday
+  opening." only in some forms, as when two senders each give it under two headings. Otherwise it
+  counts for everyone who gave it anywhere under the same longer sentence. That also goes for a heading
+  that the form repeats, for boxes or a list under a short question, and for a question that most
+  senders don't have in the same words, until you join its wordings.
+- **A copy that drops a question but keeps its answer,** or rewrites most of the question, may have
+  that answer counted under the question before. And a copy that skips a question can look the same,
+  so its answer to the one before counts for both, unless other copies show that answer in both.
+- **A choice in a list can pass for a heading,** or for a question if it has more than four words and
+  most senders have it. The choices after it may then be listed as separate wordings, which you can
+  join, or count under the wrong question. File those with their question.
 - **Some campaigns are missed,** and their senders then count as separate voices. That happens if
   nearly every writer adds more than two thirds of the letter's length, if it's a slogan of under 13
   words, or if fewer than two respondents sent it without a larger form letter in the same response.
@@ -192,6 +203,7 @@ The thresholds for finding form letters have been tried only on made-up comments
 | responses, prose | Reading the comments, and their sentences and words |
 | grouping, form_letters | Finding form letters, and what each writer added |
 | division, comparison | Where a letter's sentences end, and which of them match |
+| sections | Which question a short answer stands under |
 | joins, wordings | The wordings that are one sentence, and a letter's list of them |
 | outline | The themes and their excerpts |
 | tally, findings, study | The counts, and what's waiting |

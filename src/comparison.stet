@@ -2,6 +2,8 @@
 //
 // Filled-in questionnaires are nearly identical too, and there "Yes." means nothing by itself. So
 // an answer is compared together with its *lead*, which is the sentence that it follows.
+part sections
+
 import ./division
 import ./grouping { Group }
 import ./joins { Joins }
@@ -24,9 +26,16 @@ data Line {
   span: Span,
   words: Text,
   is_question: Bool,
-  // These are positions in the same copy. `answers` is the lead, if the sentence is an answer.
+  is_short: Bool,
+  // It begins with a tick box.
+  is_box: Bool,
+  // It answers its lead, as far as the sentences right before it show.
+  is_answer: Bool = false,
+  // It's short, and some copy has moved it under another of the form's longer sentences.
+  is_moved: Bool = false,
+  // These are positions in the same copy. `answers` is what the sentence is compared together with.
   lead: Size? = none,
-  answers: Size? = none,
+  answers: List<Size> = [],
 }
 
 // Who sent each sentence, out of `total` senders.
@@ -84,27 +93,28 @@ fn sentences_of_letter(
   }
 
   List.filled_by(letters.size, index => letters[index].map(line => {
-    wording = wording_of(line, letters[index])
-    words = if line.answers is some(at) and joins.has(unjoined[index][at]) {
-      answer_to(joins.name_of(unjoined[index][at]), line)
-    } else {
-      wording
-    }
+    (lines, wordings) = (letters[index], unjoined[index])
+    leads = line.answers.map(at => {
+      if joins.has(wordings[at]) { joins.name_of(wordings[at]) } else { lines[at].words }
+    })
 
     Comparable {
       span: line.span,
-      wording,
-      words,
-      lead: line.answers.map(at => letters[index][at].span),
+      wording: wording_of(line, lines),
+      words: answer_to(leads, line),
+      lead: line.answers.last().map(at => lines[line.answers[0]].span.joined(lines[at].span)),
     }
   }))
 }
 
 fn wording_of(line: Line, lines: [Line]) -> Text {
-  if line.answers is some(at) { answer_to(lines[at].words, line) } else { line.words }
+  answer_to(line.answers.map(at => lines[at].words), line)
 }
 
-fn answer_to(lead: Str, line: Line) -> Text { "{lead}? {line.words}" }
+fn answer_to(take leads: List<Text>, line: Line) -> Text {
+  leads.push(line.words)
+  leads.join("? ")
+}
 
 fn find_answers(edit letters: [List<Line>], total: Size) {
   var senders = Senders { total }
@@ -113,29 +123,44 @@ fn find_answers(edit letters: [List<Line>], total: Size) {
   }
 
   agree_on_questions(edit letters, senders)
-  find_leads(edit letters, senders)
-  (replies, choices) = (replies_in(letters, senders), choices_in(letters, senders))
+  repeated = repeated_by_most(letters, total)
+  find_leads(edit letters, senders, repeated)
+  replies = replies_in(letters, senders)
   for edit lines in letters {
     for at in 0..lines.size {
       lead = lines[at].lead else continue
-      if choices.has(lines[at].words)
-          or (lines[lead].is_question and replies.has(lines[at].words)) {
-        lines[at].answers = lead
-      }
+      if lines[lead].is_question and replies.has(lines[at].words) { lines[at].is_answer = true }
     }
   }
+
+  sections = Sections.new(letters, senders, repeated)
+  moved = sections.moved(letters, (line, _) => line.words)
+  choices = choices_in(letters, senders, moved)
+  for edit lines in letters {
+    for edit line in lines {
+      if moved.has(line.words) { line.is_moved = true }
+      if choices.has(line.words) and line.lead is not none { line.is_answer = true }
+      line.answers = if line.is_answer and line.lead is some(lead) { [lead] } else { [] }
+    }
+  }
+
+  if letters.all(lines => lines.all(line => not line.is_short)) { return }
+
+  pass_over_choices(edit letters, sections, senders)
+  add_topics(edit letters, sections)
 }
 
 // Finds the answers again, as if all the senders of a row had used the same words. A statement that
 // everyone worded differently only has answers once it's joined. What was an answer stays one,
 // though its lead may change.
 fn follow_joins(edit letters: [List<Line>], unjoined: [List<Text>], joins: Joins, total: Size) {
-  var alike = copy letters, first_words = Map<Text, Text>()
+  var alike = copy letters, firsts = Map<Text, Line>()
   for index, edit lines in alike {
     for at, edit line in lines {
       wording = unjoined[index][at]
       if joins.has(wording) {
-        line.words = first_words.get_or_insert(joins.name_of(wording), line.words)
+        first = copy firsts.get_or_insert(joins.name_of(wording), line)
+        (line.words, line.is_short, line.is_box) = (first.words, first.is_short, first.is_box)
       }
     }
   }
@@ -143,16 +168,19 @@ fn follow_joins(edit letters: [List<Line>], unjoined: [List<Text>], joins: Joins
   find_answers(edit alike, total)
   for index, edit lines in letters {
     for at, edit line in lines {
-      again = alike[index][at]
-      if again.answers is none { continue }
-      lead = again.lead else continue
+      leads = alike[index][at].answers
+      if leads.is_empty() { continue }
 
       // With another lead it's another wording, which would take a joined sentence out of its row.
       // That's only right for an answer that turns out to follow some other joined row.
-      (own, leading) = (unjoined[index][at], unjoined[index][lead])
-      follows_other_row = joins.has(leading) and joins.name_of(leading) != joins.name_of(own)
-      if not joins.has(own) or (line.answers is not none and follows_other_row) {
-        line.answers = lead
+      own = unjoined[index][at]
+      follows_other_row = leads.any(lead => {
+        leading = unjoined[index][lead]
+        joins.has(leading) and joins.name_of(leading) != joins.name_of(own)
+      })
+
+      if not joins.has(own) or (not line.answers.is_empty() and follows_other_row) {
+        line.answers = leads
       }
     }
   }
@@ -170,20 +198,17 @@ fn unsigned_lines(responses: [Response], copies: [Size], total: Size) -> List<Li
   List.filled_by(copies.size, index => divided[index].filter_map(piece => {
     response = responses[copies[index]]
     text = piece.span.text_in(response.text)
-    words: Text = if piece.words.is_empty() {
-      text.trim_chars(quoting)
-    } else if signed.most_have(joined(piece.words)) {
-      joined(piece.words)
-    } else {
-      joined(piece.words.filter(word => not word.is_name))
-    }
-
+    is_form = signed.most_have(joined(piece.words))
+    kept = piece.words.filter(word => is_form or not word.is_name)
+    words: Text = if piece.words.is_empty() { text.trim_chars(quoting) } else { joined(kept) }
     if words.is_empty() { return none }
     Line {
       sender: response.respondent,
       span: piece.span,
       words,
       is_question: prose.is_question(text),
+      is_short: prose.is_short(response.text, kept.map(word => word.span)),
+      is_box: prose.starts_with_box(text.trim_chars(quoting)),
     }
   }))
 }
@@ -210,9 +235,20 @@ fn agree_on_questions(edit letters: [List<Line>], senders: Senders) {
   }
 }
 
-// This passes over a writer's own statements, and those that the form repeats, such as "Tick one."
-fn find_leads(edit letters: [List<Line>], senders: Senders) {
-  var repeaters = Senders { total: senders.total }
+fn words_where(letters: [List<Line>], is_wanted: fn(Line) -> Bool) -> Set<Text> {
+  var found = Set<Text>()
+  for lines in letters {
+    for line in lines {
+      if is_wanted(line) { found.add(line.words) }
+    }
+  }
+
+  found
+}
+
+// Returns the sentences that the form repeats, such as "Tick one."
+fn repeated_by_most(letters: [List<Line>], total: Size) -> Set<Text> {
+  var repeaters = Senders { total }
   for lines in letters {
     var seen = Set<Text>()
     for line in lines {
@@ -220,12 +256,16 @@ fn find_leads(edit letters: [List<Line>], senders: Senders) {
     }
   }
 
+  Set.of(repeaters.of.keys().filter(words => repeaters.most_have(words)))
+}
+
+// This passes over a writer's own statements, and those that the form repeats.
+fn find_leads(edit letters: [List<Line>], senders: Senders, repeated: Set<Text>) {
   for edit lines in letters {
     var lead: Size? = none
     for at, edit line in lines {
       line.lead = lead
-      if line.is_question
-          or (senders.count(line.words) > 1 and not repeaters.most_have(line.words)) {
+      if line.is_question or (senders.count(line.words) > 1 and not repeated.has(line.words)) {
         lead = at
       }
     }
@@ -247,8 +287,9 @@ fn replies_in(letters: [List<Line>], senders: Senders) -> Set<Text> {
 }
 
 // Returns the sentences that stand in several places of the form, as "Agree" does under a list of
-// statements. Either two senders each have such a sentence in two places, or one has moved it.
-fn choices_in(letters: [List<Line>], senders: Senders) -> Set<Text> {
+// statements. Either two senders each have such a sentence in two places, or one has moved it from
+// right after one longer sentence to right after another.
+fn choices_in(letters: [List<Line>], senders: Senders, moved: Set<Text>) -> Set<Text> {
   places = letters.map(lines => lines.filter_map(line => {
     lead = lines[try line.lead].words
     if senders.most_have(lead) { (line, lead[..]) } else { none }
@@ -259,6 +300,7 @@ fn choices_in(letters: [List<Line>], senders: Senders) -> Set<Text> {
     for (line, lead) in pairs { leads.get_or_insert(line.words, Map()).increment(lead) }
   }
 
+  short = words_where(letters, line => line.is_short)
   var choices = Set<Text>(), repeaters = Senders { total: senders.total }
   for at, pairs in places {
     sent = Set.of(letters[at].map(line => line.words))
@@ -269,18 +311,12 @@ fn choices_in(letters: [List<Line>], senders: Senders) -> Set<Text> {
       // A copy that lacks the usual lead hasn't moved anything.
       usual = leads[words].entry_list().max_by(entry => entry.value)?.key
         else panic("it was counted above")
-      is_moved = lead != usual and sent.has(usual)
-      if repeaters.count(words) > 1
-          or (is_moved and could_answer(words, lead) and could_answer(words, usual)) {
+      is_moved = moved.has(words) and lead != usual and sent.has(usual)
+      if repeaters.count(words) > 1 or (is_moved and not short.has(lead) and not short.has(usual)) {
         choices.add(words)
       }
     }
   }
 
   choices
-}
-
-// Four words allow for "Neither agree nor disagree".
-fn could_answer(words: Str, lead: Str) -> Bool {
-  words.split(' ').count() <= 4 < lead.split(' ').count()
 }

@@ -152,7 +152,35 @@ fn is_tick_or_minus(text: Str, at: Size, char: Char) -> Bool {
     return true
   }
 
-  before.trim_end().last() is some('(' | '[') and after.trim_start().first() is some(')' | ']')
+  is_in_box(text, Span { start: at, end: at + char.utf8_size() })
+}
+
+fn is_in_box(text: Str, span: Span) -> Bool {
+  text.bytes[..span.start].trim_end().last() is some('(' | '[')
+    and text.bytes[span.end..].trim_start().first() is some(')' | ']')
+}
+
+// A box may be drawn with brackets, as in "[x]" and "( )", or be a symbol such as ☐.
+pub fn starts_with_box(sentence: Str) -> Bool {
+  (first, size) = sentence.bytes.decode_char(0) else return false
+  if first is not '(' | '[' { return unicode.category(first) is :other_symbol }
+
+  (inside, rest) = unicode.split_prefix_where(sentence[size..], char => char is not ')' | ']')
+  not rest.is_empty() and inside.trim().char_count() <= 1
+}
+
+// Says whether these have at most four words among them, which allows for "Neither agree nor
+// disagree". Symbols don't count, and nor does a letter that ticks a box.
+pub fn is_short(text: Str, spans: [Span]) -> Bool {
+  var count = 0
+  for span in spans {
+    word = span.text_in(text)
+    (first, size) = word.bytes.decode_char(0) else panic("a span isn't empty")
+    if is_word_char(first) and not (size == word.size and is_in_box(text, span)) { count += 1 }
+    if count > 4 { return false }
+  }
+
+  true
 }
 
 fn is_joiner(gap: Str) -> Bool { gap.is_empty() or gap == "'" or gap == "’" }
