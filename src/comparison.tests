@@ -220,3 +220,12 @@ test "a box counts for nobody else when a question is skipped, reworded or remar
     if not returns.any(((change, _, _)) => change is :reworded) { expect counted == right }
   }
 }
+
+test "an answer on a line of its own counts without a full stop, and can be selected alone" {
+  line_break = each("\n", "\r\n")
+  texts = ["Yes", "Yes", "No", "No", "No"].map(
+    first => [close_question, first, sunday_question, "No"].join(line_break)
+  )
+  expect filing(texts, 0, 3) == ("No", "5/1", "")
+  expect filing(texts, 0, 1) == ("Yes", "2/1", "R3 R4 R5")
+}
