@@ -48,15 +48,15 @@ fn statement(number: Int, ending: Str = ".") -> Printed {
 }
 
 // Returns whom each answer counts for, and who really gave it to that question.
-fn counted_and_right(sheets: [List<Printed>]) -> List<(List<Size>, List<Size>)> {
-  texts = sheets.map(sheet => sheet.map(printed => printed.text).join("\n\n"))
+fn counted_and_right(sheets: [List<Printed>], gap: Str = "\n\n") -> List<(List<Size>, List<Size>)> {
+  texts = sheets.map(sheet => sheet.map(printed => printed.text).join(gap))
   forms = FormLetters.find(sent(texts.map(text => text[..])))
   var found = List<(List<Size>, List<Size>)>()
   for response, sheet in sheets {
     var start = 0
     for printed in sheet {
       span = Span { start, end: start + printed.text.size }
-      start = span.end + 2
+      start = span.end + gap.size
       if printed.question is none { continue }
 
       right = List.filled_by(sheets.size, at => Size(at)).filter(at => sheets[at].has(printed))
@@ -228,4 +228,18 @@ test "an answer on a line of its own counts without a full stop, and can be sele
   )
   expect filing(texts, 0, 3) == ("No", "5/1", "")
   expect filing(texts, 0, 1) == ("Yes", "2/1", "R3 R4 R5")
+}
+
+test "an answer on the line after its question counts for exactly those who gave it there" (
+  drawn: Choices,
+  is_quoted: Bool,
+) {
+  bare: List<Str> = ["Yes", "No", "☒ Neither agree nor disagree"]
+  sheets = drawn.map(sheet => [0, 1, 2, 3].flat_map(number => {
+    [statement(number, "?"), Printed { text: bare[sheet[number]], question: number }]
+  }))
+
+  for (counted, right) in counted_and_right(sheets, if is_quoted { "\r\n> " } else { "\n" }) {
+    expect counted == right
+  }
 }

@@ -44,3 +44,32 @@ fn without_spaces(text: Str) -> Text { unicode.words(text).join("") }
 test "every character can be reached in some sentence" (text: Text) {
   expect without_spaces(sentence_texts(text).join("")) == without_spaces(text)
 }
+
+data Typed { words: WordCount, is_question: Bool, has_box: Bool }
+type WordCount = Int where 1 <= it <= 6
+type TypedLines = List<Typed> where it.size <= 6
+
+test "a single line break ends a sentence only after a question, or the short line that follows one" (
+  typed: TypedLines,
+  style: u8,
+) {
+  line_breaks: List<Str> = ["\n", "\r\n", "\r", " \n  ", "\u{2028}"]
+  marks: List<Str> = ["?", "?”", " ?", "؟", "?!"]
+  line_break = line_breaks[style % 5]
+  written = typed.map(line => {
+    box = if line.has_box { "[x] " } else { "" }
+    ending = if line.is_question { marks[style / 5 % 5] } else { "" }
+    "{box}{List.filled(line.words, "word").join(" ")}{ending}"
+  })
+
+  var expected = List<Text>(), first = 0
+  for at, line in typed {
+    is_answer = at > 0 and typed[at - 1].is_question and line.words <= 4
+    if line.is_question or is_answer or at + 1 == typed.size {
+      expected.push(written[first..=at].join(line_break))
+      first = at + 1
+    }
+  }
+
+  expect sentence_texts(written.join(line_break)) == expected
+}
