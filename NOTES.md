@@ -51,6 +51,8 @@
 - Sentences are compared apart from case, spacing, punctuation and the sender's own full name. A
   symbol, such as an emoji, a minus sign or any mark in a box, has to match. Where copies have the
   same words, their sentences end wherever most of them end one.
+- A line of at most four words, not counting symbols, is a sentence by itself if the line right above
+  it ends in a question. A full stop inside it still divides it. No other single line break ends one.
 - A signature is the full name in the `respondent` cell. Any other is a remark, so if that cell has
   e-mail addresses, or letters end with a postal address, every copy waits until that's read or set
   aside.

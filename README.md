@@ -100,6 +100,9 @@ if that name is taken.
   counts for everyone who gave it anywhere under the same longer sentence. That also goes for a heading
   that the form repeats, for boxes or a list under a short question, and for a question that most
   senders don't have in the same words, until you join its wordings.
+- **An answer with no full stop runs into the next line,** unless a blank line follows it, or it has
+  at most four words and is on the line right below a question mark. The next question is then several
+  wordings, and its answers are counted apart until you join those.
 - **A copy that drops a question but keeps its answer,** or rewrites most of the question, may have
   that answer counted under the question before. And a copy that skips a question can look the same,
   so its answer to the one before counts for both, unless other copies show that answer in both.

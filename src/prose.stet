@@ -40,19 +40,28 @@ fn is_line_break(char: Char) -> Bool {
 const abbreviations: List<Str> = ["mr", "mrs", "ms", "dr", "prof", "st", "e.g", "i.e", "cf", "vs"]
 
 // Every character but whitespace is in exactly one sentence. E-mail is often wrapped in the middle
-// of a sentence, so a line break only ends one if a blank line follows.
+// of a sentence, so a line break only ends one if a blank line follows. But a short line right
+// after a question is an answer, which may have no full stop.
 pub fn sentences(text: Str) -> List<Span> {
-  var spans = List<Span>(), is_open = false
-  for token in tokens(text) {
-    if is_open
-        and edit spans.last() is some(sentence)
-        and lines(text[sentence.end..token.start]).size < 3 {
-      sentence = sentence.joined(token)
-    } else {
-      spans.push(token)
+  var spans = List<Span>(), is_open = false, follows_question = false, offset = 0
+  for line in lines(text) {
+    trimmed = unicode.trim(line)
+    stands_alone = trimmed.is_empty() or (follows_question and is_short(line, words(line)))
+    if stands_alone { is_open = false }
+    for token in tokens(line) {
+      span = Span { start: offset + token.start, end: offset + token.end }
+      if is_open and edit spans.last() is some(sentence) {
+        sentence = sentence.joined(span)
+      } else {
+        spans.push(span)
+      }
+
+      is_open = not ends_sentence(token.text_in(line))
     }
 
-    is_open = not ends_sentence(token.text_in(text))
+    if stands_alone { is_open = false }
+    follows_question = is_question(trimmed)
+    offset += line.size
   }
 
   spans
