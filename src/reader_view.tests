@@ -67,6 +67,25 @@ test "filing one copy files the others, and leaves a writer's remarks waiting" {
   expect analyst.sees("Every response has been filed.")
 }
 
+test "remarks that name the library are their writers' own, and a rewording is still a copy" {
+  var analyst = Analyst.new(csv_of([
+    "{letter_a} The Mill Road library saved my life.",
+    "{letter_a} I learned English at the Mill Road library.",
+    "{letter_a} My son adores the Mill Road library.",
+    letter_a,
+    letter_a,
+    letter_a,
+    letter_a.replace("close", "shut"),
+  ]))
+
+  var reworded = copy analyst
+  for response in 0..3 { analyst.file(response, 4) }
+  expect analyst.count() == "3/3" and not analyst.report().contains("Note:")
+
+  for response in [0, 6] { reworded.file(response, 0) }
+  expect reworded.count() == "7/1"
+}
+
 test "/ finds the next response that has some words or a sender" {
   var analyst = Analyst.new(with_copies)
   analyst.press("/HOMEWORK\r")
