@@ -70,6 +70,35 @@ test "a short sentence with half of its words new is the writer's own" {
   expect FormLetters.find(received).source_of(passage_of(received, 2, "shut")) is none
 }
 
+type Length = Int where 0 <= it <= 6
+
+test "a remark is all its writer's own, whatever it quotes from a sentence that the copy has too" (
+  before: Length,
+  after: Length,
+  first: u8,
+  quoted: Length,
+  is_second_letter: Bool,
+) {
+  source = if is_second_letter { letter_b } else { letter_a }
+  words = prose.plain_words(prose.sentences(source)[first % 2].text_in(source))
+  quotation = words[(first % (words.size - 3))..].first_items(4 + quoted).join(" ")
+  added = "Mine {"before ".repeat(before)}{quotation}{" after".repeat(after)}."
+  received =
+    sent(["{letter_a} {letter_b} {added}", letter_a, letter_a, letter_a, letter_b, letter_b])
+  expect FormLetters.find(received).copies[0].own_words == [passage_of(received, 0, added).span]
+}
+
+test "a sentence with any one word changed is a rewording, though the letter repeats its phrases" (
+  changed: u8,
+) {
+  sentence = each("I oppose the plan to close the Mill Road library", "Save the Mill Road library")
+  usual = "{sentence}. We all need the Mill Road library. {reason} {demand}"
+  var words = sentence.split(' ').list()
+  words[changed % words.size] = "other"
+  received = sent([usual, usual, usual.replace(sentence, words.join(" "))])
+  expect FormLetters.find(received).copies[2].own_words.is_empty()
+}
+
 test "only a whole full name is left out, and not words that look like a part of it" {
   (name, usual, other) =
     each(("No", "Thanks.", "No thanks."), ("Ed Not", "I agre with it.", "I agreed not with it."))
