@@ -69,9 +69,9 @@
   before it and after it.
 - A sentence is an addition unless more than half of the letter's senders have it. An addition is
   still a copy if another sender has it too, or if it rewords the form with fewer than five new words
-  in a row. A rewording has four of the form's words in a row, or takes most of its words from a
-  sentence that the writer left out. An excerpt that touches a writer's own words counts for that
-  writer alone.
+  in a row. A rewording has four of the form's words in a row that the copy doesn't also have in one
+  of the form's own sentences, or takes most of its words from a sentence that the writer left out.
+  An excerpt that touches a writer's own words counts for that writer alone.
 - Without the copies, a form letter counts once for each stance that it's filed with in a theme, for
   the sender who comes first in the file.
 - A theme is flagged when leaving out the copies changes which side leads, takes away more than half

@@ -118,6 +118,8 @@ if that name is taken.
   are listed as one. And if two replies are little but an opening of two sentences, each of more than
   four words, everyone who used both is a copy, however much else they wrote. So is someone who has
   one such sentence, and four words in a row from the other. Press `i` on those short replies.
+- **A short remark can pass for a rewording.** That happens if it has four words in a row from a
+  sentence of the form that its writer left out or changed. It's then counted as a copy.
 - **The count without the copies can depend on the order of the rows.** A form letter still counts
   once there, for its earliest sender in the file, who may be counted for their own words already.
   That sender can differ from theme to theme, so this count can be lower in a theme than in its

@@ -170,6 +170,7 @@ fn LetterCopy.new(
   var compared = LetterCopy { letter, sentences: [], unshared: [], own_words: [] }
   sent = Set.of(sentences.map(sentence => sentence.words))
   left_out = held.map(at => usages[at].left_out_of(sent))
+  kept = held.map(at => usages[at].phrases_kept_in(response, sentences))
 
   for Comparable { span, wording, words, lead } in sentences {
     if usages[letter].form.has(words) {
@@ -184,7 +185,7 @@ fn LetterCopy.new(
         is_form: usage.form.has(words),
         is_shared: usage.sentences.get(words) is some(users)
           and users.any(user => user != response.respondent),
-        is_copied: usage.copied_words(plain, left_out[at]),
+        is_copied: usage.copied_words(plain, left_out[at], kept[at]),
       }
     })
 
@@ -232,20 +233,37 @@ fn Usage.left_out_of(self, sent: Set<Text>) -> List<[Text]> {
   left_out
 }
 
-// Says which of a sentence's words come from the form.
-fn Usage.copied_words(self, plain: [Text], left_out: [[Text]]) -> List<Bool> {
-  var is_copied = List.filled(plain.size, false)
+// Returns the phrases of the form's sentences that a response has, if it has any others to judge.
+fn Usage.phrases_kept_in(self, response: Response, sentences: [Comparable]) -> Set<Text> {
+  var kept = Set<Text>()
+  if sentences.all(sentence => @form.has(sentence.words)) { return kept }
+
+  for Comparable { span, words, .. } in sentences {
+    if @form.has(words) {
+      kept.extend(prose.phrases(prose.plain_words(span.text_in(response.text))))
+    }
+  }
+
+  kept
+}
+
+// Says which of a sentence's words come from the form, which is none unless it's a rewording.
+fn Usage.copied_words(self, plain: [Text], left_out: [[Text]], kept: Set<Text>) -> List<Bool> {
+  var is_copied = List.filled(plain.size, false), is_rewording = false
   for first, phrase in prose.phrases(plain) {
     if not @is_form_phrase(phrase) { continue }
     for at in first..(first + prose.phrase_words) { is_copied[at] = true }
+
+    // A writer who sent the form's sentence too is only naming the same thing.
+    if not kept.has(phrase) { is_rewording = true }
   }
 
-  if is_copied.has(true) { return is_copied }
+  if is_rewording { return is_copied }
 
   // One changed word can spoil every phrase of a short sentence.
   replaced = left_out.first_where(form => plain.count(word => form.has(word)) * 2 > plain.size)
-    else return is_copied
-  plain.map(word => replaced.has(word))
+    else return List.filled(plain.size, false)
+  if is_copied.has(true) { is_copied } else { plain.map(word => replaced.has(word)) }
 }
 
 // Returns the whole sentence if it takes nothing from these letters, or else its long runs of new
