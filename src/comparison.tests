@@ -243,3 +243,29 @@ test "an answer on the line after its question counts for exactly those who gave
     expect counted == right
   }
 }
+
+// Files the first figure, which three copies end with. Two more end with the second.
+fn filing_figure(first: Str, second: Str) -> (Text, Text) {
+  texts =
+    [first, first, first, second, second].map(figure => "{letter_a} My figure is {figure} in all.")
+  (_, count, unfiled) = filing(texts, 0, 4)
+  (count, unfiled)
+}
+
+test "a different amount isn't counted, and waits to be filed" {
+  (first, second) = each(
+    ("-£50", "£50"),
+    ("is:-5", "is:5"),
+    ("¼", "¾"),
+    ("①", "③"),
+    (">5", "5"),
+    ("1.5", "1-5"),
+    ("5%", "5"),
+  )
+  expect filing_figure(first, second) == ("3/1", "R4 R5")
+}
+
+test "the same amount is counted, however it's typed" {
+  (first, second) = each(("1-5", "1–5"), ("5%", "5 %"), ("Option-2", "Option 2"), ("5", "\n> 5"))
+  expect filing_figure(first, second) == ("5/1", "")
+}
