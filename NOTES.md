@@ -24,8 +24,8 @@
 10. No line of the report is wider than 80 columns, whatever is in the comments or the outline.
 11. Nothing is cut short or left out to make the report fit.
 12. One stock sentence never makes copies of letters that are mostly their writers' own words.
-13. Nobody is counted for a short answer that they didn't give, unless the analyst joined the
-    wordings, within the limits that README.md states.
+13. Nobody is counted for a short answer or an amount that they didn't give, unless the analyst
+    joined the wordings, within the limits that README.md states.
 
 ## Other rules
 - Ids have to be present and different. Other columns, and rows of empty cells, are ignored. The
@@ -51,6 +51,10 @@
 - Sentences are compared apart from case, spacing, punctuation and the sender's own full name. A
   symbol, such as an emoji, a minus sign or any mark in a box, has to match. Where copies have the
   same words, their sentences end wherever most of them end one.
+- These are symbols too: a character that stands for a number, a mark directly between two digits, a
+  per cent sign, a minus directly before a number or its currency sign unless it directly follows a
+  letter, and ">" before one unless it's among the marks that begin a quoted line. All kinds of dash
+  are alike there, as a minus too, and so are all kinds of per cent sign.
 - A line of at most four words, not counting symbols, is a sentence by itself if the line right above
   it ends in a question. A full stop inside it still divides it. No other single line break ends one.
 - A signature is the full name in the `respondent` cell. Any other is a remark, so if that cell has

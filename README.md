@@ -118,6 +118,9 @@ if that name is taken.
   are listed as one. And if two replies are little but an opening of two sentences, each of more than
   four words, everyone who used both is a copy, however much else they wrote. So is someone who has
   one such sentence, and four words in a row from the other. Press `i` on those short replies.
+- **Some marks in an amount are still taken for punctuation.** So ".5", "(5)", "~5", "5‰" and "- 5"
+  all count as "5". So does ">5" at the start of a line, as e-mail quotes that way, and "is-5" counts as
+  "is 5". But "1,000" and "1000" are different wordings, until you join them.
 - **A short remark can pass for a rewording.** That happens if it has four words in a row from a
   sentence of the form that its writer left out or changed. It's then counted as a copy.
 - **The count without the copies can depend on the order of the rows.** A form letter still counts

@@ -116,10 +116,10 @@ pub fn is_question(sentence: Str) -> Bool {
 pub fn words(text: Str, with_symbols: Bool = false) -> List<Span> {
   var spans = List<Span>(), can_continue = false
   for (at, char) in unicode.char_indices(text) {
-    is_sign = with_symbols and (is_symbol(char) or is_tick_or_minus(text, at, char))
+    span = Span { start: at, end: at + char.utf8_size() }
+    is_sign = with_symbols and (is_symbol(char) or is_symbol_here(text, span, char))
     if not is_sign and not is_word_char(char) { continue }
 
-    span = Span { start: at, end: at + char.utf8_size() }
     stands_alone = is_sign or (Int(char) > 127 and unicode.script(char) is :han | :hiragana)
     if can_continue
         and not stands_alone
@@ -145,23 +145,84 @@ fn is_word_char(char: Char) -> Bool {
 
 // This leaves out > and |, which e-mail puts before quoted lines.
 fn is_symbol(char: Char) -> Bool {
-  if Int(char) < 128 { return char is '$' | '+' | '<' | '=' }
+  if Int(char) < 128 { return char is '$' | '%' | '+' | '<' | '=' }
 
-  unicode.category(char) is :other_symbol | :currency_symbol | :math_symbol
+  is_per_cent(char)
+    or is_numeral(char)
+    or unicode.category(char) is :other_symbol | :currency_symbol | :math_symbol
 }
 
-// Punctuation is a symbol too when it's alone in a box, as in "[*]", or is the sign of a number.
-fn is_tick_or_minus(text: Str, at: Size, char: Char) -> Bool {
+fn is_per_cent(char: Char) -> Bool { char is '%' | '％' | '﹪' | '٪' }
+
+// It stands for a number but isn't a digit, as ¼, ① and Ⅳ do.
+fn is_numeral(char: Char) -> Bool { unicode.category(char) is :other_number | :letter_number }
+
+fn is_dash(char: Char) -> Bool { char == '−' or unicode.category(char) is :dash_punctuation }
+
+// Punctuation is a symbol too when it's alone in a box, as in "[*]", or is a part of an amount.
+fn is_symbol_here(text: Str, span: Span, char: Char) -> Bool {
   if char.is_space() or is_word_char(char) { return false }
 
-  (before, after) = (text[..at].bytes, text[(at + char.utf8_size())..].bytes)
-  if char is '-' | '–'
-      and after.first() is some('0'..='9')
-      and before.last() is none | some(' ' | '\n' | '\t' | '(') {
-    return true
-  }
+  // An apostrophe between digits is inside a word, so it has to match already.
+  is_between_digits = starts_with(text[span.end..], unicode.is_digit)
+    and ends_with(text[..span.start], unicode.is_digit)
+    and unicode.is_punctuation_or_symbol(char)
+    and not is_joiner(span.text_in(text))
+  is_between_digits or is_minus(text, span) or is_more_than(text, span) or is_in_box(text, span)
+}
 
-  is_in_box(text, Span { start: at, end: at + char.utf8_size() })
+// After a letter it's a hyphen, as in "Option-2".
+fn is_minus(text: Str, span: Span) -> Bool {
+  starts_with(span.text_in(text), is_dash)
+    and starts_with_amount(text[span.end..])
+    and not ends_with(text[..span.start], char => is_word_char(char) and not unicode.is_digit(char))
+}
+
+fn is_more_than(text: Str, span: Span) -> Bool {
+  if span.text_in(text) != ">" { return false }
+
+  amount = without_first(past_spacing(text[span.end..].trim_prefix("=")), is_dash)
+  if not starts_with_amount(amount) { return false }
+
+  (before, _) = unicode.split_suffix_where(text[..span.start], is_quoting)
+  not before.is_empty() and not ends_with(before, is_line_break)
+}
+
+// An amount is a number, which may have a currency sign before it.
+fn starts_with_amount(text: Str) -> Bool {
+  rest = without_first(text, char => unicode.category(char) is :currency_symbol)
+  number = if rest.size < text.size { without_first(past_spacing(rest), is_dash) } else { text }
+  starts_with(number.trim_prefix("."), char => unicode.is_digit(char) or is_numeral(char))
+}
+
+// Passes over spaces, and over one line break with the marks that begin a quoted line.
+fn past_spacing(text: Str) -> Str {
+  (gap, rest) = unicode.split_prefix_where(text, char => char.is_space())
+  match lines(gap).size {
+    1 => rest
+    2 => unicode.split_prefix_where(rest, is_quoting).1
+    else => text
+  }
+}
+
+fn is_quoting(char: Char) -> Bool {
+  char is '>' | '|' or (char.is_space() and not is_line_break(char))
+}
+
+fn without_first(text: Str, is_wanted: fn(Char) -> Bool) -> Str {
+  if text.bytes.decode_char(0) is some((char, size)) and is_wanted(char) {
+    text[size..]
+  } else {
+    text
+  }
+}
+
+fn starts_with(text: Str, is_wanted: fn(Char) -> Bool) -> Bool {
+  without_first(text, is_wanted).size < text.size
+}
+
+fn ends_with(text: Str, is_wanted: fn(Char) -> Bool) -> Bool {
+  not unicode.split_suffix_where(text, is_wanted).1.is_empty()
 }
 
 fn is_in_box(text: Str, span: Span) -> Bool {
@@ -184,8 +245,8 @@ pub fn is_short(text: Str, spans: [Span]) -> Bool {
   var count = 0
   for span in spans {
     word = span.text_in(text)
-    (first, size) = word.bytes.decode_char(0) else panic("a span isn't empty")
-    if is_word_char(first) and not (size == word.size and is_in_box(text, span)) { count += 1 }
+    is_tick = is_in_box(text, span) and word.char_count() == 1
+    if starts_with(word, is_word_char) and not is_tick { count += 1 }
     if count > 4 { return false }
   }
 
@@ -195,11 +256,13 @@ pub fn is_short(text: Str, spans: [Span]) -> Bool {
 fn is_joiner(gap: Str) -> Bool { gap.is_empty() or gap == "'" or gap == "’" }
 
 // Returns the words in the form in which they're compared, so that case, spacing, punctuation and
-// the kind of apostrophe don't tell two letters apart.
+// the kind of apostrophe, dash or per cent sign don't tell two letters apart.
 pub fn plain_words(text: Str, with_symbols: Bool = false) -> List<Text> {
   words(text, with_symbols).map(span => {
     word = span.text_in(text)
-    if word.is_ascii() { word.lower_ascii() } else { unicode.name_key(word).replace("’", "'") }
+    if word.is_ascii() { return word.lower_ascii() }
+    if is_minus(text, span) { return "-" }
+    if starts_with(word, is_per_cent) { "%" } else { unicode.name_key(word).replace("’", "'") }
   })
 }
 

@@ -29,9 +29,14 @@ test "words are compared without their case or their kind of apostrophe" {
   expect plain_words("DON’T, Zoe\u{308}!") == ["don't", "zoë"]
 }
 
-test "a dash is a symbol only as the sign of a number" {
+test "a dash is a symbol only as the sign of a number, or between digits" {
   expect plain_words("-1 (-2) 9-5 B-12 - 3 -a", with_symbols: true).join(" ")
-    == "- 1 - 2 9 5 b 12 3 a"
+    == "- 1 - 2 9 - 5 b 12 3 a"
+}
+
+test "a > is a symbol only before an amount, and not where it quotes a line" {
+  text = "> 1 >2\n| >> 3 > a >=4 >£-5 >-.6 >\n\n7 >£"
+  expect plain_words(text, with_symbols: true).join(" ") == "1 > 2 3 a > = 4 > £ - 5 > - 6 7 £"
 }
 
 test "words leave out the punctuation around them" {
