@@ -69,8 +69,9 @@
   answer under a rewording is another wording, until the two longer sentences are joined.
 - A short question or a heading in between still has to match, for a sentence that's an answer to it.
   A statement there is a choice, and not a heading, if it has been moved, or if it comes first in some
-  copies and others start with the answer instead. But it's a heading if a copy has the same sentence
-  before it and after it.
+  copies and others start with the next one instead. But it's a heading if a copy has the same sentence
+  before it and after it. One that the form repeats is a heading only where every copy has it in the
+  same place, after an answer that varies.
 - A sentence is an addition unless more than half of the letter's senders have it. An addition is
   still a copy if another sender has it too, or if it rewords the form with fewer than five new words
   in a row. A rewording has four of the form's words in a row that the copy doesn't also have in one

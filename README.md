@@ -97,9 +97,9 @@ if that name is taken.
   responses add the whole questionnaire to a larger form letter.
 - **Under a short heading, file the answer with its heading.** Alone, "Agree." is tied to "Sunday
   opening." only in some forms, as when two senders each give it under two headings. Otherwise it
-  counts for everyone who gave it anywhere under the same longer sentence. That also goes for a heading
-  that the form repeats, for boxes or a list under a short question, and for a question that most
-  senders don't have in the same words, until you join its wordings.
+  counts for everyone who gave it anywhere under the same longer sentence. That can also happen under
+  a heading that the form repeats or that only one sender has, with boxes or a list under a short
+  question, and under a question that most senders don't have in the same words, until you join those.
 - **An answer with no full stop runs into the next line,** unless a blank line follows it, or it has
   at most four words and is on the line right below a question mark. The next question is then several
   wordings, and its answers are counted apart until you join those.

@@ -146,7 +146,7 @@ fn find_answers(edit letters: [List<Line>], total: Size) {
 
   if letters.all(lines => lines.all(line => not line.is_short)) { return }
 
-  pass_over_choices(edit letters, sections, senders)
+  pass_over_choices(edit letters, sections, senders, repeated)
   add_topics(edit letters, sections)
 }
 

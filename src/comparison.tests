@@ -127,9 +127,19 @@ test "a choice counts only for those who have it in that list, and for all once 
     [0, 1, 2].count(number => ticks.any(sheet => sheet[number][at])) != 1
   })
 
+  // Nor can one that everyone has second, if the others are before it for some and after for
+  // others.
+  has_fixed_middle = Set.of(is_reversed[..ticks.size]).size == 2 and [0, 1, 2].any(number => {
+    List
+      .filled_by(ticks.size, writer => {
+        ticks[writer][number][1] and ticks[writer][number][if is_reversed[writer] { 2 } else { 0 }]
+      })
+      .all(is_second => is_second)
+  })
+
   for (counted, right) in counted_and_right(sheets) {
     expect counted.all(at => right.has(at))
-    if has_no_headings { expect counted == right }
+    if has_no_headings and not has_fixed_middle { expect counted == right }
   }
 }
 
@@ -332,4 +342,37 @@ test "an amount counts for another exactly when it says the same, however either
   received = sent([texts[0], texts[0], texts[1]])
   counted = FormLetters.find(received).responses_with(passage_of(received, 0, "My figure"))
   expect counted.has(2) == (other == amount)
+}
+
+// Each sheet has the answers under two statements, with these headings in order. "" skips one.
+fn under_headings(headings: [Str; 4], sheets: [[Str; 4]]) -> List<List<Printed>> {
+  sheets.map(sheet => [0, 1, 2, 3].flat_map(at => {
+    var printed: List<Printed> = if at % 2 == 0 { [statement(at, "?")] } else { [] }
+    if not sheet[at].is_empty() {
+      printed += [Printed { text: headings[at] }, Printed { text: sheet[at], question: at }]
+    }
+
+    printed
+  }))
+}
+
+test "an answer under a heading that the form repeats doesn't count for the heading before" {
+  sheets = under_headings(
+    ["Weekdays.", "Weekends.", "Weekdays.", "Weekends."],
+    [
+      ["Agree.", "Disagree.", "Unsure.", "No view."],
+      ["Disagree.", "Agree.", "No view.", "Unsure."],
+      ["Unsure.", "No view.", "Agree.", "Disagree."],
+      ["Agree.", "Unsure.", "Disagree.", "No view."],
+    ],
+  )
+  expect counted_and_right(sheets)[0].0 == [0, 3]
+}
+
+test "a heading that some copies skip isn't taken for a choice" {
+  sheets = under_headings(
+    ["Mill Road.", "The van.", "Fines.", "Hours."],
+    [["Yes.", "", "Yes.", "Yes."], ["", "Yes.", "Yes.", "Yes."], ["", "Yes.", "Yes.", "Yes."]],
+  )
+  for (counted, right) in counted_and_right(sheets) { expect counted == right }
 }

@@ -112,85 +112,120 @@ fn Sections.moved(self, letters: [List<Line>], name_of: fn(Line, [Line]) -> Text
   }))
 }
 
-// A sentence in a topic's section, with its lead there, which may be the topic itself.
-data Step { topic: Text, lead: Text, words: Text }
-
-// What the copies show about the sentences in each section. A pair is a topic and one of those.
-type Order {
-  // The copies that have each step.
-  steps: Map<Step, List<Size>> = Map(),
-  // The leads that each pair is an answer to.
-  answered: Map<(Text, Text), Set<Text>> = Map(),
-  // The leads that some copy has the same sentence both before and after.
-  dividers: Set<(Text, Text)> = Set(),
+// What the copies show about one sentence in one topic's section.
+data Use {
+  // The copies that have it there, and those where only what the form repeats comes before it.
+  copies: Set<Size> = Set(),
+  first_in: Set<Size> = Set(),
+  // The moved sentences that come right before it, and any that come right after.
+  previous: Set<Text> = Set(),
+  next: Set<Text> = Set(),
+  // How many moved sentences come before it in the section.
+  positions: Set<Size> = Set(),
+  // The leads that it's an answer to.
+  answered: Set<Text> = Set(),
+  // Some copy has the same sentence both before it and as one that it leads.
+  divides: Bool = false,
 }
 
-fn Order.new(letters: [List<Line>], sections: Sections) -> Order {
-  var order = Order {}
-  for sent, lines in letters {
-    var seen = Set<(Size, Text)>()
-    for at, line in lines {
-      top = sections.start_above(sent, at) else continue
-      (topic, lead) = (lines[top].words, lines[line.lead_from(top)].words)
-      order.steps.get_or_insert(Step { topic, lead, words: line.words }, []).push(sent)
-      if line.is_answer {
-        order.answered.get_or_insert((topic, line.words), Set()).add(lead)
-      }
+// The use of each sentence, under each wording of a topic.
+type Uses { of: Map<(Text, Text), Use> = Map(), copies: Map<Text, Set<Size>> = Map() }
 
-      // A copy that leaves out a topic may run two sections together.
-      if not seen.add((top, line.words)) and sections.has[sent].size == sections.topic_count {
-        order.dividers.add((topic, lead))
+fn Uses.new(letters: [List<Line>], sections: Sections, repeated: Set<Text>) -> Uses {
+  var found = Uses {}
+  for sent, lines in letters {
+    // A copy that leaves out a topic may run two sections together.
+    is_whole = sections.has[sent].size == sections.topic_count
+    for depth, top in sections.starts[sent] {
+      (topic, end) = (lines[top].words, sections.starts[sent].get(depth + 1) else lines.size)
+      found.copies.get_or_insert(topic, Set()).add(sent)
+      var seen = Set<Text>(), is_first = true, position = 0
+      for at in (top + 1)..end {
+        (line, lead) = (lines[at], lines[lines[at].lead_from(top)].words)
+        edit use = found.of.get_or_insert((topic, line.words), Use {})
+        use.copies.add(sent)
+        use.positions.add(position)
+        if is_first { use.first_in.add(sent) }
+        if lines[at - 1].is_moved { use.previous.add(lines[at - 1].words) }
+        if at + 1 < end { use.next.add(lines[at + 1].words) }
+        if line.is_answer { use.answered.add(lead) }
+        if not seen.add(line.words) and is_whole and edit found.of.get((topic, lead)) is some(led) {
+          led.divides = true
+        }
+
+        if not repeated.has(line.words) { is_first = false }
+        if line.is_moved { position += 1 }
       }
     }
   }
 
-  order
+  found
 }
 
 // Returns the lead, or the topic at `top` if that's nearer, as a rewording may be.
 fn Line.lead_from(self, top: Size) -> Size { max(@lead else top, top) }
 
-// Returns the leads that are choices in a list, and not headings, each with its topic. A choice has
-// been moved, or else it's optional, so that a copy without it starts with what it would lead.
-fn Order.choices(self, letters: [List<Line>], moved: Set<Text>) -> Set<(Text, Text)> {
-  var choices = Set<(Text, Text)>()
-  for Step { topic, lead, words }, _ in @steps {
-    if @dividers.has((topic, lead)) { continue }
-    if moved.has(lead)
-        or (@steps.has(Step { topic, lead: topic, words: lead })
-          and @steps.get(Step { topic, lead: topic, words }) is some(copies)
-          and copies.any(sent => letters[sent].all(line => line.words != lead))) {
-      choices.add((topic, lead))
-    }
+// Says whether the answers after a sentence are its own, as they aren't after a box, a choice or a
+// prompt.
+fn Uses.is_heading(self, topic: Text, line: Line, repeated: Set<Text>) -> Bool {
+  if line.is_question { return true }
+  if line.is_box { return false }
+
+  use = @of[(topic, line.words)]
+  if repeated.has(line.words) {
+    // Every copy has it in the same place, after an answer that varies.
+    return use.copies.size == @copies[topic].size
+      and use.positions.size == 1
+      and use.previous.size > 1
   }
 
-  choices
+  // The first choice in a list is optional, so copies without it start with the next.
+  is_optional = not use.first_in.is_empty()
+    and use.next.any(next => not use.copies.has_all(@of[(topic, next)].first_in))
+  use.divides or not (line.is_moved or is_optional)
 }
 
 // Compares each short answer together with its topic or its heading, and not with a box or a choice
 // that happens to come before it.
-fn pass_over_choices(edit letters: [List<Line>], sections: Sections, senders: Senders) {
-  order = Order.new(letters, sections)
-  choices = order.choices(letters, words_where(letters, line => line.is_moved))
+fn pass_over_choices(
+  edit letters: [List<Line>],
+  sections: Sections,
+  senders: Senders,
+  repeated: Set<Text>,
+) {
+  found = Uses.new(letters, sections, repeated)
+  var is_heading = Map<(Text, Text), Bool>()
   for sent, edit lines in letters {
-    // The last heading or question in this section that several senders have, or else its topic.
-    var heading: Size = 0
-    for at in 0..lines.size {
-      top = sections.start_above(sent, at) else continue
-      (line, topic) = (lines[at], lines[top].words)
-      lead = line.lead_from(top)
-      before = lines[lead]
-      is_choice = not before.is_question and (before.is_box or choices.has((topic, before.words)))
-      if lead == top or (not is_choice and senders.count(before.words) > 1) { heading = lead }
+    for depth, top in sections.starts[sent] {
+      (topic, end) = (lines[top].words, sections.starts[sent].get(depth + 1) else lines.size)
 
-      // A writer's own question stays the lead of what answers it.
-      asker = if line.is_answer and before.is_question { lead } else { heading }
-      leads = order.answered.get((topic, line.words))
-      if line.is_moved {
-        // Where it answers no lead, a heading can't be told from the choice before it.
-        lines[at].answers = [if leads is none { top } else { asker }]
-      } else if line.is_short and leads is some(known) and known.has(lines[asker].words) {
-        lines[at].answers = [asker]
+      // The last heading that several senders have, or else the topic.
+      var heading = top
+      for at in (top + 1)..end {
+        line = lines[at]
+        (lead, answered) = (line.lead_from(top), found.of[(topic, line.words)].answered)
+
+        // A writer's own question stays the lead of what answers it.
+        asker = if line.is_answer and lines[lead].is_question {
+          max(lead, heading)
+        } else {
+          heading
+        }
+
+        if line.is_moved {
+          // Where it answers no lead, a heading can't be told from the choice before it.
+          lines[at].answers = [if answered.is_empty() { top } else { asker }]
+        } else if line.is_short and answered.has(lines[asker].words) {
+          lines[at].answers = [asker]
+        }
+
+        if senders.count(line.words) > 1
+            and is_heading.get_or_insert_by(
+              (topic, line.words),
+              () => found.is_heading(topic, line, repeated),
+            ) {
+          heading = at
+        }
       }
     }
   }
