@@ -1,4 +1,4 @@
-import ./letters { campaign, demand, objection, passage_of, reason, sent }
+import ./letters { campaign, demand, letter_a, objection, passage_of, reason, sent }
 
 const texts: List<Str> = ["Zoë says \"no\". Truly.", campaign, campaign, campaign]
 
@@ -83,4 +83,25 @@ test "any decisions read back, though no response has their wordings" (
   restored = decode(encode(study), sent(["No."]))
   expect restored.changed.is_empty() and restored.study.joins.value == joins
   expect restored.study.set_aside.value == set_aside
+}
+
+// These are a sentence and wordings from before short lines were divided, and amounts compared.
+const older_work = `{"themes":[{"title":"Closure","depth":0,"excerpts":[{"response":"r0","start":279,"text":"Yes\nWhy is that?","stance":"oppose","is_quoted":true}]}],"independent":[],"joined":{"do you agree? yes":"do you agree? yes","do you agree? of course":"do you agree? yes"},"set_aside":["flat 1'000 option 2 at - 5 or £ 50","sent from my phone","my figure is 1 5"]}`
+
+test "older work opens whole, and its decisions hold unless the wording is now compared differently" {
+  endings: List<Str> = [
+    "Yes. Flat 1'000, Option-2 at -5 or £50.",
+    "Of course. My figure is 1.5.",
+    "Yes. Sent from my phone.",
+  ]
+  received = sent(
+    endings
+      .map(ending => "{letter_a} Do you agree? {ending}\n\nDo you use it?\nYes\nWhy is that?")
+      .map(text => text[..])
+  )
+  Restored { study, changed } = decode(older_work, received)
+  expect changed.is_empty() and encode(study) == older_work
+  expect study.quotation(study.outline.themes[0].excerpts[0].passage) == "Yes\nWhy is that?"
+  expect study.respondents_for(passage_of(received, 1, "Of course")).size == 3
+  expect [0, 1, 2].map(at => study.set_aside_in(at).size) == [1, 0, 1]
 }
