@@ -124,10 +124,10 @@ fn Index.copies_of(self, wording: Wording, is_free: [Bool]) -> List<Size> {
 
 // Returns the phrases that more than half of the letters that are nearly identical to `seed` have.
 // If they vary so much that those are too few, or would leave the seed out, it returns the seed's.
-fn Index.wording_around(self, seed: Size, is_free: [Bool]) -> Wording? {
+fn Index.wording_around(self, seed: Size, is_free: [Bool]) -> List<Size> {
   alike = @holders_of_most(@phrases[seed], is_free)
     .filter(((at, shared)) => is_most_of(shared, @phrases[at].size))
-  if alike.size < 2 { return none }
+  if alike.size < 2 { return [] }
 
   var counts = Map<Size, Int>()
   for (at, _) in alike {
@@ -136,12 +136,9 @@ fn Index.wording_around(self, seed: Size, is_free: [Bool]) -> Wording? {
 
   common = counts.filter_map((phrase, count) => if count * 2 > alike.size { phrase } else { none })
   in_seed = Set.of(@phrases[seed]).intersection(Set.of(common)).size
-  if common.size >= min_wording_phrases and is_most_of(in_seed, common.size) {
-    wording = @wording_of(common, is_free)
-    if not wording.is_stock_in(@phrases[seed], in_seed) { return wording }
-  }
+  if common.size >= min_wording_phrases and is_most_of(in_seed, common.size) { return common }
 
-  @wording_of(@phrases[seed], is_free)
+  @phrases[seed]
 }
 
 // Returns the responses that could start a group. Those whose phrases are the most widely shared
@@ -166,7 +163,17 @@ fn Index.wordings(self, responses: [Response], take is_free: List<Bool>) -> List
   for seed in @seeds() {
     if not is_free[seed] { continue }
 
-    wording = @wording_around(seed, is_free) else continue
+    phrases = @wording_around(seed, is_free)
+    if phrases.size < min_wording_phrases { continue }
+
+    // This spares the work below for each of one sender's copies.
+    holders = @holders_of_most(phrases, is_free).map(((at, _)) => at)
+    if not has_two_respondents(holders, responses) { continue }
+
+    // A letter that two people sent is found, even if what's common is only its stock sentence.
+    var wording = @wording_of(phrases, is_free)
+    if not @copies_of(wording, is_free).has(seed) { wording = @wording_of(@phrases[seed], is_free) }
+
     members = @copies_of(wording, is_free)
     if not has_two_respondents(members, responses) { continue }
 

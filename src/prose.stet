@@ -255,15 +255,17 @@ pub fn is_short(text: Str, spans: [Span]) -> Bool {
 
 fn is_joiner(gap: Str) -> Bool { gap.is_empty() or gap == "'" or gap == "’" }
 
-// Returns the words in the form in which they're compared, so that case, spacing, punctuation and
-// the kind of apostrophe, dash or per cent sign don't tell two letters apart.
 pub fn plain_words(text: Str, with_symbols: Bool = false) -> List<Text> {
-  words(text, with_symbols).map(span => {
-    word = span.text_in(text)
-    if word.is_ascii() { return word.lower_ascii() }
-    if is_minus(text, span) { return "-" }
-    if starts_with(word, is_per_cent) { "%" } else { unicode.name_key(word).replace("’", "'") }
-  })
+  words(text, with_symbols).map(span => plain_word(text, span))
+}
+
+// Returns a word in the form in which it's compared, so that its case and the kind of apostrophe,
+// dash or per cent sign don't tell two letters apart.
+pub fn plain_word(text: Str, span: Span) -> Text {
+  word = span.text_in(text)
+  if word.is_ascii() { return word.lower_ascii() }
+  if is_minus(text, span) { return "-" }
+  if starts_with(word, is_per_cent) { "%" } else { unicode.name_key(word).replace("’", "'") }
 }
 
 pub const phrase_words = 4

@@ -164,7 +164,7 @@ pub data Word { span: Span, plain: Text, is_name: Bool }
 pub fn Response.words(self) -> List<Word> {
   name = prose.plain_words(@name, with_symbols: true)
   spans = prose.words(@text, with_symbols: true)
-  plain = prose.plain_words(@text, with_symbols: true)
+  plain = spans.map(span => prose.plain_word(@text, span))
   var words = List<Word>()
   for at, span in spans {
     words.push(Word { span, plain: plain[at], is_name: false })
