@@ -2,10 +2,10 @@
 
 ## Open questions
 - **Should one sentence make a copy of a letter that has others too?** If two people reply with a
-  stock opening and "I object to the closure.", their letter has two longer sentences, and the opening
-  alone is 60% of it. The ticket says that such letters "take copies as today", which would take in
-  everyone with that opening. It also says that one stock sentence never does that. For now the second
-  wins, as rule 12.
+  stock opening and "I object to the closure.", their letter has two longer sentences, and the
+  opening alone is 60% of it. The ticket says that such letters "take copies as today", which would
+  take in everyone with that opening. It also says that one stock sentence never does that. For now
+  the second wins, as rule 12.
 
 ## Rules that must always hold
 1. A respondent counts once in a theme, however many of their excerpts lie beneath it.
@@ -35,9 +35,9 @@
 - A form letter needs two respondents and about 13 words. It's found when two letters each share
   60% of their four-word phrases with the other, and any letter with 60% of that wording is a copy.
   A letter of 13 different words or more that two respondents sent word for word is always found.
-- Where the wording has just one sentence of more than four words, it also has to be 60% of a copy's
-  own phrases. Where it has several, a response with phrases from just one of them is no copy if
-  most of its phrases aren't the letter's. Both hold for "Also in:" too.
+- But where the wording has just one sentence of more than four words, it also has to be 60% of a
+  copy's own phrases. Where it has several, a response with phrases from just one of them is no copy
+  if most of its phrases aren't the letter's. Both hold for "Also in:" too.
 - A response with the wording of two letters is a copy of the larger, and the other waits as its
   addition. The report lists it under the smaller after "Also in:".
 - An excerpt there is a copy of the smaller letter if it touches only that letter's sentences, which
@@ -55,28 +55,29 @@
   per cent sign, a minus directly before a number or its currency sign unless it directly follows a
   letter, and ">" before one unless it's among the marks that begin a quoted line. All kinds of dash
   are alike there, as a minus too, and so are all kinds of per cent sign.
-- A line of at most four words, not counting symbols, is a sentence by itself if the line right above
-  it ends in a question. A full stop inside it still divides it. No other single line break ends one.
+- A line of at most four words, not counting symbols, is a sentence by itself if the line right
+  above it ends in a question. A full stop inside it still divides it. No other single line break
+  ends one.
 - A signature is the full name in the `respondent` cell. Any other is a remark, so if that cell has
   e-mail addresses, or letters end with a postal address, every copy waits until that's read or set
   aside.
-- An answer has to follow the same question or statement. A sentence is an answer if at least half of
-  its senders have it right after a question, or if two senders each have it in two places.
+- An answer has to follow the same question or statement. A sentence is an answer if at least half
+  of its senders have it right after a question, or if two senders each have it in two places.
 - A sentence of at most four words, not counting symbols or a mark in a box, stands under the form's
   last longer sentence before it. Boxes, choices and prompts that the form repeats are passed over.
   Once any copy has moved it under another, it's an answer, and counts only under the same one.
   Leaving out or rewording the longer sentence isn't a move, and nor is having none before it. An
   answer under a rewording is another wording, until the two longer sentences are joined.
-- A short question or a heading in between still has to match, for a sentence that's an answer to it.
-  A statement there is a choice, and not a heading, if it has been moved, or if it comes first in some
-  copies and others start with the next one instead. But it's a heading if a copy has the same sentence
-  before it and after it. One that the form repeats is a heading only where every copy has it in the
-  same place, after an answer that varies.
+- A short question or a heading in between still has to match, for a sentence that's an answer to
+  it. A statement there is a choice, and not a heading, if it has been moved, or if it comes first
+  in some copies and others start with the next one instead. But it's a heading if a copy has the
+  same sentence before it and after it. One that the form repeats is a heading only where every copy
+  has it in the same place, after an answer that varies.
 - A sentence is an addition unless more than half of the letter's senders have it. An addition is
-  still a copy if another sender has it too, or if it rewords the form with fewer than five new words
-  in a row. A rewording has four of the form's words in a row that the copy doesn't also have in one
-  of the form's own sentences, or takes most of its words from a sentence that the writer left out.
-  An excerpt that touches a writer's own words counts for that writer alone.
+  still a copy if another sender has it too, or if it rewords the form with fewer than five new
+  words in a row. A rewording has four of the form's words in a row that the copy doesn't also have
+  in one of the form's own sentences, or takes most of its words from a sentence that the writer
+  left out. An excerpt that touches a writer's own words counts for that writer alone.
 - Without the copies, a form letter counts once for each stance that it's filed with in a theme, for
   the sender who comes first in the file.
 - A theme is flagged when leaving out the copies changes which side leads, takes away more than half

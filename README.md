@@ -97,30 +97,31 @@ if that name is taken.
   responses add the whole questionnaire to a larger form letter.
 - **Under a short heading, file the answer with its heading.** Alone, "Agree." is tied to "Sunday
   opening." only in some forms, as when two senders each give it under two headings. Otherwise it
-  counts for everyone who gave it anywhere under the same longer sentence. That can also happen under
-  a heading that the form repeats or that only one sender has, with boxes or a list under a short
-  question, and under a question that most senders don't have in the same words, until you join those.
+  counts for everyone who gave it anywhere under the same longer sentence. That can also happen
+  under a heading that the form repeats or that only one sender has, with boxes or a list under a
+  short question, and under a question that most senders don't have in the same words, unless you
+  join its wordings.
 - **An answer with no full stop runs into the next line,** unless a blank line follows it, or it has
-  at most four words and is on the line right below a question mark. The next question is then several
-  wordings, and its answers are counted apart until you join those.
+  at most four words and is on the line right below a question mark. The next question is then
+  several wordings, and its answers are counted apart until you join those.
 - **A copy that drops a question but keeps its answer,** or rewrites most of the question, may have
   that answer counted under the question before. And a copy that skips a question can look the same,
   so its answer to the one before counts for both, unless other copies show that answer in both.
-- **A choice in a list can pass for a heading,** or for a question if it has more than four words and
-  most senders have it. The choices after it may then be listed as separate wordings, which you can
-  join, or count under the wrong question. File those with their question.
+- **A choice in a list can pass for a heading,** or for a question if it has more than four words
+  and most senders have it. The choices after it may then be listed as separate wordings, which you
+  can join, or count under the wrong question. File those with their question.
 - **Some campaigns are missed,** and their senders then count as separate voices. That happens if
   nearly every writer adds more than two thirds of the letter's length, if it's a slogan of under 13
   words, or if fewer than two respondents sent it without a larger form letter in the same response.
   If a letter has only one sentence of more than four words, a copy that adds more than about two
   thirds of its length is missed too, since that sentence can't be told from a stock opening.
 - **Stock wording can still pass for a form letter.** Short replies that are mostly the same opening
-  are listed as one. And if two replies are little but an opening of two sentences, each of more than
-  four words, everyone who used both is a copy, however much else they wrote. So is someone who has
-  one such sentence, and four words in a row from the other. Press `i` on those short replies.
+  are listed as one. And if two replies are little but an opening of two sentences, each of more
+  than four words, everyone who used both is a copy, however much else they wrote. So is someone who
+  has one such sentence, and four words in a row from the other. Press `i` on those short replies.
 - **Some marks in an amount are still taken for punctuation.** So ".5", "(5)", "~5", "5‰" and "- 5"
-  all count as "5". So does ">5" at the start of a line, as e-mail quotes that way, and "is-5" counts as
-  "is 5". But "1,000" and "1000" are different wordings, until you join them.
+  all count as "5". So does ">5" at the start of a line, as e-mail quotes that way, and "is-5"
+  counts as "is 5". But "1,000" and "1000" are different wordings, until you join them.
 - **A short remark can pass for a rewording.** That happens if it has four words in a row from a
   sentence of the form that its writer left out or changed. It's then counted as a copy.
 - **The count without the copies can depend on the order of the rows.** A form letter still counts
@@ -130,6 +131,11 @@ if that name is taken.
 - **A decision is about wordings as they're compared.** An answer's wording includes what it
   answers. So if late responses or a join change what a sentence is taken to answer, or where it
   ends, it's listed as a new wording, and you have to join it or set it aside again.
+- **In work from an earlier version, some decisions may have to be made again.** Those are about
+  wordings that are now divided or compared differently: a short answer, a short line below a
+  question and the sentence that it ran into, or a sentence with an amount such as 1.5, 5%, ¼, -£50
+  or –5. Every other decision holds, and so does every excerpt and quotation, though counts can
+  change.
 - **Quotations are exact, control characters included.** So `report.txt` can hold a terminal escape
   that a sender wrote. Read it in an editor, and don't print it to a terminal.
 - **A title or an id may have a `>` or a `|` of its own,** which can land at the start of a line. A
@@ -196,6 +202,8 @@ That's undo, and what's named above.
 - src/clerk.tests works out a generated consultation by hand, with nested themes, two campaigns,
   shared remarks and decisions about wordings. The findings and the report's text are compared with
   it. The outline and the joins are compared with plain models too.
+- That a stock sentence makes no copies, and that nobody is counted for another's short answer or
+  amount (rules 12 and 13), are tested on generated replies, questionnaires and figures.
 - The report's width, and that no title or id loses anything to it (rules 10 and 11), are tested on
   generated titles, ids and quotations, with tabs, emoji and outlines up to 47 deep. Where a title
   breaks is compared with a plain model.
