@@ -280,6 +280,27 @@ test "the same amount is counted, however it's typed" {
   expect filing_figure(first, second) == ("5/1", "")
 }
 
+// Files R1's figure, which R2 and R3 have too. R4 has the other.
+fn with_figure_filed(usual: Str, other: Str) -> Analyst {
+  texts = [usual, usual, usual, other].map(figure => "{letter_a} My figure is {figure} in all.")
+  var analyst = Analyst.new(csv_of(texts.map(text => text[..])))
+  analyst.file(0, 4)
+  analyst
+}
+
+test "an amount with a thousands separator is another wording, until the two are joined" {
+  var analyst = with_figure_filed("1,000", "1000")
+  expect analyst.count() == "3/1" and analyst.ids(:unfiled) == "R4"
+  analyst.press("3\t/My figure\ra=")
+  expect analyst.count() == "4/1"
+  expect analyst.app.notice
+    == "Joined 2 rows into one. 1 response starts counting in some theme. Press u to undo."
+}
+
+test "some marks around a number are taken for punctuation" {
+  expect with_figure_filed(each(".5", "(5)", "~5"), "5").count() == "4/1"
+}
+
 // What an amount says. No two of these say the same.
 data Amount { is_more: Bool, is_negative: Bool, unit: Unit, number: Number }
 type Unit = plain | pounds | euros | per_cent

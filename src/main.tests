@@ -6,6 +6,7 @@ import server/scenarios {
   CommandResult, HostProcess, becomes_true, read_file, run_command, set_disk_fault, start_command,
   write_file,
 }
+import ./analyst { down, right }
 import ./letters { csv_of, from_town, letter_a, letter_b, town_letters }
 
 const comments = "id,respondent,text\n1,Ann,Keep the library. It is warm.\n2,Bo,Close it.\n"
@@ -195,6 +196,28 @@ test "changed comments are refused, until their excerpts are dropped on purpose"
   })
 }
 
+test "a drop keeps the excerpts that haven't changed, even from the same response" with scenarios {
+  with_comments(() => {
+    csv = csv_of(["Keep the library. It is warm.", "Close it."])
+    _ = report_after(csv, "oAccess\r2\tc1{right}o\r{down}sSavings\r")
+    before = saved()
+    warm = `,{"response":"R1","start":18,"text":"It is warm.","stance":"oppose","is_quoted":false}`
+    expect before.contains(warm)
+
+    write_file("comments.csv", csv.replace("warm", "cold"))
+    refused = run_command("comments.csv work")
+    expect refused.exit_code == 1 and refused.stderr.contains("since they were filed: R1.")
+
+    program = start("--drop-changed")
+    press(program, "2", "opposes ★ quoted · R1")
+    expect screen(program).contains("1 excerpt in Access")
+      and screen(program).contains("Keep the library.")
+    press(program, down, "supports · R2")
+    expect saved() == before.replace(warm, "")
+    expect read_file("work/analysis-before-drop.json") == before
+  })
+}
+
 test "a second drop keeps the first one's backup" with scenarios {
   with_comments(() => {
     var versions = List<Text>()
@@ -251,6 +274,21 @@ fn report_after(csv: Str, keys: Str) -> Text {
   program.type_text("{keys}pq")
   expect program.wait_for_exit(5s) == 0
   (read_file("work/report.txt") else "").words().list().join(" ")
+}
+
+const example: Str = embed "../example/comments.csv"
+
+test "the example runs as README.md shows it" with scenarios {
+  with_comments(() => {
+    report = report_after(example, "{down}{right}oClosure\r  o\r2\tc")
+    expect report.contains("1 Closure All Support Oppose Mixed Neutral With copies 9 0 9 0 0")
+    expect report.contains("Without copies 2 0 2 0 0") and report.count("Response R") == 1
+    expect report.contains(
+      "> I oppose the plan to close the Mill Road library. Response R02 (opposes; form letter A, 9 respondents) FORM LETTERS"
+    )
+    expect report.contains("Form letter A: 9 copies") and report.contains("Form letter B: 3 copies")
+    press(start(), "2", "9/2")
+  })
 }
 
 test "a join holds for late responses and new labels, and while a wording is gone" with scenarios {

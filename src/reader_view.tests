@@ -28,6 +28,14 @@ test "the arrows move by sentences, and stop at the ends" {
   expect selected_after(right.repeat(5)) == "We read there."
 }
 
+test "a short line below a question is still divided at a full stop" {
+  var analyst = Analyst.new(csv_of(["Should it close?\nNo. Never\nWe need it."]))
+  for sentence in ["Should it close?", "No.", "Never", "We need it."] {
+    expect analyst.selected_text() == sentence
+    analyst.press(right)
+  }
+}
+
 test "v extends the selection in either direction" {
   expect selected_after("v{right}") == "Keep the library. It is warm."
   expect selected_after("{right}{right}v{left}") == "It is warm. We read there."

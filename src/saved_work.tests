@@ -1,4 +1,6 @@
-import ./letters { campaign, demand, letter_a, objection, passage_of, reason, sent }
+import ./analyst { Analyst, right }
+import ./app { App }
+import ./letters { campaign, csv_of, demand, letter_a, objection, passage_of, reason, sent }
 
 const texts: List<Str> = ["Zoë says \"no\". Truly.", campaign, campaign, campaign]
 
@@ -104,4 +106,22 @@ test "older work opens whole, and its decisions hold unless the wording is now c
   expect study.quotation(study.outline.themes[0].excerpts[0].passage) == "Yes\nWhy is that?"
   expect study.respondents_for(passage_of(received, 1, "Of course")).size == 3
   expect [0, 1, 2].map(at => study.set_aside_in(at).size) == [1, 0, 1]
+}
+
+fn asked_twice(first: Str, second: Str) -> Text {
+  "We propose to close the Mill Road library next spring. Do you agree? {first} We propose to open the central library on Sundays instead. Do you agree? {second}"
+}
+
+test "a decision about an answer is saved with all that it answers, and holds only there" {
+  replies = List.filled(2, asked_twice("Yes.", "No.")) + List.filled(3, asked_twice("No.", "Yes."))
+  var analyst = Analyst.new(csv_of(replies.map(text => text[..])))
+  analyst.press("{right}{right}-")
+  saved = `{"themes":[],"independent":[],"set_aside":["we propose to close the mill road library next spring? do you agree? yes"]}`
+  expect encode(analyst.app.study) == saved
+
+  analyst.app = App.new(decode(saved, analyst.app.study.responses.value).study)
+  expect analyst.report().contains("5 respondents, 2 with additions\n")
+  expect analyst.report().contains("Set aside in: R1, R2\n")
+  analyst.file(0, 2)
+  expect analyst.count() == "2/1" and analyst.ids(:unfiled) == "R3 R4 R5"
 }

@@ -126,3 +126,15 @@ test "a theme is flagged when one side is mostly copies, though the other leads 
   expect two.sees("Closure 8/7") and not two.sees("⚑ Closure")
   expect not report.write(two.app.study).contains("Note:")
 }
+
+test "a tie without the copies is noted, and a theme with excerpts isn't deleted" {
+  var analyst = Analyst.new(csv_of([letter_a, letter_a, letter_a, "Close it."]))
+  analyst.press("oClosure\r s\r2")
+  expect analyst.sees("Closure 4/2")
+  expect analyst.sees("With the copies opposition leads, but without them it's a tie.")
+
+  before = analyst.filed()
+  analyst.press("d")
+  expect analyst.filed() == before and analyst.sees("Closure 4/2")
+  expect analyst.sees("Only an empty theme can be deleted. Merge this one into another instead.")
+}
