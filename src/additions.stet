@@ -4,12 +4,12 @@ part of form_letters
 // A shorter run of new words in a copied sentence is a rewording, and not a remark.
 const min_remark_words = 5
 
-// Who used each sentence and each phrase, among the senders of one form letter.
+// Who used each row and each phrase, among the senders of one form letter.
 type Usage {
   senders: Set<Respondent> = Set(),
-  sentences: Map<Text, Set<Respondent>> = Map(),
+  rows: Map<Text, Set<Respondent>> = Map(),
   phrases: Map<Text, Set<Respondent>> = Map(),
-  // Each sentence that more than half of them have, with the plain words of each of its wordings.
+  // Each row that more than half of them have, with the plain words of each of its wordings.
   form: Map<Text, Map<Text, List<Text>>> = Map(),
   // The phrases of the form's joined wordings, however few of the senders have each.
   joined_phrases: Set<Text> = Set(),
@@ -20,21 +20,21 @@ fn Usage.new(responses: [Response], copies: [Size], compared: [List<Comparable>]
 
   var usage = Usage { senders: Set.of(copies.map(at => responses[at].respondent)) }
   for index, at in copies {
-    for Comparable { words, .. } in compared[index] {
-      usage.sentences.get_or_insert(words, Set()).add(responses[at].respondent)
-      if usage.is_majority(usage.sentences[words]) { usage.form[words] = Map() }
+    for Comparable { row, .. } in compared[index] {
+      usage.rows.get_or_insert(row, Set()).add(responses[at].respondent)
+      if usage.is_majority(usage.rows[row]) { usage.form[row] = Map() }
     }
   }
 
   for index, at in copies {
     response = responses[at]
-    for Comparable { span, wording, words, .. } in compared[index] {
+    for Comparable { span, wording, row, .. } in compared[index] {
       plain = prose.plain_words(span.text_in(response.text))
       for phrase in prose.phrases(plain) {
         usage.phrases.get_or_insert(phrase, Set()).add(response.respondent)
       }
 
-      if edit usage.form.get(words) is some(wordings) { wordings[wording] = plain }
+      if edit usage.form.get(row) is some(wordings) { wordings[wording] = plain }
     }
   }
 
@@ -62,14 +62,15 @@ fn LetterCopy.new(
   claim result.letter == held[0]
 
   letter = held[0]
-  var compared = LetterCopy { letter, sentences: [], unshared: [], own_words: [] }
-  sent = Set.of(sentences.map(sentence => sentence.words))
+  var judged = LetterCopy { letter, sentences: [], unshared: [], own_words: [] }
+  sent = Set.of(sentences.map(sentence => sentence.row))
   left_out = held.map(at => usages[at].left_out_of(sent))
   kept = held.map(at => usages[at].phrases_kept_in(response, sentences))
 
-  for Comparable { span, wording, words, lead } in sentences {
-    if usages[letter].form.has(words) {
-      compared.sentences.push(Sentence { span, wording, words, lead, is_added: false, letter })
+  for compared in sentences {
+    Comparable { span, row, .. } = compared
+    if usages[letter].form.has(row) {
+      judged.sentences.push(Sentence { compared, is_added: false, letter })
       continue
     }
 
@@ -77,28 +78,20 @@ fn LetterCopy.new(
     likenesses = List.filled_by(held.size, at => {
       usage = usages[held[at]]
       Likeness {
-        is_form: usage.form.has(words),
-        is_shared: usage.sentences.get(words) is some(users)
+        is_form: usage.form.has(row),
+        is_shared: usage.rows.get(row) is some(users)
           and users.any(user => user != response.respondent),
         is_copied: usage.copied_words(plain, left_out[at], kept[at]),
       }
     })
 
     closest = likenesses.find_max_by(likeness => likeness.rank()) else panic("it holds a letter")
-    compared.sentences.push(Sentence {
-      span,
-      wording,
-      words,
-      lead,
-      is_added: true,
-      letter: held[closest],
-    })
-
-    compared.unshared += new_words(response.text, span, likenesses[..1])
-    compared.own_words += new_words(response.text, span, likenesses)
+    judged.sentences.push(Sentence { compared, is_added: true, letter: held[closest] })
+    judged.unshared += new_words(response.text, span, likenesses[..1])
+    judged.own_words += new_words(response.text, span, likenesses)
   }
 
-  compared
+  judged
 }
 
 // What an added sentence has in common with one letter.
@@ -120,8 +113,8 @@ fn Likeness.rank(self) -> (Bool, Bool, Bool, Int) {
 // Returns the words of the form's sentences that a response lacks.
 fn Usage.left_out_of(self, sent: Set<Text>) -> List<[Text]> {
   var left_out = List<[Text]>()
-  for words, wordings in @form {
-    if sent.has(words) { continue }
+  for row, wordings in @form {
+    if sent.has(row) { continue }
     for _, plain in wordings { left_out.push(plain) }
   }
 
@@ -131,10 +124,10 @@ fn Usage.left_out_of(self, sent: Set<Text>) -> List<[Text]> {
 // Returns the phrases of the form's sentences that a response has, if it has any others to judge.
 fn Usage.phrases_kept_in(self, response: Response, sentences: [Comparable]) -> Set<Text> {
   var kept = Set<Text>()
-  if sentences.all(sentence => @form.has(sentence.words)) { return kept }
+  if sentences.all(sentence => @form.has(sentence.row)) { return kept }
 
-  for Comparable { span, words, .. } in sentences {
-    if @form.has(words) {
+  for Comparable { span, row, .. } in sentences {
+    if @form.has(row) {
       kept.extend(prose.phrases(prose.plain_words(span.text_in(response.text))))
     }
   }
@@ -187,7 +180,7 @@ fn new_words(text: Str, sentence: Span, likenesses: [Likeness]) -> List<Span> {
 // The response is a copy, and that's a sentence which its writer added or changed.
 pub spec fn FormLetters.is_addition(self, response: Size, span: Span) -> Bool {
   @copies.get(response) is some(sent)
-    and any sentence in sent.sentences { sentence.is_added and sentence.span == span }
+    and any sentence in sent.sentences { sentence.is_added and sentence.compared.span == span }
 }
 
 // That's an addition whose wording isn't set aside.
@@ -198,7 +191,9 @@ pub spec fn FormLetters.is_worth_reading(
   set_aside: Set<Text>,
 ) -> Bool {
   @copies.get(response) is some(sent) and any sentence in sent.sentences {
-    sentence.is_added and sentence.span == span and not set_aside.has(sentence.wording)
+    sentence.is_added
+      and sentence.compared.span == span
+      and not set_aside.has(sentence.compared.wording)
   }
 }
 
@@ -220,7 +215,9 @@ pub fn FormLetters.added_sentences(self, response: Size) -> List<Span> {
   claim every span: Span { result.has(span) == @is_addition(response, span) }
 
   sent = @copies.get(response) else return []
-  sent.sentences.filter_map(sentence => if sentence.is_added { sentence.span } else { none })
+  sent.sentences.filter_map((Sentence { compared, is_added, .. }) => {
+    if is_added { compared.span } else { none }
+  })
 }
 
 // Returns those of a response's additions that aren't set aside.
@@ -230,16 +227,16 @@ pub fn FormLetters.worth_reading(self, response: Size, set_aside: Set<Text>) -> 
   }
 
   sent = @copies.get(response) else return []
-  sent.sentences.filter_map(sentence => {
-    if sentence.is_added and not set_aside.has(sentence.wording) { sentence.span } else { none }
+  sent.sentences.filter_map((Sentence { compared, is_added, .. }) => {
+    if is_added and not set_aside.has(compared.wording) { compared.span } else { none }
   })
 }
 
 // Returns the others. Setting a wording aside has no effect where it's form.
 pub fn FormLetters.set_aside_in(self, response: Size, set_aside: Set<Text>) -> List<Span> {
   sent = @copies.get(response) else return []
-  sent.sentences.filter_map(sentence => {
-    if sentence.is_added and set_aside.has(sentence.wording) { sentence.span } else { none }
+  sent.sentences.filter_map((Sentence { compared, is_added, .. }) => {
+    if is_added and set_aside.has(compared.wording) { compared.span } else { none }
   })
 }
 

@@ -114,8 +114,8 @@ pub fn App.open_next_waiting(edit self) {
 fn App.start_of(self, response: Size) -> Size {
   sent = @study.forms.copies.get(response) else return 0
   set_aside = @study.set_aside_in(response)
-  first = sent.sentences.find_where(sentence => not set_aside.has(sentence.span)) else 0
-  if first == 0 { 0 } else { sent.sentences[first].span.start }
+  first = sent.sentences.find_where(sentence => not set_aside.has(sentence.compared.span)) else 0
+  if first == 0 { 0 } else { sent.sentences[first].compared.span.start }
 }
 
 // Opens the next response whose id, sender or text has what's typed, or else the last search.

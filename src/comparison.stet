@@ -15,9 +15,10 @@ pub data Comparable {
   span: Span,
   // What the sender wrote, which is what the analyst's decisions are about.
   wording: Text,
-  // Two sentences say the same thing if these are the same, as they are for joined wordings.
-  words: Text,
-  // The sentence that it answers, if it's an answer.
+  // The name of its row. Sentences say the same thing if they're in one row, as joined wordings
+  // are.
+  row: Text,
+  // Its leads, from the first to the last, if it's an answer.
   lead: Span?,
 }
 
@@ -58,14 +59,14 @@ pub fn sentences(
 ) -> List<List<List<Comparable>>> {
   var compared = groups.map(group => sentences_of_letter(responses, group.members, joins))
 
-  // So far, `words` only allows for what an answer follows. If the answer is joined too, its row
+  // So far, `row` only allows for what an answer follows. If the answer is joined too, its row
   // takes in the same answer under the lead's other wordings.
   var same = copy joins
   for letter in compared {
     for sentences in letter {
-      for Comparable { wording, words, .. } in sentences {
-        if joins.has(wording) and same.name_of(wording) != same.name_of(words) {
-          same.join([wording, words])
+      for Comparable { wording, row, .. } in sentences {
+        if joins.has(wording) and same.name_of(wording) != same.name_of(row) {
+          same.join([wording, row])
         }
       }
     }
@@ -73,7 +74,7 @@ pub fn sentences(
 
   for edit letter in compared {
     for edit sentences in letter {
-      for edit sentence in sentences { sentence.words = same.name_of(sentence.words) }
+      for edit sentence in sentences { sentence.row = same.name_of(sentence.row) }
     }
   }
 
@@ -98,7 +99,7 @@ fn sentences_of_letter(
     Comparable {
       span: lines[at].span,
       wording: wording_of(lines, at, own),
-      words: answer_to(joined_leads, lines[at]),
+      row: answer_to(joined_leads, lines[at]),
       lead: own.last().map(last => lines[own[0]].span.joined(lines[last].span)),
     }
   })

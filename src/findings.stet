@@ -283,8 +283,8 @@ pub proof fn setting_aside_hides_no_other_remark(
       and forms.copies.get(response) is some(sent)
       and every sentence in sent.sentences {
         not sentence.is_added
-          or set_aside.has(sentence.wording)
-          or is_settled(response, sentence.span, excerpts, forms)
+          or set_aside.has(sentence.compared.wording)
+          or is_settled(response, sentence.compared.span, excerpts, forms)
       })
 }
 

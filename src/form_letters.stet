@@ -19,14 +19,9 @@ pub data FormLetter {
   also_in: List<Size> = [],
 }
 
+// A sentence of a copy, and where its writer got it.
 pub data Sentence {
-  span: Span,
-  // What the analyst's decisions know it by.
-  wording: Text,
-  // What's compared with other copies. Joined wordings have the same.
-  words: Text,
-  // The sentence that it answers, if it's an answer.
-  lead: Span?,
+  compared: Comparable,
   // A sentence is added unless more than half of the letter's senders have it.
   is_added: Bool,
   // This is the copy's letter, unless the sentence was added from a smaller one.
@@ -49,13 +44,13 @@ pub spec fn touches(first: Span, second: Span) -> Bool {
 
 // The sentences that a span touches, in order.
 spec fn LetterCopy.touched_by(self, span: Span) -> [Sentence] {
-  @sentences.filter(sentence => touches(sentence.span, span))
+  @sentences.filter(sentence => touches(sentence.compared.span, span))
 }
 
 pub fn LetterCopy.sentences_in(self, span: Span) -> List<Sentence> {
   claim result == @touched_by(span)
 
-  @sentences.filter(sentence => sentence.span.overlaps(span))
+  @sentences.filter(sentence => sentence.compared.span.overlaps(span))
 }
 
 pub type FormLetters {

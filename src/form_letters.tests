@@ -8,7 +8,7 @@ fn additions(text: Str) -> (List<Text>, List<Text>) {
   compared = FormLetters.find(sent([campaign, campaign, campaign, text])).copies[3]
   added = compared.sentences.filter(sentence => sentence.is_added)
   (
-    added.map(sentence => "{sentence.span.text_in(text)}"),
+    added.map(sentence => "{sentence.compared.span.text_in(text)}"),
     compared.own_words.map(span => "{span.text_in(text)}"),
   )
 }
@@ -523,7 +523,7 @@ test "two letters that run together in one sentence aren't their sender's own wo
 fn joining(received: [Response], places: [(Size, Str)], take joins: Joins = Joins {}) -> Joins {
   forms = FormLetters.find(received, joins: joins)
   joins.join(places.map(((at, words)) => {
-    forms.copies[at].sentences_in(passage_of(received, at, words).span)[0].wording
+    forms.copies[at].sentences_in(passage_of(received, at, words).span)[0].compared.wording
   }))
 
   joins
@@ -642,10 +642,11 @@ test "any of a questionnaire's sentences are one once they're joined, even promp
   before = FormLetters.find(received)
   chosen = places.map(((copy_at, at)) => (Size(copy_at % sheets.size), at % 6))
   var joins = Joins {}
-  joins.join(chosen.map(((response, at)) => before.copies[response].sentences[at].wording))
+  joins.join(chosen.map(((response, at)) => before.copies[response].sentences[at].compared.wording))
   after = FormLetters.find(received, joins: joins)
-  expect Set.of(chosen.map(((response, at)) => after.copies[response].sentences[at].words)).size
-    <= 1
+  expect Set.of(
+    chosen.map(((response, at)) => after.copies[response].sentences[at].compared.row)
+  ).size <= 1
 }
 
 test "an answer moves to its own statement, though the answer that it passed for is joined" {
@@ -690,5 +691,5 @@ test "joined answers are one under their own question, in any of its wordings" {
 test "two of the form's own sentences can be joined" {
   received = sent(List.filled(2, "{campaign} {rival_campaign}"))
   sentences = forms_joining(received, [(0, reason), (0, "modern")]).copies[0].sentences
-  expect sentences[1].words == sentences[4].words
+  expect sentences[1].compared.row == sentences[4].compared.row
 }

@@ -1,21 +1,21 @@
 // Groups nearly identical letters by the phrases that they share.
 //
-// A few letters that are mostly the same settle a group's *wording*, and every letter that has most
-// of that wording then joins, however much its writer added. Letters are compared with the wording
-// and not with each other, so a chain of slightly different ones can't join two campaigns.
+// A few letters that are mostly the same settle a group's *template*, and every letter that has
+// most of that template then joins, however much its writer added. Letters are compared with the
+// template and not with each other, so a chain of slightly different ones can't join two campaigns.
 // Independent letters may share a stock sentence, so one sentence has to be much of a copy too.
 import ./prose
 import ./responses { Response }
 
 // People write the same short answer, such as "I am against this proposal", without copying it.
 // This many phrases take 13 words.
-const min_wording_phrases = 10
+const min_template_phrases = 10
 
 // One changed word spoils four phrases, so this allows about one word in ten to differ.
 fn is_most_of(part: Size, whole: Size) -> Bool { part * 100 >= whole * 60 }
 
-// Both list positions in order. `also_in` has the responses that have most of this letter's wording
-// too, but that joined a larger one.
+// Both list positions in order. `also_in` has the responses that have most of this letter's
+// template too, but that joined a larger one.
 pub data Group { members: List<Size>, also_in: List<Size> }
 
 // A phrase is known by its position in `holders`.
@@ -82,12 +82,13 @@ fn Index.holders_of_most(self, phrases: [Size], is_free: [Bool]) -> List<(Size, 
   found
 }
 
-// `sentences` has the phrases inside each of its sentences of more than four words.
-data Wording { phrases: List<Size>, sentences: List<Set<Size>> }
+// The phrases that make a letter. `sentences` has the phrases inside each of its sentences of more
+// than four words.
+data Template { phrases: List<Size>, sentences: List<Set<Size>> }
 
 // Reads the sentences from the closest copy, but ends them where most responses do, since that copy
 // may have lost its punctuation.
-fn Index.wording_of(self, phrases: [Size], is_free: [Bool]) -> Wording {
+fn Index.template_of(self, phrases: [Size], is_free: [Bool]) -> Template {
   (closest, _) = @holders_of_most(phrases, is_free)
       .max_by(((at, shared)) => (shared, -@texts[at].size))
     else panic("its seed has most of it")
@@ -97,34 +98,34 @@ fn Index.wording_of(self, phrases: [Size], is_free: [Bool]) -> Wording {
     .map(inside => Set.of(inside).intersection(wanted))
 
   // Four words make one phrase.
-  Wording { phrases, sentences: sentences.filter(inside => inside.size > 1) }
+  Template { phrases, sentences: sentences.filter(inside => inside.size > 1) }
 }
 
 // Says whether a response may have only a stock sentence in common with a letter. `own` is all of
-// its phrases, and `shared` of those are the wording's.
-fn Wording.is_stock_in(self, own: [Size], shared: Size) -> Bool {
+// its phrases, and `shared` of those are the template's.
+fn Template.is_stock_in(self, own: [Size], shared: Size) -> Bool {
   if @sentences.size == 1 { return not is_most_of(shared, own.size) }
   if shared * 2 >= own.size { return false }
 
-  // A stock sentence can be most of a wording that has others too, as when two replies are alike.
+  // A stock sentence can be most of a template that has others too, as when two replies are alike.
   sent = Set.of(own)
   held = Set.of(@sentences.flat_map(inside => inside.intersection(sent).keys()))
   not held.is_empty() and @sentences.any(inside => inside.has_all(held))
 }
 
-// Returns the responses that are still free and are copies of a letter with this wording.
-fn Index.copies_of(self, wording: Wording, is_free: [Bool]) -> List<Size> {
+// Returns the responses that are still free and are copies of a letter with this template.
+fn Index.copies_of(self, template: Template, is_free: [Bool]) -> List<Size> {
   claim every at in result { at < is_free.size and is_free[at] }
   claim result.strictly_sorted((first, second) => first < second)
 
-  @holders_of_most(wording.phrases, is_free)
-    .filter(((at, shared)) => not wording.is_stock_in(@phrases[at], shared))
+  @holders_of_most(template.phrases, is_free)
+    .filter(((at, shared)) => not template.is_stock_in(@phrases[at], shared))
     .map(((at, _)) => at)
 }
 
 // Returns the phrases that more than half of the letters that are nearly identical to `seed` have.
 // If they vary so much that those are too few, or would leave the seed out, it returns the seed's.
-fn Index.wording_around(self, seed: Size, is_free: [Bool]) -> List<Size> {
+fn Index.phrases_around(self, seed: Size, is_free: [Bool]) -> List<Size> {
   alike = @holders_of_most(@phrases[seed], is_free)
     .filter(((at, shared)) => is_most_of(shared, @phrases[at].size))
   if alike.size < 2 { return [] }
@@ -136,7 +137,7 @@ fn Index.wording_around(self, seed: Size, is_free: [Bool]) -> List<Size> {
 
   common = counts.filter_map((phrase, count) => if count * 2 > alike.size { phrase } else { none })
   in_seed = Set.of(@phrases[seed]).intersection(Set.of(common)).size
-  if common.size >= min_wording_phrases and is_most_of(in_seed, common.size) { return common }
+  if common.size >= min_template_phrases and is_most_of(in_seed, common.size) { return common }
 
   @phrases[seed]
 }
@@ -148,7 +149,7 @@ fn Index.seeds(self) -> List<Size> {
     .filled_by(@phrases.size, at => Size(at))
     .filter(at => {
       shared = @phrases[at].count(phrase => @holders[phrase].size > 1)
-      shared >= min_wording_phrases and is_most_of(shared, @phrases[at].size)
+      shared >= min_template_phrases and is_most_of(shared, @phrases[at].size)
     })
     .sorted_by(at => -@phrases[at].sum(phrase => @holders[phrase].size - 1))
 }
@@ -157,31 +158,33 @@ fn has_two_respondents(members: [Size], responses: [Response]) -> Bool {
   members.any(at => responses[at].respondent != responses[members[0]].respondent)
 }
 
-// Returns the wording of each letter, with the letter that has the most copies first.
-fn Index.wordings(self, responses: [Response], take is_free: List<Bool>) -> List<Wording> {
-  var found = List<(Wording, Size)>()
+// Returns the template of each letter, with the letter that has the most copies first.
+fn Index.templates(self, responses: [Response], take is_free: List<Bool>) -> List<Template> {
+  var found = List<(Template, Size)>()
   for seed in @seeds() {
     if not is_free[seed] { continue }
 
-    phrases = @wording_around(seed, is_free)
-    if phrases.size < min_wording_phrases { continue }
+    phrases = @phrases_around(seed, is_free)
+    if phrases.size < min_template_phrases { continue }
 
     // This spares the work below for each of one sender's copies.
     holders = @holders_of_most(phrases, is_free).map(((at, _)) => at)
     if not has_two_respondents(holders, responses) { continue }
 
     // A letter that two people sent is found, even if what's common is only its stock sentence.
-    var wording = @wording_of(phrases, is_free)
-    if not @copies_of(wording, is_free).has(seed) { wording = @wording_of(@phrases[seed], is_free) }
+    var template = @template_of(phrases, is_free)
+    if not @copies_of(template, is_free).has(seed) {
+      template = @template_of(@phrases[seed], is_free)
+    }
 
-    members = @copies_of(wording, is_free)
+    members = @copies_of(template, is_free)
     if not has_two_respondents(members, responses) { continue }
 
     for at in members { is_free[at] = false }
-    found.push((wording, members.size))
+    found.push((template, members.size))
   }
 
-  found.sorted_by(((_, copies)) => -copies).map(((wording, _)) => wording)
+  found.sorted_by(((_, copies)) => -copies).map(((template, _)) => template)
 }
 
 // The group lists different responses in order, from at least two respondents, and none is
@@ -211,7 +214,7 @@ pub fn find(responses: [Response], kept_apart: Set<Size> = Set()) -> List<Group>
   var found = List<Group>(), is_free = copy may_join
 
   // The largest letter chooses first, so a few senders who add the same long remark stay with it.
-  for wording in index.wordings(responses, is_free) {
+  for template in index.templates(responses, is_free) {
     invariant is_free.size == responses.size
     invariant every at in 0..is_free.size { not is_free[at] or not kept_apart.has(at) }
     invariant every group in found { is_group(group.members, responses, kept_apart) }
@@ -221,7 +224,7 @@ pub fn find(responses: [Response], kept_apart: Set<Size> = Set()) -> List<Group>
 
     invariant are_disjoint(found)
 
-    holders = index.copies_of(wording, may_join)
+    holders = index.copies_of(template, may_join)
     (members, also_in) = (holders.filter(at => is_free[at]), holders.filter(at => not is_free[at]))
     if not has_two_respondents(members, responses) { continue }
 

@@ -156,12 +156,12 @@ fn id_list(study: Study, title: Str, listed: [Size]) -> Text {
 fn sample(study: Study, letter: Size) -> Passage? {
   typical = study.forms.value.typical_copy(letter)
   names = study.response(typical).words().filter(word => word.is_name)
-  wording = study.forms.copies[typical].sentences.filter(sentence => {
-    not sentence.is_added and not names.any(name => name.span.overlaps(sentence.span))
+  form = study.forms.copies[typical].sentences.filter(sentence => {
+    not sentence.is_added and not names.any(name => name.span.overlaps(sentence.compared.span))
   })
 
-  longest = try wording.max_by(sentence => sentence.span.end - sentence.span.start)
-  Passage { response: typical, span: longest.span }
+  longest = try form.max_by(sentence => sentence.compared.span.end - sentence.compared.span.start)
+  Passage { response: typical, span: longest.compared.span }
 }
 
 fn waiting(study: Study, status: Status, title: Str) -> Text {

@@ -315,7 +315,8 @@ test "a wording that's set aside doesn't wait, and the report says which copies 
   theme = filed.add("Closure", none)
   filed.file(theme, passage_of(received, 0, "I oppose"), :oppose)
   study = Study.new(received).with_outline(filed)
-  report = write(study.with_set_aside(Set.of([study.forms.copies[1].sentences[4].wording])))
+  report =
+    write(study.with_set_aside(Set.of([study.forms.copies[1].sentences[4].compared.wording])))
   expect lines_under("Form letter A: 4 copies from 4 respondents, 1 with additions", report)[1..]
     == ["Responses: r0, r1, r2, r3", "Set aside in: r1, r2"]
   expect lines_under("FORM LETTERS WHOSE ADDED REMARKS NOBODY HAS FILED: 1", report)

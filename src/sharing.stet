@@ -11,8 +11,8 @@ spec fn FormLetters.is_shared(self, passage: Passage) -> Bool {
 // Somewhere in `sent`, the second sentence comes after the first with only additions between them.
 spec fn are_together(first: Sentence, second: Sentence, sent: [Sentence]) -> Bool {
   any after in 0..sent.size {
-    sent[after].words == second.words and any before in 0..after {
-      sent[before].words == first.words and are_additions(sent, before + 1, after)
+    sent[after].compared.row == second.compared.row and any before in 0..after {
+      sent[before].compared.row == first.compared.row and are_additions(sent, before + 1, after)
     }
   }
 }
@@ -25,7 +25,7 @@ spec fn are_additions(sent: [Sentence], from: Int, to: Int) -> Bool {
 spec fn ends_at(wanted: [Sentence], sent: [Sentence], end: Int) -> Bool {
   claim if result {
     every sentence in wanted {
-      any twin in sent { twin.words == sentence.words }
+      any twin in sent { twin.compared.row == sentence.compared.row }
     }
   }
 
@@ -35,7 +35,7 @@ spec fn ends_at(wanted: [Sentence], sent: [Sentence], end: Int) -> Bool {
 
   last = wanted.last() else return false
   0 <= end < sent.size
-    and sent[end].words == last.words
+    and sent[end].compared.row == last.compared.row
     and (wanted.size == 1 or any before in 0..end {
       ends_at(wanted[..(wanted.size - 1)], sent, before) and are_additions(sent, before + 1, end)
     })
@@ -62,8 +62,8 @@ pub spec fn FormLetters.is_place_of(self, passage: Passage, response: Size, span
     and @copies.get(passage.response) is some(original)
     and @copies.get(response) is some(other)
     and any twin in other.sentences {
-      twin.span == span and any sentence in original.sentences {
-        touches(sentence.span, passage.span) and sentence.words == twin.words
+      twin.compared.span == span and any sentence in original.sentences {
+        touches(sentence.compared.span, passage.span) and sentence.compared.row == twin.compared.row
       }
     }
 }
@@ -89,8 +89,8 @@ pub fn FormLetters.responses_with(self, passage: Passage) -> List<Size> {
       or (@copies.get(passage.response) is some(original)
         and @copies.get(at) is some(other)
         and every sentence in original.sentences {
-          not sentence.span.overlaps(passage.span)
-            or any twin in other.sentences { twin.words == sentence.words }
+          not sentence.compared.span.overlaps(passage.span)
+            or any twin in other.sentences { twin.compared.row == sentence.compared.row }
         })
   }
 
@@ -127,7 +127,10 @@ fn LetterCopy.repeats(self, wanted: [Sentence]) -> Bool {
         ends_at(wanted[..done], @sentences, before) and are_additions(@sentences, before + 1, at)
       }
 
-      was_end = replace(edit is_end[at], (done == 0 or can_follow) and sentence.words == next.words)
+      was_end = replace(
+        edit is_end[at],
+        (done == 0 or can_follow) and sentence.compared.row == next.compared.row,
+      )
       can_follow = was_end or (can_follow and sentence.is_added)
     }
   }
@@ -150,6 +153,6 @@ pub fn FormLetters.places_in(self, response: Size, passage: Passage) -> List<Spa
   if not other.repeats(filed) { return [] }
 
   other.sentences
-    .filter(sentence => filed.any(twin => twin.words == sentence.words))
-    .map(sentence => sentence.span)
+    .filter(sentence => filed.any(twin => twin.compared.row == sentence.compared.row))
+    .map(sentence => sentence.compared.span)
 }

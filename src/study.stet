@@ -118,8 +118,8 @@ fn Study.unsigned_words(self, passage: Passage) -> List<Text> {
 fn Study.parts(self, passage: Passage) -> List<Text> {
   words = @response(passage.response).words()
   @forms.copies[passage.response].sentences_in(passage.span).flat_map(sentence => {
-    taken = words_in(passage.span, words.filter(word => word.span.overlaps(sentence.span)))
-    if taken == words_in(sentence.span, words) { [sentence.words] } else { taken }
+    taken = words_in(passage.span, words.filter(word => word.span.overlaps(sentence.compared.span)))
+    if taken == words_in(sentence.compared.span, words) { [sentence.compared.row] } else { taken }
   })
 }
 

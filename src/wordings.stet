@@ -1,4 +1,5 @@
 // A form letter's wordings, as the rows of a list that the analyst works through.
+import ./form_letters { Sentence }
 import ./outline { Passage }
 import ./prose { Span }
 import ./responses { Respondent }
@@ -25,15 +26,15 @@ pub fn Row.is_set_aside(self, study: Study) -> Bool {
 pub fn rows_of(study: Study, letter: Size) -> List<Row> {
   var rows = Map<Text, Row>(), senders = Map<Text, Set<Respondent>>(), seen = Set<(Text, Text)>()
   for at in study.forms.letters[letter].copies {
-    for sentence in study.forms.copies[at].sentences {
-      edit row = rows.get_or_insert(sentence.words, Row { is_added: sentence.is_added })
-      if senders.get_or_insert(sentence.words, Set()).add(study.response(at).respondent) {
+    for Sentence { compared, is_added, .. } in study.forms.copies[at].sentences {
+      edit row = rows.get_or_insert(compared.row, Row { is_added })
+      if senders.get_or_insert(compared.row, Set()).add(study.response(at).respondent) {
         row.respondent_count += 1
       }
 
-      if seen.add((sentence.words, sentence.wording)) {
-        first = Passage { response: at, span: sentence.span }
-        row.wordings.push(Wording { key: sentence.wording, first, lead: sentence.lead })
+      if seen.add((compared.row, compared.wording)) {
+        first = Passage { response: at, span: compared.span }
+        row.wordings.push(Wording { key: compared.wording, first, lead: compared.lead })
       }
     }
   }
@@ -44,7 +45,7 @@ pub fn rows_of(study: Study, letter: Size) -> List<Row> {
 // Returns the rows of the sentences that a passage touches, or none if it isn't in a copy.
 pub fn rows_touched_by(study: Study, passage: Passage) -> List<Row>? {
   sent = try study.forms.copies.get(passage.response)
-  touched = Set.of(sent.sentences_in(passage.span).map(sentence => sentence.wording))
+  touched = Set.of(sent.sentences_in(passage.span).map(sentence => sentence.compared.wording))
   rows_of(study, sent.letter).filter(row => row.wordings.any(wording => touched.has(wording.key)))
 }
 
