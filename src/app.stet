@@ -2,8 +2,8 @@
 import text_search
 import unicode
 import ./outline { Excerpt, Outline, Passage, Stance }
-import ./prose
 import ./responses { Response }
+import ./search
 import ./selection { Selection }
 import ./study { Study }
 import ./wordings { Row, WordingList }
@@ -126,11 +126,11 @@ pub fn App.search(edit self) {
 
   found = @next_response(at => {
     response = @study.response(at)
-    prose.find("{response.id} {response.sender()} {response.text}", @last_search) is not none
+    search.find("{response.id} {response.sender()} {response.text}", @last_search) is not none
   })
 
   at = found else return @notice.add("No response has “{@last_search}”.")
-  @open(at, prose.find(@study.response(at).text, @last_search) else 0)
+  @open(at, search.find(@study.response(at).text, @last_search) else 0)
 }
 
 // Every change to the outline is made to a draft, and then committed.

@@ -5,10 +5,12 @@
 // answers, and sometimes the topic above that. answers.stet decides what those are.
 part answers, clues, sections
 
+import ./boxes
 import ./division
 import ./grouping { Group }
 import ./joins { Joins }
 import ./prose { Span }
+import ./quoting
 import ./responses { Respondent, Response, Word }
 
 pub data Comparable {
@@ -131,9 +133,10 @@ fn unsigned_lines(responses: [Response], members: [Size], total: Size) -> List<L
   List.filled_by(members.size, index => divided[index].filter_map(piece => {
     response = responses[members[index]]
     text = piece.span.text_in(response.text)
+    unquoted = quoting.trimmed(text)
     is_form = signed.most_have(joined(piece.words))
     kept = piece.words.filter(word => is_form or not word.is_name)
-    plain: Text = if piece.words.is_empty() { text.trim_chars(quoting) } else { joined(kept) }
+    plain: Text = if piece.words.is_empty() { unquoted } else { joined(kept) }
     if plain.is_empty() { return none }
     Line {
       sender: response.respondent,
@@ -141,13 +144,10 @@ fn unsigned_lines(responses: [Response], members: [Size], total: Size) -> List<L
       plain,
       is_question: prose.is_question(text),
       is_short: prose.is_short(response.text, kept.map(word => word.span)),
-      is_box: prose.starts_with_box(text.trim_chars(quoting)),
+      is_box: boxes.starts_with_box(unquoted),
     }
   }))
 }
-
-// E-mail puts these before the lines that it forwards.
-const quoting = ascii_set(">| \t\r\n")
 
 // This keeps symbols, since a ticked box or an emoji may be all that tells two answers apart.
 fn joined(words: [Word]) -> Text { words.map(word => word.plain[..]).join(" ") }

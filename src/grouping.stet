@@ -11,6 +11,9 @@ import ./responses { Response }
 // This many phrases take 13 words.
 const min_template_phrases = 10
 
+// A short sentence has at most this many phrases inside it.
+const max_short_phrases = prose.max_short_words - prose.phrase_words + 1
+
 // One changed word spoils four phrases, so this allows about one word in ten to differ.
 fn is_most_of(part: Size, whole: Size) -> Bool { part * 100 >= whole * 60 }
 
@@ -82,8 +85,8 @@ fn Index.holders_of_most(self, phrases: [Size], is_free: [Bool]) -> List<(Size, 
   found
 }
 
-// The phrases that make a letter. `sentences` has the phrases inside each of its sentences of more
-// than four words.
+// The phrases that make a letter. `sentences` has the phrases inside each of its sentences that
+// isn't short.
 data Template { phrases: List<Size>, sentences: List<Set<Size>> }
 
 // Reads the sentences from the closest copy, but ends them where most responses do, since that copy
@@ -97,8 +100,7 @@ fn Index.template_of(self, phrases: [Size], is_free: [Bool]) -> Template {
     .split_where(phrase => @breaks[phrase] * 2 >= @holders[phrase].size)
     .map(inside => Set.of(inside).intersection(wanted))
 
-  // Four words make one phrase.
-  Template { phrases, sentences: sentences.filter(inside => inside.size > 1) }
+  Template { phrases, sentences: sentences.filter(inside => inside.size > max_short_phrases) }
 }
 
 // Says whether a response may have only a stock sentence in common with a letter. `own` is all of

@@ -3,6 +3,7 @@ import ./form_letters { Sentence }
 import ./outline { Passage }
 import ./prose { Span }
 import ./responses { Respondent }
+import ./search
 import ./study { Study }
 
 pub data Wording {
@@ -67,7 +68,9 @@ pub fn WordingList.refresh(edit self, study: Study, letter: Size) {
   kept = @selected_row()?.wordings[0].key
   rows = rows_of(study, letter).filter(row => {
     @query.is_empty()
-      or row.wordings.any(wording => prose.find(study.quotation(wording.first), @query) is not none)
+      or row.wordings.any(
+        wording => search.find(study.quotation(wording.first), @query) is not none
+      )
   })
 
   @selected = rows.find_where(row => row.wordings.any(wording => some(wording.key) == kept)) else 0
