@@ -1,6 +1,7 @@
 // The state of the interface, and what the analyst can do to it. It uses no ports.
 import text_search
 import unicode
+import ./marking { Marking }
 import ./outline { Excerpt, Outline, Passage, Stance }
 import ./responses { Response }
 import ./search
@@ -44,9 +45,8 @@ pub type App {
   pub selection: Selection,
   // The position of the selected theme, or 0 if there are no themes.
   pub theme: Size = 0,
-  // The selected and the marked excerpts, by their positions in that theme.
-  pub excerpt: Size = 0,
-  pub marked: Set<Size> = Set(),
+  // Which of that theme's excerpts is selected, and which are marked.
+  pub marking: Marking = Marking {},
   // The position of the selected form letter.
   pub readonly letter: Size = 0,
   // That letter's wordings, which are only up to date while they're listed.
@@ -187,8 +187,7 @@ pub fn App.undo(edit self) {
 // Marks are positions in one theme, so they're dropped whenever those may mean something else.
 pub fn App.select_theme(edit self, at: Size) {
   @theme = at
-  @excerpt = 0
-  @marked.clear()
+  @marking = Marking {}
 }
 
 pub fn App.start_filing(edit self, stance: Stance) {
@@ -258,8 +257,8 @@ pub fn App.choose(edit self, purpose: Purpose, choice: Choice) {
       return @notice.add(refusal.message)
     }
     (:move_excerpts, some(at)) => {
-      draft.move_excerpts(@theme, @chosen_excerpts(), at)
-      @marked.clear()
+      draft.move_excerpts(@theme, @marking.chosen(), at)
+      @marking.drop_marks()
       @notice = "Moved to {draft.path(at)}."
     }
     (_, none) => panic("the top level is only offered for nesting")
@@ -279,7 +278,7 @@ pub fn App.name_theme(edit self, naming: Naming) {
     :theme => @select_theme(draft.add(title, none))
     :subtheme => @select_theme(draft.add(title, @theme))
     :rename => draft.rename(@theme, title)
-    :split => @select_theme(draft.split(@theme, @chosen_excerpts(), title))
+    :split => @select_theme(draft.split(@theme, @marking.chosen(), title))
   }
 
   @commit(draft)
@@ -301,39 +300,29 @@ pub fn App.delete_theme(edit self) {
 // Returns the excerpts that are filed directly under the selected theme.
 pub fn App.excerpts(self) -> [Excerpt] { @study.outline.themes[@theme].excerpts }
 
-// Returns the marked excerpts, or the selected one if none are marked.
-pub fn App.chosen_excerpts(self) -> Set<Size> {
-  if @marked.is_empty() { Set.of([@excerpt]) } else { @marked }
-}
-
-pub fn App.toggle_mark(edit self) {
-  if not @marked.swap_remove(@excerpt) { @marked.add(@excerpt) }
-  if @excerpt + 1 < @excerpts().size { @excerpt += 1 }
-}
-
 pub fn App.toggle_quotation(edit self) {
   var draft = @draft()
-  draft.set_quoted(@theme, @excerpt, not @excerpts()[@excerpt].is_quoted)
+  draft.set_quoted(@theme, @marking.selected, not @excerpts()[@marking.selected].is_quoted)
   @commit(draft)
 }
 
 pub fn App.set_stance(edit self, stance: Stance) {
   var draft = @draft()
-  for index in @chosen_excerpts() { draft.set_stance(@theme, index, stance) }
+  for index in @marking.chosen() { draft.set_stance(@theme, index, stance) }
   @commit(draft)
 }
 
 pub fn App.unfile(edit self) {
   var draft = @draft()
-  chosen = @chosen_excerpts()
+  chosen = @marking.chosen()
   draft.unfile(@theme, chosen)
-  @marked.clear()
+  @marking.drop_marks()
   @notice = "Unfiled {chosen.size.with_noun("excerpt", "excerpts")}. Press u to undo."
   @commit(draft)
 }
 
 pub fn App.open_excerpt(edit self) {
-  passage = @excerpts()[@excerpt].passage
+  passage = @excerpts()[@marking.selected].passage
   @open(passage.response, passage.span.start)
 }
 
@@ -356,17 +345,17 @@ pub fn App.narrow_wordings(edit self) {
 
 // Call this after any change to the study that may change a letter's rows.
 fn App.update_wordings(edit self) {
-  @wordings.marked.clear()
+  @wordings.marking.drop_marks()
   if @is_listing_wordings { @wordings.refresh(@study, @letter) }
 }
 
 pub fn App.open_wording(edit self) {
-  first = @wordings.rows.value[@wordings.selected].wordings[0].first
+  first = @wordings.rows.value[@wordings.marking.selected].wordings[0].first
   @open(first.response, first.span.start)
 }
 
 pub fn App.join_wordings(edit self) {
-  rows = @wordings.marked_rows()
+  rows = @wordings.chosen_rows()
   if rows.size < 2 {
     return @notice.add("Mark two rows or more to join, with Space or a.")
   }
@@ -375,12 +364,12 @@ pub fn App.join_wordings(edit self) {
   var joins = copy @study.joins.value
   joins.join(keys)
   brought_back = @study.with_set_aside(@study.set_aside.value.difference(joins.rows_of(keys)))
-  @wordings.selected = @wordings.marked.keys().sorted()[0]
+  @wordings.marking.selected = @wordings.marking.marked.keys().sorted()[0]
   @advance_to_joins(brought_back.with_joins(joins), "Joined {rows.size} rows into one.")
 }
 
 pub fn App.part_wordings(edit self) {
-  keys = @wordings.rows.value[@wordings.selected].keys()
+  keys = @wordings.rows.value[@wordings.marking.selected].keys()
   if not keys.any(key => @study.joins.value.has(key)) {
     return @notice.add(
       if keys.size == 1 {
@@ -412,13 +401,7 @@ fn App.advance_to_joins(edit self, take next: Study, done: Str) {
   @update_wordings()
 }
 
-// Acts on the marked rows, or on the selected one if none are marked.
-pub fn App.set_rows_aside(edit self) {
-  marked = @wordings.marked_rows()
-  @toggle_set_aside(
-    if marked.is_empty() { [@wordings.rows.value[@wordings.selected]] } else { marked }
-  )
-}
+pub fn App.set_rows_aside(edit self) { @toggle_set_aside(@wordings.chosen_rows()) }
 
 pub fn App.set_selection_aside(edit self) {
   span = @selection.span() else return @notice.add("There's nothing here to set aside.")
@@ -447,5 +430,5 @@ fn App.toggle_set_aside(edit self, rows: [Row]) {
     @notice = "Set aside {count}. Press u to undo."
   }
 
-  @wordings.marked.clear()
+  @wordings.marking.drop_marks()
 }

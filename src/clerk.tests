@@ -2,6 +2,7 @@
 // NOTES.md. She's told who copied what, so she shares no code with the program.
 import ./app { App }
 import ./letters { passage_of }
+import ./marking { Marking }
 import ./outline { Outline, Stance }
 import ./responses
 import ./study { Study }
@@ -162,7 +163,7 @@ pub fn Clerk.study(self) -> Study {
       ) else panic("every wording is listed")
     })
 
-    (app.wordings.selected, app.wordings.marked) = (places[0], Set.of(places))
+    app.wordings.marking = Marking { selected: places[0], marked: Set.of(places) }
     match action {
       :join => app.join_wordings()
       :part => app.part_wordings()

@@ -19,7 +19,7 @@ fn choose_theme(edit app: App, purpose: Purpose) {
     :file(passage, stance) => "File for {app.study.speakers(passage)} ({stance.label})"
     :nest => "Nest “{app.study.outline.themes[app.theme].title}” under"
     :merge => "Merge “{app.study.outline.themes[app.theme].title}” into"
-    :move_excerpts => "Move {app.chosen_excerpts().size.with_noun("excerpt", "excerpts")} to"
+    :move_excerpts => "Move {app.marking.chosen().size.with_noun("excerpt", "excerpts")} to"
   }
 
   ui.dialog("choose", title, width: :percent(85), () => {

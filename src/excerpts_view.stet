@@ -19,7 +19,8 @@ pub fn show(edit app: App) {
       return ui.label("Nothing is filed directly under this theme.", style: ui.theme().muted)
     }
 
-    app.excerpt = ui.list("excerpts", count, app.excerpt, index => excerpt_rows(app, index))
+    app.marking.selected =
+      ui.list("excerpts", count, app.marking.selected, index => excerpt_rows(app, index))
     excerpt_keys(edit app)
   })
 }
@@ -28,7 +29,7 @@ fn excerpt_rows(app: App, index: Size) {
   excerpt = app.excerpts()[index]
   response = app.study.response(excerpt.passage.response)
   ui.row(gap: 1, () => {
-    ui.label(if app.marked.has(index) { "[x]" } else { "[ ]" })
+    ui.label(app.marking.box_at(index))
     ui.column(width: :fill, () => {
       ui.styled_text(
         runs: [
@@ -47,14 +48,14 @@ fn excerpt_rows(app: App, index: Size) {
 
       // Only the selected excerpt is shown in full.
       words = unicode.words(app.study.quotation(excerpt.passage)).join(" ")
-      if index == app.excerpt { ui.text(words) } else { ui.label(words) }
+      if index == app.marking.selected { ui.text(words) } else { ui.label(words) }
     })
   })
 }
 
 fn excerpt_keys(edit app: App) {
   if ui.is_pressed(:char('c'), help: "quote") { app.toggle_quotation() }
-  if ui.is_pressed(:char(' '), help: "mark") { app.toggle_mark() }
+  if ui.is_pressed(:char(' '), help: "mark") { app.marking.toggle(app.excerpts().size) }
   if ui.is_pressed(:char('x'), help: "split") { app.open_dialog(:name_theme(:split)) }
   if ui.is_pressed(:char('m'), help: "move") { app.open_dialog(:choose_theme(:move_excerpts)) }
   if ui.is_pressed(:char('d'), help: "unfile") { app.unfile() }

@@ -29,8 +29,8 @@ test "once the last excerpt is unfiled, its response is waiting again" {
 }
 
 test "marks don't carry over to another theme, or past an undo" {
-  expect after("xRent\r \t{up}").app.marked.is_empty()
-  expect after("d u").app.marked.is_empty()
+  expect after("xRent\r \t{up}").app.marking.marked.is_empty()
+  expect after("d u").app.marking.marked.is_empty()
 }
 
 test "c chooses a quotation, and drops it again" {

@@ -1,5 +1,6 @@
 // A form letter's wordings, as the rows of a list that the analyst works through.
 import ./form_letters { Sentence }
+import ./marking { Marking }
 import ./outline { Passage }
 import ./prose { Span }
 import ./responses { Respondent }
@@ -55,9 +56,7 @@ pub type WordingList {
   pub readonly query: Text = "",
   // Finding these takes too long to do for every frame.
   pub readonly rows: Frozen<List<Row>> = Frozen.of(List<Row>()),
-  // These are positions in `rows`.
-  pub selected: Size = 0,
-  pub marked: Set<Size> = Set(),
+  pub marking: Marking = Marking {},
 }
 
 pub fn WordingList.new(query: Text = "") -> WordingList { WordingList { query } }
@@ -73,22 +72,15 @@ pub fn WordingList.refresh(edit self, study: Study, letter: Size) {
       )
   })
 
-  @selected = rows.find_where(row => row.wordings.any(wording => some(wording.key) == kept)) else 0
+  @marking.selected =
+    rows.find_where(row => row.wordings.any(wording => some(wording.key) == kept)) else 0
   @rows = Frozen.of(rows)
 }
 
 // Returns none if no row is shown.
-pub fn WordingList.selected_row(self) -> read Row? { @rows.value.get(@selected) }
+pub fn WordingList.selected_row(self) -> read Row? { @rows.value.get(@marking.selected) }
 
-pub fn WordingList.marked_rows(self) -> List<Row> {
-  @marked.keys().sorted().map(at => @rows.value[at])
-}
-
-pub fn WordingList.toggle_mark(edit self) {
-  if not @marked.swap_remove(@selected) { @marked.add(@selected) }
-  if @selected + 1 < @rows.value.size { @selected += 1 }
-}
-
-pub fn WordingList.mark_all(edit self) {
-  for at in 0..@rows.value.size { @marked.add(at) }
+// Returns the marked rows in order, or the selected one if none are marked.
+pub fn WordingList.chosen_rows(self) -> List<Row> {
+  @marking.chosen().keys().sorted().map(at => @rows.value[at])
 }

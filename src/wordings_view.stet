@@ -12,15 +12,15 @@ pub fn show(edit app: App) {
   count = app.wordings.rows.value.size
   title = "{count.with_noun("row", "rows")}{if query.is_empty() { "" } else { " with “{query}”" }}"
   ui.panel("Wordings · {title} · respondents who sent each", height: :fill, () => {
-    app.wordings.selected =
-      ui.list("wordings", count, app.wordings.selected, at => row_line(app, at))
+    app.wordings.marking.selected =
+      ui.list("wordings", count, app.wordings.marking.selected, at => row_line(app, at))
   })
 
   if app.wordings.selected_row() is some(row) { in_full(app.study, row) }
 
   if ui.is_pressed(:char('/'), help: "narrow") { app.open_dialog(:narrow) }
-  if is_row_key(edit app, :char(' '), "mark") { app.wordings.toggle_mark() }
-  if is_row_key(edit app, :char('a'), "all") { app.wordings.mark_all() }
+  if is_row_key(edit app, :char(' '), "mark") { app.wordings.marking.toggle(count) }
+  if is_row_key(edit app, :char('a'), "all") { app.wordings.marking.mark_all(count) }
   if is_row_key(edit app, :char('='), "join") { app.join_wordings() }
   if is_row_key(edit app, :char('d'), "part") { app.part_wordings() }
   if is_row_key(edit app, :char('-'), "set aside") { app.set_rows_aside() }
@@ -47,7 +47,7 @@ fn row_line(app: App, at: Size) {
   dim = row.is_set_aside(app.study)
   (kind, color) = row_kind(row.is_added, dim)
   ui.row(gap: 1, () => {
-    ui.label(if app.wordings.marked.has(at) { "[x]" } else { "[ ]" })
+    ui.label(app.wordings.marking.box_at(at))
     ui.label("{row.respondent_count}", align: :right, width: :fixed(5))
     ui.label(kind, style: Style { color, dim }, width: :fixed(9))
     ui.styled_text(runs: wording_runs(app.study, row.wordings[0], dim), wraps: false, width: :fill)

@@ -370,7 +370,7 @@ fn listing_after(filings: [Filed]) -> Analyst {
 }
 
 fn Analyst.mark(edit self, rows: [u8]) {
-  @app.wordings.marked = Set.of(rows.map(row => Size(row % @app.wordings.rows.value.size)))
+  @app.wordings.marking.marked = Set.of(rows.map(row => Size(row % @app.wordings.rows.value.size)))
 }
 
 test "any marked rows become one, and parting that leaves the report as it was" (
@@ -380,7 +380,7 @@ test "any marked rows become one, and parting that leaves the report as it was" 
   var analyst = listing_after(filings)
   before = copy analyst
   analyst.mark(rows)
-  marked = analyst.app.wordings.marked_rows()
+  marked = analyst.app.wordings.chosen_rows()
   if marked.size < 2 { return }
 
   analyst.press("=")
