@@ -149,7 +149,7 @@ fn App.advance_to(edit self, take next: Study) {
 // Takes the response out of its form letter, as when its writer only quoted that to disagree with
 // it, or else lets it be grouped again.
 pub fn App.toggle_kept_apart(edit self) {
-  var kept_apart = copy @study.kept_apart
+  var kept_apart = copy @study.decisions.kept_apart
   if kept_apart.swap_remove(@reading) {
     @notice = "This response can be grouped with a form letter again."
   } else if @study.letter_of(@reading) is not none {
@@ -159,9 +159,7 @@ pub fn App.toggle_kept_apart(edit self) {
     return @notice.add("This response isn't a copy of a form letter.")
   }
 
-  next = Study.resume(
-    @study.responses, @study.outline, kept_apart, @study.joins.value, @study.set_aside.value,
-  )
+  next = @study.with_kept_apart(kept_apart)
   lost = @study.responses_lost_in(next).count(at => at != @reading)
   if lost > 0 {
     others = lost.with_noun("other response no longer counts", "other responses no longer count")
@@ -176,7 +174,7 @@ pub fn App.undo(edit self) {
   restored = @earlier.pop() else return @notice.add("There's nothing to undo.")
 
   // The selected letter may be another one now, or gone.
-  if restored.kept_apart != @study.kept_apart { @is_listing_wordings = false }
+  if restored.decisions.kept_apart != @study.decisions.kept_apart { @is_listing_wordings = false }
   @study = restored
   @select_theme(if @theme < @study.outline.themes.size { @theme } else { 0 })
   @update_wordings()
@@ -361,16 +359,17 @@ pub fn App.join_wordings(edit self) {
   }
 
   keys = rows.flat_map(row => row.keys())
-  var joins = copy @study.joins.value
+  var joins = copy @study.decisions.joins.value
   joins.join(keys)
-  brought_back = @study.with_set_aside(@study.set_aside.value.difference(joins.rows_of(keys)))
+  brought_back =
+    @study.with_set_aside(@study.decisions.set_aside.value.difference(joins.rows_of(keys)))
   @wordings.marking.selected = @wordings.marking.marked.keys().sorted()[0]
   @advance_to_joins(brought_back.with_joins(joins), "Joined {rows.size} rows into one.")
 }
 
 pub fn App.part_wordings(edit self) {
   keys = @wordings.rows.value[@wordings.marking.selected].keys()
-  if not keys.any(key => @study.joins.value.has(key)) {
+  if not keys.any(key => @study.decisions.joins.value.has(key)) {
     return @notice.add(
       if keys.size == 1 {
         "This row isn't joined, so there's nothing to part."
@@ -380,7 +379,7 @@ pub fn App.part_wordings(edit self) {
     )
   }
 
-  var joins = copy @study.joins.value
+  var joins = copy @study.decisions.joins.value
   joins.part(keys)
   @advance_to_joins(@study.with_joins(joins), "Parted the row into its wordings.")
 }
@@ -420,13 +419,13 @@ fn App.toggle_set_aside(edit self, rows: [Row]) {
     return @notice.add("This is the form letter's own wording. Only additions can be set aside.")
   }
 
-  keys = @study.joins.value.rows_of(additions.flat_map(row => row.keys()))
+  keys = @study.decisions.joins.value.rows_of(additions.flat_map(row => row.keys()))
   count = additions.size.with_noun("addition", "additions")
   if additions.all(row => row.is_set_aside(@study)) {
-    @advance_to(@study.with_set_aside(@study.set_aside.value.difference(keys)))
+    @advance_to(@study.with_set_aside(@study.decisions.set_aside.value.difference(keys)))
     @notice = "Brought back {count}."
   } else {
-    @advance_to(@study.with_set_aside(@study.set_aside.value.union(keys)))
+    @advance_to(@study.with_set_aside(@study.decisions.set_aside.value.union(keys)))
     @notice = "Set aside {count}. Press u to undo."
   }
 

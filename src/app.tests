@@ -118,7 +118,7 @@ test "putting a response back in its letter says who no longer counts, too" {
   var filed = Outline.new()
   theme = filed.add("Closure", none)
   filed.file(theme, passage_of(received, 0, "{objection} {reason}"), :oppose)
-  var app = App.new(Study.resume(Frozen.of(received), Frozen.of(filed), Set.of([Size(4)])))
+  var app = App.new(Study.new(received).with_outline(filed).with_kept_apart(Set.of([Size(4)])))
   app.open(4)
   app.toggle_kept_apart()
   expect app.notice

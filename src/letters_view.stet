@@ -37,6 +37,6 @@ pub fn show(edit app: App) {
 fn letter_line(app: App, letter: Size) {
   forms = app.study.forms
   ui.label(
-    "{forms.letters[letter].label}: {forms.value.summary(letter, app.study.set_aside.value)}"
+    "{forms.letters[letter].label}: {forms.value.summary(letter, app.study.decisions.set_aside.value)}"
   )
 }

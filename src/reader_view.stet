@@ -58,7 +58,7 @@ fn reading_panel(app: App) {
       })
 
       ui.separator()
-    } else if app.study.kept_apart.has(app.reading) {
+    } else if app.study.decisions.kept_apart.has(app.reading) {
       ui.text("Marked as independent of any form letter", style: Style { color: :magenta })
       ui.separator()
     }

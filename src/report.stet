@@ -116,7 +116,7 @@ fn quoted(study: Study, passage: Passage) -> Text {
 fn form_letters(study: Study, unjoined: Study) -> List<Text> {
   var entries = List<Text>()
   for at, letter in study.forms.letters {
-    summary = study.forms.value.summary(at, study.set_aside.value)
+    summary = study.forms.value.summary(at, study.decisions.set_aside.value)
     var entry = page.hanging("Form letter {letter.label}: ", summary, margin)
 
     // Joined wordings may hold addresses, so they're no sample even when they're form.
@@ -134,10 +134,10 @@ fn form_letters(study: Study, unjoined: Study) -> List<Text> {
 }
 
 fn joined_line(study: Study, letter: Size) -> Text {
-  if study.joins.names.is_empty() { return "" }
+  if study.decisions.joins.names.is_empty() { return "" }
 
   sizes = wordings.rows_of(study, letter)
-    .map(row => row.wordings.count(wording => study.joins.value.has(wording.key)))
+    .map(row => row.wordings.count(wording => study.decisions.joins.value.has(wording.key)))
     .filter(size => size > 1)
   if sizes.is_empty() { "" } else { "{margin}Wordings joined: {sizes.sum()} into {sizes.size}\n" }
 }

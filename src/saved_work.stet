@@ -7,7 +7,7 @@ import ./joins { Joins }
 import ./outline { Excerpt, Outline, Passage, Stance, Theme }
 import ./prose { Span }
 import ./responses { Response }
-import ./study { Study }
+import ./study { Decisions, Study }
 
 data SavedExcerpt { response: Text, start: Size, text: Text, stance: Stance, is_quoted: Bool }
 data SavedTheme { title: Text, depth: Size, excerpts: List<SavedExcerpt> }
@@ -45,12 +45,14 @@ spec fn SavedTheme.is_record_of(self, theme: Theme, received: [Response]) -> Boo
 spec fn SavedWork.is_record_of(self, study: Study) -> Bool {
   received = study.responses.value
   @themes.size == study.outline.themes.size
-    and (@joined else Map()) == study.joins.names
-    and Set.of(@set_aside else []) == study.set_aside.value
+    and (@joined else Map()) == study.decisions.joins.names
+    and Set.of(@set_aside else []) == study.decisions.set_aside.value
     and (every at, theme in study.outline.themes { @themes[at].is_record_of(theme, received) })
-    and (every at in study.kept_apart { at < received.size and @independent.has(received[at].id) })
+    and (every at in study.decisions.kept_apart {
+      at < received.size and @independent.has(received[at].id)
+    })
     and every id in @independent {
-      any at in study.kept_apart { received[at].id == id }
+      any at in study.decisions.kept_apart { received[at].id == id }
     }
 }
 
@@ -68,11 +70,12 @@ fn record(study: Study) -> SavedWork {
     SavedTheme { title: theme.title, depth: theme.depth, excerpts }
   })
 
+  Decisions { kept_apart, joins, set_aside } = study.decisions
   SavedWork {
     themes,
-    independent: study.kept_apart.map(at => study.response(at).id),
-    joined: if study.joins.names.is_empty() { none } else { study.joins.names },
-    set_aside: if study.set_aside.value.is_empty() { none } else { study.set_aside.value.keys() },
+    independent: kept_apart.map(at => study.response(at).id),
+    joined: if joins.names.is_empty() { none } else { joins.names },
+    set_aside: if set_aside.value.is_empty() { none } else { set_aside.value.keys() },
   }
 }
 
@@ -158,12 +161,13 @@ pub fn decode(source: [u8], take received: List<Response>) -> Restored {
   restored = Outline.from_themes(themes) else fail BadNesting {}
 
   // A decision is kept whether or not any response still has its wordings.
-  joins = Joins { names: work.joined else Map() }
-  set_aside = Set.of(work.set_aside else [])
-  Restored {
-    study: Study.resume(Frozen.of(received), Frozen.of(restored), kept_apart, joins, set_aside),
-    changed,
+  decisions = Decisions {
+    kept_apart,
+    joins: Frozen.of(Joins { names: work.joined else Map() }),
+    set_aside: Frozen.of(Set.of(work.set_aside else [])),
   }
+
+  Restored { study: Study.resume(Frozen.of(received), Frozen.of(restored), decisions), changed }
 }
 
 // Returns none unless the text still has the excerpt's words, in the same place.

@@ -12,13 +12,13 @@ fn sample() -> Study {
   filed.file(top, passage_of(received, 1, objection), :oppose)
   filed.file(below, passage_of(received, 0, "says \"no\""), :neutral)
   filed.set_quoted(below, 0, true)
-  Study.resume(Frozen.of(received), Frozen.of(filed), Set.of([Size(3)]))
+  Study.new(received).with_outline(filed).with_kept_apart(Set.of([Size(3)]))
 }
 
 test "saved work reads back as it was" {
   restored = decode(encode(sample()), sent(texts))
   expect restored.changed.is_empty() and restored.study.outline == sample().outline
-  expect restored.study.kept_apart == sample().kept_apart
+  expect restored.study.decisions.kept_apart == sample().decisions.kept_apart
 }
 
 test "saved work opens whole, though its excerpts no longer count for all whom they did" {
@@ -81,10 +81,10 @@ test "any decisions read back, though no response has their wordings" (
 ) {
   var joins = Joins {}
   for row in rows { joins.join(row) }
-  study = Study.resume(Frozen.of(sent(["Yes."])), Frozen.of(Outline.new()), Set(), joins, set_aside)
+  study = Study.new(sent(["Yes."])).with_joins(joins).with_set_aside(set_aside)
   restored = decode(encode(study), sent(["No."]))
-  expect restored.changed.is_empty() and restored.study.joins.value == joins
-  expect restored.study.set_aside.value == set_aside
+  expect restored.changed.is_empty() and restored.study.decisions.joins.value == joins
+  expect restored.study.decisions.set_aside.value == set_aside
 }
 
 // These are a sentence and wordings from before short lines were divided, and amounts compared.

@@ -6,46 +6,49 @@ import ./outline { Outline, Passage, Stance }
 import ./prose { Span }
 import ./responses { Respondent, Response, Word }
 
+// What the analyst has decided about the form letters.
+pub data Decisions {
+  // The responses that she has said aren't copies, however much they look like one.
+  kept_apart: Set<Size> = Set(),
+  joins: Frozen<Joins> = Frozen.of(Joins {}),
+  // The wordings that she has said hold nothing to file.
+  set_aside: Frozen<Set<Text>> = Frozen.of(Set<Text>()),
+}
+
 // A Study is copied for every key and every step of undo, so its large parts are Frozen.
 pub type Study {
   pub readonly responses: Frozen<List<Response>>,
   pub readonly outline: Frozen<Outline>,
-  // The responses that the analyst has said aren't copies, however much they look like one.
-  pub readonly kept_apart: Set<Size>,
-  pub readonly joins: Frozen<Joins>,
-  // The wordings that she has said hold nothing to file.
-  pub readonly set_aside: Frozen<Set<Text>>,
+  pub readonly decisions: Decisions,
   pub readonly forms: Frozen<FormLetters>,
   pub readonly findings: Frozen<Findings>,
 }
   // What's shown and reported is never out of date.
-  claim identical(@forms.value, FormLetters.find(@responses.value, @kept_apart, @joins.value))
+  claim identical(
+    @forms.value,
+    FormLetters.find(@responses.value, @decisions.kept_apart, @decisions.joins.value),
+  )
   claim @findings.value
-    == Findings.new(@responses.value, @forms.value, @outline.value, @set_aside.value)
+    == Findings.new(@responses.value, @forms.value, @outline.value, @decisions.set_aside.value)
 
 pub fn Study.new(take received: List<Response>) -> Study {
-  Study.resume(Frozen.of(received), Frozen.of(Outline.new()), Set())
+  Study.resume(Frozen.of(received), Frozen.of(Outline.new()), Decisions {})
 }
 
 pub fn Study.resume(
   received: Frozen<List<Response>>,
   themes: Frozen<Outline>,
-  kept_apart: Set<Size>,
-  joins: Joins = Joins {},
-  set_aside: Set<Text> = Set(),
+  decisions: Decisions,
 ) -> Study {
   claim result.responses == received and result.outline == themes
-  claim identical(result.kept_apart, kept_apart) and identical(result.joins.value, joins)
-  claim identical(result.set_aside.value, set_aside)
+  claim identical(result.decisions, decisions)
 
-  forms = FormLetters.find(received.value, kept_apart, joins)
-  found = Findings.new(received.value, forms, themes.value, set_aside)
+  forms = FormLetters.find(received.value, decisions.kept_apart, decisions.joins.value)
+  found = Findings.new(received.value, forms, themes.value, decisions.set_aside.value)
   Study {
     responses: received,
     outline: themes,
-    kept_apart,
-    joins: Frozen.of(joins),
-    set_aside: Frozen.of(set_aside),
+    decisions,
     forms: Frozen.of(forms),
     findings: Frozen.of(found),
   }
@@ -53,31 +56,40 @@ pub fn Study.resume(
 
 pub fn Study.with_outline(self, take themes: Outline) -> Study {
   claim result.outline.value == old themes
-  claim result.responses == @responses and identical(result.kept_apart, @kept_apart)
-  claim identical(result.joins, @joins) and identical(result.set_aside, @set_aside)
+  claim result.responses == @responses and identical(result.decisions, @decisions)
 
-  found = Findings.new(@responses.value, @forms.value, themes, @set_aside.value)
+  found = Findings.new(@responses.value, @forms.value, themes, @decisions.set_aside.value)
   Study { ..self, outline: Frozen.of(themes), findings: Frozen.of(found) }
+}
+
+pub fn Study.with_kept_apart(self, kept_apart: Set<Size>) -> Study {
+  claim result.responses == @responses and result.outline == @outline
+  claim identical(result.decisions, Decisions { ..@decisions, kept_apart })
+
+  Study.resume(@responses, @outline, Decisions { ..@decisions, kept_apart })
 }
 
 pub fn Study.with_joins(self, joins: Joins) -> Study {
   // No excerpt changes, and so no quotation does.
   claim result.responses == @responses and result.outline == @outline
-  claim identical(result.kept_apart, @kept_apart) and identical(result.joins.value, joins)
+  claim identical(result.decisions, Decisions { ..@decisions, joins: Frozen.of(joins) })
 
-  Study.resume(@responses, @outline, @kept_apart, joins, @set_aside.value)
+  Study.resume(@responses, @outline, Decisions { ..@decisions, joins: Frozen.of(joins) })
 }
 
+// This needn't find the form letters again.
 pub fn Study.with_set_aside(self, wordings: Set<Text>) -> Study {
   claim result.responses == @responses and result.outline == @outline
-  claim identical(result.forms, @forms) and identical(result.set_aside.value, wordings)
+  claim identical(result.forms, @forms)
+  claim identical(result.decisions, Decisions { ..@decisions, set_aside: Frozen.of(wordings) })
 
+  decisions = Decisions { ..@decisions, set_aside: Frozen.of(wordings) }
   found = Findings.new(@responses.value, @forms.value, @outline.value, wordings)
-  Study { ..self, set_aside: Frozen.of(wordings), findings: Frozen.of(found) }
+  Study { ..self, decisions, findings: Frozen.of(found) }
 }
 
 pub fn Study.without_joins(self) -> Study {
-  if @joins.names.is_empty() { self } else { @with_joins(Joins {}) }
+  if @decisions.joins.names.is_empty() { self } else { @with_joins(Joins {}) }
 }
 
 pub fn Study.response(self, at: Size) -> read Response { @responses.value[at] }
@@ -128,11 +140,11 @@ fn words_in(span: Span, words: [Word]) -> List<Text> {
 }
 
 pub fn Study.worth_reading(self, response: Size) -> List<Span> {
-  @forms.value.worth_reading(response, @set_aside.value)
+  @forms.value.worth_reading(response, @decisions.set_aside.value)
 }
 
 pub fn Study.set_aside_in(self, response: Size) -> List<Span> {
-  @forms.value.set_aside_in(response, @set_aside.value)
+  @forms.value.set_aside_in(response, @decisions.set_aside.value)
 }
 
 // Returns the form letter that a response is a copy of.

@@ -21,7 +21,7 @@ pub data Row { wordings: List<Wording> = [], respondent_count: Size = 0, is_adde
 pub fn Row.keys(self) -> List<Text> { @wordings.map(wording => wording.key) }
 
 pub fn Row.is_set_aside(self, study: Study) -> Bool {
-  @is_added and @wordings.all(wording => study.set_aside.value.has(wording.key))
+  @is_added and @wordings.all(wording => study.decisions.set_aside.value.has(wording.key))
 }
 
 // Returns the rows with the most respondents first, and then in the file's order.
