@@ -1,4 +1,8 @@
 // The state of the interface, and what the analyst can do to it. It uses no ports.
+//
+// What she can do about form letters and their wordings is in deciding.stet.
+part deciding
+
 import text_search
 import unicode
 import ./marking { Marking }
@@ -144,30 +148,6 @@ fn App.advance_to(edit self, take next: Study) {
   if @earlier.size == undo_steps { _ = @earlier.remove(0) }
   @earlier.push(replace(edit @study, next))
   @has_unsaved_work = true
-}
-
-// Takes the response out of its form letter, as when its writer only quoted that to disagree with
-// it, or else lets it be grouped again.
-pub fn App.toggle_kept_apart(edit self) {
-  var kept_apart = copy @study.decisions.kept_apart
-  if kept_apart.swap_remove(@reading) {
-    @notice = "This response can be grouped with a form letter again."
-  } else if @study.letter_of(@reading) is not none {
-    kept_apart.add(@reading)
-    @notice = "This response no longer counts as a copy."
-  } else {
-    return @notice.add("This response isn't a copy of a form letter.")
-  }
-
-  next = @study.with_kept_apart(kept_apart)
-  lost = @study.responses_lost_in(next).count(at => at != @reading)
-  if lost > 0 {
-    others = lost.with_noun("other response no longer counts", "other responses no longer count")
-    @notice.add(" {others} in at least one theme. Press u to undo.")
-  }
-
-  @advance_to(next)
-  @update_wordings()
 }
 
 pub fn App.undo(edit self) {
@@ -322,112 +302,4 @@ pub fn App.unfile(edit self) {
 pub fn App.open_excerpt(edit self) {
   passage = @excerpts()[@marking.selected].passage
   @open(passage.response, passage.span.start)
-}
-
-pub fn App.select_letter(edit self, at: Size) {
-  @letter = at
-  @wordings = WordingList.new()
-}
-
-pub fn App.toggle_wordings(edit self) {
-  @is_listing_wordings = not @is_listing_wordings
-  if @is_listing_wordings { @wordings.refresh(@study, @letter) }
-}
-
-// Shows only the wordings that have what's typed.
-pub fn App.narrow_wordings(edit self) {
-  @dialog = none
-  @wordings = WordingList.new(unicode.trim(@typed))
-  @wordings.refresh(@study, @letter)
-}
-
-// Call this after any change to the study that may change a letter's rows.
-fn App.update_wordings(edit self) {
-  @wordings.marking.drop_marks()
-  if @is_listing_wordings { @wordings.refresh(@study, @letter) }
-}
-
-pub fn App.open_wording(edit self) {
-  first = @wordings.rows.value[@wordings.marking.selected].wordings[0].first
-  @open(first.response, first.span.start)
-}
-
-pub fn App.join_wordings(edit self) {
-  rows = @wordings.chosen_rows()
-  if rows.size < 2 {
-    return @notice.add("Mark two rows or more to join, with Space or a.")
-  }
-
-  keys = rows.flat_map(row => row.keys())
-  var joins = copy @study.decisions.joins.value
-  joins.join(keys)
-  brought_back =
-    @study.with_set_aside(@study.decisions.set_aside.value.difference(joins.rows_of(keys)))
-  @wordings.marking.selected = @wordings.marking.marked.keys().sorted()[0]
-  @advance_to_joins(brought_back.with_joins(joins), "Joined {rows.size} rows into one.")
-}
-
-pub fn App.part_wordings(edit self) {
-  keys = @wordings.rows.value[@wordings.marking.selected].keys()
-  if not keys.any(key => @study.decisions.joins.value.has(key)) {
-    return @notice.add(
-      if keys.size == 1 {
-        "This row isn't joined, so there's nothing to part."
-      } else {
-        "These are one row because what they answer is joined. Part that row."
-      }
-    )
-  }
-
-  var joins = copy @study.decisions.joins.value
-  joins.part(keys)
-  @advance_to_joins(@study.with_joins(joins), "Parted the row into its wordings.")
-}
-
-fn App.advance_to_joins(edit self, take next: Study, done: Str) {
-  (gained, lost) = (next.responses_lost_in(@study).size, @study.responses_lost_in(next).size)
-  @notice = done
-  if gained > 0 {
-    @notice.add(" {gained.with_noun("response starts", "responses start")} counting in some theme.")
-  }
-
-  if lost > 0 {
-    @notice.add(" {lost.with_noun("response stops", "responses stop")} counting in some theme.")
-  }
-
-  @notice.add(" Press u to undo.")
-  @advance_to(next)
-  @update_wordings()
-}
-
-pub fn App.set_rows_aside(edit self) { @toggle_set_aside(@wordings.chosen_rows()) }
-
-pub fn App.set_selection_aside(edit self) {
-  span = @selection.span() else return @notice.add("There's nothing here to set aside.")
-  rows = wordings.rows_touched_by(@study, Passage { response: @reading, span })
-    else return @notice.add("This response isn't a copy of a form letter, so it has no additions.")
-  if rows.is_empty() {
-    return @notice.add("This is a signature, which never waits.")
-  }
-
-  @toggle_set_aside(rows)
-}
-
-fn App.toggle_set_aside(edit self, rows: [Row]) {
-  additions = rows.filter(row => row.is_added)
-  if additions.is_empty() {
-    return @notice.add("This is the form letter's own wording. Only additions can be set aside.")
-  }
-
-  keys = @study.decisions.joins.value.rows_of(additions.flat_map(row => row.keys()))
-  count = additions.size.with_noun("addition", "additions")
-  if additions.all(row => row.is_set_aside(@study)) {
-    @advance_to(@study.with_set_aside(@study.decisions.set_aside.value.difference(keys)))
-    @notice = "Brought back {count}."
-  } else {
-    @advance_to(@study.with_set_aside(@study.decisions.set_aside.value.union(keys)))
-    @notice = "Set aside {count}. Press u to undo."
-  }
-
-  @wordings.marking.drop_marks()
 }
