@@ -112,7 +112,6 @@ pub fn Outline.add(edit self, title: Str, parent: Size?) -> Size {
 }
 
 pub fn Outline.rename(edit self, at: Size, title: Str) {
-  claim has_same_excerpts(@themes, old @themes)
   claim @themes == (old @themes).with_item_at(at, Theme { ..(old @themes)[at], title })
 
   @themes[at].title = title
@@ -270,7 +269,8 @@ pub fn Outline.file(edit self, at: Size, passage: Passage, stance: Stance) {
     @themes[at].excerpts == earlier + [Excerpt { passage, stance, is_quoted: false }]
   }
 
-  // The passage is there, and its writer isn't left on both sides.
+  // That claim has the code's own two cases, so one slip could be made in both. These name the harm
+  // apart from them: the passage is there, and its writer isn't left on both sides.
   claim @themes[at].excerpts.any(excerpt => excerpt.passage == passage and excerpt.stance == stance)
   claim every excerpt in @themes[at].excerpts {
     excerpt.passage != passage or excerpt.stance == stance

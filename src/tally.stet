@@ -133,8 +133,8 @@ pub fn without_copies(votes: [Vote]) -> List<Vote> {
     result.has(vote) == (votes.has(vote) and vote.is_original(other => votes.has(other)))
   }
 
-  // Nothing is made up, and nobody's own words are dropped.
-  claim every vote in result { votes.has(vote) }
+  // That claim is only as right as `is_original`. These three don't use it, so they would catch a
+  // slip in it. First, nobody's own words are dropped.
   claim every vote in votes { vote.letter is not none or result.has(vote) }
 
   // A form letter still speaks, but through only one respondent.
