@@ -59,7 +59,7 @@ test "a passage keeps only the stance that it was last given, from whichever cop
   filings: List<Refiling>,
 ) {
   texts = [0, 1, 2].map(at => "{campaign} {parts[0]}".replace("NAME", "Writer Number{at}"))
-  received = sent(texts.map(text => text[..]))
+  received = sent(texts)
   var app = App.new(Study.new(received)), latest = Map<Size, Stance>()
   app.typed = "Closure"
   app.name_theme(:theme)

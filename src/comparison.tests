@@ -1,11 +1,11 @@
 import ./analyst { Analyst }
 import ./form_letters { FormLetters }
-import ./letters { close_question, csv_of, letter_a, passage_of, sent, sunday_question }
+import ./letters { close_question, csv_of, filler, letter_a, passage_of, sent, sunday_question }
 import ./outline { Passage }
 
 // Files one sentence, and returns it, the count with and without the copies, and who's unfiled.
 fn filing(texts: [Text], response: Size, sentence: Size) -> (Text, Text, Text) {
-  var analyst = Analyst.new(csv_of(texts.map(text => text[..])))
+  var analyst = Analyst.new(csv_of(texts))
   analyst.file(response, sentence)
   (analyst.selected_text(), analyst.count(), analyst.ids(:unfiled))
 }
@@ -44,13 +44,13 @@ data Printed { text: Text, question: Int? = none }
 
 // It's long enough that the copies are found, whatever their answers.
 fn statement(number: Int, ending: Str = ".") -> Printed {
-  Printed { text: "{List.filled_by(60, word => "item{number}x{word}").join(" ")}{ending}" }
+  Printed { text: "{filler("item{number}x", 0, 60)}{ending}" }
 }
 
 // Returns whom each answer counts for, and who really gave it to that question.
 fn counted_and_right(sheets: [List<Printed>], gap: Str = "\n\n") -> List<(List<Size>, List<Size>)> {
   texts = sheets.map(sheet => sheet.map(printed => printed.text).join(gap))
-  forms = FormLetters.find(sent(texts.map(text => text[..])))
+  forms = FormLetters.find(sent(texts))
   var found = List<(List<Size>, List<Size>)>()
   for response, sheet in sheets {
     var start = 0
@@ -283,7 +283,7 @@ test "the same amount is counted, however it's typed" {
 // Files R1's figure, which R2 and R3 have too. R4 has the other.
 fn with_figure_filed(usual: Str, other: Str) -> Analyst {
   texts = [usual, usual, usual, other].map(figure => "{letter_a} My figure is {figure} in all.")
-  var analyst = Analyst.new(csv_of(texts.map(text => text[..])))
+  var analyst = Analyst.new(csv_of(texts))
   analyst.file(0, 4)
   analyst
 }

@@ -1,6 +1,6 @@
-import ./letters { sent }
+import ./letters { sent, without_spaces }
 
-fn divided(texts: [Str]) -> List<List<Text>> {
+fn divided(texts: [Text]) -> List<List<Text>> {
   found = sentences(sent(texts), List.filled_by(texts.size, at => Size(at)))
   List.filled_by(texts.size, at => found[at].map(piece => "{piece.span.text_in(texts[at])}"))
 }
@@ -37,7 +37,7 @@ const bits: List<Str> = [
 
 test "every character is in one sentence" (drawn: List<List<u8>>, other: Text) {
   texts = drawn.map(choices => choices.map(choice => bits[choice % bits.size]).join("")) + [other]
-  for at, pieces in divided(texts.map(text => text[..])) {
-    expect unicode.words(pieces.join("")).join("") == unicode.words(texts[at]).join("")
+  for at, pieces in divided(texts) {
+    expect without_spaces(pieces.join("")) == without_spaces(texts[at])
   }
 }

@@ -1,6 +1,6 @@
 import ./letters {
-  address_letters, town_letters, campaign, demand, letter_a, letter_b, objection, passage_of,
-  reason, remark, rival_campaign, sent,
+  address_letters, town_letters, campaign, demand, filler, letter_a, letter_b, objection,
+  passage_of, reason, remark, rival_campaign, sent,
 }
 
 // Returns the added sentences and the own words of a text that's sent after three plain copies.
@@ -192,13 +192,13 @@ test "an answer counts for exactly those who gave it there, however the form ask
   ending: u8,
 ) {
   prompts = List.filled_by(3, at => {
-    words = List.filled_by(30, word => "item{at}x{word}").join(" ")
+    words = filler("item{at}x", 0, 30)
     "{words}{prompt_endings[ending % prompt_endings.size]}\n\n"
   })
 
   texts =
     sheets.map(sheet => List.filled_by(3, at => prompts[at] + answers[sheet[at]]).join("\n\n"))
-  received = sent(texts.map(text => text[..]))
+  received = sent(texts)
   forms = FormLetters.find(received)
   for at, prompt in prompts {
     whole = passage_of(received, 0, prompt + answers[sheets[0][at]])
@@ -229,7 +229,7 @@ test "a long sentence is an answer once two senders have it in two places" {
   texts = [(yes, no), (no, yes), (yes, yes), (yes, yes)].map(
     ((first, second)) => "{campaign} {first} {rival_campaign} {second}"
   )
-  received = sent(texts.map(text => text[..]))
+  received = sent(texts)
   expect FormLetters.find(received).responses_with(passage_of(received, 0, yes)) == [0, 2, 3]
 }
 
@@ -249,7 +249,7 @@ fn written(parts: [Part], writer: Size) -> Text {
     .map(part => match part {
       :signature => "Writer Number{writer}."
       :own_remark => "Speaking for household{writer} and nobody else."
-      else => "{List.filled_by(30, word => "{part.name.replace("_", "")}{word}").join(" ")}."
+      else => "{filler(part.name.replace("_", ""), 0, 30)}."
     })
     .join(" ")
 }
@@ -271,7 +271,7 @@ test "an excerpt counts for exactly the copies that have its sentences together 
   other = other_parts + form_parts.filter(part => not other_parts.has(part))
   sheets = [filed, other, form_parts, form_parts, form_parts]
   texts = List.filled_by(sheets.size, at => written(sheets[at], at))
-  received = sent(texts.map(text => text[..]))
+  received = sent(texts)
   forms = FormLetters.find(received)
   for from in 0..filed.size {
     for to in (from + 1)..=filed.size {
@@ -308,10 +308,7 @@ test "a remark anywhere is just an addition, and its writer counts for all of th
   place: u8,
 ) {
   lines = List.filled_by(form.size, at => {
-    ended(
-      List.filled_by(if at % 2 == 0 { 14 } else { 3 }, word => "form{at}x{word}").join(" "),
-      form[at],
-    )
+    ended(filler("form{at}x", 0, if at % 2 == 0 { 14 } else { 3 }), form[at])
   })
 
   at = place % (lines.size + 1)
@@ -392,7 +389,7 @@ test "spacing, punctuation and a signature never tell copies apart" (layouts: La
     texts.push(if layout.is_signed { "{text}\n\nWriter Number{texts.size}" } else { text })
   }
 
-  received = sent(texts.map(text => text[..]))
+  received = sent(texts)
   forms = FormLetters.find(received)
   for response, text in texts {
     expect forms.added_sentences(response).is_empty()
@@ -420,7 +417,7 @@ type Holders = List<Holder> where it.size <= 3
 type Origin = letter(Size) | writer | signature
 
 fn sentences_of_letter(letter: Size) -> List<Text> {
-  List.filled_by(2, at => "{List.filled_by(30, word => "l{letter}s{at}w{word}").join(" ")}.")
+  List.filled_by(2, at => "{filler("l{letter}s{at}w", 0, 30)}.")
     + ["Save{letter} it{letter} now{letter}."]
 }
 
@@ -454,7 +451,7 @@ test "an excerpt is a copy of the largest letter that it touches, unless its wri
     texts += List.filled(senders, "{greeting} {sentences_of_letter(letter).join(" ")}")
   }
 
-  received = sent(texts.map(text => text[..]))
+  received = sent(texts)
   forms = FormLetters.find(received)
   for smaller in [1, 2] {
     expect forms.letters[smaller].also_in == List
@@ -478,9 +475,9 @@ test "an excerpt is a copy of the largest letter that it touches, unless its wri
 }
 
 // The first two responses hold both letters, and each has its ending after letter B.
-fn with_two_letters(endings: [Str; 2], others: [Str] = []) -> List<Response> {
+fn with_two_letters(endings: [Str; 2], others: [Text] = []) -> List<Response> {
   texts = endings.map(ending => "{letter_a}\n\n{letter_b} {ending}")
-  sent(texts.map(text => text[..]) + List.filled(7, letter_a) + [letter_b, letter_b] + others)
+  sent(texts + List.filled(7, letter_a) + [letter_b, letter_b] + others)
 }
 
 test "a second letter's excerpt counts for no copy of that letter, and waits as an addition" {
@@ -534,7 +531,7 @@ fn forms_joining(received: [Response], places: [(Size, Str)]) -> FormLetters {
 }
 
 test "joined wordings count for each other, and are form once most senders have them" {
-  received = sent(town_letters().map(text => text[..]))
+  received = sent(town_letters())
   forms = forms_joining(received, [(0, "Ashby"), (4, "Northgate")])
   expect forms.responses_with(passage_of(received, 4, "oppose")) == [0, 1, 4]
   expect forms.added_sentences(0).size == 1
@@ -545,7 +542,7 @@ test "joined wordings count for each other, and are form once most senders have 
 }
 
 test "a joined wording is nobody's own words, once two senders have it" {
-  received = sent(address_letters().map(text => text[..]))
+  received = sent(address_letters())
   forms = forms_joining(received, [(0, "Larch"), (1, "Elm")])
   expect forms.source_of(passage_of(received, 0, "Larch")) == 0
   expect forms.source_of(passage_of(received, 2, "Oak")) is none
@@ -559,7 +556,7 @@ test "any of the form's joined wordings can be reworded" {
   endings: List<Str> = [remark, "Shame on you.", "Our reading group has met upstairs for years."]
   reworded = each(remark.replace("father", "mother"), "Shame upon you.")
   texts = (endings + [reworded]).map(ending => "{campaign} {ending}")
-  received = sent(texts.map(text => text[..]))
+  received = sent(texts)
   passage = passage_of(received, 3, reworded)
   expect FormLetters.find(received).source_of(passage) is none
 
@@ -569,7 +566,7 @@ test "any of the form's joined wordings can be reworded" {
 
 test "a join holds in every letter" {
   texts = [campaign, rival_campaign].flat_map(text => ["{text} {remark}", "{text} Shame on you."])
-  received = sent(texts.map(text => text[..]))
+  received = sent(texts)
   forms = forms_joining(received, [(0, remark), (1, "Shame")])
   expect forms.responses_with(passage_of(received, 2, remark)) == [2, 3]
 }
@@ -580,14 +577,14 @@ type MergedSheets = List<Sheet> where 2 <= it.size <= 6
 // Each of the three prompts has a town merged into it, unless they're `is_plain`.
 fn Sheet.parts(self, ending: Str, is_plain: Bool) -> List<Text> {
   [0, 1, 2].flat_map(at => {
-    words = List.filled_by(30, word => "item{at}x{word}").join(" ")
+    words = filler("item{at}x", 0, 30)
     ["{words} town{if is_plain { 0 } else { @towns[at] }}{ending}", "{answers[@answers[at]]}"]
   })
 }
 
 fn questionnaires(sheets: [Sheet], ending: Str, is_plain: Bool = false) -> List<Response> {
   texts = sheets.map(sheet => sheet.parts(ending, is_plain).join("\n\n"))
-  sent(texts.map(text => text[..]))
+  sent(texts)
 }
 
 test "once its wordings are joined, a prompt's answers count for exactly those who gave them there" (

@@ -1,4 +1,5 @@
 // Letters for the tests to send.
+import unicode
 import ./outline { Passage }
 import ./prose { Span }
 import ./responses { Response }
@@ -43,8 +44,15 @@ pub fn address_letters() -> List<Text> {
   addresses.map(address => "I live at {address} and {letter_a}")
 }
 
+// Returns words that are found nowhere else, such as "own3 own4 own5" for "own", 3 and 6.
+pub fn filler(stem: Str, from: Int, to: Int) -> Text {
+  List.filled_by(to - from, at => "{stem}{from + at}").join(" ")
+}
+
+pub fn without_spaces(text: Str) -> Text { unicode.words(text).join("") }
+
 // Each text comes from a different respondent.
-pub fn sent(texts: [Str]) -> List<Response> {
+pub fn sent(texts: [Text]) -> List<Response> {
   List.filled_by(texts.size, at => {
     Response { id: "r{at}", name: "Writer Number{at}", respondent: at, text: texts[at] }
   })
@@ -63,7 +71,7 @@ pub fn csv_from(rows: [(Str, Str)]) -> Text {
 }
 
 // Each text comes from a different respondent here too.
-pub fn csv_of(texts: [Str]) -> Text {
+pub fn csv_of(texts: [Text]) -> Text {
   received = sent(texts)
   csv_from(received.map(response => (response.name[..], response.text[..])))
 }

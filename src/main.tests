@@ -294,10 +294,10 @@ test "the example runs as README.md shows it" with scenarios {
 test "a join holds for late responses and new labels, and while a wording is gone" with scenarios {
   with_comments(() => {
     first = town_letters()
-    _ = report_after(csv_of(first.map(text => text[..])), "oClosure\r2\tc3\t/I oppose\ra=")
+    _ = report_after(csv_of(first), "oClosure\r2\tc3\t/I oppose\ra=")
 
     later = first + [first[2], from_town("Stoke")] + List.filled(9, "{letter_b}")
-    csv = csv_of(later.map(text => text[..]))
+    csv = csv_of(later)
     whole = report_after(csv, "")
     expect whole.contains("With copies 6 0 6 0 0 Without copies 1 0 1 0 0 Form letter B: 6")
     expect whole.contains("R7, R8 Wordings joined: 3 into 1")

@@ -42,7 +42,7 @@ test "a label that leaves no room is wrapped with its text" {
 type Length = Int where 1 <= it <= 170
 data Run { length: Length, is_wide: Bool }
 
-// Follows the ticket's rules, for words that repeat one letter.
+// Lays out a title as README.md says, for words that repeat one letter.
 fn by_hand(runs: [Run]) -> List<Text> {
   var lines: List<Text> = ["1  "], used = 3
   for at, run in runs {

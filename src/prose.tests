@@ -1,3 +1,5 @@
+import ./letters { without_spaces }
+
 fn sentence_texts(text: Str) -> List<Text> { sentences(text).map(span => "{span.text_in(text)}") }
 
 test "sentences end at their punctuation or at a blank line" {
@@ -43,8 +45,6 @@ test "words leave out the punctuation around them" {
   text = "“Don’t,” said Zoë."
   expect words(text).map(span => "{span.text_in(text)}") == ["Don’t", "said", "Zoë"]
 }
-
-fn without_spaces(text: Str) -> Text { unicode.words(text).join("") }
 
 test "every character can be reached in some sentence" (text: Text) {
   expect without_spaces(sentence_texts(text).join("")) == without_spaces(text)

@@ -3,6 +3,7 @@ import ./analyst { Analyst }
 import ./clerk { Clerk, Consultation }
 import ./letters {
   campaign, csv_from, csv_of, letter_a, letter_b, objection, passage_of, remark, sent, shelves,
+  without_spaces,
 }
 import ./outline { Outline }
 import ./prose { Span }
@@ -223,7 +224,7 @@ const weekly_round = "The mobile library must keep its weekly round of the villa
 
 // R1 to R5 are letter A, R6 to R8 are letter B, and the `others` follow. Letter B's first sentence
 // is filed from R6, and the `words` are filed from R9 and quoted.
-fn report_on_two_letters(others: [Str], words: [Str]) -> Text {
+fn report_on_two_letters(others: [Text], words: [Str]) -> Text {
   received =
     responses.from_csv(csv_of(List.filled(5, letter_a) + List.filled(3, letter_b) + others))
   var filed = Outline.new()
@@ -281,7 +282,7 @@ test "an excerpt that runs from one form letter into another is a copy of the la
 
 test "a form letter isn't shown by a sentence that names its sender" {
   texts = [0, 1].map(at => campaign.replace("I oppose", "I, Writer Number{at}, oppose"))
-  report = write(Study.new(sent(texts.map(text => text[..]))))
+  report = write(Study.new(sent(texts)))
   expect report.contains("Form letter A") and not report.contains("Writer")
 }
 
@@ -303,7 +304,7 @@ test "a form letter is shown by its longest sentence that names nobody" (parts: 
   }
 
   texts = [0, 1].map(at => sentences.join(" ").replace("NAME", "Writer Number{at}"))
-  report = rejoined(write(Study.new(sent(texts.map(text => text[..])))))
+  report = rejoined(write(Study.new(sent(texts))))
   longest = sentences.filter(sentence => not sentence.has('N')).max_by(sentence => sentence.size)
   expect report.lines().filter_map(line => line.strip_prefix("    > ")) == [longest else ""]
 }
@@ -407,7 +408,7 @@ test "an id that's too wide for a line is broken between its words, or else its 
 test "a long citation continues at its margin" {
   towns: List<Str> = ["Ashby", "Ashby", "Kirkby", "Kirkby", "Northgate"]
   texts = towns.map(town => letters.from_town(town))
-  var analyst = Analyst.new(csv_of(texts.map(text => text[..])).replace("\nR", "\nCONS-2027-00000"))
+  var analyst = Analyst.new(csv_of(texts).replace("\nR", "\nCONS-2027-00000"))
   analyst.press("3\t/I oppose\ra=1oClosure\r2\tc")
   expect analyst.report().contains("""
         > As a resident of Ashby, I oppose the plan to close the Mill Road library.
@@ -467,8 +468,6 @@ fn widest_line(report: Str) -> Int {
 
   widest
 }
-
-fn without_spaces(text: Str) -> Text { unicode.words(text).join("") }
 
 type Depth = Int where 0 <= it <= 45
 

@@ -2,7 +2,7 @@ import ./analyst { Analyst, right }
 import ./app { App }
 import ./letters { campaign, csv_of, demand, letter_a, objection, passage_of, reason, sent }
 
-const texts: List<Str> = ["Zoë says \"no\". Truly.", campaign, campaign, campaign]
+const texts: List<Text> = ["Zoë says \"no\". Truly.", campaign, campaign, campaign]
 
 fn sample() -> Study {
   received = sent(texts)
@@ -97,9 +97,7 @@ test "older work opens whole, and its decisions hold unless the wording is now c
     "Yes. Sent from my phone.",
   ]
   received = sent(
-    endings
-      .map(ending => "{letter_a} Do you agree? {ending}\n\nDo you use it?\nYes\nWhy is that?")
-      .map(text => text[..])
+    endings.map(ending => "{letter_a} Do you agree? {ending}\n\nDo you use it?\nYes\nWhy is that?")
   )
   Restored { study, changed } = decode(older_work, received)
   expect changed.is_empty() and encode(study) == older_work
@@ -114,7 +112,7 @@ fn asked_twice(first: Str, second: Str) -> Text {
 
 test "a decision about an answer is saved with all that it answers, and holds only there" {
   replies = List.filled(2, asked_twice("Yes.", "No.")) + List.filled(3, asked_twice("No.", "Yes."))
-  var analyst = Analyst.new(csv_of(replies.map(text => text[..])))
+  var analyst = Analyst.new(csv_of(replies))
   analyst.press("{right}{right}-")
   saved = `{"themes":[],"independent":[],"set_aside":["we propose to close the mill road library next spring? do you agree? yes"]}`
   expect encode(analyst.app.study) == saved

@@ -88,7 +88,7 @@ test "a statement with its long answer doesn't count those who disagreed with it
       .join("\n\n")
   )
 
-  var analyst = Analyst.new(csv_of(texts.map(text => text[..])))
+  var analyst = Analyst.new(csv_of(texts))
   analyst.press("v{right}sClosure\r2")
   expect analyst.sees("Closure 1/1 1/1 0/0")
   expect analyst.app.study.findings.statuses == [:filed, :unfiled, :unfiled]

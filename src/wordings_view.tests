@@ -1,7 +1,7 @@
 import ./analyst { Analyst, down, escape, left, right, up }
 import ./letters {
-  objection, address_letters, addresses, shelves, campaign, from_town, csv_from, csv_of, letter_a,
-  letter_b, remark, town_letters,
+  objection, address_letters, addresses, shelves, campaign, filler, from_town, csv_from, csv_of,
+  letter_a, letter_b, remark, town_letters,
 }
 import ./prose
 
@@ -15,7 +15,7 @@ fn Analyst.rows(self) -> List<Text> {
   })
 }
 
-fn reading(texts: [Text]) -> Analyst { Analyst.new(csv_of(texts.map(text => text[..]))) }
+fn reading(texts: [Text]) -> Analyst { Analyst.new(csv_of(texts)) }
 
 test "Tab enters and leaves the wordings, which come by their respondents and then in order" {
   var analyst = reading(town_letters())
@@ -79,7 +79,7 @@ test "an answer is shown with its question" {
 }
 
 test "a wording that's too long for its panel scrolls" {
-  long = "{List.filled_by(200, at => "word{at}").join(" ")} finis."
+  long = "{filler("word", 0, 200)} finis."
   var analyst = Analyst.new(csv_of([long, long]))
   analyst.press("3\t")
   expect not analyst.sees("finis.")
