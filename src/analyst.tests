@@ -3,6 +3,7 @@ import extra/term_ui as ui
 import extra/tui { Frame }
 import ./app { App }
 import ./findings { Status }
+import ./letters { csv_of }
 import ./report
 import ./responses
 import ./study { Study }
@@ -74,4 +75,11 @@ pub fn Analyst.filed(self) -> Text {
 pub fn Analyst.file(edit self, response: Size, sentence: Size) {
   @app.open(response)
   @press("{right.repeat(sentence)}oClosure\r")
+}
+
+// Files one sentence, and returns it, the count with and without the copies, and who's unfiled.
+pub fn filing(texts: [Text], response: Size, sentence: Size) -> (Text, Text, Text) {
+  var analyst = Analyst.new(csv_of(texts))
+  analyst.file(response, sentence)
+  (analyst.selected_text(), analyst.count(), analyst.ids(:unfiled))
 }

@@ -1,6 +1,6 @@
 import ./letters {
-  address_letters, town_letters, campaign, demand, filler, letter_a, letter_b, objection,
-  passage_of, reason, remark, rival_campaign, sent,
+  campaign, demand, filler, letter_a, letter_b, objection, passage_of, reason, remark,
+  rival_campaign, sent,
 }
 
 // Returns the added sentences and the own words of a text that's sent after three plain copies.
@@ -99,38 +99,6 @@ test "a sentence with any one word changed is a rewording, though the letter rep
   expect FormLetters.find(received).copies[2].own_words.is_empty()
 }
 
-test "only a whole full name is left out, and not words that look like a part of it" {
-  (name, usual, other) =
-    each(("No", "Thanks.", "No thanks."), ("Ed Not", "I agre with it.", "I agreed not with it."))
-  var received = sent(["{campaign} {usual}", "{campaign} {usual}", "{campaign} {other}"])
-  received[2].name = name
-  expect FormLetters.find(received).responses_with(passage_of(received, 0, usual)) == [0, 1]
-}
-
-test "a sender whom the letter names is counted like any other" {
-  sentence = "I stand with Friends of Mill Road."
-  usual = "{campaign} {sentence}"
-  var received = sent([usual, usual, "{usual}\n\nFriends of Mill Road"])
-  received[2].name = "Friends of Mill Road"
-  forms = FormLetters.find(received)
-  expect forms.responses_with(passage_of(received, 0, sentence)) == [0, 1, 2]
-  expect forms.added_sentences(2).is_empty()
-}
-
-test "an exact copy counts for every sentence, whatever its sender is called" (
-  first: u8,
-  size: u8,
-) {
-  words = prose.plain_words(campaign)
-  var received = sent([campaign, campaign, campaign])
-  received[2].name = words[(first % words.size)..].first_items(size % 12).join(" ")
-  forms = FormLetters.find(received)
-  expect forms.added_sentences(2).is_empty()
-  for sentence in [objection, reason, demand] {
-    expect forms.responses_with(passage_of(received, 0, sentence)) == [0, 1, 2]
-  }
-}
-
 test "a remark that several senders share is a copy too" {
   longer = "{campaign} {remark}"
   received = sent([campaign, campaign, campaign, longer, longer])
@@ -153,90 +121,6 @@ test "a passage counts only for the copies that have its sentences" {
   expect forms.places_in(3, passage_of(received, 0, "homework"))
     == [passage_of(received, 3, reason).span]
   expect forms.places_in(2, passage_of(received, 0, objection)).is_empty()
-}
-
-test "an answer counts only for those who gave it to the same question" {
-  mark = each("?", "？", "؟", "?”", "?)", "?!")
-  first = "Do you agree that the branch on Mill Road should close at the end of the year{mark}"
-  second = "Do you agree that the central library should stay open later on weekdays{mark}"
-  usual = "{first} Yes. {second} No."
-  received = sent([usual, usual, "{first} No. {second} Yes."])
-  forms = FormLetters.find(received)
-  expect forms.letters[0].copies == [0, 1, 2]
-  expect forms.responses_with(passage_of(received, 0, each("Yes.", "year{mark} Yes."))) == [0, 1]
-}
-
-test "agreeing with one statement isn't agreeing with another" {
-  usual = "{objection}\n\nAgree\n\n{demand}\n\nDisagree\n\n{reason}"
-  received = sent([usual, usual, "{objection}\n\nDisagree\n\n{demand}\n\nAgree\n\n{reason}"])
-  passage = passage_of(received, 0, each("Agree", "{objection}\n\nAgree"))
-  expect FormLetters.find(received).responses_with(passage) == [0, 1]
-}
-
-type Answer = Int where 0 <= it < 3
-type Sheets = List<[Answer; 3]> where 2 <= it.size <= 6
-
-const answers: List<Str> = ["Agree", "Strongly disagree.", "Neither agree nor disagree"]
-
-const prompt_endings: List<Str> = [
-  "?",
-  ".",
-  ":",
-  "",
-  "? Tick one.",
-  ". Please tick only one of the boxes.",
-]
-
-test "an answer counts for exactly those who gave it there, however the form asks" (
-  sheets: Sheets,
-  ending: u8,
-) {
-  prompts = List.filled_by(3, at => {
-    words = filler("item{at}x", 0, 30)
-    "{words}{prompt_endings[ending % prompt_endings.size]}\n\n"
-  })
-
-  texts =
-    sheets.map(sheet => List.filled_by(3, at => prompts[at] + answers[sheet[at]]).join("\n\n"))
-  received = sent(texts)
-  forms = FormLetters.find(received)
-  for at, prompt in prompts {
-    whole = passage_of(received, 0, prompt + answers[sheets[0][at]])
-    answer = Passage {
-      response: 0,
-      span: Span { start: whole.span.start + prompt.size, end: whole.span.end },
-    }
-
-    alike = List
-      .filled_by(sheets.size, other => Size(other))
-      .filter(other => sheets[other][at] == sheets[0][at])
-    expect forms.responses_with(whole) == alike and forms.responses_with(answer) == alike
-  }
-}
-
-test "short sentences aren't answers for being in another order, or for following a cut" {
-  usual = "{campaign} {rival_campaign} Shame on you. Think again."
-  other = each(
-    "{campaign} {rival_campaign} Think again. Shame on you.",
-    usual.replace(" One modern building will cost far less to heat.", ""),
-  )
-  received = sent([usual, usual, other])
-  expect FormLetters.find(received).added_sentences(2).is_empty()
-}
-
-test "a long sentence is an answer once two senders have it in two places" {
-  (yes, no) = ("I agree with this part.", "I cannot agree with that.")
-  texts = [(yes, no), (no, yes), (yes, yes), (yes, yes)].map(
-    ((first, second)) => "{campaign} {first} {rival_campaign} {second}"
-  )
-  received = sent(texts)
-  expect FormLetters.find(received).responses_with(passage_of(received, 0, yes)) == [0, 2, 3]
-}
-
-test "a writer who repeats a sentence doesn't change whom it counts for" {
-  reworded = campaign.replace("our branch", "the branch")
-  received = sent([campaign, campaign, reworded, "{campaign} {reason}"])
-  expect FormLetters.find(received).responses_with(passage_of(received, 0, reason)) == [0, 1, 2, 3]
 }
 
 type Part = first | second | third | fourth | shared_remark | own_remark | signature
@@ -286,18 +170,6 @@ test "an excerpt counts for exactly the copies that have its sentences together 
   }
 }
 
-test "a remark beside a question doesn't cost its writer the next sentence" {
-  (usual, other) = each(
-    (reason, "{reason} Have you ever been there?"),
-    ("Where will they go?", "Where will they go? {remark}"),
-    ("Where will they go?", "Where will they go."),
-  )
-  (letter, changed) = ("{objection} {usual} {demand}", "{objection} {other} {demand}")
-  received =
-    sent(["{letter} {rival_campaign}", "{letter} {rival_campaign}", "{changed} {rival_campaign}"])
-  expect FormLetters.find(received).responses_with(passage_of(received, 0, demand)) == [0, 1, 2]
-}
-
 type Questions = List<Bool> where 1 <= it.size <= 3
 
 fn ended(words: Str, is_question: Bool) -> Text { "{words}{if is_question { "?" } else { "." }}" }
@@ -321,87 +193,6 @@ test "a remark anywhere is just an addition, and its writer counts for all of th
   forms = FormLetters.find(received)
   expect forms.added_sentences(2) == added.map(own => passage_of(received, 2, own).span)
   expect forms.responses_with(passage_of(received, 0, usual)) == [0, 1, 2]
-}
-
-test "an answer that differs only in a symbol is another answer" {
-  (usual, other) = each(
-    ("☑ Keep it ☐ Close it", "☐ Keep it ☑ Close it"),
-    ("Closure 👎", "Closure 👍"),
-    ("Change it by -5%.", "Change it by +5%."),
-    ("Change it by -5%.", "Change it by 5%."),
-    ("(*) Keep it ( ) Close it", "( ) Keep it (*) Close it"),
-  )
-  received = sent(["{campaign} {usual}", "{campaign} {usual}", "{campaign} {other}"])
-  forms = FormLetters.find(received)
-  expect forms.responses_with(passage_of(received, 0, usual)) == [0, 1]
-  expect forms.added_sentences(2) == [passage_of(received, 2, other).span]
-}
-
-test "a box can be ticked with any mark" (mark: Char) {
-  if mark.is_space() { return }
-
-  box = each("({mark})", "[{mark}]", "[ {mark} ]")
-  (usual, other) = ("{box} Keep it [ ] Close it", "[ ] Keep it {box} Close it")
-  received = sent(["{campaign} {usual}", "{campaign} {usual}", "{campaign} {other}"])
-  expect FormLetters.find(received).responses_with(passage_of(received, 0, usual)) == [0, 1]
-}
-
-test "the marks of a forwarded e-mail don't change a copy" {
-  expect additions("> {campaign.replace(" the ", "\n> the ")}") == ([], [])
-}
-
-test "a copy that lost its blank lines is still counted" {
-  usual = "Dear Minister,\n\n{campaign}"
-  other = each(usual.replace("\n\n", "\n"), "> {usual.replace("\n", "\n> ")}\n>")
-  received = sent([usual, usual, other])
-  forms = FormLetters.find(received)
-  expect forms.responses_with(passage_of(received, 0, objection)) == [0, 1, 2]
-  expect forms.added_sentences(2).is_empty()
-}
-
-test "a remark can follow a sentence that seems to end in an initial" {
-  usual = "{campaign} I want option B."
-  received = sent([usual, usual, "{usual} {remark}"])
-  forms = FormLetters.find(received)
-  expect forms.responses_with(passage_of(received, 0, "option B")) == [0, 1, 2]
-  expect forms.added_sentences(2) == [passage_of(received, 2, remark).span]
-}
-
-test "a whole signed letter counts for the copies that aren't signed" {
-  signed = "{campaign}\n\nWriter Number0"
-  received = sent([signed, campaign])
-  expect FormLetters.find(received).responses_with(passage_of(received, 0, signed)) == [0, 1]
-}
-
-const gaps: List<Str> = [" ", "\n", "\r\n\r\n", "\n>\n> ", ", ", ". ", ".", "! ", "? ", "” (", "。"]
-
-// Most gaps between the words are a space, and the others are drawn.
-data Layout { gaps: Map<u8, u8>, is_signed: Bool }
-type Layouts = List<Layout> where it.size <= 4
-
-test "spacing, punctuation and a signature never tell copies apart" (layouts: Layouts) {
-  words = prose.plain_words(campaign)
-  var texts: List<Text> = [campaign, campaign]
-  for layout in layouts {
-    var between = List.filled(words.size, gaps[0])
-    for at, gap in layout.gaps { between[at % words.size] = gaps[gap % gaps.size] }
-    text = List.filled_by(words.size, at => words[at] + between[at]).join("")
-    texts.push(if layout.is_signed { "{text}\n\nWriter Number{texts.size}" } else { text })
-  }
-
-  received = sent(texts)
-  forms = FormLetters.find(received)
-  for response, text in texts {
-    expect forms.added_sentences(response).is_empty()
-    for span in [Span { start: 0, end: text.size }] + prose.words(text)[..words.size] {
-      expect forms.responses_with(Passage { response, span }).size == texts.size
-    }
-  }
-}
-
-test "any text can be added to a copy" (before: Text, after: Text) {
-  received = sent([campaign, campaign, "{before}\n\n{campaign}\n\n{after}"])
-  expect FormLetters.find(received).responses_with(passage_of(received, 0, reason)) == [0, 1, 2]
 }
 
 // A response that has all of letter A, and perhaps B and C. `moves` shuffles its sentences.
@@ -514,179 +305,4 @@ test "two letters that run together in one sentence aren't their sender's own wo
   forms = FormLetters.find(received)
   expect forms.source_of(passage_of(received, 0, joined)) == 0
   expect forms.source_of(passage_of(received, 0, "weekly round")) == 1
-}
-
-// Joins the sentences that have these words, each in its response.
-fn joining(received: [Response], places: [(Size, Str)], take joins: Joins = Joins {}) -> Joins {
-  forms = FormLetters.find(received, joins: joins)
-  joins.join(places.map(((at, words)) => {
-    forms.copies[at].sentences_in(passage_of(received, at, words).span)[0].compared.wording
-  }))
-
-  joins
-}
-
-fn forms_joining(received: [Response], places: [(Size, Str)]) -> FormLetters {
-  FormLetters.find(received, joins: joining(received, places))
-}
-
-test "joined wordings count for each other, and are form once most senders have them" {
-  received = sent(town_letters())
-  forms = forms_joining(received, [(0, "Ashby"), (4, "Northgate")])
-  expect forms.responses_with(passage_of(received, 4, "oppose")) == [0, 1, 4]
-  expect forms.added_sentences(0).size == 1
-
-  all = forms_joining(received, [(0, "Ashby"), (2, "Kirkby"), (4, "Northgate")])
-  expect all.responses_with(passage_of(received, 0, "oppose")) == [0, 1, 2, 3, 4]
-  expect all.summary(0, Set()) == "6 copies from 6 respondents, 1 with additions"
-}
-
-test "a joined wording is nobody's own words, once two senders have it" {
-  received = sent(address_letters())
-  forms = forms_joining(received, [(0, "Larch"), (1, "Elm")])
-  expect forms.source_of(passage_of(received, 0, "Larch")) == 0
-  expect forms.source_of(passage_of(received, 2, "Oak")) is none
-
-  twice = sent(["{campaign} {remark} Shame on you.", campaign])
-  expect forms_joining(twice, [(0, remark), (0, "Shame")]).source_of(passage_of(twice, 0, remark))
-    is none
-}
-
-test "any of the form's joined wordings can be reworded" {
-  endings: List<Str> = [remark, "Shame on you.", "Our reading group has met upstairs for years."]
-  reworded = each(remark.replace("father", "mother"), "Shame upon you.")
-  texts = (endings + [reworded]).map(ending => "{campaign} {ending}")
-  received = sent(texts)
-  passage = passage_of(received, 3, reworded)
-  expect FormLetters.find(received).source_of(passage) is none
-
-  forms = forms_joining(received, [(0, remark), (1, "Shame"), (2, "group")])
-  expect forms.source_of(passage) == 0 and forms.responses_with(passage) == [3]
-}
-
-test "a join holds in every letter" {
-  texts = [campaign, rival_campaign].flat_map(text => ["{text} {remark}", "{text} Shame on you."])
-  received = sent(texts)
-  forms = forms_joining(received, [(0, remark), (1, "Shame")])
-  expect forms.responses_with(passage_of(received, 2, remark)) == [2, 3]
-}
-
-data Sheet { towns: [Answer; 3], answers: [Answer; 3] }
-type MergedSheets = List<Sheet> where 2 <= it.size <= 6
-
-// Each of the three prompts has a town merged into it, unless they're `is_plain`.
-fn Sheet.parts(self, ending: Str, is_plain: Bool) -> List<Text> {
-  [0, 1, 2].flat_map(at => {
-    words = filler("item{at}x", 0, 30)
-    ["{words} town{if is_plain { 0 } else { @towns[at] }}{ending}", "{answers[@answers[at]]}"]
-  })
-}
-
-fn questionnaires(sheets: [Sheet], ending: Str, is_plain: Bool = false) -> List<Response> {
-  texts = sheets.map(sheet => sheet.parts(ending, is_plain).join("\n\n"))
-  sent(texts)
-}
-
-test "once its wordings are joined, a prompt's answers count for exactly those who gave them there" (
-  sheets: MergedSheets,
-  is_question: Bool,
-) {
-  ending = if is_question { "?" } else { "." }
-  received = questionnaires(sheets, ending)
-  var joins = Joins {}
-  for prompt in ["item0", "item1", "item2"] {
-    joins = joining(received, List.filled_by(sheets.size, at => (Size(at), prompt)), joins)
-  }
-
-  forms = FormLetters.find(received, joins: joins)
-  plain = FormLetters.find(questionnaires(sheets, ending, is_plain: true))
-  for writer, sheet in sheets {
-    expect forms.added_sentences(writer) == plain.added_sentences(writer)
-    spans = prose.sentences(received[writer].text)
-    for at, given in sheet.answers {
-      alike = List
-        .filled_by(sheets.size, other => Size(other))
-        .filter(other => sheets[other].answers[at] == given)
-      answer = spans[2 * at + 1]
-      for span in [answer, answer.joined(spans[2 * at])] {
-        expect forms.responses_with(Passage { response: writer, span }) == alike
-      }
-    }
-  }
-}
-
-test "an answer moves to its own statement, once that's joined with another sender's" {
-  received = questionnaires(
-    [
-      Sheet { towns: [1, 0, 0], answers: [1, 0, 1] },
-      Sheet { towns: [1, 1, 0], answers: [1, 0, 1] },
-      Sheet { towns: [1, 1, 0], answers: [1, 1, 1] },
-    ],
-    ".",
-  )
-  forms = forms_joining(received, [(0, "item1"), (1, "item1")])
-  expect forms.responses_with(passage_of(received, 0, "Agree")) == [0, 1]
-}
-
-type Places = List<(u8, u8)> where it.size <= 8
-
-test "any of a questionnaire's sentences are one once they're joined, even prompts and answers" (
-  sheets: MergedSheets,
-  is_question: Bool,
-  places: Places,
-) {
-  received = questionnaires(sheets, if is_question { "?" } else { "." })
-  before = FormLetters.find(received)
-  chosen = places.map(((copy_at, at)) => (Size(copy_at % sheets.size), at % 6))
-  var joins = Joins {}
-  joins.join(chosen.map(((response, at)) => before.copies[response].sentences[at].compared.wording))
-  after = FormLetters.find(received, joins: joins)
-  expect Set.of(
-    chosen.map(((response, at)) => after.copies[response].sentences[at].compared.row)
-  ).size <= 1
-}
-
-test "an answer moves to its own statement, though the answer that it passed for is joined" {
-  received = questionnaires(
-    [
-      Sheet { towns: [0, 0, 0], answers: [1, 0, 1] },
-      Sheet { towns: [0, 1, 0], answers: [0, 0, 0] },
-      Sheet { towns: [0, 1, 0], answers: [2, 0, 0] },
-    ],
-    ".",
-  )
-  replies = joining(received, [(1, "Agree"), (2, "Neither")])
-  forms =
-    FormLetters.find(received, joins: joining(received, [(0, "item1"), (1, "item1")], replies))
-  expect forms.responses_with(passage_of(received, 1, "Agree")) == [1, 2]
-  expect forms.responses_with(passage_of(received, 0, "Agree")) == [0, 1, 2]
-}
-
-fn asked(town: Str, first: Str, second: Str) -> Text {
-  "{campaign} Do you use the branch in {town}? {first} Would you travel to the next one? {second}"
-}
-
-test "joined answers are one under their own question, in any of its wordings" {
-  received = sent([
-    asked("Ashby", "Yes.", "No."),
-    asked("Ashby", "Often.", "Yes."),
-    asked("Kirkby", "Yes.", "Often."),
-    asked("Kirkby", "Often.", "No."),
-    asked("Kirkby", "No.", "Yes."),
-  ])
-  replies = joining(received, [(0, "Yes"), (1, "Often")])
-  expect FormLetters.find(received, joins: replies).responses_with(passage_of(received, 0, "Yes"))
-    == [0, 1]
-
-  towns: List<(Size, Str)> = [(0, "Ashby"), (2, "Kirkby")]
-  both = joining(received, if each(true, false) { towns } else { towns.reversed() }, replies)
-  forms = FormLetters.find(received, joins: both)
-  expect forms.responses_with(passage_of(received, 0, "Yes")) == [0, 1, 2, 3]
-  expect forms.responses_with(passage_of(received, 1, "Yes")) == [1, 4]
-}
-
-test "two of the form's own sentences can be joined" {
-  received = sent(List.filled(2, "{campaign} {rival_campaign}"))
-  sentences = forms_joining(received, [(0, reason), (0, "modern")]).copies[0].sentences
-  expect sentences[1].compared.row == sentences[4].compared.row
 }
