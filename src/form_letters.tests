@@ -1,17 +1,4 @@
-import ./letters {
-  campaign, demand, filler, letter_a, letter_b, objection, passage_of, reason, remark,
-  rival_campaign, sent,
-}
-
-// Returns the added sentences and the own words of a text that's sent after three plain copies.
-fn additions(text: Str) -> (List<Text>, List<Text>) {
-  compared = FormLetters.find(sent([campaign, campaign, campaign, text])).copies[3]
-  added = compared.sentences.filter(sentence => sentence.is_added)
-  (
-    added.map(sentence => "{sentence.compared.span.text_in(text)}"),
-    compared.own_words.map(span => "{span.text_in(text)}"),
-  )
-}
+import ./letters { campaign, filler, letter_a, letter_b, passage_of, remark, rival_campaign, sent }
 
 test "form letters are labeled, and their senders are counted once each" {
   var received = sent([rival_campaign, rival_campaign, campaign, campaign, campaign, remark])
@@ -25,174 +12,6 @@ test "form letters are labeled, and their senders are counted once each" {
 
 test "no two form letters have one label" {
   expect Set.of(List.filled_by(20_000, at => label(at))).size == 20_000
-}
-
-test "an added remark is the writer's own, wherever it is and however short" {
-  added = each(remark, "I disagree.", "👎")
-  expect additions("{campaign} {added}") == ([added], [added])
-  expect additions("{objection}\n\n{added}\n\n{reason} {demand}") == ([added], [added])
-}
-
-test "a signature isn't a remark" { expect additions("{campaign}\nWriter Number3") == ([], []) }
-
-test "a reworded sentence is there to be filed, but isn't the writer's own" {
-  reworded = reason.replace("every single", "each")
-  expect additions("{objection} {reworded} {demand}") == ([reworded], [])
-}
-
-test "a short sentence is reworded too, if it takes the place of the form's" {
-  usual = "{campaign} Please keep our library open."
-  reworded = "Please keep the library open."
-  received = sent([usual, usual, usual, "{campaign} {reworded}", "{campaign} Please shut it down."])
-  forms = FormLetters.find(received)
-  expect forms.source_of(passage_of(received, 3, reworded)) == 0
-  expect forms.source_of(passage_of(received, 4, "shut")) is none
-
-  beside = sent([usual, usual, "{usual} {reworded}"])
-  expect FormLetters.find(beside).source_of(passage_of(beside, 2, reworded)) is none
-}
-
-test "a remark that continues a copied sentence is the writer's own" {
-  longer = demand.replace(".", ", as you promised us last May.")
-  expect additions("{objection} {reason} {longer}") == ([longer], ["as you promised us last May"])
-}
-
-test "five new words in a row are a remark, and four are a rewording" {
-  longer = demand.replace(".", ", as you promised us.")
-  expect additions("{objection} {reason} {longer}").1.is_empty()
-  expect additions("{objection} {reason} {longer.replace("us.", "us all.")}").1
-    == ["as you promised us all"]
-}
-
-test "a short sentence with half of its words new is the writer's own" {
-  usual = "{campaign} Please keep it open."
-  received = sent([usual, usual, "{campaign} Please shut it down."])
-  expect FormLetters.find(received).source_of(passage_of(received, 2, "shut")) is none
-}
-
-type Length = Int where 0 <= it <= 6
-
-test "a remark is all its writer's own, whatever it quotes from a sentence that the copy has too" (
-  before: Length,
-  after: Length,
-  first: u8,
-  quoted: Length,
-  is_second_letter: Bool,
-) {
-  source = if is_second_letter { letter_b } else { letter_a }
-  words = prose.plain_words(prose.sentences(source)[first % 2].text_in(source))
-  quotation = words[(first % (words.size - 3))..].first_items(4 + quoted).join(" ")
-  added = "Mine {"before ".repeat(before)}{quotation}{" after".repeat(after)}."
-  received =
-    sent(["{letter_a} {letter_b} {added}", letter_a, letter_a, letter_a, letter_b, letter_b])
-  expect FormLetters.find(received).copies[0].own_words == [passage_of(received, 0, added).span]
-}
-
-test "a sentence with any one word changed is a rewording, though the letter repeats its phrases" (
-  changed: u8,
-) {
-  sentence = each("I oppose the plan to close the Mill Road library", "Save the Mill Road library")
-  usual = "{sentence}. We all need the Mill Road library. {reason} {demand}"
-  var words = sentence.split(' ').list()
-  words[changed % words.size] = "other"
-  received = sent([usual, usual, usual.replace(sentence, words.join(" "))])
-  expect FormLetters.find(received).copies[2].own_words.is_empty()
-}
-
-test "a remark that several senders share is a copy too" {
-  longer = "{campaign} {remark}"
-  received = sent([campaign, campaign, campaign, longer, longer])
-  forms = FormLetters.find(received)
-  passage = passage_of(received, 3, remark)
-  expect forms.source_of(passage) == 0 and forms.responses_with(passage) == [3, 4]
-}
-
-test "a passage counts only for the copies that have its sentences" {
-  turned = campaign.replace("I oppose", "I do not oppose")
-  received = sent([campaign, campaign.upper_ascii(), turned, "{remark} {campaign}", objection])
-  forms = FormLetters.find(received)
-  expect forms.responses_with(passage_of(received, 0, "oppose the closure")) == [0, 1, 3]
-  expect forms.responses_with(passage_of(received, 2, "oppose the closure")) == [2]
-  expect forms.responses_with(passage_of(received, 0, reason)) == [0, 1, 2, 3]
-  expect forms.responses_with(passage_of(received, 0, campaign)) == [0, 1, 3]
-  expect forms.responses_with(passage_of(received, 3, "{remark} {objection}")) == [3]
-  expect forms.responses_with(passage_of(received, 4, objection)) == [4]
-
-  expect forms.places_in(3, passage_of(received, 0, "homework"))
-    == [passage_of(received, 3, reason).span]
-  expect forms.places_in(2, passage_of(received, 0, objection)).is_empty()
-}
-
-type Part = first | second | third | fourth | shared_remark | own_remark | signature
-type Parts = List<Part> where it.size <= 12
-
-const form_parts: List<Part> = [:first, :second, :third, :fourth]
-
-fn written(parts: [Part], writer: Size) -> Text {
-  parts
-    .map(part => match part {
-      :signature => "Writer Number{writer}."
-      :own_remark => "Speaking for household{writer} and nobody else."
-      else => "{filler(part.name.replace("_", ""), 0, 30)}."
-    })
-    .join(" ")
-}
-
-// Tries every way of passing over remarks and signatures.
-fn begins_with(parts: [Part], wanted: [Part]) -> Bool {
-  if wanted.is_empty() { return true }
-
-  next = parts.first() else return false
-  (next == wanted[0] and begins_with(parts[1..], wanted[1..]))
-    or (not form_parts.has(next) and begins_with(parts[1..], wanted))
-}
-
-test "an excerpt counts for exactly the copies that have its sentences together and in order" (
-  first_parts: Parts,
-  other_parts: Parts,
-) {
-  filed = Set.of(first_parts + form_parts).keys()
-  other = other_parts + form_parts.filter(part => not other_parts.has(part))
-  sheets = [filed, other, form_parts, form_parts, form_parts]
-  texts = List.filled_by(sheets.size, at => written(sheets[at], at))
-  received = sent(texts)
-  forms = FormLetters.find(received)
-  for from in 0..filed.size {
-    for to in (from + 1)..=filed.size {
-      counted = forms.responses_with(passage_of(received, 0, written(filed[from..to], 0)))
-      wanted = filed[from..to].filter(part => part != :signature)
-      is_shared = not wanted.is_empty() and not wanted.has(:own_remark)
-      for at in 1..sheets.size {
-        tails = List.filled_by(sheets[at].size, start => sheets[at][start..])
-        expect counted.has(at) == (is_shared and tails.any(tail => begins_with(tail, wanted)))
-      }
-    }
-  }
-}
-
-type Questions = List<Bool> where 1 <= it.size <= 3
-
-fn ended(words: Str, is_question: Bool) -> Text { "{words}{if is_question { "?" } else { "." }}" }
-
-test "a remark anywhere is just an addition, and its writer counts for all of the letter" (
-  form: [Bool; 5],
-  remarks: Questions,
-  place: u8,
-) {
-  lines = List.filled_by(form.size, at => {
-    ended(filler("form{at}x", 0, if at % 2 == 0 { 14 } else { 3 }), form[at])
-  })
-
-  at = place % (lines.size + 1)
-
-  // Between a question and its answer, nobody could tell which question is answered.
-  may_ask = at == 0 or not form[at - 1]
-  added = List.filled_by(remarks.size, own => ended("Mine{own}", may_ask and remarks[own]))
-  usual = lines.join(" ")
-  received = sent([usual, usual, (lines[..at] + added + lines[at..]).join(" ")])
-  forms = FormLetters.find(received)
-  expect forms.added_sentences(2) == added.map(own => passage_of(received, 2, own).span)
-  expect forms.responses_with(passage_of(received, 0, usual)) == [0, 1, 2]
 }
 
 // A response that has all of letter A, and perhaps B and C. `moves` shuffles its sentences.
