@@ -41,10 +41,10 @@ changed. The second is a folder, where your work is saved as you go in `analysis
 Press Space to go to the next response that's waiting, select what it says, and file that under a
 theme. Nest, merge and split the themes as your understanding grows.
 
-An excerpt from a form letter counts for every copy that has the same whole sentences, so you file
-the letter only once. The sentences that most of its senders have are its *form*. Any other is an
-*addition*, which waits for you to read it. The count without the copies keeps everyone's own words,
-and counts a form letter once for each stance that it's filed with.
+An excerpt from a form letter counts for every copy that has the same whole sentences in the same
+order, so you file the letter only once. The sentences that most of its senders have are its *form*.
+Any other is an *addition*, which waits for you to read it. A theme's count without the copies keeps
+everyone's own words, and counts a form letter once for each stance that it's filed with there.
 
 | Screen | Keys |
 |-|-|
@@ -57,8 +57,9 @@ and counts a form letter once for each stance that it's filed with.
 
 ### A form letter's wordings
 Campaign mail varies, so the program may not see that two sentences are the same, or that one holds
-nothing to file. On the Form letters screen, Tab lists a letter's sentences with how many
-respondents sent each, and whether it's form, an addition or set aside.
+nothing to file. Each version of a sentence is a *wording*. On the Form letters screen, Tab lists a
+letter's wordings with how many respondents sent each, and whether it's form, an addition or set
+aside.
 
 - **If a town or an address is merged into a sentence,** narrow the list to it with `/`, and press
   `a` and `=`. Those wordings are then one sentence in every rule, for excerpts that you've filed
@@ -172,8 +173,8 @@ Join the wordings in the letter's list.
 ### People who said different things are counted together
 Read the copies before you rely on such a count. Pressing `i` on one takes it out of its letter.
 - Some marks in an amount are taken for punctuation. So ".5", "(5)", "~5", "5‰" and "- 5" all count
-  as "5". So does ">5" at the start of a line, as e-mail quotes that way, and "is-5" counts as "is
-  5".
+  as "5". So does ">5" at the start of a line, as e-mail quotes that way, and "is-5" counts as
+  "is 5".
 - Stars and smileys made of punctuation are ignored, so "*" counts for "*****", and ":)" for ":(".
 
 ### Something is missed, though nothing is waiting
